@@ -1,0 +1,37 @@
+# Notes
+
+## Open questions
+- **Should ticking off a purchase fill the box again?** Bought things count first toward a child's share, so buying someone's second wish could push out their first, and change the shopping list while Mama is in the shop. For now a tick moves nothing. The box is filled again when a list, a thing or the room changes, or a tick is taken back.
+- **May Mama buy a wish that didn't get into the box?** For now she can't, since it would take a sibling's room. She can make more room, or send it as a surprise.
+- **Should a child who got less last time get more next time?** For now everyone starts each box at zero.
+- **May children see each other's wishes?** For now they may, so that they can see that the sharing is fair.
+
+## Rules that always hold
+### The box
+- What's chosen for a box, with the room kept for surprises, never takes more than its space.
+- Something already bought stays in, however the wishes are reordered. It only comes out if Mama takes back her tick.
+- Each turn goes to whoever has used the least space and still has a wish that fits. They get the highest such wish on their list.
+- Room that one child doesn't use goes to the others. No wish is left out that would still fit.
+- The surprises never take more than the room kept for them.
+- Closing a box loses no wish. Each was either bought and sent, or is still on its list, in the same order.
+- A closed box never changes.
+
+### Who may see and do what
+- **Mama** sees everything in her own family. Only she lets children in or removes them, lists things, sets the box's size and the room for surprises, ticks off purchases and closes the box.
+- **A child** sees their family's boxes, Mama's things and their siblings' wishes. Only they can edit their own list, and they can edit no other. Mama can't edit it either.
+- **A little one** has no account, so Mama keeps their list, and nobody else can edit it.
+- Children see the room kept for surprises, but never what the surprises are, even after the box is closed.
+- **Someone who has asked to join** sees only the family's name until Mama lets them in.
+- **Anyone else** sees nothing of a family, and can change nothing in it.
+- Nobody is put in a family without asking, and nobody is in two.
+
+## Other rules
+- Space is counted in whole liters, from 1 to 500.
+- When children have used the same space, they go in the order that they joined. Each new box starts one child further along.
+- A thing is on a child's list at most once. A list holds 20 wishes, and a family has up to 12 children, 200 things, and 50 surprises in a box.
+- A wish that has been bought can't be removed or reworded. It keeps the name and size that it was bought with, even if Mama edits the thing.
+- A thing that Mama can't get for now stays on the lists, and is passed over. A thing can only be deleted while nobody wishes for it.
+- A child can't be removed while something bought for them is in the open box.
+- A box can't be closed until something has been bought. The next one has the same size and room for surprises, and the surprises that weren't bought.
+- The day that Mama plans to close the box is only a reminder. Nothing happens when it passes.
+- Someone who started a family by mistake can delete it, while it has no children and has sent no box.
