@@ -2,3 +2,5 @@
 
 pub type Name = Text
   where not it.is_blank() and it.char_count() <= 60, "Enter a name of up to 60 characters."
+
+pub type Note = Text where it.char_count() <= 120, "Keep the note to 120 characters."

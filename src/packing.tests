@@ -1,0 +1,59 @@
+fn wish(child: Str, name: Str, size: gifts.Liters) -> Gift {
+  Gift { child_id: child, child_name: child, thing_id: name, name, kind: :other, size }
+}
+
+fn names(gifts: [Gift]) -> Text { gifts.map(gift => gift.name).join(" ") }
+
+test "a child with a big wish waits until the other has caught up" {
+  ana = [wish("ana", "shoes", 10), wish("ana", "bag", 5)]
+  jun = [wish("jun", "cap", 3), wish("jun", "ball", 8), wish("jun", "toy", 5)]
+  expect names(fill(26, [], ana[..] + jun)) == "shoes cap ball bag"
+}
+
+test "room that one child doesn't use is passed along" {
+  wishes = [wish("ana", "pen", 1), wish("jun", "ball", 9), wish("jun", "shoes", 10)]
+  expect names(fill(20, [], wishes)) == "pen ball shoes"
+}
+
+test "a wish that's too big is passed over for the next one" {
+  wishes = [wish("ana", "guitar", 21), wish("ana", "shoes", 10), wish("ana", "bag", 11)]
+  expect names(fill(20, [], wishes)) == "shoes"
+}
+
+test "what's bought counts toward its child's share" {
+  bought = [Gift { ..wish("ana", "shoes", 10), is_bought: true }]
+  expect names(fill(15, bought, [wish("ana", "bag", 5), wish("jun", "cap", 5)])) == "shoes cap"
+}
+
+test "nothing goes in when there's no room, or no wish" {
+  expect fill(0, [], [wish("ana", "pen", 1)]).is_empty()
+  expect fill(100, [], []).is_empty()
+}
+
+type SmallSize = Int where 1 <= it <= 12
+type SmallRoom = Int where 0 <= it <= 80
+
+// This shares the box as a family would at the kitchen table, crossing wishes off three lists.
+test "it agrees with taking turns by hand" (
+  room: SmallRoom,
+  ana: List<SmallSize>,
+  jun: List<SmallSize>,
+  bea: List<SmallSize>,
+) {
+  var lists = List<List<Gift>>()
+  for child, sizes in [ana, jun, bea] {
+    lists.push(List.filled_by(sizes.size, rank => wish("{child}", "{child}.{rank}", sizes[rank])))
+  }
+
+  packed = fill(room, [], lists.flat_map(list => list))
+  var expected = List<Gift>(), used = [0, 0, 0]
+  while [0, 1, 2].filter(it => not lists[it].is_empty()).min_by(it => (used[it], it))
+      is some(child) {
+    top = lists[child].remove(0)
+    if used.sum() + top.size > room { continue }
+    used[child] += top.size
+    expected.push(top)
+  }
+
+  expect packed == expected
+}
