@@ -3,16 +3,16 @@
 pub type Liters = Int where 1 <= it <= 500, "Enter a whole number of liters, from 1 to 500."
 
 pub table Kind | label: Str {
-  sweets | "Sweets"
-  pantry | "Pantry"
-  clothes | "Clothes"
-  shoes | "Shoes and bags"
-  care | "Bath and beauty"
-  school | "School"
-  toys | "Toys and sports"
-  gadgets | "Gadgets"
-  home | "Home"
-  other | "Other"
+  sweets       | "Sweets"
+  pantry       | "Pantry"
+  clothes      | "Clothes"
+  shoes        | "Shoes and bags"
+  care         | "Bath and beauty"
+  school       | "School"
+  toys         | "Toys and sports"
+  gadgets      | "Gadgets"
+  home         | "Home"
+  other        | "Other"
 }
 
 // One thing for one child. It has its own copy of the names and the size, so that once it's bought

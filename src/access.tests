@@ -2,7 +2,8 @@ import server/access_test { Customer }
 import server/scenarios
 import ./account { joined }
 import ./main { play }
-import ./family
+import ./santos { id_of, new_applicant, new_child, new_mama }
+import ./children
 
 // This fails if one family can see or change what's another's. It finds each export by itself.
 test "each route keeps families apart" with scenarios {
@@ -10,13 +11,26 @@ test "each route keeps families apart" with scenarios {
   access_test.run(play, set_up_family, [
     :shared("/_calls/account/join"),
     :shared("/_calls/reset/*"),
+    // A code is meant to work for whoever has it, and only lets them ask.
+    :shared_input("/_calls/family/ask_to_join", "code"),
   ])
 }
 
+// What a child may use is listed after `except`, so an export that's added later is refused too.
+const only_for_mama = """
+  /_calls/* except /_calls/account/* /_calls/reset/* /_calls/session /_calls/sign_out
+  /_calls/family/me /_calls/family/stop_asking
+  """
+
 // This is called for each of two families, on one server.
 fn set_up_family(name: Str) -> Customer {
-  (mother, signed_out) = (joined(name), joined("old-{name}"))
+  (mother, signed_out) = (new_mama(name, "{name} family"), joined("old-{name}"))
   expect signed_out.post("/_calls/sign_out", "").status() == 204
-  mother.send(Server.family.start("{name} family"))
-  Customer { people: [mother], refused: [(signed_out, "/_calls/family/me")] }
+  (child, leaver) = (new_child(mother, "child-{name}"), new_child(mother, "left-{name}"))
+  _ = new_applicant(mother, "asking-{name}")
+  Customer {
+    people: [copy mother, copy child],
+    refused: [(signed_out, "/_calls/family/me"), (child, only_for_mama)],
+    leavers: [(copy leaver, mother.new_call(Server.children.remove(id_of(leaver))))],
+  }
 }

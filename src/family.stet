@@ -1,10 +1,11 @@
-// Starting a family, and finding out where one stands.
+// Starting a family or asking to join one, and finding out where one stands.
 import calls
 import server/backend { After, Tx, User }
 import ../share/words { Name }
 import ./access { Role }
 import ./family_code
-import ./state { Family, State }
+import ./rows { Family, Request }
+import ./state { State }
 
 pub data Me { id: Text, name: Text, role: Role, family_name: Text }
 
@@ -22,10 +23,37 @@ data NewFamily { name: Name, code: Text }
 
 NewFamily is backend.Change {
   fn save(self, user: User, edit db: State, edit _tx: Tx) {
-    if access.standing(db, user).role != :newcomer {
-      fail calls.invalid("You're already in a family.")
-    }
-
+    check_has_no_family(db, user)
     db.families.put(user.id, Family { name: @name, code: @code })
+  }
+}
+
+export mutation ask_to_join(user: User, edit db: State, edit tx: Tx, code: Text) {
+  check_has_no_family(db, user)
+  (mama_id, _) = db.families.find(it => it.code, family_code.tidy(code))
+    else fail calls.invalid("No family has that code. Check it with Mama.", field: "code")
+  name = db.names.get(user.id) else panic("joining saves a name")
+  email = tx.members.get(user.id)?.name else panic("the caller has an account")
+  db.requests.put(user.id, Request { mama_id, name, email })
+}
+
+export mutation stop_asking(user: User, edit db: State) { db.requests.remove(user.id) }
+
+// This is for someone who started a family when they meant to join one.
+export mutation delete(user: User, edit db: State) {
+  mama = access.as_mama(db, user)
+  if not db.children_of(mama.id).is_empty() {
+    fail calls.invalid("A family that has children can't be deleted.")
+  }
+
+  for id in db.requests.all_with_key(it => it.mama, mama.id).keys() { db.requests.remove(id) }
+  db.families.remove(mama.id)
+}
+
+fn check_has_no_family(db: State, user: User) {
+  match access.standing(db, user).role {
+    :newcomer => {}
+    :waiting => fail calls.invalid("You've already asked to join a family.")
+    :child | :mama => fail calls.invalid("You're already in a family.")
   }
 }

@@ -1,7 +1,9 @@
 import test_tabs { css, open_tab }
-import server/scenarios
+import server/scenarios { becomes_true }
 import ./account { join_by_form, joined }
+import ./children
 import ./main { play }
+import ./santos { id_of, new_applicant, new_child, new_mama, refusal }
 
 with scenarios
 
@@ -15,12 +17,41 @@ test "a mother signs up and starts her family" with test_tabs {
   })
 }
 
-test "nobody starts a second family" {
+test "nobody is in two families" {
   play(() => {
-    luz = joined("Luz")
-    luz.send(Server.family.start("Santos family"))
-    expect luz.send(Server.family.start("Reyes family")) fails e
-      and e.message == "You're already in a family."
-    expect luz.send(Server.family.me()).family_name == "Santos family"
+    luz = new_mama()
+    other_code = new_mama("Tess", "Reyes family").send(Server.children.roster()).code
+    (ana, jun) = (new_child(luz, "Ana"), new_applicant(luz, "Jun"))
+    for call in [Server.family.start("Cruz family"), Server.family.ask_to_join(other_code)] {
+      expect refusal(luz, call) == "You're already in a family."
+      expect refusal(ana, call) == "You're already in a family."
+      expect refusal(jun, call) == "You've already asked to join a family."
+    }
+  })
+}
+
+test "a family can only be deleted once it has no children, which frees whoever was waiting" {
+  play(() => {
+    luz = new_mama()
+    (ana, jun) = (new_child(luz, "Ana"), new_applicant(luz, "Jun"))
+    expect refusal(luz, Server.family.delete()) == "A family that has children can't be deleted."
+    luz.send(Server.children.remove(id_of(ana)))
+    luz.send(Server.family.delete())
+    for person in [luz, ana, jun] { expect person.send(Server.family.me()).role == :newcomer }
+  })
+}
+
+test "a child mistypes the code, corrects it, and is shown in when Mama agrees" with test_tabs {
+  play(() => {
+    (luz, ana) = (new_mama(), joined("Ana"))
+    tab = ana.open_tab("/")
+    tab.type("Family code", "WRONG234")
+    tab.click("Ask to join")
+    expect tab.is_visible("No family has that code. Check it with Mama.")
+    tab.type("Family code", " {luz.send(Server.children.roster()).code.lower_ascii()}")
+    tab.click("Ask to join")
+    expect tab.is_visible("Waiting for Mama")
+    luz.send(Server.children.let_in(id_of(ana)))
+    expect becomes_true(5s, () => not tab.is_visible("Waiting for Mama"))
   })
 }

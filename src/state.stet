@@ -4,25 +4,31 @@ import server/members
 import server/saved_state
 import server/store
 import ../share/words { Name }
-
-// Children ask to join by giving `code`.
-pub data Family { name: Name, code: Text }
-
-pub data FamilyIndexes { code: store.Index<Text> }
-
-pub FamilyIndexes is store.Indexes<Text, Family> {
-  fn add_keys(edit self, _mama_id: Text, family: Family) { @code.add_unique(family.code) }
-}
+import ./rows { Child, ChildIndexes, Family, FamilyIndexes, Request, RequestIndexes }
 
 // A family has no id of its own. It goes by the id of Mama's account.
 pub type State {
   // By account.
   pub names: store.Table<Text, Name> = store.Table(),
+  pub requests: store.Table<Text, Request, store.InMemory, RequestIndexes> = store.Table(),
+  pub children: store.Table<Text, Child, store.InMemory, ChildIndexes> = store.Table(),
   // By Mama.
   pub families: store.Table<Text, Family, store.InMemory, FamilyIndexes> = store.Table(),
 }
 
 pub State is store.Tables
+
+pub fn State.family(self, mama_id: Str) -> Family {
+  @families.get(mama_id) else panic("a family isn't deleted while anyone is in it")
+}
+
+// A family's children and their ids, in the order that they joined.
+pub fn State.children_of(self, mama_id: Str) -> List<(Text, Child)> {
+  @children
+    .all_with_key(it => it.mama, mama_id)
+    .to_list()
+    .sorted_by(((_, child)) => child.joined_at)
+}
 
 pub const database = saved_state.Database<State>.new()
 
@@ -38,7 +44,7 @@ pub State is saved_state.Stored {
   // This runs after every change, and if a rule is broken, nothing is saved. `proved require` also
   // has the prover show that no mutation can break it.
   fn rules(before: State, after: State, edit tx: saved_state.Tx) {
-    State { names, families } = after
+    State { names, requests, children, families } = after
 
     only_own_name = names.all_changes(before.names, (id, _, _) => id == tx.user_id)
     tx.guard_rule("nobody sets someone else's name", only_own_name)
@@ -46,5 +52,23 @@ pub State is saved_state.Stored {
     only_mama = families.all_changes(before.families, (id, _, _) => id == tx.user_id)
     kept_only_mama = tx.keeps_rule("only Mama changes what's hers", only_mama)
     proved require kept_only_mama
+
+    asks_for_self = requests.all_changes(before.requests, (id, was, now) => {
+      id == tx.user_id or (now is none and was?.mama_id == tx.user_id)
+    })
+
+    kept_asking = tx.keeps_rule("people ask for themselves, and their Mama answers", asks_for_self)
+    proved require kept_asking
+
+    joins_by_consent = children.all_changes(before.children, (id, was, now) => match (was, now) {
+      (none, some(child)) => child.mama_id == tx.user_id
+        and (child.is_little or before.requests.get(id)?.mama_id == tx.user_id)
+      (some(child), none) => child.mama_id == tx.user_id
+      else => was?.mama_id == now?.mama_id and was?.is_little == now?.is_little
+    })
+
+    kept_joining =
+      tx.keeps_rule("only Mama lets in a child who has asked, or removes one", joins_by_consent)
+    proved require kept_joining
   }
 }

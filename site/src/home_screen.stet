@@ -1,13 +1,15 @@
 // The first screen, which depends on whether the person has a family yet.
 import ../../src/family
-import ./getting_started { GettingStarted }
+import ./getting_started { GettingStarted, WaitingForMama }
 import ./layout { Shell }
 
-view Home() at "/" in Shell {
+// The link that Mama sends her children has her family's code in it.
+view Home(code: Text = "") at "/" in Shell {
   live me = await Server.family.me()
 
   match @me.role {
-    :newcomer => <GettingStarted name={@me.name}/>
-    :mama => <h1>{@me.family_name}</h1>
+    :newcomer => <GettingStarted name={@me.name} code={code}/>
+    :waiting => <WaitingForMama family_name={@me.family_name}/>
+    :child | :mama => <h1>{@me.family_name}</h1>
   }
 }

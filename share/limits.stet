@@ -1,0 +1,2 @@
+// How large a family's data may grow. These keep filling a box quick.
+pub const max_children = 12
