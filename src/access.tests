@@ -4,6 +4,7 @@ import ./account { joined }
 import ./main { play }
 import ./santos { id_of, new_applicant, new_child, new_mama }
 import ./children
+import ./family
 
 // This fails if one family can see or change what's another's. It finds each export by itself.
 test "each route keeps families apart" with scenarios {
@@ -24,7 +25,9 @@ const only_for_mama = """
 
 // This is called for each of two families, on one server.
 fn set_up_family(name: Str) -> Customer {
-  (mother, signed_out) = (new_mama(name, "{name} family"), joined("old-{name}"))
+  (mother, signed_out) = (new_mama(name, "{name} mistake"), joined("old-{name}"))
+  mother.send(Server.family.delete())
+  mother.send(Server.family.start("{name} family"))
   expect signed_out.post("/_calls/sign_out", "").status() == 204
   (child, leaver) = (new_child(mother, "child-{name}"), new_child(mother, "left-{name}"))
   _ = new_applicant(mother, "asking-{name}")

@@ -1,5 +1,7 @@
 import tasks
-import server/scenarios
+import test_tabs { css }
+import server/scenarios { becomes_true, wait }
+import ./account { joined }
 import ./family
 import ./main { play }
 import ./santos { id_of, new_applicant, new_child, new_mama, refusal }
@@ -51,5 +53,41 @@ test "a thirteenth child is refused, and goes on waiting" {
     expect refusal(luz, Server.children.let_in(id_of(jun)))
       == "A family can have up to 12 children here."
     expect jun.send(Server.family.me()).role == :waiting
+  })
+}
+
+// ## Through the page
+
+test "Mama sends a link, lets one person in, turns one down, and removes a child" with test_tabs {
+  play(() => {
+    luz = new_mama()
+    (tab, code) = (luz.open_tab("/family"), luz.send(Server.children.roster()).code)
+    tab.click("Copy a link")
+    expect tab.is_visible(code) and (tab.copied() else "").ends_with("/?code={code}")
+    joined("Ana").open_tab("/?code={code}").click("Ask to join")
+    stranger = new_applicant(luz, "Mal")
+    wait(5s)
+    expect tab.texts(css(".applicants small")).sorted() == ["Ana@example.com", "Mal@example.com"]
+
+    tab.click("Turn down Mal")
+    tab.click("Let in Ana")
+    tab.type("Little one's name", "Bea")
+    tab.click("Add little one")
+    expect tab.texts(css(".members b")) == ["Ana", "Bea"]
+    expect tab.texts(css(".members small")) == ["Keeps their own list", "You keep their list"]
+    expect stranger.send(Server.family.me()).role == :newcomer
+
+    tab.click("Remove Ana")
+    tab.click(css("dialog button", text: "Remove"))
+    expect tab.texts(css(".members b")) == ["Bea"]
+  })
+}
+
+test "a child who starts a family by mistake can go back and join one" with test_tabs {
+  play(() => {
+    tab = new_mama("Ana").open_tab("/family")
+    tab.click("I started this family by mistake")
+    tab.click("Delete")
+    expect becomes_true(5s, () => tab.is_visible("Ask to join"))
   })
 }

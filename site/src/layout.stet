@@ -1,7 +1,10 @@
 // What the screens share.
 import avatar { Avatar }
 import icons { Icon }
+import router
+import widgets/dialog
 import widgets/menus
+import widgets/toasts
 import ../../src/family { Me }
 import ./sign_in { SignInAgain }
 
@@ -33,10 +36,30 @@ pub view Shell(children: view()) in Layout {
         <Icon name={icons.package_open}/>
         <span>"Room in Mama's Box" <small>{@me.family_name}</small></span>
       </a>
+      if @me.role is :mama | :child { <Navigation me={@me}/> }
       <AccountMenu me={@me}/>
     </header>
     <main class="flow">children()</main>
   </div>
+  <dialog.ConfirmDialog/>
+  <toasts.ToastList/>
+}
+
+view Navigation(me: Me) {
+  <nav>
+    <NavLink href="/" section="" icon={icons.package_open} label="Box"/>
+    if me.role == :mama {
+      <NavLink href="/family" section="family" icon={icons.users} label="Family"/>
+    }
+  </nav>
+}
+
+view NavLink(section: Str, icon: icons.Drawing, label: Str, ...a) {
+  live is_current = (router.segments().first() else "") == section
+
+  <a aria-current={if @is_current { "page" }} ...>
+    <Icon name={icon}/>{label}
+  </a>
 }
 
 view AccountMenu(me: Me) {
