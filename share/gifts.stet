@@ -1,4 +1,6 @@
 // What goes in a box, and how much space it takes.
+import json { Json }
+import ./words { Name, Note }
 
 pub type Liters = Int where 1 <= it <= 500, "Enter a whole number of liters, from 1 to 500."
 
@@ -14,6 +16,18 @@ pub table Kind | label: Str {
   home         | "Home"
   other        | "Other"
 }
+
+// Something that Mama can buy. While it isn't available, wishes for it are kept but passed over.
+pub data Thing {
+  name: Name,
+  kind: Kind = :other,
+  size: Liters,
+  note: Note = "",
+  is_available: Bool = true,
+}
+
+// Mama sets all of a thing, and her children see all of it, so the saved row is sent as it is.
+pub Thing is Json
 
 // One thing for one child. It has its own copy of the names and the size, so that once it's bought
 // it stays as it was, whatever happens to the lists.

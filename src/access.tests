@@ -2,7 +2,7 @@ import server/access_test { Customer }
 import server/scenarios
 import ./account { joined }
 import ./main { play }
-import ./santos { id_of, new_applicant, new_child, new_mama }
+import ./santos { id_of, new_applicant, new_child, new_mama, new_thing }
 import ./children
 import ./family
 
@@ -31,6 +31,7 @@ fn set_up_family(name: Str) -> Customer {
   expect signed_out.post("/_calls/sign_out", "").status() == 204
   (child, leaver) = (new_child(mother, "child-{name}"), new_child(mother, "left-{name}"))
   _ = new_applicant(mother, "asking-{name}")
+  _ = new_thing(mother, "cap for {name}", 3)
   Customer {
     people: [copy mother, copy child],
     refused: [(signed_out, "/_calls/family/me"), (child, only_for_mama)],

@@ -1,9 +1,11 @@
 // The Santos family, who appear in most scenes. Luz is their Mama.
 import calls { ExportCall }
 import server/scenarios { TestClient }
+import ../share/gifts { Liters, Thing }
 import ./account { joined }
 import ./children
 import ./family
+import ./things
 
 pub fn new_mama(name: Str = "Luz", family_name: Str = "Santos family") -> TestClient {
   mama = joined(name)
@@ -22,6 +24,11 @@ pub fn new_child(mama: TestClient, name: Str) -> TestClient {
   child = new_applicant(mama, name)
   mama.send(Server.children.let_in(id_of(child)))
   child
+}
+
+// Returns the thing's id.
+pub fn new_thing(mama: TestClient, name: Str, size: Liters) -> Text {
+  mama.send(Server.things.add(Thing { name, size }))
 }
 
 pub fn id_of(person: TestClient) -> Text { person.send(Server.family.me()).id }

@@ -1,8 +1,10 @@
 // What the server saves, and the rules that every change has to follow. Rows are held in memory,
 // and each change is synced to a log on disk before the reply is sent.
+import calls
 import server/members
 import server/saved_state
 import server/store
+import ../share/gifts { Thing }
 import ../share/words { Name }
 import ./rows { Child, ChildIndexes, Family, FamilyIndexes, Request, RequestIndexes }
 
@@ -14,6 +16,8 @@ pub type State {
   pub children: store.Table<Text, Child, store.InMemory, ChildIndexes> = store.Table(),
   // By Mama.
   pub families: store.Table<Text, Family, store.InMemory, FamilyIndexes> = store.Table(),
+  // By Mama and id.
+  pub things: store.Table<(Text, Text), Thing> = store.Table(),
 }
 
 pub State is store.Tables
@@ -30,6 +34,15 @@ pub fn State.children_of(self, mama_id: Str) -> List<(Text, Child)> {
     .sorted_by(((_, child)) => child.joined_at)
 }
 
+// A family's things and their ids.
+pub fn State.things_of(self, mama_id: Str) -> List<(Text, Thing)> {
+  @things.all().under(mama_id).map(row => (row.key().1, row.value()))
+}
+
+pub fn State.thing(self, mama_id: Str, id: Str) -> Thing {
+  @things.get((mama_id, id)) else fail calls.not_found("That's no longer one of Mama's things.")
+}
+
 pub const database = saved_state.Database<State>.new()
 
 // Users sign in with an email address that they've shown is theirs. Their session is in a cookie.
@@ -44,12 +57,13 @@ pub State is saved_state.Stored {
   // This runs after every change, and if a rule is broken, nothing is saved. `proved require` also
   // has the prover show that no mutation can break it.
   fn rules(before: State, after: State, edit tx: saved_state.Tx) {
-    State { names, requests, children, families } = after
+    State { names, requests, children, families, things } = after
 
     only_own_name = names.all_changes(before.names, (id, _, _) => id == tx.user_id)
     tx.guard_rule("nobody sets someone else's name", only_own_name)
 
     only_mama = families.all_changes(before.families, (id, _, _) => id == tx.user_id)
+      and things.all_changes(before.things, (key, _, _) => key.0 == tx.user_id)
     kept_only_mama = tx.keeps_rule("only Mama changes what's hers", only_mama)
     proved require kept_only_mama
 

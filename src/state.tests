@@ -31,7 +31,11 @@ test "nobody sets someone else's name" {
   expect verdict("luz", db => db.names.put("ana", "Ana")) == "nobody sets someone else's name"
 }
 
-test "only Mama changes her family" {
+test "only Mama changes her family and her things" {
+  cap = Thing { name: "Cap", size: 3 }
+  expect verdict("luz", db => db.things.put(("luz", "cap"), cap)) == "allowed"
+  expect verdict("ana", db => db.things.put(("luz", "cap"), cap)) == "only Mama changes what's hers"
+
   renamed = Family { name: "Reyes", code: "ABCD2345" }
   expect verdict("luz", db => db.families.put("luz", renamed)) == "allowed"
   expect verdict("ana", db => db.families.put("luz", renamed)) == "only Mama changes what's hers"
