@@ -1,8 +1,16 @@
 // What goes in a box, and how much space it takes.
 import json { Json }
+import time
 import ./words { Name, Note }
 
 pub type Liters = Int where 1 <= it <= 500, "Enter a whole number of liters, from 1 to 500."
+
+pub type Room = Int where 0 <= it <= 500, "Enter a whole number of liters, from 0 to 500."
+
+// A family's first box is the size that couriers call large.
+pub data BoxSettings { space: Liters = 125, surprise_room: Room = 15, closes_on: time.Date? = none }
+
+pub fn BoxSettings.room_for_wishes(self) -> Int { @space - @surprise_room }
 
 pub table Kind | label: Str {
   sweets       | "Sweets"
@@ -40,6 +48,11 @@ pub data Gift {
   size: Liters,
   note: Text = "",
   is_bought: Bool = false,
+}
+
+// Whether this is what that child's wish for that thing became.
+pub fn Gift.answers(self, child_id: Str, thing_id: Str) -> Bool {
+  @child_id == child_id and @thing_id == thing_id
 }
 
 pub fn total_size(gifts: [Gift]) -> Int { gifts.sum(gift => gift.size) }

@@ -33,8 +33,40 @@ pub fn as_mama(db: State, user: User) -> Mama {
   Mama { id: user.id }
 }
 
-pub fn her_child(db: State, mama: Mama, id: Str) -> Child {
-  if db.children.get(id) is some(child) and child.mama_id == mama.id { return child }
+// A caller who is in a family, as its Mama or as a child whom she has let in.
+pub check Relative { id: Text, pub readonly mama_id: Text }
+
+pub fn as_relative(db: State, user: User) -> Relative {
+  (role, mama_id) = role_and_mama(db, user)
+  match role {
+    :mama | :child => Relative { id: user.id, mama_id }
+    :waiting => fail calls.forbidden("Mama hasn't let you in yet.")
+    :newcomer => fail calls.forbidden("You aren't in a family yet.")
+  }
+}
+
+// The page is sent this answer too, so it offers only what the server would allow.
+pub fn keeps_list(relative: Relative, child_id: Str, child: Child) -> Bool {
+  child.keeper(child_id) == relative.id
+}
+
+pub fn list_to_edit(db: State, user: User, child_id: Str) -> Child {
+  claim if succeeds {
+    if result.is_little { result.mama_id == user.id } else { child_id == user.id }
+  }
+
+  relative = as_relative(db, user)
+  child = child_in(db, relative.mama_id, child_id)
+  if keeps_list(relative, child_id, child) { return child }
+  fail calls.forbidden(
+    "Only {if child.is_little { "Mama" } else { child.name }} can change that list."
+  )
+}
+
+pub fn her_child(db: State, mama: Mama, id: Str) -> Child { child_in(db, mama.id, id) }
+
+fn child_in(db: State, mama_id: Str, id: Str) -> Child {
+  if db.children.get(id) is some(child) and child.mama_id == mama_id { return child }
   fail calls.not_found("That child isn't in your family.")
 }
 

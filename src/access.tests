@@ -5,6 +5,7 @@ import ./main { play }
 import ./santos { id_of, new_applicant, new_child, new_mama, new_thing }
 import ./children
 import ./family
+import ./wishes
 
 // This fails if one family can see or change what's another's. It finds each export by itself.
 test "each route keeps families apart" with scenarios {
@@ -20,7 +21,7 @@ test "each route keeps families apart" with scenarios {
 // What a child may use is listed after `except`, so an export that's added later is refused too.
 const only_for_mama = """
   /_calls/* except /_calls/account/* /_calls/reset/* /_calls/session /_calls/sign_out
-  /_calls/family/me /_calls/family/stop_asking
+  /_calls/family/me /_calls/family/stop_asking /_calls/boxes/current /_calls/wishes/*
   """
 
 // This is called for each of two families, on one server.
@@ -31,7 +32,8 @@ fn set_up_family(name: Str) -> Customer {
   expect signed_out.post("/_calls/sign_out", "").status() == 204
   (child, leaver) = (new_child(mother, "child-{name}"), new_child(mother, "left-{name}"))
   _ = new_applicant(mother, "asking-{name}")
-  _ = new_thing(mother, "cap for {name}", 3)
+  (cap, _) = (new_thing(mother, "cap for {name}", 3), new_thing(mother, "ball for {name}", 8))
+  for wisher in [copy child, copy leaver] { wisher.send(Server.wishes.add(id_of(wisher), cap)) }
   Customer {
     people: [copy mother, copy child],
     refused: [(signed_out, "/_calls/family/me"), (child, only_for_mama)],

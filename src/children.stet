@@ -4,6 +4,7 @@ import server/backend { Tx, User }
 import ../share/limits { max_children }
 import ../share/words { Name }
 import ./access
+import ./boxes
 import ./rows { Child }
 import ./state { State }
 
@@ -56,6 +57,8 @@ fn add_child(edit db: State, id: Str, take child: Child) {
 
 export mutation remove(user: User, edit db: State, id: Text) {
   mama = access.as_mama(db, user)
+  if not db.children.has(id) { return }  // She may have done it already, on another device.
   _ = access.her_child(db, mama, id)
   db.children.remove(id)
+  boxes.refill(edit db, mama.id)
 }

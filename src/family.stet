@@ -4,7 +4,7 @@ import server/backend { After, Tx, User }
 import ../share/words { Name }
 import ./access { Role }
 import ./family_code
-import ./rows { Family, Request }
+import ./rows { Family, OpenBox, Request }
 import ./state { State }
 
 pub data Me { id: Text, name: Text, role: Role, family_name: Text }
@@ -25,6 +25,7 @@ NewFamily is backend.Change {
   fn save(self, user: User, edit db: State, edit _tx: Tx) {
     check_has_no_family(db, user)
     db.families.put(user.id, Family { name: @name, code: @code })
+    db.boxes.insert(user.id, OpenBox {})
   }
 }
 
@@ -48,6 +49,7 @@ export mutation delete(user: User, edit db: State) {
 
   for id in db.requests.all_with_key(it => it.mama, mama.id).keys() { db.requests.remove(id) }
   for key in db.things.all().under(mama.id).keys() { db.things.remove(key) }
+  db.boxes.remove(mama.id)
   db.families.remove(mama.id)
 }
 

@@ -3,11 +3,13 @@ import server/backend
 import server/http
 import ./account
 import ./account_mail
+import ./boxes
 import ./children
 import ./family
 import ./reset
 import ./state { database }
 import ./things
+import ./wishes
 
 pub fn config() -> http.Config {
   http.Config {
@@ -18,10 +20,12 @@ pub fn config() -> http.Config {
 // A file's add_routes serves its queries and mutations.
 pub fn add(edit router: backend.Router) {
   account.add_routes(edit router)
+  boxes.add_routes(edit router)
   children.add_routes(edit router)
   family.add_routes(edit router)
   reset.add_routes(edit router)
   things.add_routes(edit router)
+  wishes.add_routes(edit router)
   backend.add_sign_out(edit router, database)
   router.background(() => account_mail.send_codes(database))
   router.background(() => account_mail.send_links(database))

@@ -1,6 +1,7 @@
 // The rows that the server saves. state.stet puts them in tables.
 import server/store
-import ../share/words { Name }
+import ../share/gifts { BoxSettings, Gift }
+import ../share/words { Name, Note }
 
 // Children ask to join by giving `code`.
 pub data Family { name: Name, code: Text }
@@ -20,11 +21,44 @@ pub RequestIndexes is store.Indexes<Text, Request> {
   fn add_keys(edit self, _id: Text, request: Request) { @mama.add(request.mama_id) }
 }
 
-// A little one has no account, so Mama keeps their list.
-pub data Child { mama_id: Text, name: Name, is_little: Bool, joined_at: Moment }
+pub type BoxNumber = Int where it >= 1
+
+// `first_box` is the box that was open when the wish was made.
+pub data Wish { thing_id: Text, note: Note = "", first_box: BoxNumber }
+
+pub data Child {
+  mama_id: Text,
+  name: Name,
+  is_little: Bool,
+  joined_at: Moment,
+  wishes: List<Wish> = [],
+}
+
+// Who keeps the list of the child with this id. A little one has no account, so Mama keeps theirs.
+pub fn Child.keeper(self, id: Str) -> Text {
+  if @is_little { @mama_id } else { id }
+}
+
+pub fn Child.rank_of(self, thing_id: Str) -> Size? {
+  @wishes.find_where(wish => wish.thing_id == thing_id)
+}
 
 pub data ChildIndexes { mama: store.Index<Text> }
 
 pub ChildIndexes is store.Indexes<Text, Child> {
   fn add_keys(edit self, _id: Text, child: Child) { @mama.add(child.mama_id) }
+}
+
+// What was chosen is saved, and isn't worked out at each read, so that the shopping list holds
+// still while Mama ticks it off.
+pub data OpenBox {
+  number: BoxNumber = 1,
+  settings: BoxSettings = BoxSettings {},
+  gifts: List<Gift> = [],
+}
+
+pub fn OpenBox.bought(self) -> List<Gift> { @gifts.filter(gift => gift.is_bought) }
+
+pub fn OpenBox.has_bought(self, child_id: Str, thing_id: Str) -> Bool {
+  @gifts.any(gift => gift.is_bought and gift.answers(child_id, thing_id))
 }

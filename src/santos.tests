@@ -1,11 +1,57 @@
 // The Santos family, who appear in most scenes. Luz is their Mama.
-import calls { ExportCall }
+import calls { Edit, ExportCall }
 import server/scenarios { TestClient }
-import ../share/gifts { Liters, Thing }
+import ../share/gifts { BoxSettings, Liters, Room, Thing }
 import ./account { joined }
+import ./boxes
 import ./children
 import ./family
-import ./things
+import ./things { ListedThing }
+import ./wishes
+
+pub data Santos { luz: TestClient, ana: TestClient, jun: TestClient, ana_id: Text, jun_id: Text }
+
+// Their box holds 33 L, and 5 L of that is for surprises. In the other 28 L go Ana's shoes, Jun's
+// cap, his ball and her jeans. That leaves 2 L, which is too little for her bag or his robot.
+pub fn Santos.new() -> Santos {
+  luz = new_mama()
+  (ana, jun) = (new_child(luz, "Ana"), new_child(luz, "Jun"))
+  home = Santos { luz, ana, jun, ana_id: id_of(ana), jun_id: id_of(jun) }
+  _ = luz.send(home.resizing(33, 5))
+  for (name, size) in [("Shoes", 10), ("Jeans", 5), ("Bag", 12)] {
+    ana.send(Server.wishes.add(home.ana_id, new_thing(luz, name, size)))
+  }
+
+  for (name, size) in [("Cap", 3), ("Ball", 8), ("Robot", 6)] {
+    jun.send(Server.wishes.add(home.jun_id, new_thing(luz, name, size)))
+  }
+
+  home
+}
+
+// What's in their box, in the order that it was chosen.
+pub fn Santos.contents(self) -> Text {
+  chosen = @luz.send(Server.boxes.current()).gifts
+  chosen.map(it => "{it.child_name}: {it.name}{if it.is_bought { " ✓" } else { "" }}").join(", ")
+}
+
+pub fn Santos.listed(self, name: Str) -> ListedThing {
+  @luz.send(Server.things.list()).first_where(it => it.thing.name == name) else panic("not listed")
+}
+
+pub fn Santos.thing(self, name: Str) -> Text { @listed(name).id }
+
+pub fn Santos.edit_thing(self, name: Str, change: fn(edit Thing)) {
+  ListedThing { id, thing } = @listed(name)
+  var changed = copy thing
+  change(edit changed)
+  _ = @luz.send(Server.things.update(id, Edit.of(thing, changed)))
+}
+
+pub fn Santos.resizing(self, space: Liters, surprise_room: Room) -> ExportCall<BoxSettings> {
+  seen = @luz.send(Server.boxes.current()).settings
+  Server.boxes.change_settings(Edit.of(seen, BoxSettings { space, surprise_room }))
+}
 
 pub fn new_mama(name: Str = "Luz", family_name: Str = "Santos family") -> TestClient {
   mama = joined(name)

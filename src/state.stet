@@ -6,7 +6,7 @@ import server/saved_state
 import server/store
 import ../share/gifts { Thing }
 import ../share/words { Name }
-import ./rows { Child, ChildIndexes, Family, FamilyIndexes, Request, RequestIndexes }
+import ./rows { Child, ChildIndexes, Family, FamilyIndexes, OpenBox, Request, RequestIndexes }
 
 // A family has no id of its own. It goes by the id of Mama's account.
 pub type State {
@@ -16,6 +16,7 @@ pub type State {
   pub children: store.Table<Text, Child, store.InMemory, ChildIndexes> = store.Table(),
   // By Mama.
   pub families: store.Table<Text, Family, store.InMemory, FamilyIndexes> = store.Table(),
+  pub boxes: store.Table<Text, OpenBox> = store.Table(),
   // By Mama and id.
   pub things: store.Table<(Text, Text), Thing> = store.Table(),
 }
@@ -24,6 +25,10 @@ pub State is store.Tables
 
 pub fn State.family(self, mama_id: Str) -> Family {
   @families.get(mama_id) else panic("a family isn't deleted while anyone is in it")
+}
+
+pub fn State.open_box(self, mama_id: Str) -> OpenBox {
+  @boxes.get(mama_id) else panic("a family always has an open box")
 }
 
 // A family's children and their ids, in the order that they joined.
@@ -57,7 +62,7 @@ pub State is saved_state.Stored {
   // This runs after every change, and if a rule is broken, nothing is saved. `proved require` also
   // has the prover show that no mutation can break it.
   fn rules(before: State, after: State, edit tx: saved_state.Tx) {
-    State { names, requests, children, families, things } = after
+    State { names, requests, children, families, boxes: _, things } = after
 
     only_own_name = names.all_changes(before.names, (id, _, _) => id == tx.user_id)
     tx.guard_rule("nobody sets someone else's name", only_own_name)

@@ -5,6 +5,7 @@ import server/backend { Tx, User }
 import ../share/gifts { Thing }
 import ../share/limits { max_things }
 import ./access { Mama }
+import ./boxes
 import ./state { State }
 import ./usual_things { pasalubong }
 
@@ -42,6 +43,7 @@ export mutation update(user: User, edit db: State, id: Text, change: Edit<Thing>
   mama = access.as_mama(db, user)
   thing = change.over(db.thing(mama.id, id))
   save(edit db, mama, id, thing)
+  boxes.refill(edit db, mama.id)
   thing
 }
 
@@ -50,6 +52,11 @@ export mutation delete(user: User, edit db: State, seen: Seen<ListedThing>) {
   mama = access.as_mama(db, user)
   id = seen.value.id
   seen.check_unchanged(ListedThing { id, thing: db.thing(mama.id, id) })
+  for (_, child) in db.children_of(mama.id) {
+    if child.rank_of(id) is none { continue }
+    fail calls.invalid("{child.name} is wishing for that. Switch off “I can get this now” instead.")
+  }
+
   db.things.remove((mama.id, id))
 }
 

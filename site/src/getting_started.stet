@@ -13,6 +13,7 @@ pub view GettingStarted(name: Str, code: Str) {
       <Icon name={icons.house} class="emblem"/>
       <h2>"I'm at home"</h2>
       <p class="muted">"Enter the code that Mama sent you, and she'll let you in."</p>
+      // allow(unchecked-edit): The code comes from Mama's link, and replaces nothing.
       <Field label="Family code" name="code" value={code} autocomplete="off" required/>
       <button class="primary">"Ask to join"</button>
     </form>

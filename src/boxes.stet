@@ -1,0 +1,80 @@
+// The box that's being filled.
+import calls { Edit }
+import server/backend { User }
+import ../share/gifts { BoxSettings, Gift, Thing, total_size }
+import ./access
+import ./packing
+import ./rows { OpenBox }
+import ./state { State }
+import ./wishes { WishList }
+
+// `gifts` is in the order that they were chosen, and `lists` in the order that the children joined.
+pub data CurrentBox { number: Int, settings: BoxSettings, gifts: List<Gift>, lists: List<WishList> }
+
+export query current(user: User, db: State) -> CurrentBox {
+  relative = access.as_relative(db, user)
+  OpenBox { number, settings, gifts } = db.open_box(relative.mama_id)
+  CurrentBox { number, settings, gifts, lists: wishes.all_lists(db, relative) }
+}
+
+export mutation change_settings(
+  user: User,
+  edit db: State,
+  change: Edit<BoxSettings>,
+) -> BoxSettings {
+  mama = access.as_mama(db, user)
+  var box = db.open_box(mama.id)
+  box.settings = change.over(box.settings)
+  db.boxes.put(mama.id, box)
+  refill(edit db, mama.id)
+  box.settings
+}
+
+// Shares the box out again around what's been bought. Call this after any change to the lists, the
+// things or the room.
+pub fn refill(edit db: State, mama_id: Str) {
+  var box = db.open_box(mama_id)
+  bought = box.bought()
+  room = box.settings.room_for_wishes()
+  if room < 0 {
+    fail calls.invalid("The room for surprises can't be bigger than the box.")
+  }
+
+  if room < total_size(bought) {
+    fail calls.invalid(
+      "That leaves {room} L for wishes, and you've already bought {total_size(bought)} L."
+    )
+  }
+
+  box.gifts = packing.fill(room, bought, open_wishes(db, mama_id, box))
+  db.boxes.put(mama_id, box)
+}
+
+// The wishes that could still be bought. Each box starts one child further along, so that the same
+// child doesn't win every tie.
+fn open_wishes(db: State, mama_id: Str, box: OpenBox) -> List<Gift> {
+  claim if succeeds {
+    every gift in result { not gift.is_bought }
+  }
+
+  children = db.children_of(mama_id)
+  var found = List<Gift>()
+  for turn in 0..children.size {
+    (child_id, child) = children[(box.number - 1 + turn) % children.size]
+    for wish in child.wishes {
+      Thing { name, kind, size, is_available, .. } = db.thing(mama_id, wish.thing_id)
+      if not is_available or box.has_bought(child_id, wish.thing_id) { continue }
+      found.push(Gift {
+        child_id,
+        child_name: child.name,
+        thing_id: wish.thing_id,
+        name,
+        kind,
+        size,
+        note: wish.note,
+      })
+    }
+  }
+
+  found
+}
