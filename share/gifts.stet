@@ -43,7 +43,7 @@ pub data Gift {
   child_id: Text,
   child_name: Text,
   thing_id: Text,
-  name: Text,
+  name: Name,
   kind: Kind,
   size: Liters,
   note: Text = "",

@@ -1,3 +1,4 @@
+import calls { Edit }
 import server/access_test { Customer }
 import server/scenarios
 import ./account { joined }
@@ -32,8 +33,12 @@ fn set_up_family(name: Str) -> Customer {
   expect signed_out.post("/_calls/sign_out", "").status() == 204
   (child, leaver) = (new_child(mother, "child-{name}"), new_child(mother, "left-{name}"))
   _ = new_applicant(mother, "asking-{name}")
-  (cap, _) = (new_thing(mother, "cap for {name}", 3), new_thing(mother, "ball for {name}", 8))
+  (cap, ball) = (new_thing(mother, "cap for {name}", 3), new_thing(mother, "ball for {name}", 8))
   for wisher in [copy child, copy leaver] { wisher.send(Server.wishes.add(id_of(wisher), cap)) }
+  child.send(Server.wishes.add(id_of(child), ball))
+  child.send(Server.wishes.move(id_of(child), ball, cap))
+  _ = child.send(Server.wishes.set_note(id_of(child), ball, Edit.of("", "red for {name}")))
+  _ = new_thing(mother, "kite for {name}", 2)
   Customer {
     people: [copy mother, copy child],
     refused: [(signed_out, "/_calls/family/me"), (child, only_for_mama)],

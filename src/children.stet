@@ -58,7 +58,11 @@ fn add_child(edit db: State, id: Str, take child: Child) {
 export mutation remove(user: User, edit db: State, id: Text) {
   mama = access.as_mama(db, user)
   if not db.children.has(id) { return }  // She may have done it already, on another device.
-  _ = access.her_child(db, mama, id)
+  name = access.her_child(db, mama, id).name
+  if db.open_box(mama.id).bought().any(gift => gift.child_id == id) {
+    fail calls.invalid("You've bought something for {name}. Untick it or close the box first.")
+  }
+
   db.children.remove(id)
   boxes.refill(edit db, mama.id)
 }

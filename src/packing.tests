@@ -1,4 +1,7 @@
-fn wish(child: Str, name: Str, size: gifts.Liters) -> Gift {
+import ../share/gifts { Liters }
+import ../share/words { Name }
+
+fn wish(child: Str, name: Name, size: Liters) -> Gift {
   Gift { child_id: child, child_name: child, thing_id: name, name, kind: :other, size }
 }
 

@@ -7,6 +7,7 @@ import ./boxes
 import ./children
 import ./family
 import ./reset
+import ./shopping
 import ./state { database }
 import ./things
 import ./wishes
@@ -24,6 +25,7 @@ pub fn add(edit router: backend.Router) {
   children.add_routes(edit router)
   family.add_routes(edit router)
   reset.add_routes(edit router)
+  shopping.add_routes(edit router)
   things.add_routes(edit router)
   wishes.add_routes(edit router)
   backend.add_sign_out(edit router, database)

@@ -1,11 +1,12 @@
 // The Santos family, who appear in most scenes. Luz is their Mama.
-import calls { Edit, ExportCall }
+import calls { Edit, ExportCall, Seen }
 import server/scenarios { TestClient }
 import ../share/gifts { BoxSettings, Liters, Room, Thing }
 import ./account { joined }
 import ./boxes
 import ./children
 import ./family
+import ./shopping
 import ./things { ListedThing }
 import ./wishes
 
@@ -52,6 +53,14 @@ pub fn Santos.resizing(self, space: Liters, surprise_room: Room) -> ExportCall<B
   seen = @luz.send(Server.boxes.current()).settings
   Server.boxes.change_settings(Edit.of(seen, BoxSettings { space, surprise_room }))
 }
+
+pub fn Santos.ticking(self, name: Str, is_bought: Bool) -> ExportCall<()> {
+  box = @luz.send(Server.boxes.current())
+  gift = box.gifts.first_where(it => it.name == name) else panic("not in the box")
+  Server.shopping.set_bought(box.number, Seen.of(gift), is_bought)
+}
+
+pub fn Santos.buy(self, name: Str) { @luz.send(@ticking(name, true)) }
 
 pub fn new_mama(name: Str = "Luz", family_name: Str = "Santos family") -> TestClient {
   mama = joined(name)

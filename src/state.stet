@@ -62,7 +62,7 @@ pub State is saved_state.Stored {
   // This runs after every change, and if a rule is broken, nothing is saved. `proved require` also
   // has the prover show that no mutation can break it.
   fn rules(before: State, after: State, edit tx: saved_state.Tx) {
-    State { names, requests, children, families, boxes: _, things } = after
+    State { names, requests, children, families, boxes, things } = after
 
     only_own_name = names.all_changes(before.names, (id, _, _) => id == tx.user_id)
     tx.guard_rule("nobody sets someone else's name", only_own_name)
@@ -89,5 +89,45 @@ pub State is saved_state.Stored {
     kept_joining =
       tx.keeps_rule("only Mama lets in a child who has asked, or removes one", joins_by_consent)
     proved require kept_joining
+
+    only_own_list = children.all_changes(before.children, (id, was, now) => {
+      child = now else return true
+      child.wishes == (was?.wishes else [])
+        or tx.user_id == if child.is_little { child.mama_id } else { id }
+    })
+
+    kept_lists = tx.keeps_rule("children edit only their own lists", only_own_list)
+    proved require kept_lists
+
+    // A child's wishes change what's chosen, and nothing else about the box.
+    only_chooses = boxes.all_changes(before.boxes, (mama_id, was, now) => {
+      mama_id == tx.user_id
+        or (children.get(tx.user_id)?.mama_id == mama_id
+          and was?.number == now?.number
+          and was?.settings == now?.settings)
+    })
+
+    kept_settings = tx.keeps_rule("only Mama sets up the box", only_chooses)
+    proved require kept_settings
+
+    // Mama reorders the little ones' lists, so even she can't change both a list and the purchases.
+    lists_are_unchanged = children.all_changes(before.children, (_, _, _) => false)
+    bought_stays = boxes.all_changes(before.boxes, (mama_id, was, now) => {
+      was?.bought() == now?.bought() or (mama_id == tx.user_id and lists_are_unchanged)
+    })
+
+    kept_bought = tx.keeps_rule("something bought stays in until Mama unticks it", bought_stays)
+    proved require kept_bought
+  }
+
+  // These are about all the rows, so a release also tests them on the data that it starts with.
+  fn invariants(before: State, after: State, edit checks: saved_state.Checks) {
+    never_overflows = after.boxes.all_new_values(
+      before.boxes,
+      box => box.gifts.sum(gift => gift.size) + box.settings.surprise_room <= box.settings.space,
+      fits => fits,
+    )
+    kept_space = checks.keeps_rule("a box never holds more than its space", never_overflows)
+    proved require kept_space
   }
 }

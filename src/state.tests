@@ -1,15 +1,31 @@
 // These tests break each rule in `State.rules` on purpose. The mutations never do, so nothing else
 // would notice if a rule were weakened or removed.
+import ../share/gifts { Gift }
+import ./rows { Wish }
 
-// Luz is the Mama of Ana, Jun and little Bea. Cy has asked to join them.
+// Luz is the Mama of Ana, Jun and little Bea. Cy has asked to join them. Their box has 110 L for
+// wishes, and she has bought Ana's shoes.
 fn sample_state() -> State {
   var db = State {}
   db.families.put("luz", Family { name: "Santos", code: "ABCD2345" })
   for id in ["ana", "jun"] { db.children.put(id, child_of("luz")) }
   db.children.put("bea", Child { ..child_of("luz"), is_little: true })
   db.requests.put("cy", request_to_luz())
+  set_wishes(edit db, "ana", ["shoes", "jeans", "bag"])
+  db.boxes.put("luz", OpenBox { gifts: [Gift { ..for_ana("shoes", 10), is_bought: true }] })
   db
 }
+
+fn for_ana(thing_id: Str, size: Int) -> Gift {
+  Gift { child_id: "ana", child_name: "Ana", thing_id, name: thing_id, kind: :other, size }
+}
+
+fn set_wishes(edit db: State, child_id: Str, thing_ids: [Str]) {
+  wishes = thing_ids.map(thing_id => Wish { thing_id, first_box: 1 })
+  _ = db.children.update(child_id, child => { child.wishes = wishes })
+}
+
+fn edit_box(edit db: State, change: fn(edit OpenBox)) { _ = db.boxes.update("luz", change) }
 
 fn child_of(mama_id: Str) -> Child {
   Child { mama_id, name: "Someone", is_little: false, joined_at: Moment.epoch() }
@@ -58,4 +74,41 @@ test "only Mama lets in a child who has asked, or removes one" {
   expect verdict("luz", db => {
     _ = db.children.update("ana", it => { it.is_little = true })
   }) == rule
+}
+
+test "children edit only their own lists" {
+  rule = "children edit only their own lists"
+  expect verdict("ana", db => set_wishes(edit db, "ana", ["bag"])) == "allowed"
+  expect verdict(each("jun", "luz"), db => set_wishes(edit db, "ana", ["jeans", "bag"])) == rule
+  expect verdict("luz", db => set_wishes(edit db, "bea", ["bag"])) == "allowed"
+  expect verdict("ana", db => set_wishes(edit db, "bea", ["bag"])) == rule
+}
+
+fn box_verdict(user_id: Str, change: fn(edit OpenBox)) -> Text {
+  verdict(user_id, db => edit_box(edit db, change))
+}
+
+test "only Mama sets up the box" {
+  rule = "only Mama sets up the box"
+  expect box_verdict("luz", box => { box.settings.surprise_room = 0 }) == "allowed"
+  expect box_verdict("ana", box => { box.settings.surprise_room = 0 }) == rule
+  expect box_verdict("cy", box => box.gifts.push(for_ana("bag", 1))) == rule
+}
+
+test "something bought stays in until Mama unticks it" {
+  rule = "something bought stays in until Mama unticks it"
+  expect box_verdict("luz", box => { box.gifts[0].is_bought = false }) == "allowed"
+  expect box_verdict("ana", box => { box.gifts[0].is_bought = false }) == rule
+  expect box_verdict("ana", box => box.gifts.clear()) == rule
+  expect verdict("luz", db => {
+    set_wishes(edit db, "bea", ["bag"])
+    edit_box(edit db, box => box.gifts.clear())
+  }) == rule
+}
+
+test "a box never holds more than its space" {
+  rule = "a box never holds more than its space"
+  expect box_verdict("ana", box => box.gifts.push(for_ana("bag", 100))) == "allowed"
+  expect box_verdict("ana", box => box.gifts.push(for_ana("bag", 101))) == rule
+  expect box_verdict("luz", box => { box.settings.space = 24 }) == rule
 }

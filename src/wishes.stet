@@ -35,11 +35,14 @@ pub fn all_lists(db: State, relative: Relative) -> List<WishList> {
   })
 }
 
-fn shown(wish: Wish, thing: Thing, child_id: Str, box: OpenBox) -> ShownWish {
+fn shown(wish: Wish, take thing: Thing, child_id: Str, box: OpenBox) -> ShownWish {
   Wish { thing_id, note, first_box } = wish
-  status: Status = match box.gifts.first_where(gift => gift.answers(child_id, thing_id)) {
-    some(gift) => if gift.is_bought { :bought } else { :in_box }
-    none => if thing.is_available { :no_room } else { :unavailable }
+  var status: Status = if thing.is_available { :no_room } else { :unavailable }
+  if box.gifts.first_where(it => it.answers(child_id, thing_id)) is some(gift) {
+    status = if gift.is_bought { :bought } else { :in_box }
+
+    // Mama may have edited the thing since she bought it.
+    thing = Thing { ..thing, name: gift.name, kind: gift.kind, size: gift.size }
   }
 
   ShownWish { thing_id, thing, note, status, is_carried_over: first_box < box.number }

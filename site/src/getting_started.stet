@@ -9,11 +9,11 @@ pub view GettingStarted(name: Str, code: Str) {
     <p>"Are you waiting for the box, or sending it?"</p>
   </hgroup>
   <div class="pair">
+    // allow(unchecked-edit): The code comes from Mama's link, and replaces nothing.
     <form class="card" on.submit={await Server.family.ask_to_join(form)}>
       <Icon name={icons.house} class="emblem"/>
       <h2>"I'm at home"</h2>
       <p class="muted">"Enter the code that Mama sent you, and she'll let you in."</p>
-      // allow(unchecked-edit): The code comes from Mama's link, and replaces nothing.
       <Field label="Family code" name="code" value={code} autocomplete="off" required/>
       <button class="primary">"Ask to join"</button>
     </form>

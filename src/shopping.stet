@@ -1,0 +1,29 @@
+// Mama ticks off what she has bought.
+import calls { Seen }
+import server/backend { User }
+import ../share/gifts { Gift }
+import ./access
+import ./boxes
+import ./state { State }
+
+// A tick moves nothing else in the box. It's refused if the gift isn't as Mama saw it, since a
+// child may have changed the shoe size while she was in the shop.
+export mutation set_bought(
+  user: User,
+  edit db: State,
+  box_number: Int,
+  seen: Seen<Gift>,
+  is_bought: Bool,
+) {
+  mama = access.as_mama(db, user)
+  var box = db.open_box(mama.id)
+  if box.number != box_number { fail calls.invalid("That box has been closed.") }
+  at = box.gifts.find_where(gift => gift.answers(seen.value.child_id, seen.value.thing_id))
+    else fail calls.invalid("The wishes have changed, and that's no longer in the box.")
+  if box.gifts[at].is_bought == is_bought { return }
+
+  seen.check_unchanged(Gift { ..box.gifts[at], is_bought: seen.value.is_bought })
+  box.gifts[at].is_bought = is_bought
+  db.boxes.put(mama.id, box)
+  if not is_bought { boxes.refill(edit db, mama.id) }
+}

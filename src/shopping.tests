@@ -1,0 +1,85 @@
+import calls { Edit }
+import tasks
+import server/scenarios { kill, start }
+import ./children
+import ./main { play }
+import ./santos { Santos, refusal }
+import ./wishes
+
+with scenarios
+
+test "something bought stays in when its wish is moved to the end, and after a restart" {
+  play(() => {
+    home = Santos()
+    home.buy("Shoes")
+    home.ana.send(Server.wishes.move(home.ana_id, home.thing("Shoes"), none))
+    kill()
+    start([])
+    expect home.contents() == "Ana: Shoes ✓, Jun: Cap, Jun: Ball, Ana: Jeans"
+
+    home.luz.send(home.ticking("Shoes", false))
+    expect home.contents() == "Ana: Jeans, Jun: Cap, Jun: Ball, Ana: Bag"
+  })
+}
+
+test "the shopping list holds still while Mama ticks it off, in any order" {
+  play(() => {
+    home = Santos()
+    for name in ["Jeans", "Ball"] { home.buy(name) }
+    expect home.contents() == "Ana: Shoes, Jun: Cap, Jun: Ball ✓, Ana: Jeans ✓"
+  })
+}
+
+test "nothing but Mama's own untick takes a purchase out of the box" {
+  play(() => {
+    home = Santos()
+    home.buy("Shoes")
+    (shoes, stays) = (home.thing("Shoes"), "Mama has already bought that, so it stays as it is.")
+    expect refusal(home.ana, Server.wishes.remove(home.ana_id, shoes)) == stays
+    expect refusal(home.ana, Server.wishes.set_note(home.ana_id, shoes, Edit.of("", "7"))) == stays
+    expect refusal(home.jun, home.ticking("Shoes", false)) == "Only Mama can do that."
+    expect refusal(home.luz, Server.children.remove(home.ana_id))
+      .starts_with("You've bought something for Ana.")
+    expect refusal(home.luz, home.resizing(14, 5))
+      == "That leaves 9 L for wishes, and you've already bought 10 L."
+    expect refusal(home.luz, home.resizing(15, 5)) == "allowed"
+    home.edit_thing("Shoes", thing => {
+      thing.size = 400
+      thing.is_available = false
+    })
+
+    expect home.contents() == "Ana: Shoes ✓"
+    expect home.ana.send(Server.boxes.current()).lists[0].wishes[0].thing.size == 10
+  })
+}
+
+test "a tick from a screen that's out of date is refused" {
+  play(() => {
+    home = Santos()
+    (shoes, jeans) = (home.ticking("Shoes", true), home.ticking("Jeans", true))
+    _ = home.ana.send(Server.wishes.set_note(home.ana_id, home.thing("Shoes"), Edit.of("", "7")))
+    home.ana.send(Server.wishes.remove(home.ana_id, home.thing("Jeans")))
+    expect refusal(home.luz, shoes).contains("changed since you saw it")
+    expect refusal(home.luz, jeans) == "The wishes have changed, and that's no longer in the box."
+  })
+}
+
+test "if Mama ticks something as both children push it out, it's bought and in, or neither" {
+  play(() => {
+    home = Santos()
+    racing = [
+      (home.luz, home.ticking("Jeans", true)),
+      (home.ana, Server.wishes.remove(home.ana_id, home.thing("Jeans"))),
+      (home.jun, Server.wishes.move(home.jun_id, home.thing("Robot"), home.thing("Cap"))),
+    ]
+    simulate(only: [], () => {
+      replies = tasks.map_index(3, i => racing[i].0.post_call(racing[i].1))
+      expect home.contents()
+        == if replies[0].status() == 200 {
+          "Ana: Jeans ✓, Jun: Robot, Ana: Shoes, Jun: Cap"
+        } else {
+          "Ana: Shoes, Jun: Robot, Jun: Cap, Jun: Ball"
+        }
+    })
+  })
+}
