@@ -7,6 +7,7 @@ import ./santos { id_of, new_applicant, new_child, new_mama, new_thing }
 import ./children
 import ./family
 import ./wishes
+import ./surprises
 
 // This fails if one family can see or change what's another's. It finds each export by itself.
 test "each route keeps families apart" with scenarios {
@@ -38,6 +39,7 @@ fn set_up_family(name: Str) -> Customer {
   child.send(Server.wishes.add(id_of(child), ball))
   child.send(Server.wishes.move(id_of(child), ball, cap))
   _ = child.send(Server.wishes.set_note(id_of(child), ball, Edit.of("", "red for {name}")))
+  mother.send(Server.surprises.add("watch for {name}", 1, ""))
   _ = new_thing(mother, "kite for {name}", 2)
   Customer {
     people: [copy mother, copy child],

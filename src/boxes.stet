@@ -6,6 +6,7 @@ import ./access
 import ./packing
 import ./rows { OpenBox }
 import ./state { State }
+import ./surprises
 import ./wishes { WishList }
 
 // `gifts` is in the order that they were chosen, and `lists` in the order that the children joined.
@@ -25,6 +26,11 @@ export mutation change_settings(
   mama = access.as_mama(db, user)
   var box = db.open_box(mama.id)
   box.settings = change.over(box.settings)
+  taken = surprises.space_taken(surprises.in_open_box(db, mama))
+  if taken > box.settings.surprise_room {
+    fail calls.invalid("Your surprises already take {taken} L.")
+  }
+
   db.boxes.put(mama.id, box)
   refill(edit db, mama.id)
   box.settings

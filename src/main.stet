@@ -10,9 +10,15 @@ import server/compression
 import server/config
 import server/earlier_pages
 import server/http
+import server/private_rows
 import server/saved_state
+import ./access
 import ./routes
+import ./secrecy
 import ./state { database }
+
+// No other code can look inside the saved surprises.
+claim never uses private_rows.read_as except [access.her_surprises, state.State.rules]
 
 fn main() {
   system.private_file_modes()  // so that this machine's other users can't read what it saves

@@ -9,6 +9,7 @@ import ./family
 import ./reset
 import ./shopping
 import ./state { database }
+import ./surprises
 import ./things
 import ./wishes
 
@@ -26,6 +27,7 @@ pub fn add(edit router: backend.Router) {
   family.add_routes(edit router)
   reset.add_routes(edit router)
   shopping.add_routes(edit router)
+  surprises.add_routes(edit router)
   things.add_routes(edit router)
   wishes.add_routes(edit router)
   backend.add_sign_out(edit router, database)

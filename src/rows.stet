@@ -1,6 +1,6 @@
 // The rows that the server saves. state.stet puts them in tables.
 import server/store
-import ../share/gifts { BoxSettings, Gift }
+import ../share/gifts { BoxSettings, Gift, Liters }
 import ../share/words { Name, Note }
 
 // Children ask to join by giving `code`.
@@ -62,3 +62,8 @@ pub fn OpenBox.bought(self) -> List<Gift> { @gifts.filter(gift => gift.is_bought
 pub fn OpenBox.has_bought(self, child_id: Str, thing_id: Str) -> Bool {
   @gifts.any(gift => gift.is_bought and gift.answers(child_id, thing_id))
 }
+
+pub data Surprise { key id: Text, name: Name, size: Liters, note: Note, is_bought: Bool = false }
+
+// The surprises of one box.
+pub data Surprises { planned: List<Surprise> }

@@ -2,11 +2,14 @@
 // and each change is synced to a log on disk before the reply is sent.
 import calls
 import server/members
+import server/private_rows { Private }
 import server/saved_state
 import server/store
 import ../share/gifts { Thing }
 import ../share/words { Name }
-import ./rows { Child, ChildIndexes, Family, FamilyIndexes, OpenBox, Request, RequestIndexes }
+import ./rows {
+  Child, ChildIndexes, Family, FamilyIndexes, OpenBox, Request, RequestIndexes, Surprises,
+}
 
 // A family has no id of its own. It goes by the id of Mama's account.
 pub type State {
@@ -19,6 +22,8 @@ pub type State {
   pub boxes: store.Table<Text, OpenBox> = store.Table(),
   // By Mama and id.
   pub things: store.Table<(Text, Text), Thing> = store.Table(),
+  // By Mama and box number.
+  pub surprises: store.Table<(Text, Int), Private<Surprises>> = store.Table(),
 }
 
 pub State is store.Tables
@@ -62,13 +67,14 @@ pub State is saved_state.Stored {
   // This runs after every change, and if a rule is broken, nothing is saved. `proved require` also
   // has the prover show that no mutation can break it.
   fn rules(before: State, after: State, edit tx: saved_state.Tx) {
-    State { names, requests, children, families, boxes, things } = after
+    State { names, requests, children, families, boxes, things, surprises } = after
 
     only_own_name = names.all_changes(before.names, (id, _, _) => id == tx.user_id)
     tx.guard_rule("nobody sets someone else's name", only_own_name)
 
     only_mama = families.all_changes(before.families, (id, _, _) => id == tx.user_id)
       and things.all_changes(before.things, (key, _, _) => key.0 == tx.user_id)
+      and surprises.all_changes(before.surprises, (key, _, _) => key.0 == tx.user_id)
     kept_only_mama = tx.keeps_rule("only Mama changes what's hers", only_mama)
     proved require kept_only_mama
 
@@ -118,6 +124,17 @@ pub State is saved_state.Stored {
 
     kept_bought = tx.keeps_rule("something bought stays in until Mama unticks it", bought_stays)
     proved require kept_bought
+
+    // Only Mama can change her surprises or their room, so hers are the only ones to look at.
+    surprises_fit = if boxes.get(tx.user_id) is some(box)
+        and surprises.get((tx.user_id, box.number)) is some(stored) {
+      stored.read(private_rows.read_as(tx.user_id)) is some(hers)
+        and hers.planned.sum(surprise => surprise.size) <= box.settings.surprise_room
+    } else {
+      true
+    }
+
+    tx.guard_rule("the surprises fit in the room kept for them", surprises_fit)
   }
 
   // These are about all the rows, so a release also tests them on the data that it starts with.

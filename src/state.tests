@@ -1,10 +1,10 @@
 // These tests break each rule in `State.rules` on purpose. The mutations never do, so nothing else
 // would notice if a rule were weakened or removed.
 import ../share/gifts { Gift }
-import ./rows { Wish }
+import ./rows { Surprise, Wish }
 
 // Luz is the Mama of Ana, Jun and little Bea. Cy has asked to join them. Their box has 110 L for
-// wishes, and she has bought Ana's shoes.
+// wishes, and she has bought Ana's shoes. Its other 15 L has a surprise of 4 L.
 fn sample_state() -> State {
   var db = State {}
   db.families.put("luz", Family { name: "Santos", code: "ABCD2345" })
@@ -13,7 +13,13 @@ fn sample_state() -> State {
   db.requests.put("cy", request_to_luz())
   set_wishes(edit db, "ana", ["shoes", "jeans", "bag"])
   db.boxes.put("luz", OpenBox { gifts: [Gift { ..for_ana("shoes", 10), is_bought: true }] })
+  set_surprise(edit db, 4)
   db
+}
+
+fn set_surprise(edit db: State, size: Int) {
+  watch = Surprise { id: "watch", name: "Watch", size, note: "" }
+  db.surprises.put(("luz", 1), Private("luz", Surprises { planned: [watch] }))
 }
 
 fn for_ana(thing_id: Str, size: Int) -> Gift {
@@ -90,8 +96,8 @@ fn box_verdict(user_id: Str, change: fn(edit OpenBox)) -> Text {
 
 test "only Mama sets up the box" {
   rule = "only Mama sets up the box"
-  expect box_verdict("luz", box => { box.settings.surprise_room = 0 }) == "allowed"
-  expect box_verdict("ana", box => { box.settings.surprise_room = 0 }) == rule
+  expect box_verdict("luz", box => { box.settings.surprise_room = 4 }) == "allowed"
+  expect box_verdict("ana", box => { box.settings.surprise_room = 4 }) == rule
   expect box_verdict("cy", box => box.gifts.push(for_ana("bag", 1))) == rule
 }
 
@@ -111,4 +117,12 @@ test "a box never holds more than its space" {
   expect box_verdict("ana", box => box.gifts.push(for_ana("bag", 100))) == "allowed"
   expect box_verdict("ana", box => box.gifts.push(for_ana("bag", 101))) == rule
   expect box_verdict("luz", box => { box.settings.space = 24 }) == rule
+}
+
+test "only Mama changes the surprises, and they fit in the room kept for them" {
+  rule = "the surprises fit in the room kept for them"
+  expect verdict("luz", db => set_surprise(edit db, 15)) == "allowed"
+  expect verdict("luz", db => set_surprise(edit db, 16)) == rule
+  expect box_verdict("luz", box => { box.settings.surprise_room = 3 }) == rule
+  expect verdict("ana", db => set_surprise(edit db, 1)) == "only Mama changes what's hers"
 }

@@ -1,0 +1,63 @@
+// What Mama puts in the room that she keeps. The children's shares depend on that room alone, and
+// never on what's in it, so they can't work a surprise out from the numbers.
+import calls { Seen }
+import server/backend { Tx, User }
+import server/private_rows { Private }
+import ../share/gifts { Liters }
+import ../share/limits { max_surprises }
+import ../share/words { Name, Note }
+import ./access { Mama }
+import ./rows { Surprise, Surprises }
+import ./state { State }
+
+export query list(user: User, db: State) -> List<Surprise> {
+  in_open_box(db, access.as_mama(db, user))
+}
+
+export mutation add(user: User, edit db: State, edit tx: Tx, name: Name, size: Liters, note: Note) {
+  mama = access.as_mama(db, user)
+  var planned = in_open_box(db, mama)
+  if planned.size >= max_surprises {
+    fail calls.invalid("A box can have up to {max_surprises} surprises.")
+  }
+
+  left = db.open_box(mama.id).settings.surprise_room - space_taken(planned)
+  if size > left {
+    fail calls.invalid("Only {left} L is left for surprises. Keep more room first.")
+  }
+
+  planned.push(Surprise { id: tx.new_id(), name, size, note })
+  save(edit db, mama, planned)
+}
+
+export mutation set_bought(user: User, edit db: State, id: Text, is_bought: Bool) {
+  mama = access.as_mama(db, user)
+  var planned = in_open_box(db, mama)
+  at = position(planned, id)
+  planned[at].is_bought = is_bought
+  save(edit db, mama, planned)
+}
+
+export mutation remove(user: User, edit db: State, seen: Seen<Surprise>) {
+  mama = access.as_mama(db, user)
+  var planned = in_open_box(db, mama)
+  seen.check_unchanged(planned.remove(position(planned, seen.value.id)))
+  save(edit db, mama, planned)
+}
+
+pub fn in_open_box(db: State, mama: Mama) -> List<Surprise> {
+  access.her_surprises(db, mama, db.open_box(mama.id).number)
+}
+
+pub fn space_taken(planned: [Surprise]) -> Int { planned.sum(surprise => surprise.size) }
+
+// Makes these the surprises of the open box.
+pub fn save(edit db: State, mama: Mama, take planned: List<Surprise>) {
+  key = (mama.id, db.open_box(mama.id).number)
+  db.surprises.put(key, Private(mama.id, Surprises { planned }))
+}
+
+fn position(planned: [Surprise], id: Str) -> Size {
+  planned.find_where(it => it.id == id)
+    else fail calls.not_found("That surprise is no longer in this box.")
+}

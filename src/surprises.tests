@@ -1,0 +1,51 @@
+import server/scenarios { anonymous }
+import server/two_worlds
+import ./main { play }
+import ./santos { Santos, new_mama, refusal }
+
+with scenarios
+
+test "the surprises never take more than the room kept for them" {
+  play(() => {
+    home = Santos()
+    luz = home.luz
+    luz.send(Server.surprises.add("Watch", 3, ""))
+    expect refusal(luz, Server.surprises.add("Scarf", 3, ""))
+      == "Only 2 L is left for surprises. Keep more room first."
+    expect refusal(luz, Server.surprises.add("Scarf", 2, "")) == "allowed"
+    expect refusal(luz, home.resizing(33, 4)) == "Your surprises already take 5 L."
+    expect refusal(luz, home.resizing(33, 34))
+      == "The room for surprises can't be bigger than the box."
+  })
+}
+
+test "a child can't list, add, tick or remove a surprise" {
+  play(() => {
+    home = Santos()
+    home.luz.send(Server.surprises.add("Watch", 1, ""))
+    watch = copy home.luz.send(Server.surprises.list())[0]
+    expect refusal(home.ana, Server.surprises.list()) == "Only Mama can do that."
+    for call in [
+      Server.surprises.add("Pony", 5, ""),
+      Server.surprises.set_bought(watch.id, true),
+      Server.surprises.remove(Seen.of(watch)),
+    ] {
+      expect refusal(home.ana, call) == "Only Mama can do that."
+    }
+  })
+}
+
+// This plays a scene twice, with a different surprise, and then has the others make every call. It
+// fails if any of their replies differ.
+test "nothing that a child reads or does tells them what a surprise is" {
+  set_time_limit(5m)
+  two_worlds.run(play, worlds => {
+    home = Santos()
+    _ = worlds.secretly_either(
+      owner: home.luz,
+      outsiders: [home.ana, new_mama("Tess"), anonymous()],
+      () => home.luz.post_call(Server.surprises.add("Watch", 1, "For Ana")),
+      () => home.luz.post_call(Server.surprises.add("Ukulele", 5, "For Jun")),
+    )
+  })
+}
