@@ -39,21 +39,28 @@ export mutation change_settings(
 // Shares the box out again around what's been bought. Call this after any change to the lists, the
 // things or the room.
 pub fn refill(edit db: State, mama_id: Str) {
-  var box = db.open_box(mama_id)
-  bought = box.bought()
+  box = db.open_box(mama_id)
+  bought = total_size(box.bought())
   room = box.settings.room_for_wishes()
   if room < 0 {
     fail calls.invalid("The room for surprises can't be bigger than the box.")
   }
 
-  if room < total_size(bought) {
-    fail calls.invalid(
-      "That leaves {room} L for wishes, and you've already bought {total_size(bought)} L."
-    )
+  if room < bought {
+    fail calls.invalid("That leaves {room} L for wishes, and you've already bought {bought} L.")
   }
 
-  box.gifts = packing.fill(room, bought, open_wishes(db, mama_id, box))
-  db.boxes.put(mama_id, box)
+  db.boxes.put(mama_id, refilled(box, open_wishes(db, mama_id, box)))
+}
+
+fn refilled(box: OpenBox, wanted: [Gift]) -> OpenBox {
+  proved require every gift in wanted { not gift.is_bought }
+  proved require total_size(box.bought()) <= box.settings.room_for_wishes()
+  claim result.number == box.number and result.settings == box.settings
+  claim result.bought() == box.bought()
+  claim total_size(result.gifts) <= box.settings.room_for_wishes()
+
+  OpenBox { ..box, gifts: packing.fill(box.settings.room_for_wishes(), box.bought(), wanted) }
 }
 
 // The wishes that could still be bought. Each box starts one child further along, so that the same

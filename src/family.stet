@@ -47,6 +47,10 @@ export mutation delete(user: User, edit db: State) {
     fail calls.invalid("A family that has children can't be deleted.")
   }
 
+  if db.open_box(mama.id).number > 1 {
+    fail calls.invalid("A family that has sent a box can't be deleted.")
+  }
+
   for id in db.requests.all_with_key(it => it.mama, mama.id).keys() { db.requests.remove(id) }
   for key in db.things.all().under(mama.id).keys() { db.things.remove(key) }
   db.surprises.remove((mama.id, 1))

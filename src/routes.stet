@@ -7,6 +7,7 @@ import ./boxes
 import ./children
 import ./family
 import ./reset
+import ./sending
 import ./shopping
 import ./state { database }
 import ./surprises
@@ -26,6 +27,7 @@ pub fn add(edit router: backend.Router) {
   children.add_routes(edit router)
   family.add_routes(edit router)
   reset.add_routes(edit router)
+  sending.add_routes(edit router)
   shopping.add_routes(edit router)
   surprises.add_routes(edit router)
   things.add_routes(edit router)

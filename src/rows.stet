@@ -63,6 +63,20 @@ pub fn OpenBox.has_bought(self, child_id: Str, thing_id: Str) -> Bool {
   @gifts.any(gift => gift.is_bought and gift.answers(child_id, thing_id))
 }
 
+// The wishes of this child that are left for the next box, in the same order.
+pub fn OpenBox.unmet(self, child_id: Str, wishes: [Wish]) -> List<Wish> {
+  // No wish is lost, unless that very thing was bought for that very child.
+  claim every wish in wishes {
+    result.has(wish) != any gift in @gifts {
+      gift.is_bought and gift.child_id == child_id and gift.thing_id == wish.thing_id
+    }
+  }
+
+  wishes.filter(wish => not @has_bought(child_id, wish.thing_id))
+}
+
+pub data SentBox { closed_at: Moment, settings: BoxSettings, gifts: List<Gift> }
+
 pub data Surprise { key id: Text, name: Name, size: Liters, note: Note, is_bought: Bool = false }
 
 // The surprises of one box.

@@ -6,6 +6,7 @@ import ./account { joined }
 import ./boxes
 import ./children
 import ./family
+import ./sending { Closing }
 import ./shopping
 import ./things { ListedThing }
 import ./wishes
@@ -61,6 +62,14 @@ pub fn Santos.ticking(self, name: Str, is_bought: Bool) -> ExportCall<()> {
 }
 
 pub fn Santos.buy(self, name: Str) { @luz.send(@ticking(name, true)) }
+
+pub fn Santos.closing(self) -> ExportCall<()> {
+  box = @luz.send(Server.boxes.current())
+  Server.sending.close(Seen.of(Closing {
+    number: box.number,
+    bought: box.gifts.filter(it => it.is_bought),
+  }))
+}
 
 pub fn new_mama(name: Str = "Luz", family_name: Str = "Santos family") -> TestClient {
   mama = joined(name)

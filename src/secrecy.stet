@@ -2,9 +2,13 @@
 import server/backend { User }
 import server/private_rows { Private }
 import ./boxes
+import ./children
+import ./family
 import ./rows { Surprises }
+import ./sending
 import ./state { State }
 import ./surprises
+import ./things
 import ./wishes
 
 type Outcome<T, E> = replied(T) | refused(E)
@@ -19,6 +23,7 @@ pub fn children_cannot_tell(
   edit db: State,
   user: User,
   list_id: Text,
+  number: Int,
   box: (Text, Int),
   other: Private<Surprises>,
 ) -> ProofOnly<Bool> fails nothing {
@@ -28,13 +33,23 @@ pub fn children_cannot_tell(
   before = (
     outcome(() => boxes.current(user, db)),
     outcome(() => wishes.choices(user, db, list_id)),
+    outcome(() => sending.past_boxes(user, db)),
+    outcome(() => family.me(user, db)),
+    outcome(() => children.roster(user, db)),
+    outcome(() => things.list(user, db)),
     outcome(() => surprises.list(user, db)),
+    outcome(() => surprises.in_box(user, db, number)),
   )
   db.surprises.put(box, other)
   after = (
     outcome(() => boxes.current(user, db)),
     outcome(() => wishes.choices(user, db, list_id)),
+    outcome(() => sending.past_boxes(user, db)),
+    outcome(() => family.me(user, db)),
+    outcome(() => children.roster(user, db)),
+    outcome(() => things.list(user, db)),
     outcome(() => surprises.list(user, db)),
+    outcome(() => surprises.in_box(user, db, number)),
   )
   proof_only(identical(before, after))
 }

@@ -8,8 +8,9 @@ import server/store
 import ../share/gifts { Thing }
 import ../share/words { Name }
 import ./rows {
-  Child, ChildIndexes, Family, FamilyIndexes, OpenBox, Request, RequestIndexes, Surprises,
+  Child, ChildIndexes, Family, FamilyIndexes, OpenBox, Request, RequestIndexes, SentBox, Surprises,
 }
+import ./rules
 
 // A family has no id of its own. It goes by the id of Mama's account.
 pub type State {
@@ -23,6 +24,7 @@ pub type State {
   // By Mama and id.
   pub things: store.Table<(Text, Text), Thing> = store.Table(),
   // By Mama and box number.
+  pub sent_boxes: store.Table<(Text, Int), SentBox> = store.Table(),
   pub surprises: store.Table<(Text, Int), Private<Surprises>> = store.Table(),
 }
 
@@ -67,63 +69,60 @@ pub State is saved_state.Stored {
   // This runs after every change, and if a rule is broken, nothing is saved. `proved require` also
   // has the prover show that no mutation can break it.
   fn rules(before: State, after: State, edit tx: saved_state.Tx) {
-    State { names, requests, children, families, boxes, things, surprises } = after
+    // A new table won't compile until it's listed here, which is a reminder to give it a rule.
+    State {
+      names,
+      boxes,
+      sent_boxes,
+      surprises,
+      requests: _,
+      children: _,
+      families: _,
+      things: _,
+    } = after
 
     only_own_name = names.all_changes(before.names, (id, _, _) => id == tx.user_id)
     tx.guard_rule("nobody sets someone else's name", only_own_name)
 
-    only_mama = families.all_changes(before.families, (id, _, _) => id == tx.user_id)
-      and things.all_changes(before.things, (key, _, _) => key.0 == tx.user_id)
-      and surprises.all_changes(before.surprises, (key, _, _) => key.0 == tx.user_id)
-    kept_only_mama = tx.keeps_rule("only Mama changes what's hers", only_mama)
+    kept_only_mama = tx.keeps_rule(
+      "only Mama changes what's hers",
+      rules.only_mama_changes_hers(before, after, tx.user_id),
+    )
     proved require kept_only_mama
 
-    asks_for_self = requests.all_changes(before.requests, (id, was, now) => {
-      id == tx.user_id or (now is none and was?.mama_id == tx.user_id)
-    })
-
-    kept_asking = tx.keeps_rule("people ask for themselves, and their Mama answers", asks_for_self)
+    kept_asking = tx.keeps_rule(
+      "people ask for themselves, and their Mama answers",
+      rules.asks_for_self(before, after, tx.user_id),
+    )
     proved require kept_asking
 
-    joins_by_consent = children.all_changes(before.children, (id, was, now) => match (was, now) {
-      (none, some(child)) => child.mama_id == tx.user_id
-        and (child.is_little or before.requests.get(id)?.mama_id == tx.user_id)
-      (some(child), none) => child.mama_id == tx.user_id
-      else => was?.mama_id == now?.mama_id and was?.is_little == now?.is_little
-    })
-
-    kept_joining =
-      tx.keeps_rule("only Mama lets in a child who has asked, or removes one", joins_by_consent)
+    kept_joining = tx.keeps_rule(
+      "only Mama lets in a child who has asked, or removes one",
+      rules.joins_by_consent(before, after, tx.user_id),
+    )
     proved require kept_joining
 
-    only_own_list = children.all_changes(before.children, (id, was, now) => {
-      child = now else return true
-      child.wishes == (was?.wishes else [])
-        or tx.user_id == if child.is_little { child.mama_id } else { id }
-    })
-
-    kept_lists = tx.keeps_rule("children edit only their own lists", only_own_list)
+    kept_lists = tx.keeps_rule(
+      "children edit only their own lists",
+      rules.edits_only_own_list(before, after, tx.user_id),
+    )
     proved require kept_lists
 
-    // A child's wishes change what's chosen, and nothing else about the box.
-    only_chooses = boxes.all_changes(before.boxes, (mama_id, was, now) => {
-      mama_id == tx.user_id
-        or (children.get(tx.user_id)?.mama_id == mama_id
-          and was?.number == now?.number
-          and was?.settings == now?.settings)
-    })
-
-    kept_settings = tx.keeps_rule("only Mama sets up the box", only_chooses)
+    kept_settings =
+      tx.keeps_rule("only Mama sets up the box", rules.only_mama_sets_up(before, after, tx.user_id))
     proved require kept_settings
 
-    // Mama reorders the little ones' lists, so even she can't change both a list and the purchases.
-    lists_are_unchanged = children.all_changes(before.children, (_, _, _) => false)
-    bought_stays = boxes.all_changes(before.boxes, (mama_id, was, now) => {
-      was?.bought() == now?.bought() or (mama_id == tx.user_id and lists_are_unchanged)
-    })
-
-    kept_bought = tx.keeps_rule("something bought stays in until Mama unticks it", bought_stays)
+    kept_bought = tx.keeps_rule(
+      "something bought stays in until Mama unticks it",
+      rules.bought_stays_in(before, after, tx.user_id),
+    )
     proved require kept_bought
+
+    kept_history = tx.keeps_rule(
+      "a closed box never changes",
+      sent_boxes.all_old_rows(before.sent_boxes, _ => false),
+    )
+    proved require kept_history
 
     // Only Mama can change her surprises or their room, so hers are the only ones to look at.
     surprises_fit = if boxes.get(tx.user_id) is some(box)

@@ -1,10 +1,11 @@
 // These tests break each rule in `State.rules` on purpose. The mutations never do, so nothing else
 // would notice if a rule were weakened or removed.
-import ../share/gifts { Gift }
+import ../share/gifts { BoxSettings, Gift }
 import ./rows { Surprise, Wish }
 
 // Luz is the Mama of Ana, Jun and little Bea. Cy has asked to join them. Their box has 110 L for
-// wishes, and she has bought Ana's shoes. Its other 15 L has a surprise of 4 L.
+// wishes, and she has bought Ana's shoes. Its other 15 L has a surprise of 4 L. Tess has sent a
+// box.
 fn sample_state() -> State {
   var db = State {}
   db.families.put("luz", Family { name: "Santos", code: "ABCD2345" })
@@ -14,6 +15,7 @@ fn sample_state() -> State {
   set_wishes(edit db, "ana", ["shoes", "jeans", "bag"])
   db.boxes.put("luz", OpenBox { gifts: [Gift { ..for_ana("shoes", 10), is_bought: true }] })
   set_surprise(edit db, 4)
+  db.sent_boxes.put(("tess", 1), sent_with([]))
   db
 }
 
@@ -125,4 +127,28 @@ test "only Mama changes the surprises, and they fit in the room kept for them" {
   expect verdict("luz", db => set_surprise(edit db, 16)) == rule
   expect box_verdict("luz", box => { box.settings.surprise_room = 3 }) == rule
   expect verdict("ana", db => set_surprise(edit db, 1)) == "only Mama changes what's hers"
+}
+
+fn sent_with(take gifts: List<Gift>) -> SentBox {
+  SentBox { closed_at: Moment.epoch(), settings: BoxSettings {}, gifts }
+}
+
+fn closing_verdict(sent: [Gift], left_for_ana: [Str]) -> Text {
+  verdict("luz", db => {
+    db.sent_boxes.put(("luz", 1), sent_with(sent))
+    db.boxes.put("luz", OpenBox { number: 2 })
+    set_wishes(edit db, "ana", left_for_ana)
+  })
+}
+
+test "closing sends all that was bought, and keeps every other wish in its order" {
+  bought = sample_state().open_box("luz").gifts
+  expect closing_verdict(bought, ["jeans", "bag"]) == "allowed"
+  expect closing_verdict(bought, ["bag"]) == "children edit only their own lists"
+  expect closing_verdict(bought, ["bag", "jeans"]) == "children edit only their own lists"
+  expect closing_verdict([], ["jeans", "bag"]) == "something bought stays in until Mama unticks it"
+}
+
+test "a closed box never changes" {
+  expect verdict("tess", db => db.sent_boxes.remove(("tess", 1))) == "a closed box never changes"
 }

@@ -14,6 +14,10 @@ export query list(user: User, db: State) -> List<Surprise> {
   in_open_box(db, access.as_mama(db, user))
 }
 
+export query in_box(user: User, db: State, number: Int) -> List<Surprise> {
+  access.her_surprises(db, access.as_mama(db, user), number)
+}
+
 export mutation add(user: User, edit db: State, edit tx: Tx, name: Name, size: Liters, note: Note) {
   mama = access.as_mama(db, user)
   var planned = in_open_box(db, mama)

@@ -1,0 +1,59 @@
+// Closing the box, and looking back at those that have been sent.
+import calls { Seen }
+import server/backend { Tx, User }
+import ../share/gifts { BoxSettings, Gift }
+import ./access
+import ./boxes
+import ./rows { Child, OpenBox, SentBox }
+import ./state { State }
+import ./surprises
+
+// What Mama saw when she chose to close the box.
+pub data Closing { number: Int, bought: List<Gift> }
+
+// Sends what's been bought, and starts the next box with everything that hasn't.
+export mutation close(user: User, edit db: State, edit tx: Tx, seen: Seen<Closing>) {
+  mama = access.as_mama(db, user)
+  box = db.open_box(mama.id)
+  if seen.value.number != box.number { fail calls.invalid("That box has already been closed.") }
+  seen.check_unchanged(Closing { number: box.number, bought: box.bought() })
+  planned = surprises.in_open_box(db, mama)
+  if box.bought().is_empty() and not planned.any(it => it.is_bought) {
+    fail calls.invalid("The box is still empty. Tick off what you've bought first.")
+  }
+
+  sent = SentBox { closed_at: tx.now, settings: box.settings, gifts: box.bought() }
+  db.sent_boxes.insert((mama.id, box.number), sent)
+  surprises.save(edit db, mama, planned.filter(it => it.is_bought))
+  cross_off_sent_wishes(edit db, mama.id, box)
+
+  settings = BoxSettings { ..box.settings, closes_on: none }
+  db.boxes.put(mama.id, OpenBox { number: box.number + 1, settings })
+  surprises.save(edit db, mama, planned.filter(it => not it.is_bought))
+  boxes.refill(edit db, mama.id)
+}
+
+fn cross_off_sent_wishes(edit db: State, mama_id: Str, box: OpenBox) {
+  lists = copy db.children
+  for id in lists.all_with_key(it => it.mama, mama_id).keys() {
+    invariant every other: Text {
+      db.children.row(other) == lists.row(other)
+        or (lists.row(other) is some(was)
+          and was.mama_id == mama_id
+          and db.children.row(other) == Child { ..was, wishes: box.unmet(other, was.wishes) })
+    }
+
+    child = lists.get(id) else panic("the index has just listed them")
+    db.children.put(id, Child { ..child, wishes: box.unmet(id, child.wishes) })
+  }
+}
+
+pub data PastBox { key number: Int, closed_at: Moment, settings: BoxSettings, gifts: List<Gift> }
+
+// Gives the newest first.
+export query past_boxes(user: User, db: State) -> List<PastBox> {
+  relative = access.as_relative(db, user)
+  db.sent_boxes.all().under(relative.mama_id).reversed().to_list().map(((key, sent)) => {
+    PastBox { number: key.1, closed_at: sent.closed_at, settings: sent.settings, gifts: sent.gifts }
+  })
+}

@@ -1,0 +1,72 @@
+import server/scenarios
+import ./main { play }
+import ./santos { Santos, refusal }
+import ./wishes
+import ./children
+import ./family
+
+with scenarios
+
+test "closing sends what's bought, and carries the other wishes and surprises over" {
+  play(() => {
+    home = Santos()
+    luz = home.luz
+    home.jun.send(Server.wishes.add(home.jun_id, home.thing("Shoes")))
+    for name in ["Shoes", "Ball"] { home.buy(name) }
+    for name in ["Watch", "Scarf"] { luz.send(Server.surprises.add(name, 2, "")) }
+    luz.send(Server.surprises.set_bought(luz.send(Server.surprises.list())[0].id, true))
+    luz.send(home.closing())
+
+    expect home.ana.send(Server.sending.past_boxes())[0].gifts.map(it => it.name)
+      == ["Shoes", "Ball"]
+    expect luz.send(Server.surprises.in_box(1)).map(it => it.name) == ["Watch"]
+    expect luz.send(Server.surprises.list()).map(it => it.name) == ["Scarf"]
+    expect refusal(home.ana, Server.surprises.in_box(1)) == "Only Mama can do that."
+
+    // Only Ana's shoes were sent, so Jun still wants his. It's now his turn to go first.
+    lists = luz.send(Server.boxes.current()).lists
+    expect lists.map(list => list.wishes.map(it => it.thing.name).join(" "))
+      == ["Jeans Bag", "Cap Robot Shoes"]
+    expect home.contents() == "Jun: Cap, Ana: Jeans, Jun: Robot, Ana: Bag"
+  })
+}
+
+test "a box isn't closed by a child, while it's empty, or from a screen that's out of date" {
+  play(() => {
+    home = Santos()
+    (while_empty, late_tick) = (home.closing(), home.ticking("Cap", true))
+    expect refusal(home.luz, while_empty).starts_with("The box is still empty.")
+    home.buy("Shoes")
+    expect refusal(home.luz, while_empty).contains("changed since you saw it")
+    closing = home.closing()
+    expect refusal(home.ana, closing) == "Only Mama can do that."
+    home.luz.send(closing)
+    expect refusal(home.luz, closing) == "That box has already been closed."
+    expect refusal(home.luz, late_tick) == "That box has been closed."
+  })
+}
+
+test "a box is closed once, even if the server crashes or its disk fails" {
+  play(() => {
+    home = Santos()
+    home.buy("Shoes")
+    (same_call, closing) = (home.luz.with_header("idempotency-key", "closing"), home.closing())
+    _ = simulate(() => same_call.post_call(closing))
+    same_call.send(closing)
+    expect home.ana.send(Server.sending.past_boxes()).size == 1
+    expect home.contents() == "Jun: Cap, Ana: Jeans, Jun: Ball, Ana: Bag"
+  })
+}
+
+test "a sent box outlasts its children, and its family can't be deleted" {
+  play(() => {
+    home = Santos()
+    home.buy("Shoes")
+    home.luz.send(home.closing())
+    for id in [home.ana_id, home.jun_id] { home.luz.send(Server.children.remove(id)) }
+    expect refusal(home.luz, Server.family.delete())
+      == "A family that has sent a box can't be deleted."
+    expect home.luz.send(Server.sending.past_boxes())[0].gifts[0].child_name == "Ana"
+    expect refusal(home.ana, Server.sending.past_boxes()) == "You aren't in a family yet."
+  })
+}
