@@ -20,6 +20,33 @@
 /* Two columns, which become one on a narrow screen. */
 .pair { display: grid; grid-template-columns: repeat(auto-fit, minmax(min(24rem, 100%), 1fr)); gap: 2rem; align-items: start }
 
+/* Each child has a color, which goes by the order that they joined. */
+.kin {
+  --soft: light-dark(oklch(0.93 0.045 var(--hue)), oklch(0.32 0.06 var(--hue)));
+  --edge: light-dark(oklch(0.8 0.09 var(--hue)), oklch(0.45 0.09 var(--hue)));
+  --solid: oklch(0.52 0.14 var(--hue));
+  --ink: light-dark(oklch(0.4 0.11 var(--hue)), oklch(0.88 0.07 var(--hue)));
+}
+.kin-0 { --hue: 20 }
+.kin-1 { --hue: 250 }
+.kin-2 { --hue: 160 }
+.kin-3 { --hue: 310 }
+.kin-4 { --hue: 205 }
+.kin-5 { --hue: 50 }
+.kin-6 { --hue: 130 }
+.kin-7 { --hue: 350 }
+.kin-8 { --hue: 280 }
+.kin-9 { --hue: 100 }
+.kin-10 { --hue: 180 }
+.kin-11 { --hue: 230 }
+
+/* A card with what one child has in a box. */
+.share { display: grid; gap: 0.7rem; padding: 1rem 1.15rem }
+.share > header { display: flex; align-items: baseline; gap: 0.75rem; margin: 0 }
+.share h2 { margin: 0; color: var(--ink); overflow-wrap: anywhere }
+.share p { margin: 0 }
+.liters { white-space: nowrap; font-variant-numeric: tabular-nums }
+
 /* Signing in. */
 .sign-in { width: 100%; max-width: 24rem; margin-inline: auto }
 .signed-out { visibility: hidden }

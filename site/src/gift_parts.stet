@@ -1,6 +1,6 @@
 // The pieces that show a thing, wherever it's listed.
 import icons { Icon }
-import ../../share/gifts { Kind }
+import ../../share/gifts { Gift, Kind }
 
 pub table icon_for(kind: Kind) -> icons.Drawing {
   :sweets  => icons.candy
@@ -24,4 +24,17 @@ pub view ThingLabel(name: Str, kind: Kind, detail: Str = "") {
       if not detail.is_empty() { <small>{detail}</small> }
     </span>
   </div>
+}
+
+pub view GiftChips(gifts: [Gift]) {
+  if gifts.is_empty() { return }
+  <ul class="gifts">
+    for gift in gifts key gift.thing_id {
+      <li class.bought={gift.is_bought}>
+        <Icon name={if gift.is_bought { icons.check } else { icon_for(gift.kind) }}/>
+        "{gift.name} · {gift.size} L"
+        if gift.is_bought { <span class="sr-only">"(bought)"</span> }
+      </li>
+    }
+  </ul>
 }

@@ -1,5 +1,7 @@
 // The first screen, which depends on whether the person has a family yet.
+import ../../src/boxes
 import ../../src/family
+import ./box_overview { BoxOverview }
 import ./getting_started { GettingStarted, WaitingForMama }
 import ./layout { Shell }
 
@@ -10,6 +12,17 @@ view Home(code: Text = "") at "/" in Shell {
   match @me.role {
     :newcomer => <GettingStarted name={@me.name} code={code}/>
     :waiting => <WaitingForMama family_name={@me.family_name}/>
-    :child | :mama => <h1>{@me.family_name}</h1>
+    :child | :mama => <FamilyHome is_mama={@me.role == :mama}/>
+  }
+}
+
+// The screen can't await the box itself, since that's refused to someone who has no family yet.
+view FamilyHome(is_mama: Bool) {
+  live box = Server.boxes.current()
+
+  if @box is some(box) {
+    <BoxOverview box={box} is_mama={is_mama}/>
+  } else {
+    <p class="empty" aria-busy="true">"Opening the box…"</p>
   }
 }

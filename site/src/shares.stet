@@ -1,0 +1,41 @@
+// What each child has in the open box, and how that came about.
+import ../../share/gifts { Gift, share_of }
+import ../../src/boxes { CurrentBox }
+import ../../src/wishes { WishList }
+import ./gift_parts { GiftChips }
+
+pub view ChildShare(list: WishList, box: CurrentBox, color: Int) {
+  live left_out = list.wishes.filter(wish => wish.status is :no_room | :unavailable)
+
+  <article class="card share kin kin-{color}">
+    <header>
+      <h2>{list.name}</h2>
+      <b class="end liters">"{share_of(box.gifts, list.child_id)} L"</b>
+    </header>
+    if list.wishes.is_empty() {
+      <p class="muted">"No wishes yet, so this room goes to the others."</p>
+    }
+    <GiftChips gifts={box.gifts.filter(gift => gift.child_id == list.child_id)}/>
+    if not @left_out.is_empty() {
+      <p class="muted">"For another box: {@left_out.map(wish => wish.thing.name).join(", ")}"</p>
+    }
+  </article>
+}
+
+// Lets a child check for themselves that the sharing was fair.
+pub view Turns(gifts: [Gift]) {
+  <details>
+    <summary>"How the room was shared"</summary>
+    <p class="muted">
+      "Whenever the lists change, what Mama has already bought goes in first. Then whoever has used the least space gets their highest wish that fits, again and again, until nothing more does."
+    </p>
+    <ol class="turns">
+      for turn, gift in gifts key turn {
+        <li>
+          <b>{gift.child_name}</b>
+          " had {share_of(gifts[..turn], gift.child_id)} L, and got {gift.name} ({gift.size} L)."
+        </li>
+      }
+    </ol>
+  </details>
+}
