@@ -20,6 +20,10 @@
 /* Two columns, which become one on a narrow screen. */
 .pair { display: grid; grid-template-columns: repeat(auto-fit, minmax(min(24rem, 100%), 1fr)); gap: 2rem; align-items: start }
 
+/* A heading and what belongs to it. */
+.part { display: grid; grid-template-columns: minmax(0, 1fr); gap: 0.6rem }
+.part > * { margin: 0 }
+
 /* Each child has a color, which goes by the order that they joined. */
 .kin {
   --soft: light-dark(oklch(0.93 0.045 var(--hue)), oklch(0.32 0.06 var(--hue)));

@@ -9,6 +9,7 @@ import ./layout { Layout }
 import ./reset_screens
 import ./sign_in { SignInForm }
 import ./things_screen
+import ./wishes_screen
 
 // The page's settings, which an ordinary app leaves as they are.
 const config = site.Config {}

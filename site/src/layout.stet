@@ -53,6 +53,8 @@ view Navigation(me: Me) {
     if me.role == :mama {
       <NavLink href="/things" section="things" icon={icons.store} label="Things"/>
       <NavLink href="/family" section="family" icon={icons.users} label="Family"/>
+    } else {
+      <NavLink href="/wishes/{me.id}" section="wishes" icon={icons.heart} label="My wishes"/>
     }
   </nav>
 }

@@ -10,6 +10,9 @@ pub view ChildShare(list: WishList, box: CurrentBox, color: Int) {
   <article class="card share kin kin-{color}">
     <header>
       <h2>{list.name}</h2>
+      if list.may_edit {
+        <a href="/wishes/{list.child_id}" aria-label="Edit wishes for {list.name}">"Edit wishes"</a>
+      }
       <b class="end liters">"{share_of(box.gifts, list.child_id)} L"</b>
     </header>
     if list.wishes.is_empty() {
