@@ -51,6 +51,10 @@
 .share p { margin: 0 }
 .liters { white-space: nowrap; font-variant-numeric: tabular-nums }
 
+/* A row that can be ticked by pressing anywhere on it. */
+.tick { display: flex; flex: 1; align-items: center; gap: 0.8rem; min-width: 0; cursor: pointer }
+.tick > input { flex: none; width: 1.3rem; height: 1.3rem; margin: 0 }
+
 /* Signing in. */
 .sign-in { width: 100%; max-width: 24rem; margin-inline: auto }
 .signed-out { visibility: hidden }

@@ -1,6 +1,7 @@
 import calls { Edit }
 import tasks
-import server/scenarios { kill, start }
+import test_tabs { css }
+import server/scenarios { kill, start, wait }
 import ./children
 import ./main { play }
 import ./santos { Santos, refusal }
@@ -81,5 +82,36 @@ test "if Mama ticks something as both children push it out, it's bought and in, 
           "Ana: Shoes, Jun: Robot, Jun: Cap, Jun: Ball"
         }
     })
+  })
+}
+
+// ## Through the page
+
+test "Mama's list has just what got into the box, and counts her ticks" with test_tabs {
+  play(() => {
+    home = Santos()
+    _ = home.ana.send(Server.wishes.set_note(home.ana_id, home.thing("Shoes"), Edit.of("", "7")))
+    tab = home.luz.open_tab("/shopping")
+    expect tab.texts(css(".purchases b")) == ["Ball", "Cap", "Jeans", "Shoes"]
+    expect tab.texts(css(".purchases small")) == ["For Jun", "For Jun", "For Ana", "For Ana · 7"]
+    expect tab.texts(css(".purchases .liters")) == ["8 L", "3 L", "5 L", "10 L"]
+    for box in ["Shoes for Ana", "Cap for Jun", "Shoes for Ana"] { tab.click(box) }
+    expect tab.is_visible("1 of 4 bought for box 1")
+    expect home.contents() == "Jun: Cap ✓, Ana: Shoes, Jun: Ball, Ana: Jeans"
+    expect home.ana.open_tab("/shopping").is_visible("Only Mama can do that.")
+  })
+}
+
+test "a tick shows at once, and Mama is told if a child's change overtakes it" with test_tabs {
+  play(() => {
+    home = Santos()
+    tab = home.luz.open_tab("/shopping")
+    tab.set_network(:late_request(5s))
+    tab.click("Jeans for Ana")
+    expect tab.is_checked("Jeans for Ana") and not tab.is_checked("Shoes for Ana")
+    home.jun.send(Server.wishes.move(home.jun_id, home.thing("Robot"), home.thing("Cap")))
+    wait(6s)
+    expect tab.has_text(css("body"), "The wishes have changed, and that's no longer in the box.")
+    expect tab.texts(css(".purchases b")) == ["Ball", "Cap", "Robot", "Shoes"]
   })
 }

@@ -1,3 +1,4 @@
+import test_tabs { css }
 import server/scenarios { anonymous }
 import server/two_worlds
 import ./main { play }
@@ -47,5 +48,27 @@ test "nothing that a child reads or does tells them what a surprise is" {
       () => home.luz.post_call(Server.surprises.add("Watch", 1, "For Ana")),
       () => home.luz.post_call(Server.surprises.add("Ukulele", 5, "For Jun")),
     )
+  })
+}
+
+test "Mama adds, ticks and removes surprises, and none reaches a child's browser" with test_tabs {
+  play(() => {
+    home = Santos()
+    (tab, child_tab) = (home.luz.open_tab("/shopping"), home.ana.open_tab("/"))
+    for (name, size) in [("Ukulele", "3"), ("Scarf", "1")] {
+      tab.type("Surprise", name)
+      tab.type("Liters", size)
+      tab.click("Add surprise")
+    }
+
+    tab.click("Bought Ukulele")
+    expect tab.is_visible("They take 4 of the 5 L that you've kept.")
+    expect tab.is_visible("1 of 6 bought for box 1")
+    tab.click("Remove Scarf")
+    expect tab.texts(css(".surprises b")) == ["Ukulele"]
+
+    child_tab.reload()
+    expect child_tab.texts(css(".totals dd")) == ["26 L", "5 L", "2 L"]
+    expect not child_tab.received_text().contains("Ukulele")
   })
 }

@@ -12,7 +12,7 @@ pub table icon_for(kind: Kind) -> icons.Drawing {
   :toys    => icons.toy_brick
   :gadgets => icons.headphones
   :home    => icons.bed_double
-  :other   => icons.tag
+  :other   => icons.gift
 }
 
 // A thing's picture and name, with a line of small print under the name.

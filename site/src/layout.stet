@@ -51,6 +51,7 @@ view Navigation(me: Me) {
   <nav>
     <NavLink href="/" section="" icon={icons.package_open} label="Box"/>
     if me.role == :mama {
+      <NavLink href="/shopping" section="shopping" icon={icons.shopping_basket} label="Shopping"/>
       <NavLink href="/things" section="things" icon={icons.store} label="Things"/>
       <NavLink href="/family" section="family" icon={icons.users} label="Family"/>
     } else {

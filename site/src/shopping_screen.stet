@@ -1,0 +1,78 @@
+// What Mama takes to the shops.
+import calls
+import ../../share/gifts { Gift }
+import ../../src/boxes { CurrentBox }
+import ../../src/shopping
+import ../../src/surprises
+import ./gift_parts { ThingLabel }
+import ./layout { Shell }
+import ./surprise_list { SurpriseList }
+
+view ShoppingScreen() at "/shopping" in Shell {
+  live box = await Server.boxes.current()
+  live planned = await Server.surprises.list()
+  live bought = @box.gifts.count(it => it.is_bought) + @planned.count(it => it.is_bought)
+  live total = @box.gifts.size + @planned.size
+
+  <title>"Shopping list"</title>
+  <header>
+    <hgroup>
+      <h1>"Shopping list"</h1>
+      <p>"{@bought} of {@total} bought for box {@box.number}"</p>
+    </hgroup>
+  </header>
+  if @total > 0 {
+    <progress aria-label="Bought so far" value={@bought} max={@total}></progress>
+  }
+  <div class="pair">
+    <div class="part">
+      <h2>"Their wishes"</h2>
+      if @box.gifts.is_empty() {
+        <p class="empty">"Wishes show up here once they have room in the box."</p>
+      }
+      <ul class="list purchases">
+        for gift in by_aisle(@box.gifts) key "{@box.number} {gift.child_id} {gift.thing_id}" {
+          <Purchase box={@box} gift={gift}/>
+        }
+      </ul>
+    </div>
+    <SurpriseList planned={@planned} settings={@box.settings}/>
+  </div>
+}
+
+// Things that are sold together are listed together, and a row stays put when it's ticked.
+fn by_aisle(gifts: [Gift]) -> List<Gift> {
+  gifts.sorted_by(gift => (Int(gift.kind), gift.name[..], gift.child_name[..]))
+}
+
+view Purchase(box: CurrentBox, gift: Gift) {
+  // Mama's own tick isn't a change that she needs to be warned of.
+  live decision = calls.deciding_on(Gift { ..gift, is_bought: false })
+  live saving = Server.shopping.set_bought.pending.last_where(
+    call => call.args.seen.value.answers(gift.child_id, gift.thing_id)
+  )
+  live color = box.lists.find_where(list => list.child_id == gift.child_id) else 0
+
+  <li class="kin kin-{@color}">
+    <label class="tick">
+      <input
+        type="checkbox"
+        aria-label="{gift.name} for {gift.child_name}"
+        checked={@saving?.args.is_bought else gift.is_bought}
+        on.change={Server.shopping.set_bought(box.number, @decision.seen, checked)}
+      />
+      <ThingLabel
+        name={gift.name}
+        kind={gift.kind}
+        detail={
+          if gift.note.is_blank() {
+            "For {gift.child_name}"
+          } else {
+            "For {gift.child_name} · {gift.note}"
+          }
+        }
+      />
+      <span class="muted liters">"{gift.size} L"</span>
+    </label>
+  </li>
+}
