@@ -1,3 +1,4 @@
+import test_tabs { css }
 import server/scenarios
 import ./main { play }
 import ./santos { Santos, refusal }
@@ -68,5 +69,37 @@ test "a sent box outlasts its children, and its family can't be deleted" {
       == "A family that has sent a box can't be deleted."
     expect home.luz.send(Server.sending.past_boxes())[0].gifts[0].child_name == "Ana"
     expect refusal(home.ana, Server.sending.past_boxes()) == "You aren't in a family yet."
+  })
+}
+
+// ## Through the page
+
+test "Mama closes two boxes, and a child sees what was in each but the surprise" with test_tabs {
+  play(() => {
+    home = Santos()
+    home.luz.send(Server.surprises.add("Ukulele", 3, ""))
+    luz = home.luz.open_tab("/sent")
+    expect luz.is_visible("No box has been sent yet.")
+    luz.click("Shopping")
+    expect luz.is_disabled("Close the box")
+    for tick in ["Shoes for Ana", "Cap for Jun", "Ball for Jun", "Bought Ukulele"] {
+      luz.click(tick)
+    }
+
+    luz.click("Close the box")
+    expect luz.has_text(css("dialog"), "the 4 things that you've ticked off, and 3 wishes will")
+    luz.click("Tape it shut")
+    expect luz.address() == "/sent" and luz.texts(css(".surprises b")) == ["Ukulele"]
+    home.buy("Bag")
+    home.luz.send(home.closing())
+
+    ana = home.ana.open_tab("/sent")
+    expect ana.texts(css(".share li")) == ["Bag · 12 L (bought)"]
+    ana.click("Box 1")
+    expect ana.texts(css(".share h2, .share .liters")) == ["Ana", "10 L", "Jun", "11 L"]
+    expect ana.is_visible("Closed Mar 1, 2027") and not ana.received_text().contains("Ukulele")
+    ana.click("My wishes")
+    ana.click("Wish for Cap")
+    expect ana.texts(css(".ranking small")) == ["5 L · Carried over", "3 L"]
   })
 }

@@ -7,6 +7,7 @@ import ./family_screen
 import ./home_screen
 import ./layout { Layout }
 import ./reset_screens
+import ./sent_screen
 import ./shopping_screen
 import ./sign_in { SignInForm }
 import ./things_screen

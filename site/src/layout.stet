@@ -57,6 +57,7 @@ view Navigation(me: Me) {
     } else {
       <NavLink href="/wishes/{me.id}" section="wishes" icon={icons.heart} label="My wishes"/>
     }
+    <NavLink href="/sent" section="sent" icon={icons.ship} label="Sent"/>
   </nav>
 }
 

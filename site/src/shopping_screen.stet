@@ -1,7 +1,11 @@
 // What Mama takes to the shops.
 import calls
+import icons { Icon }
+import router
+import widgets/dialog
 import ../../share/gifts { Gift }
 import ../../src/boxes { CurrentBox }
+import ../../src/sending { Closing }
 import ../../src/shopping
 import ../../src/surprises
 import ./gift_parts { ThingLabel }
@@ -20,6 +24,7 @@ view ShoppingScreen() at "/shopping" in Shell {
       <h1>"Shopping list"</h1>
       <p>"{@bought} of {@total} bought for box {@box.number}"</p>
     </hgroup>
+    <CloseButton box={@box} bought_count={@bought}/>
   </header>
   if @total > 0 {
     <progress aria-label="Bought so far" value={@bought} max={@total}></progress>
@@ -38,6 +43,24 @@ view ShoppingScreen() at "/shopping" in Shell {
     </div>
     <SurpriseList planned={@planned} settings={@box.settings}/>
   </div>
+}
+
+view CloseButton(box: CurrentBox, bought_count: Int) {
+  live decision =
+    calls.deciding_on(Closing { number: box.number, bought: box.gifts.filter(it => it.is_bought) })
+  live unmet = box.lists.sum(list => list.wishes.count(wish => wish.status != :bought))
+
+  fn close() {
+    detail = "It goes with the {bought_count.with_noun("thing", "things")} that you've ticked off, and {@unmet.with_noun("wish", "wishes")} will carry over to the next box. You can't reopen it."
+    if await dialog.confirm("Close box {box.number}?", detail, accept: "Tape it shut") {
+      await Server.sending.close(@decision.seen)
+      router.push("/sent")
+    }
+  }
+
+  <button class="primary" disabled={bought_count == 0} on.click={await close()}>
+    <Icon name={icons.package_check}/>"Close the box"
+  </button>
 }
 
 // Things that are sold together are listed together, and a row stays put when it's ticked.

@@ -1,0 +1,89 @@
+// The boxes that have been closed. Each is also a packing list, for whoever opens it at home.
+import icons { Icon }
+import locale
+import widgets/tabs
+import ../../share/gifts { share_of }
+import ../../src/boxes
+import ../../src/family
+import ../../src/sending { PastBox }
+import ../../src/surprises
+import ./carton { Carton }
+import ./gift_parts { GiftChips, ThingLabel }
+import ./layout { Shell }
+
+view SentScreen(edit number: Int? = none) at "/sent" in Shell {
+  live me = await Server.family.me()
+  live past = await Server.sending.past_boxes()
+  live current = await Server.boxes.current()
+
+  <title>"Sent home"</title>
+  <header>
+    <hgroup>
+      <h1>"Sent home"</h1>
+      <p>"What went in each box, and who it's for."</p>
+    </hgroup>
+  </header>
+  if (@past.first_where(it => it.number == @number) else @past.first()) is some(box) {
+    <tabs.Tabs
+      id="boxes"
+      aria-label="Boxes"
+      items={@past.map(it => it.number)}
+      selected={box.number}
+      on.select={@number = value}
+    >
+      view label(shown) { "Box {shown}" }
+    </tabs.Tabs>
+    <tabs.Panel id="boxes">
+      <PackingList
+        box={box}
+        present_ids={@current.lists.map(list => list.child_id)}
+        is_mama={@me.role == :mama}
+      />
+    </tabs.Panel>
+  } else {
+    <div class="empty">
+      <Icon name={icons.ship} class="emblem"/>
+      <p>"No box has been sent yet."</p>
+    </div>
+  }
+}
+
+view PackingList(box: PastBox, present_ids: [Text], is_mama: Bool) {
+  // Children keep their usual colors, and any who have since left the family come after them.
+  live child_ids = Set.of(present_ids + box.gifts.map(gift => gift.child_id)).into_list()
+
+  <div class="pair">
+    <Carton
+      settings={box.settings}
+      gifts={box.gifts}
+      child_ids={@child_ids}
+      caption="Closed {locale.moment_date(box.closed_at)}"
+    />
+    <div class="stack">
+      for color, child_id in @child_ids key child_id {
+        theirs = box.gifts.filter(gift => gift.child_id == child_id)
+        name = theirs.first()?.child_name else continue
+        <article class="card share kin kin-{color}">
+          <header>
+            <h2>{name}</h2><b class="end liters">"{share_of(box.gifts, child_id)} L"</b>
+          </header>
+          <GiftChips gifts={theirs}/>
+        </article>
+      }
+      if is_mama { <SentSurprises number={box.number}/> }
+    </div>
+  </div>
+}
+
+view SentSurprises(number: Int) {
+  live sent = Server.surprises.in_box(number)
+
+  if @sent is some(sent) and not sent.is_empty() {
+    <article class="card share surprises">
+      <header><h2>"Your surprises"</h2><small class="end">"Only you see these"</small></header>
+      for surprise in sent {
+        <ThingLabel name={surprise.name} kind={:other} detail={surprise.note}/>
+      }
+    </article>
+  }
+}
