@@ -96,6 +96,10 @@ test "Mama's list has just what got into the box, and counts her ticks" with tes
     expect tab.texts(css(".purchases small")) == ["For Jun", "For Jun", "For Ana", "For Ana · 7"]
     expect tab.texts(css(".purchases .liters")) == ["8 L", "3 L", "5 L", "10 L"]
     for box in ["Shoes for Ana", "Cap for Jun", "Shoes for Ana"] { tab.click(box) }
+    tab.click("Cancel")
+    expect tab.is_checked("Shoes for Ana") and tab.is_visible("2 of 4 bought for box 1")
+    tab.click("Shoes for Ana")
+    tab.click("Untick")
     expect tab.is_visible("1 of 4 bought for box 1")
     expect home.contents() == "Jun: Cap ✓, Ana: Shoes, Jun: Ball, Ana: Jeans"
     expect home.ana.open_tab("/shopping").is_visible("Only Mama can do that.")

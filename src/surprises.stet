@@ -45,7 +45,12 @@ export mutation set_bought(user: User, edit db: State, id: Text, is_bought: Bool
 export mutation remove(user: User, edit db: State, seen: Seen<Surprise>) {
   mama = access.as_mama(db, user)
   var planned = in_open_box(db, mama)
-  seen.check_unchanged(planned.remove(position(planned, seen.value.id)))
+  removed = planned.remove(position(planned, seen.value.id))
+  seen.check_unchanged(removed)
+  if removed.is_bought {
+    fail calls.invalid("You've already bought that. Untick it first.")
+  }
+
   save(edit db, mama, planned)
 }
 

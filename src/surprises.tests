@@ -64,6 +64,9 @@ test "Mama adds, ticks and removes surprises, and none reaches a child's browser
     tab.click("Bought Ukulele")
     expect tab.is_visible("They take 4 of the 5 L that you've kept.")
     expect tab.is_visible("1 of 6 bought for box 1")
+    ukulele = Seen.of(home.luz.send(Server.surprises.list())[0])
+    expect refusal(home.luz, Server.surprises.remove(ukulele)).ends_with("Untick it first.")
+    expect tab.is_disabled("Remove Ukulele")
     tab.click("Remove Scarf")
     expect tab.texts(css(".surprises b")) == ["Ukulele"]
 

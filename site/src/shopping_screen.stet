@@ -76,13 +76,29 @@ view Purchase(box: CurrentBox, gift: Gift) {
   )
   live color = box.lists.find_where(list => list.child_id == gift.child_id) else 0
 
+  // This asks first, since a stray tap could give away the room of something that she has paid for.
+  action untick() {
+    skip if running
+
+    detail = "The box will be shared out again, and its room may go to another wish."
+    if await dialog.confirm("Untick {gift.name} for {gift.child_name}?", detail, accept: "Untick") {
+      await Server.shopping.set_bought(box.number, @decision.seen, false)
+    }
+  }
+
   <li class="kin kin-{@color}">
     <label class="tick">
       <input
         type="checkbox"
         aria-label="{gift.name} for {gift.child_name}"
         checked={@saving?.args.is_bought else gift.is_bought}
-        on.change={Server.shopping.set_bought(box.number, @decision.seen, checked)}
+        on.change={
+          if checked {
+            Server.shopping.set_bought(box.number, @decision.seen, true)
+          } else {
+            untick()
+          }
+        }
       />
       <ThingLabel
         name={gift.name}

@@ -50,6 +50,7 @@ view SurpriseRow(surprise: Surprise) {
     <button
       class="ghost icon"
       aria-label="Remove {surprise.name}"
+      disabled={@is_bought}
       on.click={await Server.surprises.remove(@decision.seen)}
     >
       <Icon name={icons.x}/>
