@@ -16,10 +16,12 @@ pub table Kind | label: Str {
   sweets       | "Sweets"
   pantry       | "Pantry"
   clothes      | "Clothes"
-  shoes        | "Shoes and bags"
+  shoes        | "Shoes"
+  bags         | "Bags"
   care         | "Bath and beauty"
   school       | "School"
-  toys         | "Toys and sports"
+  toys         | "Toys"
+  sports       | "Sports"
   gadgets      | "Gadgets"
   home         | "Home"
   other        | "Other"

@@ -4,7 +4,8 @@
 @palette { color: #1d4a9e; gray: warm }
 
 :root {
-  --radius: 12px;
+  --radius: 10px;
+  --font-size: 0.9375rem;
   --font-heading: "Iowan Old Style", "Palatino Linotype", Georgia, "DejaVu Serif", serif;
   --background: light-dark(#fdf9f1, #171411);
   --carton: light-dark(#d6a869, #8a6637);
@@ -19,6 +20,7 @@
 
 /* Two columns, which become one on a narrow screen. */
 .pair { display: grid; grid-template-columns: repeat(auto-fit, minmax(min(24rem, 100%), 1fr)); gap: 2rem; align-items: start }
+progress + .pair { margin-top: 1.75rem }
 
 /* A heading and what belongs to it. */
 .part { display: grid; grid-template-columns: minmax(0, 1fr); gap: 0.6rem }

@@ -20,7 +20,7 @@ test "a child sees the totals, each share and the order of the turns" {
     expect tab.texts(css(".turns li")) == [
       "Ana had 0 L, and got Shoes (10 L).",
       "Jun had 0 L, and got Cap (3 L).",
-      "Jun had 3 L, and got Ball (8 L).",
+      "Jun had 3 L, and got Ball (8 L). Bought",
       "Ana had 10 L, and got Jeans (5 L).",
     ]
   })

@@ -10,11 +10,11 @@ pub const pasalubong: List<Thing> = [
   Thing { name: "Hoodie", kind: :clothes, size: 8 },
   Thing { name: "Jeans", kind: :clothes, size: 4 },
   Thing { name: "Rubber shoes", kind: :shoes, size: 10 },
-  Thing { name: "Backpack", kind: :shoes, size: 12 },
+  Thing { name: "Backpack", kind: :bags, size: 12 },
   Thing { name: "Lotion and shampoo", kind: :care, size: 4, note: "Family size" },
   Thing { name: "Perfume", kind: :care, size: 1 },
   Thing { name: "Art set", kind: :school, size: 5 },
-  Thing { name: "Basketball", kind: :toys, size: 14 },
+  Thing { name: "Basketball", kind: :sports, size: 14 },
   Thing { name: "Teddy bear", kind: :toys, size: 18 },
   Thing { name: "Headphones", kind: :gadgets, size: 4 },
   Thing { name: "Fleece blanket", kind: :home, size: 16 },

@@ -9,8 +9,8 @@ import ./layout { Layout }
 import ./reset_screens
 import ./sent_screen
 import ./shopping_screen
-import ./sign_in { SignInForm }
 import ./things_screen
+import ./welcome { Welcome }
 import ./wishes_screen
 
 // The page's settings, which an ordinary app leaves as they are.
@@ -21,7 +21,7 @@ const config = site.Config {}
 view ErrorPage(error: CallError) at else in Layout {
   // If a session has just ended, the layout is already offering a sign-in.
   if error.kind is :signed_out and not Server.session_ended {
-    <main class="flow narrow"><SignInForm/></main>
+    <Welcome/>
   } else {
     <main class="flow narrow">
       <h1>{error.message}</h1>

@@ -27,6 +27,7 @@
   background: var(--soft); color: var(--ink); box-shadow: inset 0 0 0 1.5px var(--edge);
   font-size: 0.72rem; font-weight: 600; line-height: 1.15; text-align: center;
 }
+.parcel :global(svg) { flex: none; width: clamp(1rem, 28cqmin, 1.75rem); height: auto }
 .bought > div { background: var(--solid); color: white; box-shadow: none }
 .wrapped { width: 100% }
 .wrapped > div {

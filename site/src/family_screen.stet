@@ -13,15 +13,17 @@ view FamilyScreen() at "/family" in Shell {
   live roster = await Server.children.roster()
 
   <title>"Your family"</title>
-  <hgroup>
-    <h1>"Your family"</h1>
-    <p>"Each child has a wish list, and an even share of the box."</p>
-  </hgroup>
+  <header>
+    <hgroup>
+      <h1>"Your family"</h1>
+      <p>"Each child has a wish list, and an even share of the box."</p>
+    </hgroup>
+  </header>
   <div class="pair">
-    <div class="stack">
+    <div class="part">
       if not @roster.applicants.is_empty() {
         <h2>"Asking to join"</h2>
-        <ul class="list applicants">
+        <ul class="list card applicants">
           for applicant in @roster.applicants { <ApplicantRow applicant={applicant}/> }
         </ul>
       }

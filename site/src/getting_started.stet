@@ -4,10 +4,12 @@ import ../../src/family
 import ./layout { Field }
 
 pub view GettingStarted(name: Str, code: Str) {
-  <hgroup>
-    <h1>"Mabuhay, {name}!"</h1>
-    <p>"Are you waiting for the box, or sending it?"</p>
-  </hgroup>
+  <header>
+    <hgroup>
+      <h1>"Mabuhay, {name}!"</h1>
+      <p>"Are you waiting for the box, or sending it?"</p>
+    </hgroup>
+  </header>
   <div class="pair">
     // allow(unchecked-edit): The code comes from Mama's link, and replaces nothing.
     <form class="card" on.submit={await Server.family.ask_to_join(form)}>

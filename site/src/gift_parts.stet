@@ -6,10 +6,12 @@ pub table icon_for(kind: Kind) -> icons.Drawing {
   :sweets  => icons.candy
   :pantry  => icons.ham
   :clothes => icons.shirt
-  :shoes   => icons.backpack
+  :shoes   => icons.footprints
+  :bags    => icons.backpack
   :care    => icons.sparkles
   :school  => icons.pencil_ruler
   :toys    => icons.toy_brick
+  :sports  => icons.volleyball
   :gadgets => icons.headphones
   :home    => icons.bed_double
   :other   => icons.gift

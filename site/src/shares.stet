@@ -37,6 +37,7 @@ pub view Turns(gifts: [Gift]) {
         <li>
           <b>{gift.child_name}</b>
           " had {share_of(gifts[..turn], gift.child_id)} L, and got {gift.name} ({gift.size} L)."
+          if gift.is_bought { <small class="success">" Bought"</small> }
         </li>
       }
     </ol>

@@ -31,7 +31,9 @@ view WishesScreen(child_id: Text) at "/wishes/{child_id}" in Shell {
         <p class="empty">"No wishes yet. Choose some from what Mama can buy."</p>
       } else {
         <Ranking list={list}/>
-        <small>"Drag a wish to move it. Whatever doesn't fit waits for the next box."</small>
+        <small class="muted">
+          "Drag a wish to move it. Whatever doesn't fit waits for the next box."
+        </small>
       }
     </div>
     <Choices child_id={child_id} choices={@choices}/>
