@@ -67,6 +67,8 @@ test "Mama sends a link, lets one person in, turns one down, and removes a child
     joined("Ana").open_tab("/?code={code}").click("Ask to join")
     stranger = new_applicant(luz, "Mal")
     wait(5s)
+    tab.click("Box")
+    tab.click("Waiting to be let in: Ana, Mal")
     expect tab.texts(css(".applicants small")).sorted() == ["Ana@example.com", "Mal@example.com"]
 
     tab.click("Turn down Mal")
@@ -80,6 +82,8 @@ test "Mama sends a link, lets one person in, turns one down, and removes a child
     tab.click("Remove Ana")
     tab.click(css("dialog button", text: "Remove"))
     expect tab.texts(css(".members b")) == ["Bea"]
+    tab.click("Edit wishes for Bea")
+    expect tab.is_visible("Bea's wishes")
   })
 }
 

@@ -35,9 +35,10 @@
   background: repeating-linear-gradient(-45deg, #fcd116 0 0.7rem, #fde272 0.7rem 1.4rem);
 }
 
-/* A small parcel drops its name, and a tiny one its picture too. */
-@container (width < 4.2rem) or (height < 3rem) { .parcel:not(.wrapped) span { display: none } }
-@container (width < 1.4rem) or (height < 1.2rem) { .parcel > div > :global(*) { display: none } }
+/* A flat parcel has its name beside its picture. A small one drops the name, and a tiny one both. */
+@container (height < 3rem) { .parcel > div { flex-direction: row; gap: 0.35rem; padding-block: 0 } }
+@container (width < 4.2rem) or ((height < 3rem) and (width < 8rem)) { .parcel span { display: none } }
+@container (width < 1.4rem) or (height < 1.05rem) { .parcel > div > :global(*) { display: none } }
 
 .stamp { display: flex; justify-content: space-between; margin: 0; padding: 0.6rem 0.2rem; color: var(--carton-ink) }
 .stamp b { letter-spacing: 0.2em; text-transform: uppercase }

@@ -81,6 +81,11 @@ view MemberRow(member: Member) {
         if member.is_little { "You keep their list" } else { "Keeps their own list" }
       </small>
     </div>
+    if member.is_little {
+      <a class="button ghost" href="/wishes/{member.id}" aria-label="Edit wishes for {member.name}">
+        "Wishes"
+      </a>
+    }
     <button class="ghost" aria-label="Remove {member.name}" on.click={await remove()}>
       "Remove"
     </button>
