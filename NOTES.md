@@ -31,7 +31,8 @@
 - A thing is on a child's list at most once. A list holds 20 wishes, and a family has up to 12 children, 200 things, and 50 surprises in a box.
 - A wish that has been bought can't be removed or reworded. It keeps the name and size that it was bought with, even if Mama edits the thing.
 - A thing that Mama can't get for now stays on the lists, and is passed over. A thing can only be deleted while nobody wishes for it.
-- A child can't be removed while something bought for them is in the open box.
+- Removing a child deletes their list. What's been bought for them stays in its box, under their name.
+- A surprise that's been bought has to be unticked before it's removed. Room that's kept for surprises isn't passed to the children unless Mama lowers it, and she can't make the box too small for what she has bought.
 - A box can't be closed until something has been bought. The next one has the same size and room for surprises, and the surprises that weren't bought.
 - The day that Mama plans to close the box is only a reminder. Nothing happens when it passes.
 - Someone who started a family by mistake can delete it, while it has no children and has sent no box.

@@ -28,6 +28,7 @@ progress + .pair { margin-top: 1.75rem }
 
 /* Each child has a color, which goes by the order that they joined. */
 .kin {
+  --hue: 70;
   --soft: light-dark(oklch(0.93 0.045 var(--hue)), oklch(0.32 0.06 var(--hue)));
   --edge: light-dark(oklch(0.8 0.09 var(--hue)), oklch(0.45 0.09 var(--hue)));
   --solid: oklch(0.52 0.14 var(--hue));

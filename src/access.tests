@@ -1,6 +1,6 @@
 import calls { Edit }
 import server/access_test { Customer }
-import server/scenarios
+import server/scenarios { TestClient }
 import ./account { joined }
 import ./main { play }
 import ./santos { id_of, new_applicant, new_child, new_mama, new_thing }
@@ -41,10 +41,17 @@ fn set_up_family(name: Str) -> Customer {
   child.send(Server.wishes.move(id_of(child), ball, cap))
   _ = child.send(Server.wishes.set_note(id_of(child), ball, Edit.of("", "red for {name}")))
   mother.send(Server.surprises.add("watch for {name}", 1, ""))
+  send_a_box(mother, child, "socks for {name}")
   _ = new_thing(mother, "kite for {name}", 2)
   Customer {
     people: [copy mother, copy child],
     refused: [(signed_out, "/_calls/family/me"), (child, only_for_mama)],
     leavers: [(copy leaver, mother.new_call(Server.children.remove(id_of(leaver))))],
   }
+}
+
+fn send_a_box(mother: TestClient, child: TestClient, thing_name: Str) {
+  child.send(Server.wishes.add(id_of(child), new_thing(mother, thing_name, 1)))
+  mother.send(santos.tick_call(mother, thing_name, true))
+  mother.send(santos.close_call(mother))
 }

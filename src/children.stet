@@ -55,14 +55,11 @@ fn add_child(edit db: State, id: Str, take child: Child) {
   db.children.insert(id, child)
 }
 
+// Their wishes go, but what she has already bought for them stays in the box.
 export mutation remove(user: User, edit db: State, id: Text) {
   mama = access.as_mama(db, user)
   if not db.children.has(id) { return }  // She may have done it already, on another device.
-  name = access.her_child(db, mama, id).name
-  if db.open_box(mama.id).bought().any(gift => gift.child_id == id) {
-    fail calls.invalid("You've bought something for {name}. Untick it or close the box first.")
-  }
-
+  _ = access.her_child(db, mama, id)
   db.children.remove(id)
   boxes.refill(edit db, mama.id)
 }

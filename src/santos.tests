@@ -56,19 +56,25 @@ pub fn Santos.resizing(self, space: Liters, surprise_room: Room) -> ExportCall<B
 }
 
 pub fn Santos.ticking(self, name: Str, is_bought: Bool) -> ExportCall<()> {
-  box = @luz.send(Server.boxes.current())
-  gift = box.gifts.first_where(it => it.name == name) else panic("not in the box")
-  Server.shopping.set_bought(box.number, Seen.of(gift), is_bought)
+  tick_call(@luz, name, is_bought)
 }
 
 pub fn Santos.buy(self, name: Str) { @luz.send(@ticking(name, true)) }
 
-pub fn Santos.closing(self) -> ExportCall<()> {
-  box = @luz.send(Server.boxes.current())
-  Server.sending.close(Seen.of(Closing {
-    number: box.number,
-    bought: box.gifts.filter(it => it.is_bought),
-  }))
+pub fn Santos.closing(self) -> ExportCall<()> { close_call(@luz) }
+
+// ## For any family
+
+pub fn tick_call(mama: TestClient, name: Str, is_bought: Bool) -> ExportCall<()> {
+  box = mama.send(Server.boxes.current())
+  gift = box.gifts.first_where(it => it.name == name) else panic("not in the box")
+  Server.shopping.set_bought(box.number, Seen.of(gift), is_bought)
+}
+
+pub fn close_call(mama: TestClient) -> ExportCall<()> {
+  box = mama.send(Server.boxes.current())
+  bought = box.gifts.filter(it => it.is_bought)
+  Server.sending.close(Seen.of(Closing { number: box.number, bought }))
 }
 
 pub fn new_mama(name: Str = "Luz", family_name: Str = "Santos family") -> TestClient {

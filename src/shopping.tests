@@ -39,8 +39,6 @@ test "nothing but Mama's own untick takes a purchase out of the box" {
     expect refusal(home.ana, Server.wishes.remove(home.ana_id, shoes)) == stays
     expect refusal(home.ana, Server.wishes.set_note(home.ana_id, shoes, Edit.of("", "7"))) == stays
     expect refusal(home.jun, home.ticking("Shoes", false)) == "Only Mama can do that."
-    expect refusal(home.luz, Server.children.remove(home.ana_id))
-      .starts_with("You've bought something for Ana.")
     expect refusal(home.luz, home.resizing(14, 5))
       == "That leaves 9 L for wishes, and you've already bought 10 L."
     expect refusal(home.luz, home.resizing(15, 5)) == "allowed"
@@ -117,5 +115,17 @@ test "a tick shows at once, and Mama is told if a child's change overtakes it" w
     wait(6s)
     expect tab.has_text(css("body"), "The wishes have changed, and that's no longer in the box.")
     expect tab.texts(css(".purchases b")) == ["Ball", "Cap", "Robot", "Shoes"]
+  })
+}
+
+test "what's bought for a child stays in the box after they're removed" with test_tabs {
+  play(() => {
+    home = Santos()
+    home.buy("Shoes")
+    home.luz.send(Server.children.remove(home.ana_id))
+    expect home.contents() == "Ana: Shoes ✓, Jun: Cap, Jun: Ball, Jun: Robot"
+    tab = home.luz.open_tab("/")
+    expect tab.texts(css(".share h2, .share .liters")) == ["Jun", "17 L", "Ana", "10 L"]
+    expect tab.count(css(".parcel.bought")) == 1
   })
 }

@@ -1,8 +1,10 @@
+import calls { Edit }
 import test_tabs { css }
 import server/scenarios { anonymous }
 import server/two_worlds
 import ./main { play }
 import ./santos { Santos, new_mama, refusal }
+import ./things
 
 with scenarios
 
@@ -48,6 +50,13 @@ test "nothing that a child reads or does tells them what a surprise is" {
       () => home.luz.post_call(Server.surprises.add("Watch", 1, "For Ana")),
       () => home.luz.post_call(Server.surprises.add("Ukulele", 5, "For Jun")),
     )
+
+    // The surprise is carried over, and the child also tries the calls that can't be guessed.
+    home.buy("Cap")
+    home.luz.send(home.closing())
+    bag = home.listed("Bag")
+    expect home.ana.send(Server.things.update(bag.id, Edit.of(bag.thing, bag.thing))) fails _
+    for call in [home.ticking("Ball", true), home.closing()] { expect home.ana.send(call) fails _ }
   })
 }
 

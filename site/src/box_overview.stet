@@ -6,9 +6,11 @@ import ../../share/gifts { total_size }
 import ../../src/boxes { CurrentBox }
 import ./box_settings { BoxSettingsButton }
 import ./carton { Carton }
-import ./shares { ChildShare, Turns }
+import ./shares { BoughtShare, ChildShare, Turns, recipients }
 
 pub view BoxOverview(box: CurrentBox, is_mama: Bool) {
+  live child_ids = recipients(box.lists, box.gifts)
+
   <title>"Box {box.number}"</title>
   <header>
     <hgroup>
@@ -22,15 +24,19 @@ pub view BoxOverview(box: CurrentBox, is_mama: Bool) {
       <Carton
         settings={box.settings}
         gifts={box.gifts}
-        child_ids={box.lists.map(list => list.child_id)}
+        child_ids={@child_ids}
         caption="Box {box.number} · {box.settings.space} L"
       />
       <Totals box={box}/>
     </div>
     <div class="stack">
       if box.lists.is_empty() { <FirstSteps/> }
-      for color, list in box.lists key list.child_id {
-        <ChildShare list={list} box={box} color={color}/>
+      for color, child_id in @child_ids key child_id {
+        if box.lists.first_where(it => it.child_id == child_id) is some(list) {
+          <ChildShare list={list} box={box} color={color}/>
+        } else {
+          <BoughtShare child_id={child_id} gifts={box.gifts} color={color}/>
+        }
       }
     </div>
   </div>

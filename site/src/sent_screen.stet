@@ -2,14 +2,14 @@
 import icons { Icon }
 import locale
 import widgets/tabs
-import ../../share/gifts { share_of }
 import ../../src/boxes
 import ../../src/family
 import ../../src/sending { PastBox }
 import ../../src/surprises
 import ./carton { Carton }
-import ./gift_parts { GiftChips, ThingLabel }
+import ./gift_parts { ThingLabel }
 import ./layout { Shell }
+import ./shares { BoughtShare, recipients }
 
 view SentScreen(edit number: Int? = none) at "/sent" in Shell {
   live me = await Server.family.me()
@@ -36,7 +36,7 @@ view SentScreen(edit number: Int? = none) at "/sent" in Shell {
     <tabs.Panel id="boxes">
       <PackingList
         box={box}
-        present_ids={@current.lists.map(list => list.child_id)}
+        child_ids={recipients(@current.lists, box.gifts)}
         is_mama={@me.role == :mama}
       />
     </tabs.Panel>
@@ -48,27 +48,17 @@ view SentScreen(edit number: Int? = none) at "/sent" in Shell {
   }
 }
 
-view PackingList(box: PastBox, present_ids: [Text], is_mama: Bool) {
-  // Children keep their usual colors, and any who have since left the family come after them.
-  live child_ids = Set.of(present_ids + box.gifts.map(gift => gift.child_id)).into_list()
-
+view PackingList(box: PastBox, child_ids: [Text], is_mama: Bool) {
   <div class="pair">
     <Carton
       settings={box.settings}
       gifts={box.gifts}
-      child_ids={@child_ids}
+      child_ids={child_ids}
       caption="Closed {locale.moment_date(box.closed_at)}"
     />
     <div class="stack">
-      for color, child_id in @child_ids key child_id {
-        theirs = box.gifts.filter(gift => gift.child_id == child_id)
-        name = theirs.first()?.child_name else continue
-        <article class="card share kin kin-{color}">
-          <header>
-            <h2>{name}</h2><b class="end liters">"{share_of(box.gifts, child_id)} L"</b>
-          </header>
-          <GiftChips gifts={theirs}/>
-        </article>
+      for color, child_id in child_ids key child_id {
+        <BoughtShare child_id={child_id} gifts={box.gifts} color={color}/>
       }
       if is_mama { <SentSurprises number={box.number}/> }
     </div>

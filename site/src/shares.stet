@@ -1,8 +1,14 @@
-// What each child has in the open box, and how that came about.
+// What each child has in a box, and how that came about.
 import ../../share/gifts { Gift, share_of }
 import ../../src/boxes { CurrentBox }
 import ../../src/wishes { WishList }
 import ./gift_parts { GiftChips }
+
+// The ids of the family's children, and then of any who have left it but have one of these gifts.
+// A child's place here chooses their color.
+pub fn recipients(lists: [WishList], gifts: [Gift]) -> List<Text> {
+  Set.of(lists.map(list => list.child_id) + gifts.map(gift => gift.child_id)).into_list()
+}
 
 pub view ChildShare(list: WishList, box: CurrentBox, color: Int) {
   live left_out = list.wishes.filter(wish => wish.status is :no_room | :unavailable)
@@ -22,6 +28,17 @@ pub view ChildShare(list: WishList, box: CurrentBox, color: Int) {
     if not @left_out.is_empty() {
       <p class="muted">"For another box: {@left_out.map(wish => wish.thing.name).join(", ")}"</p>
     }
+  </article>
+}
+
+// A share that has no list behind it, since the box is closed or the child has left.
+pub view BoughtShare(child_id: Str, gifts: [Gift], color: Int) {
+  theirs = gifts.filter(gift => gift.child_id == child_id)
+  name = theirs.first()?.child_name else return
+
+  <article class="card share kin kin-{color}">
+    <header><h2>{name}</h2><b class="end liters">"{share_of(gifts, child_id)} L"</b></header>
+    <GiftChips gifts={theirs}/>
   </article>
 }
 

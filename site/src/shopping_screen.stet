@@ -10,6 +10,7 @@ import ../../src/shopping
 import ../../src/surprises
 import ./gift_parts { ThingLabel }
 import ./layout { Shell }
+import ./shares { recipients }
 import ./surprise_list { SurpriseList }
 
 view ShoppingScreen() at "/shopping" in Shell {
@@ -74,7 +75,7 @@ view Purchase(box: CurrentBox, gift: Gift) {
   live saving = Server.shopping.set_bought.pending.last_where(
     call => call.args.seen.value.answers(gift.child_id, gift.thing_id)
   )
-  live color = box.lists.find_where(list => list.child_id == gift.child_id) else 0
+  live color = recipients(box.lists, box.gifts).find(gift.child_id) else 0
 
   // This asks first, since a stray tap could give away the room of something that she has paid for.
   action untick() {
