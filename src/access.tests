@@ -1,13 +1,13 @@
 import calls { Edit }
 import server/access_test { Customer }
-import server/scenarios { TestClient }
+import server/scenarios { TestClient, anonymous, as_user }
 import ./account { joined }
-import ./main { play }
-import ./santos { id_of, new_applicant, new_child, new_mama, new_thing }
 import ./children
 import ./family
-import ./wishes
+import ./main { play }
+import ./santos { close_call, id_of, new_applicant, new_child, new_mama, new_thing, tick_call }
 import ./surprises
+import ./wishes
 
 // This fails if one family can see or change what's another's. It finds each export by itself.
 test "each route keeps families apart" with scenarios {
@@ -27,22 +27,22 @@ const only_for_mama = """
   /_calls/sending/past_boxes
   """
 
-// This is called for each of two families, on one server.
+// This is called for each of two families, on one server. It makes the calls that the test can't
+// make up by itself, which the test then tries as other people.
 fn set_up_family(name: Str) -> Customer {
-  (mother, signed_out) = (new_mama(name, "{name} mistake"), joined("old-{name}"))
-  mother.send(Server.family.delete())
-  mother.send(Server.family.start("{name} family"))
+  (mother, signed_out) = (mama_after_a_false_start(name), joined("old-{name}"))
   expect signed_out.post("/_calls/sign_out", "").status() == 204
   (child, leaver) = (new_child(mother, "child-{name}"), new_child(mother, "left-{name}"))
   _ = new_applicant(mother, "asking-{name}")
+
   (cap, ball) = (new_thing(mother, "cap for {name}", 3), new_thing(mother, "ball for {name}", 8))
   for wisher in [copy child, copy leaver] { wisher.send(Server.wishes.add(id_of(wisher), cap)) }
   child.send(Server.wishes.add(id_of(child), ball))
   child.send(Server.wishes.move(id_of(child), ball, cap))
   _ = child.send(Server.wishes.set_note(id_of(child), ball, Edit.of("", "red for {name}")))
-  mother.send(Server.surprises.add("watch for {name}", 1, ""))
-  send_a_box(mother, child, "socks for {name}")
+  send_a_box(mother, child, name)
   _ = new_thing(mother, "kite for {name}", 2)
+
   Customer {
     people: [copy mother, copy child],
     refused: [(signed_out, "/_calls/family/me"), (child, only_for_mama)],
@@ -50,8 +50,22 @@ fn set_up_family(name: Str) -> Customer {
   }
 }
 
-fn send_a_box(mother: TestClient, child: TestClient, thing_name: Str) {
-  child.send(Server.wishes.add(id_of(child), new_thing(mother, thing_name, 1)))
-  mother.send(santos.tick_call(mother, thing_name, true))
-  mother.send(santos.close_call(mother))
+fn mama_after_a_false_start(name: Str) -> TestClient {
+  new_mama(name, "{name} mistake").send(Server.account.change_password("a-password", "another-one"))
+  signing_in = Server.account.sign_in("{name}@example.com", "another-one")
+  mother = as_user(name).with_login(anonymous().post_call(signing_in))
+  mother.send(Server.family.delete())
+  mother.send(Server.family.start("{name} family"))
+  mother
+}
+
+fn send_a_box(mother: TestClient, child: TestClient, name: Str) {
+  for gift in ["watch", "scarf"] {
+    mother.send(Server.surprises.add("{gift} for {name}", 1, ""))
+  }
+
+  mother.send(Server.surprises.set_bought(mother.send(Server.surprises.list())[0].id, true))
+  child.send(Server.wishes.add(id_of(child), new_thing(mother, "socks for {name}", 1)))
+  mother.send(tick_call(mother, "socks for {name}", true))
+  mother.send(close_call(mother))
 }

@@ -35,6 +35,7 @@ test "a family can only be deleted once it has no children, which frees whoever 
     luz = new_mama()
     (ana, jun) = (new_child(luz, "Ana"), new_applicant(luz, "Jun"))
     expect refusal(luz, Server.family.delete()) == "A family that has children can't be deleted."
+    expect refusal(ana, Server.family.delete()) == "Only Mama can do that."
     luz.send(Server.children.remove(id_of(ana)))
     luz.send(Server.family.delete())
     for person in [luz, ana, jun] { expect person.send(Server.family.me()).role == :newcomer }

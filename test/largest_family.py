@@ -1,0 +1,75 @@
+#!/usr/bin/env python3
+"""Runs the largest family that's allowed through the built server, and closes its box."""
+import http.client, json, os, re, subprocess, time, uuid
+
+cookie = ""
+
+
+def call(export, status=200, **arguments):
+    global cookie
+    connection = http.client.HTTPConnection("127.0.0.1", int(os.environ["PORT"]), timeout=30)
+    headers = {"content-type": "application/json", "idempotency-key": str(uuid.uuid4())}
+    connection.request("POST", f"/_calls/{export}", json.dumps(arguments), headers | {"cookie": cookie})
+    reply = connection.getresponse()
+    body = reply.read()
+    assert reply.status == status, (export, reply.status, body)
+    if new_cookies := reply.headers.get_all("set-cookie"):
+        cookie = "; ".join(line.split(";")[0] for line in new_cookies)
+    return json.loads(body or "null")
+
+
+def wait_for_log(pattern):
+    for _ in range(300):
+        if found := re.search(pattern, open("server.log").read()):
+            return found
+        time.sleep(0.1)
+    raise TimeoutError(open("server.log").read())
+
+
+def sign_up():
+    account = {"name": "Luz", "email": "luz@example.com", "password": "a-password"}
+    call("account/join", code=None, **account)
+    call("account/join", code=wait_for_log(r"mail: +(\w+-\w+-\w+)\n")[1], **account)
+    call("family/start", name="Santos family")
+
+
+def reach_every_limit():
+    settings = call("boxes/current")["settings"]
+    largest = settings | {"space": 500, "surprise_room": 60}
+    call("boxes/change_settings", change={"was": settings, "now": largest})
+
+    things = [call("things/add", thing={"name": f"Thing {n}", "size": 1}) for n in range(200)]
+    assert "200 things" in call("things/add", 400, thing={"name": "More", "size": 1})["message"]
+    for n in range(50):
+        call("surprises/add", name=f"Surprise {n}", size=1, note="")
+    assert "50 surprises" in call("surprises/add", 400, name="More", size=1, note="")["message"]
+
+    for n in range(12):
+        child_id = call("children/add_little_one", name=f"Child {n}")
+        for thing_id in things[:20]:
+            started = time.monotonic()
+            call("wishes/add", child_id=child_id, thing_id=thing_id)
+    print(f"The last wish took {(time.monotonic() - started) * 1000:.0f} ms.")
+
+
+def buy_half_and_close():
+    gifts = call("boxes/current")["gifts"]
+    assert len(gifts) == 240
+    for gift in gifts[:120]:
+        call("shopping/set_bought", box_number=1, seen=gift, is_bought=True)
+    bought = [gift | {"is_bought": True} for gift in gifts[:120]]
+    call("sending/close", seen={"number": 1, "bought": bought})
+    assert [len(child["wishes"]) for child in call("boxes/current")["lists"]] == [10] * 12
+
+
+with open("server.log", "w") as log:
+    environment = os.environ | {"SMTP": "log", "DATA": "data"}
+    server = subprocess.Popen([os.environ["PROGRAM"]], env=environment, stdout=log, stderr=log)
+    try:
+        wait_for_log(r"ready \d+")
+        sign_up()
+        reach_every_limit()
+        buy_half_and_close()
+    finally:
+        server.terminate()
+        server.wait()
