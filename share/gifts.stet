@@ -61,5 +61,7 @@ pub fn total_size(gifts: [Gift]) -> Int { gifts.sum(gift => gift.size) }
 
 // The space that one child has used.
 pub fn share_of(gifts: [Gift], child_id: Str) -> Int {
+  claim result == gifts.filter(gift => gift.child_id == child_id).sum(gift => gift.size)
+
   gifts.sum(gift => if gift.child_id == child_id { gift.size } else { 0 })
 }

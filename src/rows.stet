@@ -57,7 +57,12 @@ pub data OpenBox {
   gifts: List<Gift> = [],
 }
 
-pub fn OpenBox.bought(self) -> List<Gift> { @gifts.filter(gift => gift.is_bought) }
+pub fn OpenBox.bought(self) -> List<Gift> {
+  // The rules and the code both call this, so only this claim would notice a purchase left out.
+  claim every gift in @gifts { result.has(gift) == gift.is_bought }
+
+  @gifts.filter(gift => gift.is_bought)
+}
 
 pub fn OpenBox.has_bought(self, child_id: Str, thing_id: Str) -> Bool {
   @gifts.any(gift => gift.is_bought and gift.answers(child_id, thing_id))

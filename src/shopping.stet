@@ -15,6 +15,10 @@ export mutation set_bought(
   seen: Seen<Gift>,
   is_bought: Bool,
 ) {
+  claim if succeeds and is_bought {
+    db.boxes.row(user.id)?.gifts.map(unticked) == (old db).boxes.row(user.id)?.gifts.map(unticked)
+  }
+
   mama = access.as_mama(db, user)
   var box = db.open_box(mama.id)
   if box.number != box_number { fail calls.invalid("That box has been closed.") }
@@ -27,3 +31,5 @@ export mutation set_bought(
   db.boxes.put(mama.id, box)
   if not is_bought { boxes.refill(edit db, mama.id) }
 }
+
+spec fn unticked(gift: Gift) -> Gift { Gift { ..gift, is_bought: false } }
