@@ -16,6 +16,8 @@
 
 .brand > span { display: grid; line-height: 1.2; font-family: var(--font-heading) }
 .brand small { font: 400 0.75rem var(--font-sans); overflow: hidden; text-overflow: ellipsis }
+.alert { max-width: none }
+button[aria-pressed=true] { background: var(--selected); color: var(--primary-text); box-shadow: inset 0 0 0 1.5px currentColor }
 .emblem { width: 2.25rem; height: 2.25rem; color: var(--primary-text) }
 
 /* Two columns, which become one on a narrow screen. */
