@@ -14,7 +14,7 @@ For every mutation (src/state.stet and src/rules.stet):
 - No change to a wish list takes a purchase out of the box. Only Mama ticks or unticks one.
 - Only a child edits their own list, and only Mama a little one's. She can remove a child, and their list with them.
 - Closing sends exactly the wishes that were bought. It takes no other wish off a list, and a sent box's gifts never change.
-- Only Mama changes her things, her surprises or the box's size. Only she lets someone in, and only if they've asked.
+- Only Mama changes her things, her surprises or the box's size. Only she adds a child, who has to have asked unless they're a little one.
 
 For single functions:
 - Given the wishes in order, each turn goes to the child who has used the least space, among those with a wish that fits, and they get their highest such wish. Nothing that would still fit is left out (src/packing.stet). Gathering those wishes, rotating the ties and filling the box again after each change are only tested.

@@ -72,3 +72,14 @@ test "a new family's box is empty, and says what to do first" {
     expect tab.address() == "/things"
   })
 }
+
+test "a wish that Mama can't get is listed for another box, and isn't offered to anyone else" {
+  play(() => {
+    home = Santos()
+    home.edit_thing("Shoes", shoes => { shoes.is_available = false })
+    tab = home.jun.open_tab("/")
+    expect tab.texts(css(".share p")) == ["For another box: Shoes", "For another box: Robot"]
+    tab.click("My wishes")
+    expect tab.texts(css(".choices b")) == ["Bag", "Jeans"]
+  })
+}

@@ -1,4 +1,6 @@
+import calls { Edit }
 import test_tabs { css }
+import time
 import server/scenarios
 import ./main { play }
 import ./santos { Santos, refusal }
@@ -29,6 +31,18 @@ test "closing sends what's bought, and carries the other wishes and surprises ov
     expect lists.map(list => list.wishes.map(it => it.thing.name).join(" "))
       == ["Jeans Bag", "Cap Robot Shoes"]
     expect home.contents() == "Jun: Cap, Ana: Jeans, Jun: Robot, Ana: Bag"
+  })
+}
+
+test "the next box has the same size and room for surprises, but no closing day" {
+  play(() => {
+    home = Santos()
+    undated = home.luz.send(Server.boxes.current()).settings
+    dated = BoxSettings { ..undated, closes_on: time.Date.of(2027, 3, 20) }
+    _ = home.luz.send(Server.boxes.change_settings(Edit.of(undated, dated)))
+    home.buy("Shoes")
+    home.luz.send(home.closing())
+    expect home.luz.send(Server.boxes.current()).settings == undated
   })
 }
 
