@@ -16,18 +16,21 @@ pub data Santos { luz: TestClient, ana: TestClient, jun: TestClient, ana_id: Tex
 // Their box holds 33 L, and 5 L of that is for surprises. In the other 28 L go Ana's shoes, Jun's
 // cap, his ball and her jeans. That leaves 2 L, which is too little for her bag or his robot.
 pub fn Santos.new() -> Santos {
+  Santos.wishing(
+    33,
+    [("Shoes", 10), ("Jeans", 5), ("Bag", 12)],
+    [("Cap", 3), ("Ball", 8), ("Robot", 6)],
+  )
+}
+
+// The family with another box and other lists. 5 L is still for surprises.
+pub fn Santos.wishing(space: Liters, anas: [(Str, Int)], juns: [(Str, Int)]) -> Santos {
   luz = new_mama()
   (ana, jun) = (new_child(luz, "Ana"), new_child(luz, "Jun"))
   home = Santos { luz, ana, jun, ana_id: id_of(ana), jun_id: id_of(jun) }
-  _ = luz.send(home.resizing(33, 5))
-  for (name, size) in [("Shoes", 10), ("Jeans", 5), ("Bag", 12)] {
-    ana.send(Server.wishes.add(home.ana_id, new_thing(luz, name, size)))
-  }
-
-  for (name, size) in [("Cap", 3), ("Ball", 8), ("Robot", 6)] {
-    jun.send(Server.wishes.add(home.jun_id, new_thing(luz, name, size)))
-  }
-
+  _ = luz.send(home.resizing(space, 5))
+  for (name, size) in anas { ana.send(Server.wishes.add(home.ana_id, new_thing(luz, name, size))) }
+  for (name, size) in juns { jun.send(Server.wishes.add(home.jun_id, new_thing(luz, name, size))) }
   home
 }
 

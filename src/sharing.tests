@@ -1,0 +1,79 @@
+// When the box is shared out again, and what becomes of Mama's purchases then.
+import calls { Edit }
+import test_tabs { css }
+import time
+import server/scenarios
+import ../share/gifts { BoxSettings }
+import ./boxes
+import ./main { play }
+import ./santos { Santos }
+import ./wishes
+
+with scenarios
+
+// There's 20 L for wishes. The box holds Ana's shoes, Jun's cap and her jeans, and Mama has bought
+// only the jeans. If those went in first, Jun's backpack would take the room of the shoes.
+fn with_jeans_bought() -> Santos {
+  home = Santos.wishing(25, [("Shoes", 10), ("Jeans", 4)], [("Cap", 3), ("Backpack", 12)])
+  home.buy("Jeans")
+  home
+}
+
+// ## Words move nothing
+
+test "noting a shoe size leaves the shoes in, and Mama sees the note" with test_tabs {
+  play(() => {
+    home = with_jeans_bought()
+    _ = home.ana.send(
+      Server.wishes.set_note(home.ana_id, home.thing("Shoes"), Edit.of("", "size 7"))
+    )
+    expect home.contents() == "Ana: Shoes, Jun: Cap, Ana: Jeans ✓"
+    tab = home.luz.open_tab("/")
+    expect tab.texts(css(".totals dd")) == ["17 L", "5 L", "3 L"]
+    tab.click("Shopping")
+    expect tab.texts(css(".purchases b")) == ["Cap", "Jeans", "Shoes"]
+    expect tab.texts(css(".purchases small")) == ["For Jun", "For Ana", "For Ana · size 7"]
+  })
+}
+
+test "a new name or kind moves nothing, and shows on all but what's bought" {
+  play(() => {
+    home = with_jeans_bought()
+    for name in ["Cap", "Jeans"] {
+      home.edit_thing(name, thing => {
+        thing.name = "Blue {name}"
+        thing.kind = :clothes
+        thing.note = "On sale"
+      })
+    }
+
+    expect home.contents() == "Ana: Shoes, Jun: Blue Cap, Ana: Jeans ✓"
+    expect home.luz.send(Server.boxes.current()).gifts.map(it => it.kind)
+      == [:other, :clothes, :other]
+  })
+}
+
+test "a closing day moves nothing" {
+  play(() => {
+    home = with_jeans_bought()
+    undated = home.luz.send(Server.boxes.current()).settings
+    dated = BoxSettings { ..undated, closes_on: time.Date.of(2027, 3, 20) }
+    _ = home.luz.send(Server.boxes.change_settings(Edit.of(undated, dated)))
+    expect home.luz.send(Server.boxes.current()).settings == dated
+    expect home.contents() == "Ana: Shoes, Jun: Cap, Ana: Jeans ✓"
+  })
+}
+
+test "saving the box, a thing or a list unchanged moves nothing" {
+  play(() => {
+    home = with_jeans_bought()
+    (list, shoes) = (home.ana_id, home.thing("Shoes"))
+    _ = home.luz.send(home.resizing(25, 5))
+    home.edit_thing("Shoes", _ => {})
+    _ = home.ana.send(Server.wishes.set_note(list, shoes, Edit.of("", "")))
+    home.ana.send(Server.wishes.add(list, shoes))
+    home.ana.send(Server.wishes.move(list, shoes, home.thing("Jeans")))
+    home.ana.send(Server.wishes.remove(list, home.thing("Cap")))
+    expect home.contents() == "Ana: Shoes, Jun: Cap, Ana: Jeans ✓"
+  })
+}
