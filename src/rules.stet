@@ -1,5 +1,6 @@
 // The tests behind `State.rules`. Each is given the data before and after a change, and the id of
 // whoever made it.
+import ../share/gifts { Gift }
 import ./rows { OpenBox }
 import ./state { State }
 
@@ -57,6 +58,32 @@ pub fn bought_stays_in(before: State, after: State, user_id: Str) -> Bool {
 
     was?.bought() == now?.bought() or (mama_id == user_id and lists_are_unchanged)
   })
+}
+
+// Only a change to the rankings, to the things' sizes or whether Mama can get them, or to the room
+// may move a wish into or out of a box. So may an untick, but words and ticks never do.
+pub fn words_move_nothing(before: State, after: State) -> Bool {
+  same_rankings = after.children.all_changes(before.children, (_, was, now) => {
+    was?.wishes.map(wish => wish.thing_id) == now?.wishes.map(wish => wish.thing_id)
+  })
+
+  same_things = after.things.all_changes(before.things, (_, was, now) => {
+    was?.size == now?.size and was?.is_available == now?.is_available
+  })
+
+  if not same_rankings or not same_things { return true }
+  after.boxes.all_changes(before.boxes, (_, old_box, new_box) => {
+    (some(was), some(now)) = (old_box, new_box) else return true
+    was.number != now.number
+      or was.settings.space != now.settings.space
+      or was.settings.surprise_room != now.settings.surprise_room
+      or now.bought().size < was.bought().size
+      or without_words(was.gifts) == without_words(now.gifts)
+  })
+}
+
+fn without_words(gifts: [Gift]) -> List<(Text, Text, Int)> {
+  gifts.map(gift => (gift.child_id, gift.thing_id, gift.size))
 }
 
 // The family's box as it was, if this change closes it.

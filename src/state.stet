@@ -118,6 +118,10 @@ pub State is saved_state.Stored {
     )
     proved require kept_bought
 
+    kept_still =
+      tx.keeps_rule("words and ticks move nothing", rules.words_move_nothing(before, after))
+    proved require kept_still
+
     kept_history = tx.keeps_rule(
       "a closed box never changes",
       sent_boxes.all_old_rows(before.sent_boxes, _ => false),

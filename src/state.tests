@@ -1,5 +1,6 @@
 // These tests break each rule in `State.rules` on purpose. The mutations never do, so nothing else
 // would notice if a rule were weakened or removed.
+import time
 import ../share/gifts { BoxSettings, Gift }
 import ./rows { Surprise, Wish }
 
@@ -12,6 +13,7 @@ fn sample_state() -> State {
   for id in ["ana", "jun"] { db.children.put(id, child_of("luz")) }
   db.children.put("bea", Child { ..child_of("luz"), is_little: true })
   db.requests.put("cy", request_to_luz())
+  db.things.put(("luz", "bag"), Thing { name: "Bag", size: 12 })
   set_wishes(edit db, "ana", ["shoes", "jeans", "bag"])
   db.boxes.put("luz", OpenBox { gifts: [Gift { ..for_ana("shoes", 10), is_bought: true }] })
   set_surprise(edit db, 4)
@@ -114,10 +116,38 @@ test "something bought stays in until Mama unticks it" {
   }) == rule
 }
 
+test "words and ticks move nothing" {
+  rule = "words and ticks move nothing"
+  bag = for_ana("bag", 12)
+  expect verdict("ana", db => {
+    _ = db.children.update("ana", ana => { ana.wishes[2].note = "Red" })
+    edit_box(edit db, box => box.gifts.push(bag))
+  }) == rule
+
+  expect verdict("luz", db => {
+    db.things.put(("luz", "bag"), Thing { name: "Tote", kind: :bags, size: 12 })
+    edit_box(edit db, box => box.gifts.push(bag))
+  }) == rule
+
+  expect box_verdict("luz", box => {
+    box.settings.closes_on = time.Date.of(2027, 3, 20)
+    box.gifts.push(bag)
+  }) == rule
+
+  expect box_verdict("luz", box => box.gifts.push(Gift { ..bag, is_bought: true })) == rule
+}
+
+fn bag_verdict(size: Int) -> Text {
+  verdict("ana", db => {
+    set_wishes(edit db, "ana", ["shoes", "bag"])
+    edit_box(edit db, box => box.gifts.push(for_ana("bag", size)))
+  })
+}
+
 test "a box never holds more than its space" {
   rule = "a box never holds more than its space"
-  expect box_verdict("ana", box => box.gifts.push(for_ana("bag", 100))) == "allowed"
-  expect box_verdict("ana", box => box.gifts.push(for_ana("bag", 101))) == rule
+  expect bag_verdict(100) == "allowed"
+  expect bag_verdict(101) == rule
   expect box_verdict("luz", box => { box.settings.space = 24 }) == rule
 }
 
