@@ -1,15 +1,13 @@
 # Notes
 
 ## Open questions
-- **Should ticking off a purchase fill the box again?** Bought things count first toward a child's share, so buying someone's second wish could push out their first, and change the shopping list while Mama is in the shop. For now a tick moves nothing. The box is filled again when a list, a thing or the room changes, or a tick is taken back.
-- **May Mama buy a wish that didn't get into the box?** For now she can't, since it would take a sibling's room. She can make more room, or send it as a surprise.
-- **Should a child who got less last time get more next time?** For now everyone starts each box at zero.
-- **May children see each other's wishes?** For now they may, so that they can see that the sharing is fair.
+None.
 
 ## Rules that always hold
 ### The box
 - What's chosen for a box, with the room kept for surprises, never takes more than its space.
 - Something already bought stays in, however the wishes are reordered. It only comes out if Mama takes back her tick.
+- Changing only words never changes which wishes are in the box. That covers a note, a name, a kind and the closing day. Nor does a tick, or saving something unchanged.
 - Each turn goes to whoever has used the least space and still has a wish that fits. They get the highest such wish on their list.
 - Room that one child doesn't use goes to the others. No wish is left out that would still fit.
 - The surprises never take more than the room kept for them.
@@ -27,6 +25,9 @@
 
 ## Other rules
 - Space is counted in whole liters, from 1 to 500.
+- The box is shared out again when a wish is added, moved or removed, when a thing's size or whether Mama can get it changes, when the box's size or the room for surprises changes, when a child is removed, and when a tick is taken back.
+- Mama can't tick a wish that got no room. She can make more room, or send it as a surprise.
+- Everyone starts each box at zero, whatever they got in the last.
 - When children have used the same space, they go in the order that they joined. Each new box starts one child further along.
 - A thing is on a child's list at most once. A list holds 20 wishes, and a family has up to 12 children, 200 things, and 50 surprises in a box.
 - A wish that has been bought can't be removed or reworded. It keeps the name and size that it was bought with, even if Mama edits the thing.

@@ -25,19 +25,38 @@ export mutation change_settings(
 ) -> BoxSettings {
   mama = access.as_mama(db, user)
   var box = db.open_box(mama.id)
-  box.settings = change.over(box.settings)
+  was = box.settings
+  box.settings = change.over(was)
   taken = surprises.space_taken(surprises.in_open_box(db, mama))
   if taken > box.settings.surprise_room {
     fail calls.invalid("Your surprises already take {taken} L.")
   }
 
   db.boxes.put(mama.id, box)
-  refill(edit db, mama.id)
+  if box.settings.space != was.space or box.settings.surprise_room != was.surprise_room {
+    refill(edit db, mama.id)
+  }
+
   box.settings
 }
 
-// Shares the box out again around what's been bought. Call this after any change to the lists, the
-// things or the room.
+// Brings the shopping list up to date after a change to only a note, a name or a kind.
+pub fn reword(edit db: State, mama_id: Str) {
+  box = db.open_box(mama_id)
+  wanted = open_wishes(db, mama_id, box)
+  db.boxes.put(mama_id, OpenBox { ..box, gifts: box.gifts.map(gift => reworded(gift, wanted)) })
+}
+
+fn reworded(gift: Gift, wanted: [Gift]) -> Gift {
+  if gift.is_bought { return gift }
+  wish = wanted.first_where(it => it.answers(gift.child_id, gift.thing_id))
+    else panic("what isn't bought is only in the box while it's wished for")
+  Gift { ..gift, name: wish.name, kind: wish.kind, note: wish.note }
+}
+
+// Shares the box out again around what's been bought. Call this after a change to the rankings, to
+// a thing's size or whether Mama can get it, or to the room, and after an untick. Don't call it at
+// other times, since the ticks made since the last call can change its answer.
 pub fn refill(edit db: State, mama_id: Str) {
   box = db.open_box(mama_id)
   bought = total_size(box.bought())

@@ -39,6 +39,9 @@ pub fn Child.keeper(self, id: Str) -> Text {
   if @is_little { @mama_id } else { id }
 }
 
+// The ids of the things that they wish for, from first choice to last.
+pub fn Child.ranking(self) -> List<Text> { @wishes.map(wish => wish.thing_id) }
+
 pub fn Child.rank_of(self, thing_id: Str) -> Size? {
   @wishes.find_where(wish => wish.thing_id == thing_id)
 }

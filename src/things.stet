@@ -41,9 +41,15 @@ export mutation add_usual(user: User, edit db: State, edit tx: Tx) {
 // allow(mass-assignment): Mama is meant to set every field.
 export mutation update(user: User, edit db: State, id: Text, change: Edit<Thing>) -> Thing {
   mama = access.as_mama(db, user)
-  thing = change.over(db.thing(mama.id, id))
+  was = db.thing(mama.id, id)
+  thing = change.over(was)
   save(edit db, mama, id, thing)
-  boxes.refill(edit db, mama.id)
+  if thing.size == was.size and thing.is_available == was.is_available {
+    boxes.reword(edit db, mama.id)
+  } else {
+    boxes.refill(edit db, mama.id)
+  }
+
   thing
 }
 

@@ -113,6 +113,11 @@ fn check_not_bought(db: State, mama_id: Str, child_id: Str, thing_id: Str) {
 }
 
 fn save(edit db: State, child_id: Str, child: Child) {
+  is_same_ranking = db.children.get(child_id)?.ranking() == child.ranking()
   db.children.put(child_id, child)
-  boxes.refill(edit db, child.mama_id)
+  if is_same_ranking {
+    boxes.reword(edit db, child.mama_id)
+  } else {
+    boxes.refill(edit db, child.mama_id)
+  }
 }
