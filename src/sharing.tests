@@ -6,7 +6,7 @@ import server/scenarios
 import ../share/gifts { BoxSettings }
 import ./boxes
 import ./main { play }
-import ./santos { Santos }
+import ./santos { Santos, new_thing }
 import ./wishes
 
 with scenarios
@@ -17,6 +17,11 @@ fn with_jeans_bought() -> Santos {
   home = Santos.wishing(25, [("Shoes", 10), ("Jeans", 4)], [("Cap", 3), ("Backpack", 12)])
   home.buy("Jeans")
   home
+}
+
+fn free_liters(home: Santos) -> Int {
+  box = home.luz.send(Server.boxes.current())
+  box.settings.room_for_wishes() - box.gifts.sum(gift => gift.size)
 }
 
 // ## Words move nothing
@@ -75,5 +80,65 @@ test "saving the box, a thing or a list unchanged moves nothing" {
     home.ana.send(Server.wishes.move(list, shoes, home.thing("Jeans")))
     home.ana.send(Server.wishes.remove(list, home.thing("Cap")))
     expect home.contents() == "Ana: Shoes, Jun: Cap, Ana: Jeans ✓"
+  })
+}
+
+// ## A purchase takes its own turn
+
+test "a last wish that can't fit costs nobody their first" {
+  play(() => {
+    home = with_jeans_bought()
+    home.jun.send(Server.wishes.add(home.jun_id, new_thing(home.luz, "Bike", 40)))
+    expect home.contents() == "Ana: Shoes, Jun: Cap, Ana: Jeans ✓"
+  })
+}
+
+test "Jun can't push the shoes out by putting his backpack first" {
+  play(() => {
+    home = with_jeans_bought()
+    home.jun.send(Server.wishes.move(home.jun_id, home.thing("Backpack"), home.thing("Cap")))
+    expect home.contents() == "Ana: Shoes, Jun: Cap, Ana: Jeans ✓"
+  })
+}
+
+test "a purchase takes its turn at its new place on the list" {
+  play(() => {
+    home = with_jeans_bought()
+    home.ana.send(Server.wishes.move(home.ana_id, home.thing("Jeans"), home.thing("Shoes")))
+    expect home.contents() == "Ana: Jeans ✓, Jun: Cap, Jun: Backpack"
+    expect free_liters(home) == 1
+  })
+}
+
+test "a purchase keeps its turn and its size, even if Mama can no longer get it" {
+  play(() => {
+    home = with_jeans_bought()
+    home.edit_thing("Jeans", jeans => {
+      jeans.size = 9
+      jeans.is_available = false
+    })
+
+    expect home.contents() == "Ana: Shoes, Jun: Cap, Ana: Jeans ✓"
+    expect free_liters(home) == 3
+  })
+}
+
+// ## Purchases that the turns leave out
+
+test "only the purchase that a new order would leave out goes in first" {
+  play(() => {
+    home = with_jeans_bought()
+    home.buy("Shoes")
+    home.ana.send(Server.wishes.move(home.ana_id, home.thing("Jeans"), home.thing("Shoes")))
+    expect home.contents() == "Ana: Shoes ✓, Jun: Cap, Ana: Jeans ✓"
+  })
+}
+
+test "a purchase that a smaller box would leave out goes in first" {
+  play(() => {
+    home = with_jeans_bought()
+    _ = home.luz.send(home.resizing(19, 5))
+    expect home.contents() == "Ana: Jeans ✓, Jun: Cap"
+    expect free_liters(home) == 7
   })
 }
