@@ -1,0 +1,202 @@
+// Takes a family through drawn changes, both by the real mutations and by hand on paper, and
+// compares the two boxes after each change.
+import calls { Edit, Seen }
+import time
+import server/backend
+import server/saved_state
+import ../share/gifts { BoxSettings, Thing }
+import ./boxes
+import ./children
+import ./rows { Child, Family, OpenBox }
+import ./shopping
+import ./state { State }
+import ./things
+import ./wishes
+
+type Kid = Int where 0 <= it < 3
+type Item = Int where 0 <= it < 5
+type SmallSize = Int where 1 <= it <= 12
+type SmallRoom = Int where 1 <= it <= 50
+
+// ## On paper
+
+data Pick { kid: Kid, item: Item, size: Int }
+
+data Paper {
+  room: Int,
+  sizes: List<Int>,
+  is_gone: List<Bool> = List.filled(5, false),
+  lists: List<List<Item>> = [[], [], []],
+  bought: List<Pick> = [],
+  box: List<Pick> = [],
+}
+
+// What each child may be given, from first choice to last.
+fn Paper.hopes(self, kid: Kid) -> List<Pick> {
+  @lists[kid].filter_map(item => {
+    if @bought.first_where(it => it.kid == kid and it.item == item) is some(pick) {
+      return some(pick)
+    }
+
+    if @is_gone[item] { none } else { Pick { kid, item, size: @sizes[item] } }
+  })
+}
+
+fn Paper.take_turns(self, first: [Pick]) -> List<Pick> {
+  var box: List<Pick> = first, used = [0, 0, 0]
+  var hopes = [0, 1, 2].map(kid => @hopes(kid).filter(it => not first.has(it)))
+  for pick in first { used[pick.kid] += pick.size }
+  while [0, 1, 2].filter(it => not hopes[it].is_empty()).min_by(it => (used[it], it)) is some(kid) {
+    top = hopes[kid].remove(0)
+    if used.sum() + top.size > @room { continue }
+    used[kid] += top.size
+    box.push(top)
+  }
+
+  box
+}
+
+fn Paper.share_out(edit self) {
+  var first = List<Pick>()
+  loop {
+    // Those that go first stay in the order that they had in the box.
+    box = @take_turns(@box.filter(it => first.has(it)))
+    left_out = @bought.filter(it => not box.has(it))
+    if left_out.is_empty() {
+      @box = box
+      return
+    }
+
+    first += left_out
+  }
+}
+
+// ## Side by side
+
+type Step =
+  | wish(Kid, Item)
+  | put_last(Kid, Item)
+  | remove(Kid, Item)
+  | note(Kid, Item)
+  | tick(Kid, Item)
+  | tick_last
+  | untick(Kid, Item)
+  | resize_thing(Item, SmallSize)
+  | set_gone(Item, Bool)
+  | rename(Item)
+  | resize_box(SmallRoom)
+  | set_day
+  | remove_child(Kid)
+
+// The children are all little ones, so Mama makes every change.
+data Both { db: State, paper: Paper }
+
+fn Both.new(room: SmallRoom, sizes: [SmallSize]) -> Both {
+  var db = State {}
+  db.families.put("luz", Family { name: "Santos", code: "ABCD2345" })
+  db.boxes.put("luz", OpenBox { settings: BoxSettings { space: room + 5, surprise_room: 5 } })
+  for item, size in sizes {
+    db.things.put(("luz", "{item}"), Thing { name: "{item}", size })
+  }
+
+  for kid in 0..3 {
+    joined_at = Moment.epoch() + 1s * kid
+    db.children.put("{kid}", Child { mama_id: "luz", name: "{kid}", is_little: true, joined_at })
+  }
+
+  Both { db, paper: Paper { room, sizes: sizes.map(size => Int(size)) } }
+}
+
+fn Both.apply(edit self, step: Step) {
+  luz = backend.fake_user("luz")
+  was = copy @paper
+  match step {
+    :wish(kid, item) => if @db.children.has("{kid}") and not was.is_gone[item] {
+      wishes.add(luz, edit @db, "{kid}", "{item}")
+      if not was.lists[kid].has(item) { @paper.lists[kid].push(item) }
+    }
+    :put_last(kid, item) => if was.lists[kid].has(item) {
+      wishes.move(luz, edit @db, "{kid}", "{item}", none)
+      @paper.lists[kid] = was.lists[kid].filter(it => it != item) + [item]
+    }
+    :remove(kid, item) => if @may_edit(kid, item) {
+      wishes.remove(luz, edit @db, "{kid}", "{item}")
+      @paper.lists[kid].retain(it => it != item)
+    }
+    :note(kid, item) => if @may_edit(kid, item) {
+      noted = @db.children.get("{kid}")?.wishes.first_where(it => it.thing_id == "{item}")?.note
+        else return
+      _ = wishes.set_note(luz, edit @db, "{kid}", "{item}", Edit.of(noted, "size 7"))
+    }
+    :tick(kid, item) => @set_bought(kid, item, true)
+    :tick_last => if was.box.last_where(it => not was.bought.has(it)) is some(pick) {
+      @set_bought(pick.kid, pick.item, true)
+    }
+    :untick(kid, item) => @set_bought(kid, item, false)
+    :resize_thing(item, size) => {
+      @edit_thing(item, thing => { thing.size = size })
+      @paper.sizes[item] = size
+    }
+    :set_gone(item, is_gone) => {
+      @edit_thing(item, thing => { thing.is_available = not is_gone })
+      @paper.is_gone[item] = is_gone
+    }
+    :rename(item) => @edit_thing(item, thing => { thing.name = "Blue {item}" })
+    :resize_box(room) => if room >= was.bought.sum(it => it.size) {
+      @edit_settings(settings => { settings.space = room + 5 })
+      @paper.room = room
+    }
+    :set_day => @edit_settings(settings => { settings.closes_on = time.Date.of(2027, 3, 20) })
+    :remove_child(kid) => if @db.children.has("{kid}") {
+      children.remove(luz, edit @db, "{kid}")
+      @paper.lists[kid].clear()
+      @paper.share_out()
+      return
+    }
+  }
+
+  is_untick = @paper.bought.size < was.bought.size
+  if is_untick or Paper { ..@paper, bought: was.bought } != was { @paper.share_out() }
+}
+
+fn Both.may_edit(self, kid: Kid, item: Item) -> Bool {
+  @db.children.has("{kid}") and not @paper.bought.any(it => it.kid == kid and it.item == item)
+}
+
+fn Both.set_bought(edit self, kid: Kid, item: Item, is_bought: Bool) {
+  at = @paper.box.find_where(it => it.kid == kid and it.item == item) else return
+  seen = Seen.of(@db.open_box("luz").gifts[at])
+  shopping.set_bought(backend.fake_user("luz"), edit @db, 1, seen, is_bought)
+  pick = @paper.box[at]
+  @paper.bought.retain(it => it != pick)
+  if is_bought { @paper.bought.push(pick) }
+}
+
+fn Both.edit_thing(edit self, item: Item, change: fn(edit Thing)) {
+  was = @db.thing("luz", "{item}")
+  var now = copy was
+  change(edit now)
+  _ = things.update(backend.fake_user("luz"), edit @db, "{item}", Edit.of(was, now))
+}
+
+fn Both.edit_settings(edit self, change: fn(edit BoxSettings)) {
+  was = @db.open_box("luz").settings
+  var now = copy was
+  change(edit now)
+  _ = boxes.change_settings(backend.fake_user("luz"), edit @db, Edit.of(was, now))
+}
+
+test "the box agrees with sharing by hand, whatever is bought and whatever changes" (
+  room: SmallRoom,
+  sizes: [SmallSize; 5],
+  first_wishes: [(Kid, Item); 12],
+  steps: List<Step>,
+) {
+  var both = Both(room, sizes)
+  for step in first_wishes.map(((kid, item)) => Step.wish(kid, item)) + [Step.tick_last] + steps {
+    both.apply(step)
+    expect both.db.open_box("luz").gifts
+        .map(it => (it.child_id, it.thing_id, Int(it.size), it.is_bought))
+      == both.paper.box.map(it => ("{it.kid}", "{it.item}", it.size, both.paper.bought.has(it)))
+  }
+}
