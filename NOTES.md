@@ -8,6 +8,7 @@ None.
 - What's chosen for a box, with the room kept for surprises, never takes more than its space.
 - Something already bought stays in, however the wishes are reordered. It only comes out if Mama takes back her tick.
 - Changing only words never changes which wishes are in the box. That covers a note, a name, a kind and the closing day. Nor does a tick, or saving something unchanged.
+- If the turns, taken as though nothing were ticked, include every purchase, sharing out gives exactly that box.
 - Each turn goes to whoever has used the least space and still has a wish that fits. They get the highest such wish on their list.
 - Room that one child doesn't use goes to the others. No wish is left out that would still fit.
 - The surprises never take more than the room kept for them.
@@ -26,13 +27,15 @@ None.
 ## Other rules
 - Space is counted in whole liters, from 1 to 500.
 - The box is shared out again when a wish is added, moved or removed, when a thing's size or whether Mama can get it changes, when the box's size or the room for surprises changes, when a child is removed, and when a tick is taken back.
+- A purchase takes its turn at its place on the list, with the size that it was bought with, even if Mama can no longer get that thing.
+- If the turns leave purchases out, all of those go in first, counting toward their children's shares, and the turns are taken again. That's repeated, keeping those already put first, until none is left out. Those put first keep the order that they had in the box.
 - Mama can't tick a wish that got no room. She can make more room, or send it as a surprise.
 - Everyone starts each box at zero, whatever they got in the last.
 - When children have used the same space, they go in the order that they joined. Each new box starts one child further along.
 - A thing is on a child's list at most once. A list holds 20 wishes, and a family has up to 12 children, 200 things, and 50 surprises in a box.
 - A wish that has been bought can't be removed or reworded. It keeps the name and size that it was bought with, even if Mama edits the thing.
 - A thing that Mama can't get for now stays on the lists, and is passed over. A thing can only be deleted while nobody wishes for it.
-- Removing a child deletes their list. What's been bought for them stays in its box, under their name.
+- Removing a child deletes their list. What's been bought for them stays in its box, under their name. It's on no list, so the turns always leave it out, and it goes in first.
 - A surprise that's been bought has to be unticked before it's removed. Room that's kept for surprises isn't passed to the children unless Mama lowers it, and she can't make the box too small for what she has bought.
 - A box can't be closed until something has been bought. The next one has the same size and room for surprises, and the surprises that weren't bought.
 - The day that Mama plans to close the box is only a reminder. Nothing happens when it passes.

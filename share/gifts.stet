@@ -57,6 +57,14 @@ pub fn Gift.answers(self, child_id: Str, thing_id: Str) -> Bool {
   @child_id == child_id and @thing_id == thing_id
 }
 
+// Whether these differ only in their order.
+pub fn are_same_gifts(these: [Gift], those: [Gift]) -> Bool {
+  claim result == is_permutation(these, those)
+
+  these.size == those.size
+    and (these + those).all(gift => these.count(it => it == gift) == those.count(it => it == gift))
+}
+
 pub fn total_size(gifts: [Gift]) -> Int { gifts.sum(gift => gift.size) }
 
 // The space that one child has used.

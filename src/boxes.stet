@@ -1,7 +1,7 @@
 // The box that's being filled.
 import calls { Edit }
 import server/backend { User }
-import ../share/gifts { BoxSettings, Gift, Thing, total_size }
+import ../share/gifts { BoxSettings, Gift, Thing, are_same_gifts, total_size }
 import ./access
 import ./packing
 import ./rows { OpenBox }
@@ -43,7 +43,7 @@ export mutation change_settings(
 // Brings the shopping list up to date after a change to only a note, a name or a kind.
 pub fn reword(edit db: State, mama_id: Str) {
   box = db.open_box(mama_id)
-  wanted = open_wishes(db, mama_id, box)
+  wanted = wanted_gifts(db, mama_id, box)
   db.boxes.put(mama_id, OpenBox { ..box, gifts: box.gifts.map(gift => reworded(gift, wanted)) })
 }
 
@@ -54,9 +54,9 @@ fn reworded(gift: Gift, wanted: [Gift]) -> Gift {
   Gift { ..gift, name: wish.name, kind: wish.kind, note: wish.note }
 }
 
-// Shares the box out again around what's been bought. Call this after a change to the rankings, to
-// a thing's size or whether Mama can get it, or to the room, and after an untick. Don't call it at
-// other times, since the ticks made since the last call can change its answer.
+// Shares the box out again. Call this after a change to the rankings, to a thing's size or whether
+// Mama can get it, or to the room, and after an untick. Don't call it at other times, since the
+// ticks made since the last call can change its answer.
 pub fn refill(edit db: State, mama_id: Str) {
   box = db.open_box(mama_id)
   bought = total_size(box.bought())
@@ -69,24 +69,24 @@ pub fn refill(edit db: State, mama_id: Str) {
     fail calls.invalid("That leaves {room} L for wishes, and you've already bought {bought} L.")
   }
 
-  db.boxes.put(mama_id, refilled(box, open_wishes(db, mama_id, box)))
+  db.boxes.put(mama_id, refilled(box, wanted_gifts(db, mama_id, box)))
 }
 
 fn refilled(box: OpenBox, wanted: [Gift]) -> OpenBox {
-  proved require every gift in wanted { not gift.is_bought }
+  proved require every gift in wanted { not gift.is_bought or box.gifts.has(gift) }
   proved require total_size(box.bought()) <= box.settings.room_for_wishes()
   claim result.number == box.number and result.settings == box.settings
-  claim result.bought() == box.bought()
+  claim are_same_gifts(box.bought(), result.bought())
   claim total_size(result.gifts) <= box.settings.room_for_wishes()
 
   OpenBox { ..box, gifts: packing.fill(box.settings.room_for_wishes(), box.bought(), wanted) }
 }
 
-// The wishes that could still be bought. Each box starts one child further along, so that the same
-// child doesn't win every tie.
-fn open_wishes(db: State, mama_id: Str, box: OpenBox) -> List<Gift> {
+// The wishes that take turns, which are those that Mama has bought or can get. Each box starts one
+// child further along, so that the same child doesn't win every tie.
+fn wanted_gifts(db: State, mama_id: Str, box: OpenBox) -> List<Gift> {
   claim if succeeds {
-    every gift in result { not gift.is_bought }
+    every gift in result { not gift.is_bought or box.gifts.has(gift) }
   }
 
   children = db.children_of(mama_id)
@@ -94,8 +94,13 @@ fn open_wishes(db: State, mama_id: Str, box: OpenBox) -> List<Gift> {
   for turn in 0..children.size {
     (child_id, child) = children[(box.number - 1 + turn) % children.size]
     for wish in child.wishes {
+      if box.purchase(child_id, wish.thing_id) is some(gift) {
+        found.push(gift)
+        continue
+      }
+
       Thing { name, kind, size, is_available, .. } = db.thing(mama_id, wish.thing_id)
-      if not is_available or box.has_bought(child_id, wish.thing_id) { continue }
+      if not is_available { continue }
       found.push(Gift {
         child_id,
         child_name: child.name,

@@ -3,21 +3,47 @@ import ../share/gifts { Gift, share_of, total_size }
 
 // Returns what goes in `room` liters, in the order that it was chosen. `wishes` has each child's
 // list from first choice to last, and the children in the order in which they win ties.
+//
+// A purchase takes its turn at its place in `wishes`. Any that the turns leave out go in first, in
+// the order of `bought`, and the turns are taken again.
 pub fn fill(room: Int, bought: [Gift], wishes: [Gift]) -> List<Gift> {
+  // Buying something that would have got its turn anyway costs nobody anything.
+  spec plain_turns = take_turns(room, [], wishes)
+  claim if (every gift in bought { plain_turns.has(gift) }) { result == plain_turns }
+
   // What's bought stays in, whatever the wishes are, and the rest was wished for.
-  claim result.size >= bought.size and result[..bought.size] == bought
-  claim every gift in result[bought.size..] { wishes.has(gift) }
+  claim every gift in bought { result.has(gift) }
+  claim every gift in result { bought.has(gift) or wishes.has(gift) }
 
   // The box never overflows, and no wish is left out that would still fit.
   claim if total_size(bought) <= room { total_size(result) <= room }
   claim every wish in wishes { result.has(wish) or total_size(result) + wish.size > room }
 
+  // Only a purchase ever goes in out of turn.
+  claim every turn in 0..result.size {
+    bought.has(result[turn]) or next_wish(room, result[..turn], wishes) == result[turn]
+  }
+
+  var first = List<Gift>()
+  loop {
+    packed = take_turns(room, first, wishes)
+    if bought.all(gift => packed.has(gift)) { return packed }
+    first = bought.filter(gift => first.has(gift) or not packed.has(gift))
+  }
+}
+
+fn take_turns(room: Int, first: [Gift], wishes: [Gift]) -> List<Gift> {
+  claim result.size >= first.size and result[..first.size] == first
+  claim every gift in result[first.size..] { wishes.has(gift) }
+  claim if total_size(first) <= room { total_size(result) <= room }
+  claim every wish in wishes { result.has(wish) or total_size(result) + wish.size > room }
+
   // Every turn follows the rule that `next_wish` states.
-  claim every turn in bought.size..result.size {
+  claim every turn in first.size..result.size {
     next_wish(room, result[..turn], wishes) == result[turn]
   }
 
-  var packed: List<Gift> = bought
+  var packed: List<Gift> = first
   while next_wish(room, packed, wishes) is some(wish) { packed.push(wish) }
   packed
 }

@@ -5,6 +5,10 @@ fn wish(child: Str, name: Name, size: Liters) -> Gift {
   Gift { child_id: child, child_name: child, thing_id: name, name, kind: :other, size }
 }
 
+fn purchase(child: Str, name: Name, size: Liters) -> Gift {
+  Gift { ..wish(child, name, size), is_bought: true }
+}
+
 fn names(gifts: [Gift]) -> Text { gifts.map(gift => gift.name).join(" ") }
 
 test "a child with a big wish waits until the other has caught up" {
@@ -23,9 +27,17 @@ test "a wish that's too big is passed over for the next one" {
   expect names(fill(20, [], wishes)) == "shoes"
 }
 
-test "what's bought counts toward its child's share" {
-  bought = [Gift { ..wish("ana", "shoes", 10), is_bought: true }]
+test "a purchase that's on no list goes in first, and counts toward its child's share" {
+  bought = [purchase("ana", "shoes", 10)]
   expect names(fill(15, bought, [wish("ana", "bag", 5), wish("jun", "cap", 5)])) == "shoes cap"
+}
+
+test "if a purchase that goes in first pushes out another, both go in first" {
+  (cap, pen) = (purchase("ana", "cap", 3), purchase("ana", "pen", 2))
+  wishes = [wish("ana", "shoes", 10), cap, pen, wish("ana", "ball", 8)]
+  expect names(take_turns(13, [], wishes)) == "shoes cap"
+  expect names(take_turns(13, [pen], wishes)) == "pen shoes"
+  expect names(fill(13, [cap, pen], wishes)) == "cap pen ball"
 }
 
 test "nothing goes in when there's no room, or no wish" {

@@ -67,8 +67,12 @@ pub fn OpenBox.bought(self) -> List<Gift> {
   @gifts.filter(gift => gift.is_bought)
 }
 
+pub fn OpenBox.purchase(self, child_id: Str, thing_id: Str) -> Gift? {
+  @gifts.first_where(gift => gift.is_bought and gift.answers(child_id, thing_id))
+}
+
 pub fn OpenBox.has_bought(self, child_id: Str, thing_id: Str) -> Bool {
-  @gifts.any(gift => gift.is_bought and gift.answers(child_id, thing_id))
+  @purchase(child_id, thing_id) is not none
 }
 
 // The wishes of this child that are left for the next box, in the same order.

@@ -1,6 +1,6 @@
 // The tests behind `State.rules`. Each is given the data before and after a change, and the id of
 // whoever made it.
-import ../share/gifts { Gift }
+import ../share/gifts { Gift, are_same_gifts }
 import ./rows { OpenBox }
 import ./state { State }
 
@@ -56,7 +56,9 @@ pub fn bought_stays_in(before: State, after: State, user_id: Str) -> Bool {
       return after.sent_boxes.get((mama_id, box.number))?.gifts == box.bought()
     }
 
-    was?.bought() == now?.bought() or (mama_id == user_id and lists_are_unchanged)
+    if mama_id == user_id and lists_are_unchanged { return true }
+    (some(old_box), some(new_box)) = (was, now) else return false
+    are_same_gifts(old_box.bought(), new_box.bought())
   })
 }
 

@@ -29,8 +29,14 @@ pub fn Santos.wishing(space: Liters, anas: [(Str, Int)], juns: [(Str, Int)]) -> 
   (ana, jun) = (new_child(luz, "Ana"), new_child(luz, "Jun"))
   home = Santos { luz, ana, jun, ana_id: id_of(ana), jun_id: id_of(jun) }
   _ = luz.send(home.resizing(space, 5))
-  for (name, size) in anas { ana.send(Server.wishes.add(home.ana_id, new_thing(luz, name, size))) }
-  for (name, size) in juns { jun.send(Server.wishes.add(home.jun_id, new_thing(luz, name, size))) }
+  for (name, size) in anas {
+    ana.send(Server.wishes.add(home.ana_id, new_thing(luz, name, size)))
+  }
+
+  for (name, size) in juns {
+    jun.send(Server.wishes.add(home.jun_id, new_thing(luz, name, size)))
+  }
+
   home
 }
 

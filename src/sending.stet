@@ -1,7 +1,7 @@
 // Closing the box, and looking back at those that have been sent.
 import calls { Seen }
 import server/backend { Tx, User }
-import ../share/gifts { BoxSettings, Gift }
+import ../share/gifts { BoxSettings, Gift, are_same_gifts }
 import ./access
 import ./boxes
 import ./rows { Child, OpenBox, SentBox }
@@ -16,7 +16,12 @@ export mutation close(user: User, edit db: State, edit tx: Tx, seen: Seen<Closin
   mama = access.as_mama(db, user)
   box = db.open_box(mama.id)
   if seen.value.number != box.number { fail calls.invalid("That box has already been closed.") }
-  seen.check_unchanged(Closing { number: box.number, bought: box.bought() })
+
+  // A child's ranking can change the order of the purchases, which is no reason to stop her.
+  if not are_same_gifts(seen.value.bought, box.bought()) {
+    seen.check_unchanged(Closing { number: box.number, bought: box.bought() })
+  }
+
   planned = surprises.in_open_box(db, mama)
   if box.bought().is_empty() and not planned.any(it => it.is_bought) {
     fail calls.invalid("The box is still empty. Tick off what you've bought first.")

@@ -1,7 +1,7 @@
 import calls { Edit }
 import test_tabs { css }
 import time
-import server/scenarios
+import server/scenarios { wait }
 import ./main { play }
 import ./santos { Santos, refusal }
 import ./wishes
@@ -115,5 +115,19 @@ test "Mama closes two boxes, and a child sees what was in each but the surprise"
     ana.click("My wishes")
     ana.click("Wish for Cap")
     expect ana.texts(css(".ranking small")) == ["5 L · Carried over", "3 L"]
+  })
+}
+
+test "Mama can still close the box if her purchases change places as she decides" with test_tabs {
+  play(() => {
+    home = Santos()
+    for name in ["Cap", "Ball"] { home.buy(name) }
+    luz = home.luz.open_tab("/shopping")
+    luz.click("Close the box")
+    home.jun.send(Server.wishes.move(home.jun_id, home.thing("Ball"), home.thing("Cap")))
+    wait(5s)
+    expect home.contents() == "Ana: Shoes, Jun: Ball ✓, Jun: Cap ✓, Ana: Jeans"
+    luz.click("Tape it shut")
+    expect luz.address() == "/sent"
   })
 }

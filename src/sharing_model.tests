@@ -3,7 +3,6 @@
 import calls { Edit, Seen }
 import time
 import server/backend
-import server/saved_state
 import ../share/gifts { BoxSettings, Thing }
 import ./boxes
 import ./children

@@ -100,7 +100,7 @@ test "Mama's list has just what got into the box, and counts her ticks" with tes
     tab.click("Untick")
     expect tab.is_visible("1 of 4 bought for box 1")
     expect ["value", "max"].map(name => tab.attribute(css("progress"), name) else "") == ["1", "4"]
-    expect home.contents() == "Jun: Cap ✓, Ana: Shoes, Jun: Ball, Ana: Jeans"
+    expect home.contents() == "Ana: Shoes, Jun: Cap ✓, Jun: Ball, Ana: Jeans"
     expect home.ana.open_tab("/shopping").is_visible("Only Mama can do that.")
   })
 }

@@ -110,6 +110,7 @@ test "something bought stays in until Mama unticks it" {
   expect box_verdict("luz", box => { box.gifts[0].is_bought = false }) == "allowed"
   expect box_verdict("ana", box => { box.gifts[0].is_bought = false }) == rule
   expect box_verdict("ana", box => box.gifts.clear()) == rule
+  expect box_verdict("ana", box => { box.gifts = box.gifts.repeat(2) }) == rule
   expect verdict("luz", db => {
     set_wishes(edit db, "bea", ["bag"])
     edit_box(edit db, box => box.gifts.clear())

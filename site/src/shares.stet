@@ -47,7 +47,7 @@ pub view Turns(gifts: [Gift]) {
   <details>
     <summary>"How the room was shared"</summary>
     <p class="muted">
-      "Whenever the lists change, what Mama has already bought goes in first. Then whoever has used the least space gets their highest wish that fits, again and again, until nothing more does."
+      "Whoever has used the least space gets their highest wish that fits, again and again, until nothing more does. If that would leave out something that Mama has already bought, it goes in first, and the turns are taken again."
     </p>
     <ol class="turns">
       for turn, gift in gifts key turn {

@@ -47,8 +47,10 @@ view ShoppingScreen() at "/shopping" in Shell {
 }
 
 view CloseButton(box: CurrentBox, bought_count: Int) {
-  live decision =
-    calls.deciding_on(Closing { number: box.number, bought: box.gifts.filter(it => it.is_bought) })
+  // These are sorted, so that Mama isn't warned when they only change places.
+  live bought =
+    box.gifts.filter(it => it.is_bought).sorted_by(it => (it.child_id[..], it.thing_id[..]))
+  live decision = calls.deciding_on(Closing { number: box.number, bought: @bought })
   live unmet = box.lists.sum(list => list.wishes.count(wish => wish.status != :bought))
 
   fn close() {
