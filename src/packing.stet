@@ -21,7 +21,7 @@ pub fn fill(room: Int, bought: [Gift], wishes: [Gift]) -> List<Gift> {
 
   // Only a purchase ever goes in out of turn.
   claim every turn in 0..result.size {
-    bought.has(result[turn]) or next_wish(room, result[..turn], wishes) == result[turn]
+    bought.has(result[turn]) or is_fair_choice(room, result[..turn], wishes, result[turn])
   }
 
   var first = List<Gift>()
@@ -38,40 +38,58 @@ fn take_turns(room: Int, first: [Gift], wishes: [Gift]) -> List<Gift> {
   claim if total_size(first) <= room { total_size(result) <= room }
   claim every wish in wishes { result.has(wish) or total_size(result) + wish.size > room }
 
-  // Every turn follows the rule that `next_wish` states.
   claim every turn in first.size..result.size {
-    next_wish(room, result[..turn], wishes) == result[turn]
+    is_fair_choice(room, result[..turn], wishes, result[turn])
   }
 
+  // `fill` may take the turns once for each purchase, so this keeps count as it goes.
   var packed: List<Gift> = first
-  while next_wish(room, packed, wishes) is some(wish) { packed.push(wish) }
+  var standings = wishes.map(wish => standing(first, wish))
+  while next_wish(room, packed, wishes, standings) is some(chosen) {
+    for at, wish in wishes {
+      if wish.child_id != chosen.child_id { continue }
+      standings[at].used += chosen.size
+      if wish == chosen { standings[at].is_packed = true }
+    }
+
+    packed.push(chosen)
+  }
+
   packed
 }
 
-fn next_wish(room: Int, packed: [Gift], wishes: [Gift]) -> Gift? {
-  claim (result is none) == (every wish in wishes { not can_add(room, packed, wish) })
-  claim if result is some(chosen) {
-    any at in 0..wishes.size {
-      wishes[at] == chosen and is_fair_turn(room, packed, wishes, at)
-    }
-  }
+// Whether a wish is in the box yet, and how much space its child has used.
+data Standing { is_packed: Bool, used: Int }
 
+fn standing(packed: [Gift], wish: Gift) -> Standing {
+  Standing { is_packed: packed.has(wish), used: share_of(packed, wish.child_id) }
+}
+
+fn next_wish(room: Int, packed: [Gift], wishes: [Gift], standings: [Standing]) -> Gift? {
+  proved require standings.size == wishes.size
+  proved require every at in 0..wishes.size { standings[at] == standing(packed, wishes[at]) }
+  claim (result is none) == (every wish in wishes { not can_add(room, packed, wish) })
+  claim if result is some(chosen) { is_fair_choice(room, packed, wishes, chosen) }
+
+  taken = total_size(packed)
   var best: Size? = none
   for at, wish in wishes {
-    if not can_add(room, packed, wish) { continue }
-    if best is some(leader)
-        and share_of(packed, wishes[leader].child_id) <= share_of(packed, wish.child_id) {
-      continue
-    }
-
+    if standings[at].is_packed or taken + wish.size > room { continue }
+    if best is some(leader) and standings[leader].used <= standings[at].used { continue }
     best = at
   }
 
   wishes[try best]
 }
 
-fn can_add(room: Int, packed: [Gift], wish: Gift) -> Bool {
+spec fn can_add(room: Int, packed: [Gift], wish: Gift) -> Bool {
   not packed.has(wish) and total_size(packed) + wish.size <= room
+}
+
+spec fn is_fair_choice(room: Int, packed: [Gift], wishes: [Gift], chosen: Gift) -> Bool {
+  any at in 0..wishes.size {
+    wishes[at] == chosen and is_fair_turn(room, packed, wishes, at)
+  }
 }
 
 // The wish at this position fits. Any other that fits belongs to someone who has used more space,

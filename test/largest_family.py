@@ -62,6 +62,28 @@ def buy_half_and_close():
     assert [len(child["wishes"]) for child in call("boxes/current")["lists"]] == [10] * 12
 
 
+def wish_into_a_box_full_of_purchases():
+    """The slowest sharing: one wish pushes out each of 220 purchases, a round at a time."""
+    things = [listed["id"] for listed in call("things/list")]
+    latecomer, *others = call("boxes/current")["lists"]
+    for wish in latecomer["wishes"]:
+        call("wishes/remove", child_id=latecomer["child_id"], thing_id=wish["thing_id"])
+    for child in others:
+        for thing_id in things[-10:]:
+            call("wishes/add", child_id=child["child_id"], thing_id=thing_id)
+
+    box = call("boxes/current")
+    for gift in box["gifts"]:
+        call("shopping/set_bought", box_number=2, seen=gift, is_bought=True)
+    full = box["settings"] | {"space": 280}
+    call("boxes/change_settings", change={"was": box["settings"], "now": full})
+
+    started = time.monotonic()
+    call("wishes/add", child_id=latecomer["child_id"], thing_id=things[0])
+    print(f"A wish into the full box took {(time.monotonic() - started) * 1000:.0f} ms.")
+    assert [gift["is_bought"] for gift in call("boxes/current")["gifts"]] == [True] * 220
+
+
 with open("server.log", "w") as log:
     environment = os.environ | {"SMTP": "log", "DATA": "data"}
     server = subprocess.Popen([os.environ["PROGRAM"]], env=environment, stdout=log, stderr=log)
@@ -70,6 +92,7 @@ with open("server.log", "w") as log:
         sign_up()
         reach_every_limit()
         buy_half_and_close()
+        wish_into_a_box_full_of_purchases()
     finally:
         server.terminate()
         server.wait()
