@@ -61,8 +61,14 @@ pub fn Gift.answers(self, child_id: Str, thing_id: Str) -> Bool {
 pub fn are_same_gifts(these: [Gift], those: [Gift]) -> Bool {
   claim result == is_permutation(these, those)
 
-  these.size == those.size
-    and (these + those).all(gift => these.count(it => it == gift) == those.count(it => it == gift))
+  these.all(gift => copies(these, gift) == copies(those, gift))
+    and those.all(gift => these.has(gift))
+}
+
+pub fn copies(gifts: [Gift], gift: Gift) -> Int {
+  claim result == gifts.count_of(gift)
+
+  gifts.count(it => it == gift)
 }
 
 pub fn total_size(gifts: [Gift]) -> Int { gifts.sum(gift => gift.size) }

@@ -43,15 +43,21 @@ export mutation change_settings(
 // Brings the shopping list up to date after a change to only a note, a name or a kind.
 pub fn reword(edit db: State, mama_id: Str) {
   box = db.open_box(mama_id)
-  wanted = wanted_gifts(db, mama_id, box)
-  db.boxes.put(mama_id, OpenBox { ..box, gifts: box.gifts.map(gift => reworded(gift, wanted)) })
+  db.boxes.put(mama_id, reworded(box, wanted_gifts(db, mama_id, box)))
 }
 
-fn reworded(gift: Gift, wanted: [Gift]) -> Gift {
-  if gift.is_bought { return gift }
-  wish = wanted.first_where(it => it.answers(gift.child_id, gift.thing_id))
-    else panic("what isn't bought is only in the box while it's wished for")
-  Gift { ..gift, name: wish.name, kind: wish.kind, note: wish.note }
+fn reworded(box: OpenBox, wanted: [Gift]) -> OpenBox {
+  claim result.bought() == box.bought()
+
+  var gifts = copy box.gifts
+  for edit gift in gifts {
+    if gift.is_bought { continue }
+    wish = wanted.first_where(it => it.answers(gift.child_id, gift.thing_id))
+      else panic("what isn't bought is only in the box while it's wished for")
+    gift = Gift { ..gift, name: wish.name, kind: wish.kind, note: wish.note }
+  }
+
+  OpenBox { ..box, gifts }
 }
 
 // Shares the box out again. Call this after a change to the rankings, to a thing's size or whether
@@ -76,10 +82,15 @@ fn refilled(box: OpenBox, wanted: [Gift]) -> OpenBox {
   proved require every gift in wanted { not gift.is_bought or box.gifts.has(gift) }
   proved require total_size(box.bought()) <= box.settings.room_for_wishes()
   claim result.number == box.number and result.settings == box.settings
-  claim are_same_gifts(box.bought(), result.bought())
+  claim is_permutation(box.bought(), result.bought())
   claim total_size(result.gifts) <= box.settings.room_for_wishes()
 
-  OpenBox { ..box, gifts: packing.fill(box.settings.room_for_wishes(), box.bought(), wanted) }
+  bought = box.bought()
+  filled = OpenBox { ..box, gifts: packing.fill(box.settings.room_for_wishes(), bought, wanted) }
+  prove every gift in filled.bought() { bought.has(gift) }
+  prove every gift in bought { bought.count_of(gift) == 1 }
+  prove every gift in bought { filled.bought().count_of(gift) == 1 }
+  filled
 }
 
 // The wishes that take turns, which are those that Mama has bought or can get. Each box starts one

@@ -1,5 +1,5 @@
 // How a box is shared out: the next wish that fits goes to whoever has used the least space.
-import ../share/gifts { Gift, share_of, total_size }
+import ../share/gifts { Gift, copies, share_of, total_size }
 
 // Returns what goes in `room` liters, in the order that it was chosen. `wishes` has each child's
 // list from first choice to last, and the children in the order in which they win ties.
@@ -7,12 +7,14 @@ import ../share/gifts { Gift, share_of, total_size }
 // A purchase takes its turn at its place in `wishes`. Any that the turns leave out go in first, in
 // the order of `bought`, and the turns are taken again.
 pub fn fill(room: Int, bought: [Gift], wishes: [Gift]) -> List<Gift> {
+  require bought.all(gift => copies(bought, gift) == 1)
+
   // Buying something that would have got its turn anyway costs nobody anything.
   spec plain_turns = take_turns(room, [], wishes)
   claim if (every gift in bought { plain_turns.has(gift) }) { result == plain_turns }
 
   // What's bought stays in, whatever the wishes are, and the rest was wished for.
-  claim every gift in bought { result.has(gift) }
+  claim every gift in bought { result.count_of(gift) == 1 }
   claim every gift in result { bought.has(gift) or wishes.has(gift) }
 
   // The box never overflows, and no wish is left out that would still fit.
@@ -26,6 +28,8 @@ pub fn fill(room: Int, bought: [Gift], wishes: [Gift]) -> List<Gift> {
 
   var first = List<Gift>()
   loop {
+    invariant every gift in bought { first.count_of(gift) <= 1 }
+
     packed = take_turns(room, first, wishes)
     if bought.all(gift => packed.has(gift)) { return packed }
     first = bought.filter(gift => first.has(gift) or not packed.has(gift))
@@ -35,6 +39,7 @@ pub fn fill(room: Int, bought: [Gift], wishes: [Gift]) -> List<Gift> {
 fn take_turns(room: Int, first: [Gift], wishes: [Gift]) -> List<Gift> {
   claim result.size >= first.size and result[..first.size] == first
   claim every gift in result[first.size..] { wishes.has(gift) }
+  claim every gift: Gift { result.count_of(gift) <= max(1, first.count_of(gift)) }
   claim if total_size(first) <= room { total_size(result) <= room }
   claim every wish in wishes { result.has(wish) or total_size(result) + wish.size > room }
 

@@ -63,6 +63,7 @@ pub data OpenBox {
 pub fn OpenBox.bought(self) -> List<Gift> {
   // The rules and the code both call this, so only this claim would notice a purchase left out.
   claim every gift in @gifts { result.has(gift) == gift.is_bought }
+  claim every gift in result { result.count_of(gift) == @gifts.count_of(gift) }
 
   @gifts.filter(gift => gift.is_bought)
 }

@@ -84,7 +84,7 @@ pub fn words_move_nothing(before: State, after: State) -> Bool {
   })
 }
 
-fn without_words(gifts: [Gift]) -> List<(Text, Text, Int)> {
+pub fn without_words(gifts: [Gift]) -> List<(Text, Text, Int)> {
   gifts.map(gift => (gift.child_id, gift.thing_id, gift.size))
 }
 
