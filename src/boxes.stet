@@ -1,7 +1,7 @@
 // The box that's being filled.
 import calls { Edit }
 import server/backend { User }
-import ../share/gifts { BoxSettings, Gift, Thing, are_same_gifts, total_size }
+import ../share/gifts { BoxSettings, Gift, Thing, total_size }
 import ./access
 import ./packing
 import ./rows { OpenBox }
@@ -47,7 +47,9 @@ pub fn reword(edit db: State, mama_id: Str) {
 }
 
 fn reworded(box: OpenBox, wanted: [Gift]) -> OpenBox {
-  claim result.bought() == box.bought()
+  claim result.number == box.number and result.settings == box.settings
+  claim result.bought() == box.bought() and result.without_words() == box.without_words()
+  claim total_size(result.gifts) == total_size(box.gifts)
 
   var gifts = copy box.gifts
   for edit gift in gifts {
@@ -88,8 +90,6 @@ fn refilled(box: OpenBox, wanted: [Gift]) -> OpenBox {
   bought = box.bought()
   filled = OpenBox { ..box, gifts: packing.fill(box.settings.room_for_wishes(), bought, wanted) }
   prove every gift in filled.bought() { bought.has(gift) }
-  prove every gift in bought { bought.count_of(gift) == 1 }
-  prove every gift in bought { filled.bought().count_of(gift) == 1 }
   filled
 }
 

@@ -26,6 +26,7 @@ pub fn fill(room: Int, bought: [Gift], wishes: [Gift]) -> List<Gift> {
     bought.has(result[turn]) or is_fair_choice(room, result[..turn], wishes, result[turn])
   }
 
+  // Each round puts at least one more purchase first, so this ends.
   var first = List<Gift>()
   loop {
     invariant every gift in bought { first.count_of(gift) <= 1 }

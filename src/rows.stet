@@ -68,6 +68,11 @@ pub fn OpenBox.bought(self) -> List<Gift> {
   @gifts.filter(gift => gift.is_bought)
 }
 
+// Who gets which thing, and in how much space.
+pub fn OpenBox.without_words(self) -> List<(Text, Text, Int)> {
+  @gifts.map(gift => (gift.child_id, gift.thing_id, gift.size))
+}
+
 pub fn OpenBox.purchase(self, child_id: Str, thing_id: Str) -> Gift? {
   @gifts.first_where(gift => gift.is_bought and gift.answers(child_id, thing_id))
 }

@@ -1,6 +1,6 @@
 // The tests behind `State.rules`. Each is given the data before and after a change, and the id of
 // whoever made it.
-import ../share/gifts { Gift, are_same_gifts }
+import ../share/gifts { are_same_gifts }
 import ./rows { OpenBox }
 import ./state { State }
 
@@ -80,12 +80,8 @@ pub fn words_move_nothing(before: State, after: State) -> Bool {
       or was.settings.space != now.settings.space
       or was.settings.surprise_room != now.settings.surprise_room
       or now.bought().size < was.bought().size
-      or without_words(was.gifts) == without_words(now.gifts)
+      or was.without_words() == now.without_words()
   })
-}
-
-pub fn without_words(gifts: [Gift]) -> List<(Text, Text, Int)> {
-  gifts.map(gift => (gift.child_id, gift.thing_id, gift.size))
 }
 
 // The family's box as it was, if this change closes it.

@@ -4,7 +4,6 @@ import server/backend { User }
 import ../share/gifts { Gift }
 import ./access
 import ./boxes
-import ./rules
 import ./state { State }
 
 // A tick moves nothing else in the box. It's refused if the gift isn't as Mama saw it, since a
@@ -30,7 +29,7 @@ export mutation set_bought(
   seen.check_unchanged(Gift { ..box.gifts[at], is_bought: seen.value.is_bought })
   spec was = box
   box.gifts[at].is_bought = is_bought
-  prove rules.without_words(box.gifts) == rules.without_words(was.gifts)
+  prove box.without_words() == was.without_words()
   prove is_bought or box.bought().size < was.bought().size
   db.boxes.put(mama.id, box)
   if not is_bought { boxes.refill(edit db, mama.id) }
