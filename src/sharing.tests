@@ -142,3 +142,22 @@ test "a purchase that a smaller box would leave out goes in first" {
     expect free_liters(home) == 7
   })
 }
+
+test "words move nothing, even where sharing out again would" {
+  play(() => {
+    home = Santos.wishing(27, [("Shoes", 10), ("Jeans", 4)], [("Cap", 3), ("Backpack", 12)])
+    (list, shoes) = (home.ana_id, home.thing("Shoes"))
+    home.buy("Cap")
+    home.jun.send(Server.wishes.move(home.jun_id, home.thing("Backpack"), home.thing("Cap")))
+    home.buy("Jeans")
+    _ = home.ana.send(Server.wishes.set_note(list, shoes, Edit.of("", "size 7")))
+    home.ana.send(Server.wishes.move(list, shoes, home.thing("Jeans")))
+    home.edit_thing("Shoes", thing => { thing.name = "Boots" })
+    _ = home.luz.send(home.resizing(27, 5))
+    expect home.contents() == "Jun: Cap ✓, Ana: Boots, Ana: Jeans ✓"
+
+    // The turns alone give the boots and the backpack, so now both purchases go in first.
+    home.jun.send(Server.wishes.add(home.jun_id, new_thing(home.luz, "Bike", 40)))
+    expect home.contents() == "Jun: Cap ✓, Ana: Jeans ✓, Jun: Backpack"
+  })
+}
