@@ -1,7 +1,7 @@
 # Notes
 
 ## Open questions
-None.
+- **Should a purchase that goes in first be able to cost a child a higher wish?** By the ticket's rule it still can. With 22 L for wishes, Ana wants Shoes (10 L) and Jeans (4 L), and Jun a Backpack (12 L) and a Cap (3 L). If the Cap and the Jeans are bought, the turns leave both out, so both go first, and the Backpack takes the room of the Shoes. Putting only the Cap first would have kept the Shoes and both purchases. For now all that are left out go first together.
 
 ## Rules that always hold
 ### The box
@@ -9,7 +9,7 @@ None.
 - Something already bought stays in, however the wishes are reordered. It only comes out if Mama takes back her tick.
 - Changing only words never changes which wishes are in the box. That covers a note, a name, a kind and the closing day. Nor does a tick, or saving something unchanged.
 - If the turns, taken as though nothing were ticked, include every purchase, sharing out gives exactly that box.
-- Each turn goes to whoever has used the least space and still has a wish that fits. They get the highest such wish on their list.
+- Only a purchase ever goes in out of turn. Each turn goes to whoever has used the least space and still has a wish that fits. They get the highest such wish on their list.
 - Room that one child doesn't use goes to the others. No wish is left out that would still fit.
 - The surprises never take more than the room kept for them.
 - Closing a box loses no wish. Each was either bought and sent, or is still on its list, in the same order.

@@ -12,16 +12,19 @@ Create an account with the code that's printed, choose "I'm Mama", and send your
 For every mutation (src/state.stet and src/rules.stet):
 - What's chosen, with the room kept for surprises, never takes more than the box's space.
 - No change to a wish list takes a purchase out of the box. Only Mama ticks or unticks one.
+- Changing only a note, a name, a kind or the closing day moves nothing into or out of the box. Nor does a tick, or saving something unchanged.
 - Only a child edits their own list, and only Mama a little one's. She can remove a child, and their list with them.
 - Closing sends exactly the wishes that were bought. It takes no other wish off a list, and a sent box's gifts never change.
 - Only Mama changes her things, her surprises or the box's size. Only she adds a child, who has to have asked unless they're a little one.
 
 For single functions:
-- Given the wishes in order, each turn goes to the child who has used the least space, among those with a wish that fits, and they get their highest such wish. Nothing that would still fit is left out (src/packing.stet). Gathering those wishes, rotating the ties and filling the box again after each change are only tested.
+- Given the wishes in order, each turn goes to the child who has used the least space, among those with a wish that fits, and they get their highest such wish, bought or not. If those turns include every purchase, that's exactly the box. Only a purchase ever goes in out of turn, and nothing that would still fit is left out (src/packing.stet).
 - Ticking something off moves nothing in the box (src/shopping.stet).
 - Each of today's eight queries gives a child the same answer, whatever the surprises are (src/secrecy.stet). That mutations give nothing away is only tested, and timing isn't covered.
 
 ## What's only tested
+- Gathering the wishes, with each purchase at its place and size, which purchases go first when the turns leave some out, and that the box is shared out again when it should be. src/sharing_model.tests compares those with sharing by hand.
+- Rotating the ties, and that new words reach the shopping list.
 - That the surprises fit in their room, which is also checked on every save, and that those which weren't bought carry over.
 - That closing crosses the sent wishes off, that families can't see one another, that nobody is in two, and the limits on a family's size.
 - Accounts, and everything that the page shows. Scenes use it as several people, with stale screens, races, lost replies and crashes.
