@@ -81,16 +81,21 @@ pub fn OpenBox.has_bought(self, child_id: Str, thing_id: Str) -> Bool {
   @purchase(child_id, thing_id) is not none
 }
 
-// The wishes of this child that are left for the next box, in the same order.
+// The wishes of this child that are left for the next box.
 pub fn OpenBox.unmet(self, child_id: Str, wishes: [Wish]) -> List<Wish> {
   // No wish is lost, unless that very thing was bought for that very child.
-  claim every wish in wishes {
-    result.has(wish) != any gift in @gifts {
-      gift.is_bought and gift.child_id == child_id and gift.thing_id == wish.thing_id
-    }
-  }
+  claim every wish in wishes { result.has(wish) != @meets(child_id, wish) }
+
+  // The rest keep their order, and none is added or repeated.
+  claim result == wishes.filter(wish => not @meets(child_id, wish))
 
   wishes.filter(wish => not @has_bought(child_id, wish.thing_id))
+}
+
+spec fn OpenBox.meets(self, child_id: Str, wish: Wish) -> Bool {
+  any gift in @gifts {
+    gift.is_bought and gift.child_id == child_id and gift.thing_id == wish.thing_id
+  }
 }
 
 pub data SentBox { closed_at: Moment, settings: BoxSettings, gifts: List<Gift> }
