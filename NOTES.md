@@ -39,4 +39,4 @@
 - A surprise that's been bought has to be unticked before it's removed. Room that's kept for surprises isn't passed to the children unless Mama lowers it, and she can't make the box too small for what she has bought.
 - A box can't be closed until something has been bought. The next one has the same size and room for surprises, and the surprises that weren't bought.
 - The day that Mama plans to close the box is only a reminder. Nothing happens when it passes.
-- Someone who started a family by mistake can delete it, while it has no children and has sent no box.
+- Someone who started a family by mistake can delete it, while it has no children, has sent no box, and has nothing ticked as bought.

@@ -6,6 +6,7 @@ import ./access { Role }
 import ./family_code
 import ./rows { Family, OpenBox, Request }
 import ./state { State }
+import ./surprises
 
 pub data Me { id: Text, name: Text, role: Role, family_name: Text }
 
@@ -47,8 +48,13 @@ export mutation delete(user: User, edit db: State) {
     fail calls.invalid("A family that has children can't be deleted.")
   }
 
-  if db.open_box(mama.id).number > 1 {
+  box = db.open_box(mama.id)
+  if box.number > 1 {
     fail calls.invalid("A family that has sent a box can't be deleted.")
+  }
+
+  if not box.bought().is_empty() or surprises.in_open_box(db, mama).any(it => it.is_bought) {
+    fail calls.invalid("You've already bought something for this box. Untick it first.")
   }
 
   for id in db.requests.all_with_key(it => it.mama, mama.id).keys() { db.requests.remove(id) }

@@ -3,7 +3,8 @@ import server/scenarios { becomes_true }
 import ./account { join_by_form, joined }
 import ./children
 import ./main { play }
-import ./santos { id_of, new_applicant, new_child, new_mama, refusal }
+import ./santos { Santos, id_of, new_applicant, new_child, new_mama, refusal }
+import ./surprises
 
 with scenarios
 
@@ -39,6 +40,33 @@ test "a family can only be deleted once it has no children, which frees whoever 
     luz.send(Server.children.remove(id_of(ana)))
     luz.send(Server.family.delete())
     for person in [luz, ana, jun] { expect person.send(Server.family.me()).role == :newcomer }
+  })
+}
+
+const untick_first = "You've already bought something for this box. Untick it first."
+
+test "deleting a family doesn't lose what was bought for a child who has been removed" {
+  play(() => {
+    home = Santos()
+    home.buy("Shoes")
+    for id in [home.ana_id, home.jun_id] { home.luz.send(Server.children.remove(id)) }
+    expect refusal(home.luz, Server.family.delete()) == untick_first
+    home.luz.send(home.ticking("Shoes", false))
+    expect refusal(home.luz, Server.family.delete()) == "allowed"
+  })
+}
+
+test "deleting a family doesn't lose a surprise that was bought" {
+  play(() => {
+    luz = new_mama()
+    luz.send(Server.surprises.add("Watch", 1, ""))
+    watch = copy luz.send(Server.surprises.list())[0].id
+    luz.send(Server.surprises.set_bought(watch, true))
+    expect refusal(luz, Server.family.delete()) == untick_first
+    luz.send(Server.surprises.set_bought(watch, false))
+    luz.send(Server.family.delete())
+    luz.send(Server.family.start("Santos family"))
+    expect luz.send(Server.surprises.list()).is_empty()
   })
 }
 
