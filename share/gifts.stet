@@ -57,6 +57,8 @@ pub fn Gift.answers(self, child_id: Str, thing_id: Str) -> Bool {
   @child_id == child_id and @thing_id == thing_id
 }
 
+pub fn Gift.unticked(self) -> Gift { Gift { ..self, is_bought: false } }
+
 // Whether these differ only in their order.
 pub fn are_same_gifts(these: [Gift], those: [Gift]) -> Bool {
   claim result == is_permutation(these, those)

@@ -1,6 +1,6 @@
 // The tests behind `State.rules`. Each is given the data before and after a change, and the id of
 // whoever made it.
-import ../share/gifts { are_same_gifts }
+import ../share/gifts { are_same_gifts, copies }
 import ./rows { OpenBox }
 import ./state { State }
 
@@ -47,41 +47,68 @@ pub fn only_mama_sets_up(before: State, after: State, user_id: Str) -> Bool {
   })
 }
 
-// Mama reorders the little ones' lists, so even she can't change both a list and the purchases.
-// When she closes the box, exactly what was bought has to be sent.
+// The purchases stay just as they are, unless Mama ticks or unticks one of them and changes nothing
+// else. A box starts with none, and when she closes it, exactly those are sent.
 pub fn bought_stays_in(before: State, after: State, user_id: Str) -> Bool {
-  lists_are_unchanged = after.children.all_changes(before.children, (_, _, _) => false)
-  after.boxes.all_changes(before.boxes, (mama_id, was, now) => {
-    if closed_box(before, after, mama_id) is some(box) {
-      return after.sent_boxes.get((mama_id, box.number))?.gifts == box.bought()
-    }
-
-    if mama_id == user_id and lists_are_unchanged { return true }
-    (some(old_box), some(new_box)) = (was, now) else return false
-    are_same_gifts(old_box.bought(), new_box.bought())
+  only_boxes_change = changes_only_boxes(before, after)
+  after.boxes.all_changes(before.boxes, (mama_id, old_box, new_box) => match (old_box, new_box) {
+    (some(was), some(now)) if was.number == now.number => are_same_gifts(was.bought(), now.bought())
+      or (mama_id == user_id and only_boxes_change and (is_tick(was, now) or is_untick(was, now)))
+    (some(was), some(now)) =>
+      after.sent_boxes.get((mama_id, was.number))?.gifts == was.bought() and now.bought().is_empty()
+    (some(box), none) | (none, some(box)) => box.bought().is_empty()
+    (none, none) => true
   })
 }
 
 // Only a change to the rankings, to the things' sizes or whether Mama can get them, or to the room
-// may move a wish into or out of a box. So may an untick, but words and ticks never do.
+// may move a wish into or out of a box. So may an untick, or a child's removal, but words and ticks
+// never do.
 pub fn words_move_nothing(before: State, after: State) -> Bool {
   same_rankings = after.children.all_changes(before.children, (_, was, now) => {
-    was?.wishes.map(wish => wish.thing_id) == now?.wishes.map(wish => wish.thing_id)
+    now?.wishes.map(wish => wish.thing_id) == (was?.wishes else []).map(wish => wish.thing_id)
   })
 
-  same_things = after.things.all_changes(before.things, (_, was, now) => {
-    was?.size == now?.size and was?.is_available == now?.is_available
+  same_things = after.things.all_changes(before.things, (_, old_thing, new_thing) => {
+    (some(was), some(now)) = (old_thing, new_thing) else return true
+    was.size == now.size and was.is_available == now.is_available
   })
 
   if not same_rankings or not same_things { return true }
+  only_boxes_change = changes_only_boxes(before, after)
   after.boxes.all_changes(before.boxes, (_, old_box, new_box) => {
     (some(was), some(now)) = (old_box, new_box) else return true
     was.number != now.number
       or was.settings.space != now.settings.space
       or was.settings.surprise_room != now.settings.surprise_room
-      or now.bought().size < was.bought().size
+      or (only_boxes_change and is_untick(was, now))
       or was.without_words() == now.without_words()
   })
+}
+
+// One more gift is marked as bought, and the box is otherwise the same.
+fn is_tick(was: OpenBox, now: OpenBox) -> Bool {
+  is_untick(now, was)
+    and was.gifts.map(gift => gift.unticked()) == now.gifts.map(gift => gift.unticked())
+}
+
+// One purchase is gone, and the others and the settings are the same. The box is then shared out
+// again, so the rest of it may differ.
+fn is_untick(was: OpenBox, now: OpenBox) -> Bool {
+  was.settings == now.settings
+    and now.bought().size == was.bought().size - 1
+    and now.bought().all(gift => copies(now.gifts, gift) <= copies(was.gifts, gift))
+}
+
+fn changes_only_boxes(before: State, after: State) -> Bool {
+  State { names, requests, children, families, things, sent_boxes, surprises, boxes: _ } = after
+  names.all_changes(before.names, (_, _, _) => false)
+    and requests.all_changes(before.requests, (_, _, _) => false)
+    and children.all_changes(before.children, (_, _, _) => false)
+    and families.all_changes(before.families, (_, _, _) => false)
+    and things.all_changes(before.things, (_, _, _) => false)
+    and sent_boxes.all_changes(before.sent_boxes, (_, _, _) => false)
+    and surprises.all_changes(before.surprises, (_, _, _) => false)
 }
 
 // The family's box as it was, if this change closes it.

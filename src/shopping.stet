@@ -16,7 +16,8 @@ export mutation set_bought(
   is_bought: Bool,
 ) {
   claim if succeeds and is_bought {
-    db.boxes.row(user.id)?.gifts.map(unticked) == (old db).boxes.row(user.id)?.gifts.map(unticked)
+    db.boxes.row(user.id)?.gifts.map(gift => gift.unticked())
+      == (old db).boxes.row(user.id)?.gifts.map(gift => gift.unticked())
   }
 
   mama = access.as_mama(db, user)
@@ -30,9 +31,8 @@ export mutation set_bought(
   spec was = box
   box.gifts[at].is_bought = is_bought
   prove box.without_words() == was.without_words()
-  prove is_bought or box.bought().size < was.bought().size
+  prove box.gifts.map(gift => gift.unticked()) == was.gifts.map(gift => gift.unticked())
+  prove box.bought().size == was.bought().size + if is_bought { 1 } else { -1 }
   db.boxes.put(mama.id, box)
   if not is_bought { boxes.refill(edit db, mama.id) }
 }
-
-spec fn unticked(gift: Gift) -> Gift { Gift { ..gift, is_bought: false } }

@@ -15,7 +15,7 @@ fn sample_state() -> State {
   db.requests.put("cy", request_to_luz())
   db.things.put(("luz", "bag"), Thing { name: "Bag", size: 12 })
   set_wishes(edit db, "ana", ["shoes", "jeans", "bag"])
-  db.boxes.put("luz", OpenBox { gifts: [Gift { ..for_ana("shoes", 10), is_bought: true }] })
+  db.boxes.put("luz", OpenBox { gifts: [bought_for_ana("shoes", 10)] })
   set_surprise(edit db, 4)
   db.sent_boxes.put(("tess", 1), sent_with([]))
   db
@@ -28,6 +28,10 @@ fn set_surprise(edit db: State, size: Int) {
 
 fn for_ana(thing_id: Str, size: Int) -> Gift {
   Gift { child_id: "ana", child_name: "Ana", thing_id, name: thing_id, kind: :other, size }
+}
+
+fn bought_for_ana(thing_id: Str, size: Int) -> Gift {
+  Gift { ..for_ana(thing_id, size), is_bought: true }
 }
 
 fn set_wishes(edit db: State, child_id: Str, thing_ids: [Str]) {
@@ -45,7 +49,10 @@ fn request_to_luz() -> Request { Request { mama_id: "luz", name: "Someone", emai
 
 // Returns the name of the rule that stops `user_id` from making this edit, or else "allowed".
 fn verdict(user_id: Str, make_edit: fn(edit State)) -> Text {
-  before = sample_state()
+  verdict_on(sample_state(), user_id, make_edit)
+}
+
+fn verdict_on(before: State, user_id: Str, make_edit: fn(edit State)) -> Text {
   var after = copy before, tx = saved_state.fake_tx(user_id, Moment.epoch())
   make_edit(edit after)
   saved_state.run_rules(before, after, edit tx)
@@ -110,11 +117,93 @@ test "something bought stays in until Mama unticks it" {
   expect box_verdict("luz", box => { box.gifts[0].is_bought = false }) == "allowed"
   expect box_verdict("ana", box => { box.gifts[0].is_bought = false }) == rule
   expect box_verdict("ana", box => box.gifts.clear()) == rule
+  expect verdict("luz", db => db.boxes.remove("luz")) == rule
+  expect verdict("di", db => db.boxes.put("di", db.open_box("luz"))) == rule
   expect box_verdict("ana", box => { box.gifts = box.gifts.repeat(2) }) == rule
   expect verdict("luz", db => {
     set_wishes(edit db, "bea", ["bag"])
     edit_box(edit db, box => box.gifts.clear())
   }) == rule
+}
+
+// Something that Mama may do, other than to tick or untick a gift.
+type Chore =
+  | rename_thing
+  | resize_thing
+  | add_thing
+  | resize_box
+  | set_day
+  | plan_surprise
+  | turn_down
+
+fn do_chore(edit db: State, chore: Chore) {
+  match chore {
+    :rename_thing => db.things.put(("luz", "bag"), Thing { name: "Tote", size: 12 })
+    :resize_thing => db.things.put(("luz", "bag"), Thing { name: "Bag", size: 13 })
+    :add_thing => db.things.put(("luz", "cap"), Thing { name: "Cap", size: 3 })
+    :resize_box => edit_box(edit db, box => { box.settings.space = 100 })
+    :set_day => edit_box(edit db, box => { box.settings.closes_on = time.Date.of(2027, 3, 20) })
+    :plan_surprise => set_surprise(edit db, 5)
+    :turn_down => db.requests.remove("cy")
+  }
+}
+
+fn chore_verdict(chore: Chore, slip: fn(edit OpenBox)) -> Text {
+  verdict("luz", db => {
+    do_chore(edit db, chore)
+    edit_box(edit db, slip)
+  })
+}
+
+test "nothing else that Mama does can drop, untick, alter or add a purchase" {
+  rule = "something bought stays in until Mama unticks it"
+  for chore in Chore.all {
+    expect chore_verdict(chore, _ => {}) == "allowed"
+    expect chore_verdict(chore, box => box.gifts.clear()) == rule
+    expect chore_verdict(chore, box => { box.gifts[0].is_bought = false }) == rule
+    expect chore_verdict(chore, box => { box.gifts[0].name = "Boots" }) == rule
+    expect chore_verdict(chore, box => { box.gifts[0].size = 9 }) == rule
+    expect chore_verdict(chore, box => box.gifts.push(bought_for_ana("bag", 12))) == rule
+  }
+}
+
+// Ana's shoes and jeans have been bought, and her bag and cap are in the box too.
+fn ticking_verdict(change: fn(edit List<Gift>)) -> Text {
+  var before = sample_state()
+  edit_box(edit before, box => {
+    box.gifts += [bought_for_ana("jeans", 5), for_ana("bag", 12), for_ana("cap", 3)]
+  })
+
+  verdict_on(before, "luz", db => edit_box(edit db, box => change(edit box.gifts)))
+}
+
+test "a tick or an untick is of one gift, and leaves the other purchases alone" {
+  rule = "something bought stays in until Mama unticks it"
+  for (at, is_bought) in [(0, false), (2, true)] {
+    expect ticking_verdict(chosen => { chosen[at].is_bought = is_bought }) == "allowed"
+    expect ticking_verdict(chosen => {
+      chosen[at].is_bought = is_bought
+      chosen[at + 1].is_bought = is_bought
+    }) == rule
+
+    expect ticking_verdict(chosen => {
+      chosen[at].is_bought = is_bought
+      chosen[1].note = "Blue"
+    }) == rule
+  }
+
+  expect ticking_verdict(chosen => {
+    chosen[2] = Gift { ..bought_for_ana("bag", 12), name: "Tote" }
+  }) == rule
+}
+
+// `verdict` only names the first rule that's broken, so this asks the second one itself.
+test "losing a purchase along with other changes doesn't pass for an untick" {
+  before = sample_state()
+  var after = copy before
+  do_chore(edit after, each(:rename_thing, :add_thing, :set_day, :plan_surprise))
+  edit_box(edit after, box => box.gifts.clear())
+  expect not rules.words_move_nothing(before, after)
 }
 
 test "words and ticks move nothing" {
@@ -135,7 +224,16 @@ test "words and ticks move nothing" {
     box.gifts.push(bag)
   }) == rule
 
-  expect box_verdict("luz", box => box.gifts.push(Gift { ..bag, is_bought: true })) == rule
+  expect verdict("luz", db => {
+    db.children.put("di", Child { ..child_of("luz"), is_little: true })
+    edit_box(edit db, box => box.gifts.push(bag))
+  }) == rule
+
+  // A tick that brings a wish in breaks an earlier rule too, which is the one that `verdict` names.
+  before = sample_state()
+  var after = copy before
+  edit_box(edit after, box => box.gifts.push(Gift { ..bag, is_bought: true }))
+  expect not rules.words_move_nothing(before, after)
 }
 
 fn bag_verdict(size: Int) -> Text {
