@@ -32,7 +32,7 @@ export mutation change_settings(
     fail calls.invalid("Your surprises already take {taken} L.")
   }
 
-  db.boxes.put(mama.id, box)
+  db.save_box(mama.id, box)
   if box.settings.space != was.space or box.settings.surprise_room != was.surprise_room {
     refill(edit db, mama.id)
   }
@@ -43,7 +43,7 @@ export mutation change_settings(
 // Brings the shopping list up to date after a change to only a note, a name or a kind.
 pub fn reword(edit db: State, mama_id: Str) {
   box = db.open_box(mama_id)
-  db.boxes.put(mama_id, reworded(box, wanted_gifts(db, mama_id, box)))
+  db.save_box(mama_id, reworded(box, wanted_gifts(db, mama_id, box)))
 }
 
 fn reworded(box: OpenBox, wanted: [Gift]) -> OpenBox {
@@ -77,7 +77,7 @@ pub fn refill(edit db: State, mama_id: Str) {
     fail calls.invalid("That leaves {room} L for wishes, and you've already bought {bought} L.")
   }
 
-  db.boxes.put(mama_id, refilled(box, wanted_gifts(db, mama_id, box)))
+  db.save_box(mama_id, refilled(box, wanted_gifts(db, mama_id, box)))
 }
 
 fn refilled(box: OpenBox, wanted: [Gift]) -> OpenBox {

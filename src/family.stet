@@ -26,7 +26,7 @@ NewFamily is backend.Change {
   fn save(self, user: User, edit db: State, edit _tx: Tx) {
     check_has_no_family(db, user)
     db.families.put(user.id, Family { name: @name, code: @code })
-    db.boxes.insert(user.id, OpenBox {})
+    db.add_first_box(user.id)
   }
 }
 
@@ -60,7 +60,7 @@ export mutation delete(user: User, edit db: State) {
   for id in db.requests.all_with_key(it => it.mama, mama.id).keys() { db.requests.remove(id) }
   for key in db.things.all().under(mama.id).keys() { db.things.remove(key) }
   db.surprises.remove((mama.id, 1))
-  db.boxes.remove(mama.id)
+  db.remove_box(mama.id)
   db.families.remove(mama.id)
 }
 

@@ -15,10 +15,14 @@ import server/saved_state
 import ./access
 import ./routes
 import ./secrecy
+import ./shopping
 import ./state { database }
 
 // No other code can look inside the saved surprises.
 claim never uses private_rows.read_as except [access.her_surprises, state.State.rules]
+
+// The rules can't tell an untick from some other call that only loses a purchase, but this can.
+claim never uses state.State.save_tick except [shopping.set_bought]
 
 fn main() {
   system.private_file_modes()  // so that this machine's other users can't read what it saves

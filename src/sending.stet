@@ -33,7 +33,7 @@ export mutation close(user: User, edit db: State, edit tx: Tx, seen: Seen<Closin
   cross_off_sent_wishes(edit db, mama.id, box)
 
   settings = BoxSettings { ..box.settings, closes_on: none }
-  db.boxes.put(mama.id, OpenBox { number: box.number + 1, settings })
+  db.save_box(mama.id, OpenBox { number: box.number + 1, settings })
   surprises.save(edit db, mama, planned.filter(it => not it.is_bought))
   boxes.refill(edit db, mama.id)
 }

@@ -8,7 +8,7 @@ import ./boxes
 import ./children
 import ./rows { Child, Family, OpenBox }
 import ./shopping
-import ./state { State }
+import ./state { State, empty_state }
 import ./things
 import ./wishes
 
@@ -91,9 +91,9 @@ type Step =
 data Both { db: State, paper: Paper }
 
 fn Both.new(room: SmallRoom, sizes: [SmallSize]) -> Both {
-  var db = State {}
+  var db = empty_state()
   db.families.put("luz", Family { name: "Santos", code: "ABCD2345" })
-  db.boxes.put("luz", OpenBox { settings: BoxSettings { space: room + 5, surprise_room: 5 } })
+  db.save_box("luz", OpenBox { settings: BoxSettings { space: room + 5, surprise_room: 5 } })
   for item, size in sizes {
     db.things.put(("luz", "{item}"), Thing { name: "{item}", size })
   }

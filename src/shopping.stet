@@ -33,6 +33,6 @@ export mutation set_bought(
   prove box.without_words() == was.without_words()
   prove box.gifts.map(gift => gift.unticked()) == was.gifts.map(gift => gift.unticked())
   prove box.bought().size == was.bought().size + if is_bought { 1 } else { -1 }
-  db.boxes.put(mama.id, box)
+  db.save_tick(mama.id, box)
   if not is_bought { boxes.refill(edit db, mama.id) }
 }

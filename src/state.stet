@@ -20,7 +20,7 @@ pub type State {
   pub children: store.Table<Text, Child, store.InMemory, ChildIndexes> = store.Table(),
   // By Mama.
   pub families: store.Table<Text, Family, store.InMemory, FamilyIndexes> = store.Table(),
-  pub boxes: store.Table<Text, OpenBox> = store.Table(),
+  pub readonly boxes: store.Table<Text, OpenBox> = store.Table(),
   // By Mama and id.
   pub things: store.Table<(Text, Text), Thing> = store.Table(),
   // By Mama and box number.
@@ -37,6 +37,22 @@ pub fn State.family(self, mama_id: Str) -> Family {
 pub fn State.open_box(self, mama_id: Str) -> OpenBox {
   @boxes.get(mama_id) else panic("a family always has an open box")
 }
+
+pub fn State.add_first_box(edit self, mama_id: Str) { @boxes.insert(mama_id, OpenBox {}) }
+
+// Saves a box, which has to keep its purchases for as long as it's open.
+pub fn State.save_box(edit self, mama_id: Str, take box: OpenBox) {
+  proved require if @boxes.row(mama_id) is some(was) and was.number == box.number {
+    is_permutation(was.bought(), box.bought())
+  }
+
+  @boxes.put(mama_id, box)
+}
+
+// The only way to change an open box's purchases. main.stet says who may call it.
+pub fn State.save_tick(edit self, mama_id: Str, take box: OpenBox) { @boxes.put(mama_id, box) }
+
+pub fn State.remove_box(edit self, mama_id: Str) { @boxes.remove(mama_id) }
 
 // A family's children and their ids, in the order that they joined.
 pub fn State.children_of(self, mama_id: Str) -> List<(Text, Child)> {

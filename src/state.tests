@@ -4,6 +4,9 @@ import time
 import ../share/gifts { BoxSettings, Gift }
 import ./rows { Surprise, Wish }
 
+// For other tests, since only this module can make a State.
+pub fn empty_state() -> State { State {} }
+
 // Luz is the Mama of Ana, Jun and little Bea. Cy has asked to join them. Their box has 110 L for
 // wishes, and she has bought Ana's shoes. Its other 15 L has a surprise of 4 L. Tess has sent a
 // box.
