@@ -19,7 +19,11 @@ import ./shopping
 import ./state { database }
 
 // No other code can look inside the saved surprises.
-claim never uses private_rows.read_as except [access.her_surprises, state.State.rules]
+claim never uses private_rows.read_as except [
+  access.her_surprises,
+  state.State.rules,
+  state.State.invariants,
+]
 
 // The rules can't tell an untick from some other call that only loses a purchase, but this can.
 claim never uses state.State.save_tick except [shopping.set_bought]

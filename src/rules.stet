@@ -1,6 +1,6 @@
 // The tests behind `State.rules`. Each is given the data before and after a change, and the id of
 // whoever made it.
-import ../share/gifts { are_same_gifts, copies }
+import ../share/gifts { BoxSettings, are_same_gifts, copies }
 import ./rows { OpenBox }
 import ./state { State }
 
@@ -111,8 +111,27 @@ fn changes_only_boxes(before: State, after: State) -> Bool {
     and surprises.all_changes(before.surprises, (_, _, _) => false)
 }
 
+// A family's boxes count up from 1, so a closed one is never opened again. Closing is the only way
+// to send one, and gives the next the same size and room for surprises.
+pub fn boxes_follow_in_order(before: State, after: State) -> Bool {
+  in_order = after.boxes.all_changes(
+    before.boxes,
+    (_, old_box, new_box) => match (old_box, new_box) {
+      (some(was), some(now)) => now.number == was.number
+        or (now.number - 1 == was.number
+          and now.settings == BoxSettings { ..was.settings, closes_on: none })
+      (some(box), none) | (none, some(box)) => box.number == 1
+      (none, none) => true
+    },
+  )
+
+  in_order and after.sent_boxes.all_changes(before.sent_boxes, ((mama_id, number), _, _) => {
+    closed_box(before, after, mama_id)?.number == number
+  })
+}
+
 // The family's box as it was, if this change closes it.
-fn closed_box(before: State, after: State, mama_id: Str) -> OpenBox? {
+pub fn closed_box(before: State, after: State, mama_id: Str) -> OpenBox? {
   (was, now) = (try before.boxes.get(mama_id), try after.boxes.get(mama_id))
   if was.number == now.number { none } else { was }
 }

@@ -11,6 +11,7 @@ import ./rows {
   Child, ChildIndexes, Family, FamilyIndexes, OpenBox, Request, RequestIndexes, SentBox, Surprises,
 }
 import ./rules
+import ./surprise_rules
 
 // A family has no id of its own. It goes by the id of Mama's account.
 pub type State {
@@ -38,7 +39,10 @@ pub fn State.open_box(self, mama_id: Str) -> OpenBox {
   @boxes.get(mama_id) else panic("a family always has an open box")
 }
 
-pub fn State.add_first_box(edit self, mama_id: Str) { @boxes.insert(mama_id, OpenBox {}) }
+pub fn State.add_first_box(edit self, mama_id: Str) {
+  if @surprises.has((mama_id, 1)) { panic("a deleted family's surprises go with it") }
+  @boxes.insert(mama_id, OpenBox {})
+}
 
 // Saves a box, which has to keep its purchases for as long as it's open.
 pub fn State.save_box(edit self, mama_id: Str, take box: OpenBox) {
@@ -88,9 +92,9 @@ pub State is saved_state.Stored {
     // A new table won't compile until it's listed here, which is a reminder to give it a rule.
     State {
       names,
-      boxes,
       sent_boxes,
-      surprises,
+      boxes: _,
+      surprises: _,
       requests: _,
       children: _,
       families: _,
@@ -140,23 +144,30 @@ pub State is saved_state.Stored {
 
     kept_history = tx.keeps_rule(
       "a closed box never changes",
-      sent_boxes.all_old_rows(before.sent_boxes, _ => false),
+      sent_boxes.all_old_rows(before.sent_boxes, _ => false)
+        and surprise_rules.only_open_surprises_change(before, after),
     )
     proved require kept_history
 
-    // Only Mama can change her surprises or their room, so hers are the only ones to look at.
-    surprises_fit = if boxes.get(tx.user_id) is some(box)
-        and surprises.get((tx.user_id, box.number)) is some(stored) {
-      stored.read(private_rows.read_as(tx.user_id)) is some(hers)
-        and hers.planned.sum(surprise => surprise.size) <= box.settings.surprise_room
-    } else {
-      true
-    }
+    kept_order =
+      tx.keeps_rule("each box follows the last", rules.boxes_follow_in_order(before, after))
+    proved require kept_order
 
-    tx.guard_rule("the surprises fit in the room kept for them", surprises_fit)
+    kept_surprises = tx.keeps_rule(
+      "a bought surprise stays in until Mama unticks it",
+      surprise_rules.bought_surprises_stay_in(before, after),
+    )
+    proved require kept_surprises
+
+    kept_unsent = tx.keeps_rule(
+      "closing sends the bought surprises, and carries the others over",
+      surprise_rules.surprises_carry_over(before, after),
+    )
+    proved require kept_unsent
   }
 
   // These are about all the rows, so a release also tests them on the data that it starts with.
+  // A proof starts from any rows at all, so some only ask that what was true before still is.
   fn invariants(before: State, after: State, edit checks: saved_state.Checks) {
     never_overflows = after.boxes.all_new_values(
       before.boxes,
@@ -165,5 +176,11 @@ pub State is saved_state.Stored {
     )
     kept_space = checks.keeps_rule("a box never holds more than its space", never_overflows)
     proved require kept_space
+
+    kept_room = checks.keeps_rule(
+      "the surprises fit in the room kept for them",
+      surprise_rules.surprises_still_fit(before, after),
+    )
+    proved require kept_room
   }
 }

@@ -24,9 +24,15 @@ fn sample_state() -> State {
   db
 }
 
+const watch: Surprise = Surprise { id: "watch", name: "Watch", size: 4, note: "" }
+const scarf: Surprise = Surprise { id: "scarf", name: "Scarf", size: 2, note: "", is_bought: true }
+
 fn set_surprise(edit db: State, size: Int) {
-  watch = Surprise { id: "watch", name: "Watch", size, note: "" }
-  db.surprises.put(("luz", 1), Private("luz", Surprises { planned: [watch] }))
+  set_surprises(edit db, 1, [Surprise { ..watch, size }])
+}
+
+fn set_surprises(edit db: State, box_number: Int, take planned: List<Surprise>) {
+  db.surprises.put(("luz", box_number), Private("luz", Surprises { planned }))
 }
 
 fn for_ana(thing_id: Str, size: Int) -> Gift {
@@ -265,10 +271,18 @@ fn sent_with(take gifts: List<Gift>) -> SentBox {
   SentBox { closed_at: Moment.epoch(), settings: BoxSettings {}, gifts }
 }
 
+fn close_box(edit db: State) {
+  db.sent_boxes.put(("luz", 1), sent_with(db.open_box("luz").gifts))
+  db.boxes.put("luz", OpenBox { number: 2 })
+  set_wishes(edit db, "ana", ["jeans", "bag"])
+  set_surprises(edit db, 1, [])
+  set_surprises(edit db, 2, [watch])
+}
+
 fn closing_verdict(sent: [Gift], left_for_ana: [Str]) -> Text {
   verdict("luz", db => {
+    close_box(edit db)
     db.sent_boxes.put(("luz", 1), sent_with(sent))
-    db.boxes.put("luz", OpenBox { number: 2 })
     set_wishes(edit db, "ana", left_for_ana)
   })
 }
@@ -283,4 +297,88 @@ test "closing sends all that was bought, and keeps every other wish in its order
 
 test "a closed box never changes" {
   expect verdict("tess", db => db.sent_boxes.remove(("tess", 1))) == "a closed box never changes"
+}
+
+test "the next box starts with no purchases" {
+  expect verdict("luz", db => {
+    close_box(edit db)
+    edit_box(edit db, box => box.gifts.push(bought_for_ana("shoes", 10)))
+  }) == "something bought stays in until Mama unticks it"
+}
+
+test "each box follows the last" {
+  rule = "each box follows the last"
+  for next in [OpenBox { number: 3 }, OpenBox { number: 2, settings: BoxSettings { space: 99 } }] {
+    expect verdict("luz", db => {
+      close_box(edit db)
+      db.surprises.remove(("luz", 2))
+      set_surprises(edit db, next.number, [watch])
+      db.boxes.put("luz", next)
+    }) == rule
+  }
+
+  expect verdict("luz", db => db.sent_boxes.put(("luz", 1), sent_with([]))) == rule
+  expect verdict("di", db => db.boxes.put("di", OpenBox { number: 2 })) == rule
+
+  var closed = sample_state()
+  close_box(edit closed)
+  expect verdict_on(closed, "luz", db => db.boxes.remove("luz")) == rule
+}
+
+// ## Surprises
+
+// Luz has bought a scarf, but not yet the watch.
+fn scarf_verdict(make_edit: fn(edit State)) -> Text {
+  var before = sample_state()
+  set_surprises(edit before, 1, [watch, scarf])
+  verdict_on(before, "luz", make_edit)
+}
+
+fn planning_verdict(planned: [Surprise]) -> Text {
+  scarf_verdict(db => set_surprises(edit db, 1, planned))
+}
+
+test "a bought surprise stays in until Mama unticks it" {
+  rule = "a bought surprise stays in until Mama unticks it"
+  (ticked, unticked) =
+    (Surprise { ..watch, is_bought: true }, Surprise { ..scarf, is_bought: false })
+  expect planning_verdict([scarf]) == "allowed"
+  expect planning_verdict([ticked, scarf]) == "allowed"
+  expect planning_verdict([watch, unticked]) == "allowed"
+  expect planning_verdict([watch]) == rule
+  expect planning_verdict([unticked]) == rule
+  expect planning_verdict([ticked, unticked]) == rule
+  expect planning_verdict([watch, Surprise { ..scarf, size: 1 }]) == rule
+  expect scarf_verdict(db => db.surprises.remove(("luz", 1))) == rule
+  expect scarf_verdict(db => {
+    do_chore(edit db, :resize_box)
+    set_surprises(edit db, 1, [watch, unticked])
+  }) == rule
+}
+
+fn carrying_verdict(sent: [Surprise], carried: [Surprise]) -> Text {
+  scarf_verdict(db => {
+    close_box(edit db)
+    set_surprises(edit db, 1, sent)
+    set_surprises(edit db, 2, carried)
+  })
+}
+
+test "closing sends the bought surprises, and carries the others over" {
+  rule = "closing sends the bought surprises, and carries the others over"
+  expect carrying_verdict([scarf], [watch]) == "allowed"
+  expect carrying_verdict([scarf], []) == rule
+  expect carrying_verdict([], [watch]) == rule
+  expect carrying_verdict([watch, scarf], [watch]) == rule
+  expect carrying_verdict([scarf], [watch, scarf]) == rule
+}
+
+test "a closed box's surprises never change" {
+  rule = "a closed box never changes"
+  var closed = sample_state()
+  close_box(edit closed)
+  set_surprises(edit closed, 1, [scarf])
+  expect verdict_on(closed, "luz", db => set_surprises(edit db, 2, [])) == "allowed"
+  expect verdict_on(closed, "luz", db => set_surprises(edit db, 1, [scarf, watch])) == rule
+  expect verdict_on(closed, "luz", db => db.surprises.remove(("luz", 1))) == rule
 }

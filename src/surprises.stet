@@ -45,12 +45,14 @@ export mutation set_bought(user: User, edit db: State, id: Text, is_bought: Bool
 export mutation remove(user: User, edit db: State, seen: Seen<Surprise>) {
   mama = access.as_mama(db, user)
   var planned = in_open_box(db, mama)
+  spec was = planned
   removed = planned.remove(position(planned, seen.value.id))
   seen.check_unchanged(removed)
   if removed.is_bought {
     fail calls.invalid("You've already bought that. Untick it first.")
   }
 
+  prove planned.filter(it => it.is_bought) == was.filter(it => it.is_bought)
   save(edit db, mama, planned)
 }
 
