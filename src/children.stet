@@ -43,6 +43,7 @@ export mutation turn_down(user: User, edit db: State, id: Text) {
 export mutation add_little_one(user: User, edit db: State, edit tx: Tx, name: Name) -> Text {
   mama = access.as_mama(db, user)
   id = tx.new_id()
+  if db.families.has(id) or db.requests.has(id) { panic("a new id is no account's") }
   add_child(edit db, id, Child { mama_id: mama.id, name, is_little: true, joined_at: tx.now })
   id
 }

@@ -7,6 +7,7 @@ import server/saved_state
 import server/store
 import ../share/gifts { Thing }
 import ../share/words { Name }
+import ./invariants { all_surprises_fit, no_list_has_repeats, nobody_is_in_two_families }
 import ./rows {
   Child, ChildIndexes, Family, FamilyIndexes, OpenBox, Request, RequestIndexes, SentBox, Surprises,
 }
@@ -102,7 +103,8 @@ pub State is saved_state.Stored {
     } = after
 
     only_own_name = names.all_changes(before.names, (id, _, _) => id == tx.user_id)
-    tx.guard_rule("nobody sets someone else's name", only_own_name)
+    kept_names = tx.keeps_rule("nobody sets someone else's name", only_own_name)
+    proved require kept_names
 
     kept_only_mama = tx.keeps_rule(
       "only Mama changes what's hers",
@@ -164,10 +166,16 @@ pub State is saved_state.Stored {
       surprise_rules.surprises_carry_over(before, after),
     )
     proved require kept_unsent
+
+    // These are true of a new store, and every change keeps them true.
+    if not tx.skips_proof {
+      proved require if all_surprises_fit(before) { all_surprises_fit(after) }
+      proved require if nobody_is_in_two_families(before) { nobody_is_in_two_families(after) }
+      proved require if no_list_has_repeats(before) { no_list_has_repeats(after) }
+    }
   }
 
   // These are about all the rows, so a release also tests them on the data that it starts with.
-  // A proof starts from any rows at all, so some only ask that what was true before still is.
   fn invariants(before: State, after: State, edit checks: saved_state.Checks) {
     never_overflows = after.boxes.all_new_values(
       before.boxes,
@@ -177,10 +185,24 @@ pub State is saved_state.Stored {
     kept_space = checks.keeps_rule("a box never holds more than its space", never_overflows)
     proved require kept_space
 
-    kept_room = checks.keeps_rule(
+    // `rules` proves that no mutation breaks these three.
+    checks.guard_rule(
       "the surprises fit in the room kept for them",
-      surprise_rules.surprises_still_fit(before, after),
+      invariants.surprises_still_fit(before, after),
     )
-    proved require kept_room
+    checks.guard_rule(
+      "nobody is in two families",
+      invariants.nobody_joins_two_families(before, after),
+    )
+    checks.guard_rule(
+      "a thing is on a list at most once",
+      invariants.no_list_gets_repeats(before, after),
+    )
   }
+}
+
+pub proof fn a_new_store_is_valid() {
+  claim all_surprises_fit(State {})
+  claim nobody_is_in_two_families(State {})
+  claim no_list_has_repeats(State {})
 }

@@ -92,7 +92,11 @@ test "people ask for themselves, and their Mama answers" {
 
 test "only Mama lets in a child who has asked, or removes one" {
   rule = "only Mama lets in a child who has asked, or removes one"
-  expect verdict("luz", db => db.children.put("cy", child_of("luz"))) == "allowed"
+  expect verdict("luz", db => {
+    db.requests.remove("cy")
+    db.children.put("cy", child_of("luz"))
+  }) == "allowed"
+
   expect verdict(each("cy", "ana"), db => db.children.put("cy", child_of("luz"))) == rule
   expect verdict("luz", db => db.children.put("di", child_of("luz"))) == rule
   expect verdict("tess", db => db.children.put(each("cy", "ana"), child_of("tess"))) == rule
@@ -108,6 +112,30 @@ test "children edit only their own lists" {
   expect verdict(each("jun", "luz"), db => set_wishes(edit db, "ana", ["jeans", "bag"])) == rule
   expect verdict("luz", db => set_wishes(edit db, "bea", ["bag"])) == "allowed"
   expect verdict("ana", db => set_wishes(edit db, "bea", ["bag"])) == rule
+}
+
+test "nobody is in two families" {
+  rule = "nobody is in two families"
+  cruz = Family { name: "Cruz", code: "EFGH6789" }
+  expect verdict("di", db => db.families.put("di", cruz)) == "allowed"
+  for id in ["ana", "cy"] { expect verdict(id, db => db.families.put(id, cruz)) == rule }
+
+  asking_tess = Request { ..request_to_luz(), mama_id: "tess" }
+  expect verdict("di", db => db.requests.put("di", asking_tess)) == "allowed"
+  for id in ["ana", "luz"] {
+    expect verdict(id, db => db.requests.put(id, asking_tess)) == rule
+  }
+
+  // Cy would be both let in and still asking.
+  expect verdict("luz", db => db.children.put("cy", child_of("luz"))) == rule
+}
+
+test "a thing is on a list at most once" {
+  expect verdict("jun", db => set_wishes(edit db, "jun", ["bag", "shoes"])) == "allowed"
+  expect verdict("jun", db => {
+    set_wishes(edit db, "jun", ["bag", "shoes", "bag"])
+    _ = db.children.update("jun", jun => { jun.wishes[2].note = "Red" })
+  }) == "a thing is on a list at most once"
 }
 
 fn box_verdict(user_id: Str, change: fn(edit OpenBox)) -> Text {

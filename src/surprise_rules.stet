@@ -6,23 +6,9 @@ import ./rules { closed_box }
 import ./state { State }
 
 // The surprises that this Mama finds in that box.
-fn planned(db: State, mama_id: Str, number: Int) -> List<Surprise> {
+pub fn planned(db: State, mama_id: Str, number: Int) -> List<Surprise> {
   stored = db.surprises.get((mama_id, number)) else return []
   stored.read(private_rows.read_as(mama_id))?.planned else []
-}
-
-pub fn surprises_fit(db: State, mama_id: Str) -> Bool {
-  box = db.boxes.get(mama_id) else return true
-  planned(db, mama_id, box.number).sum(surprise => surprise.size) <= box.settings.surprise_room
-}
-
-pub fn surprises_still_fit(before: State, after: State) -> Bool {
-  after.boxes.all_changes(before.boxes, (mama_id, _, _) => {
-    surprises_fit(after, mama_id) or not surprises_fit(before, mama_id)
-  })
-    and after.surprises.all_changes(before.surprises, ((mama_id, _), _, _) => {
-      surprises_fit(after, mama_id) or not surprises_fit(before, mama_id)
-    })
 }
 
 // While a box is open, its bought surprises stay just as they are, unless one is ticked or

@@ -52,6 +52,7 @@ export mutation remove(user: User, edit db: State, seen: Seen<Surprise>) {
     fail calls.invalid("You've already bought that. Untick it first.")
   }
 
+  prove planned.sum(it => it.size) <= was.sum(it => it.size)
   prove planned.filter(it => it.is_bought) == was.filter(it => it.is_bought)
   save(edit db, mama, planned)
 }
