@@ -3,9 +3,11 @@ import calls { Edit }
 import server/backend { User }
 import ../share/gifts { BoxSettings, Gift, Thing, total_size }
 import ./access
+import ./fairness
+import ./invariants { no_list_has_repeats }
 import ./packing
-import ./rows { OpenBox }
-import ./state { State }
+import ./rows { BoxNumber, Child, OpenBox, Wish }
+import ./state { State, Things }
 import ./surprises
 import ./wishes { WishList }
 
@@ -66,6 +68,16 @@ fn reworded(box: OpenBox, wanted: [Gift]) -> OpenBox {
 // Mama can get it, or to the room, and after an untick. Don't call it at other times, since the
 // ticks made since the last call can change its answer.
 pub fn refill(edit db: State, mama_id: Str) {
+  claim if succeeds {
+    db.boxes.row(mama_id) is some(now) and is_shared_out(old db, mama_id, now.gifts)
+  }
+
+  claim if succeeds
+      and no_list_has_repeats(old db)
+      and fairness.has_no_doubles((old db).boxes.row(mama_id)?.gifts else []) {
+    fairness.has_fair_box(db, mama_id)
+  }
+
   box = db.open_box(mama_id)
   bought = total_size(box.bought())
   room = box.settings.room_for_wishes()
@@ -77,7 +89,27 @@ pub fn refill(edit db: State, mama_id: Str) {
     fail calls.invalid("That leaves {room} L for wishes, and you've already bought {bought} L.")
   }
 
-  db.save_box(mama_id, refilled(box, wanted_gifts(db, mama_id, box)))
+  wanted = wanted_gifts(db, mama_id, box)
+  filled = refilled(box, wanted)
+  proof fairness.filling_is_fair(
+    fairness.orders_of(db, mama_id),
+    room,
+    box.bought(),
+    wanted,
+    filled.gifts,
+  )
+  prove if fairness.has_no_doubles(box.gifts) { fairness.has_no_doubles(box.bought()) }
+  db.save_box(mama_id, filled)
+}
+
+// Whether these gifts are what sharing out the family's saved lists should give.
+spec fn is_shared_out(db: State, mama_id: Str, chosen: [Gift]) -> Bool {
+  opaque
+
+  box = db.boxes.row(mama_id) else return false
+  room = box.settings.space - box.settings.surprise_room
+  wanted = fairness.lineup(in_turn_order(db.children_of(mama_id), box.number), db.things, box)
+  chosen == packing.fill(room, box.bought(), wanted)
 }
 
 fn refilled(box: OpenBox, wanted: [Gift]) -> OpenBox {
@@ -86,6 +118,7 @@ fn refilled(box: OpenBox, wanted: [Gift]) -> OpenBox {
   claim result.number == box.number and result.settings == box.settings
   claim is_permutation(box.bought(), result.bought())
   claim total_size(result.gifts) <= box.settings.room_for_wishes()
+  claim fairness.is_filled(box.settings.room_for_wishes(), box.bought(), wanted, result.gifts)
 
   bought = box.bought()
   filled = OpenBox { ..box, gifts: packing.fill(box.settings.room_for_wishes(), bought, wanted) }
@@ -93,36 +126,47 @@ fn refilled(box: OpenBox, wanted: [Gift]) -> OpenBox {
   filled
 }
 
-// The wishes that take turns, which are those that Mama has bought or can get. Each box starts one
-// child further along, so that the same child doesn't win every tie.
+// The wishes that take turns, which are those that Mama has bought or can get.
 fn wanted_gifts(db: State, mama_id: Str, box: OpenBox) -> List<Gift> {
-  claim if succeeds {
-    every gift in result { not gift.is_bought or box.gifts.has(gift) }
+  claim if no_list_has_repeats(db) {
+    fairness.follows_the_lists(fairness.orders_of(db, mama_id), box.bought(), result)
   }
 
-  children = db.children_of(mama_id)
-  var found = List<Gift>()
-  for turn in 0..children.size {
-    (child_id, child) = children[(box.number - 1 + turn) % children.size]
-    for wish in child.wishes {
-      if box.purchase(child_id, wish.thing_id) is some(gift) {
-        found.push(gift)
-        continue
-      }
+  children = in_turn_order(db.children_of(mama_id), box.number)
+  proof fairness.whole_lineup_follows_the_lists(db, mama_id, children, box)
+  gather(children, db.things, box)
+}
 
-      Thing { name, kind, size, is_available, .. } = db.thing(mama_id, wish.thing_id)
-      if not is_available { continue }
-      found.push(Gift {
-        child_id,
-        child_name: child.name,
-        thing_id: wish.thing_id,
-        name,
-        kind,
-        size,
-        note: wish.note,
-      })
-    }
+// Each box starts one child further along, so that the same child doesn't win every tie.
+fn in_turn_order(children: [(Text, Child)], box_number: BoxNumber) -> List<(Text, Child)> {
+  claim is_permutation(result, children)
+  claim every turn in 0..children.size {
+    result[turn] == children[(box_number - 1 + turn) % children.size]
   }
 
-  found
+  if children.is_empty() { return [] }
+  first = (box_number - 1) % children.size
+  children[first..] + children[..first]
+}
+
+fn gather(children: [(Text, Child)], things: Things, box: OpenBox) -> List<Gift> {
+  claim result == fairness.lineup(children, things, box)
+  claim every gift in result { not gift.is_bought or box.gifts.has(gift) }
+
+  children.flat_map(
+    ((child_id, child)) => child.wishes.filter_map(
+      wish => gift_for(child_id, child, wish, things, box)
+    )
+  )
+}
+
+fn gift_for(child_id: Str, child: Child, wish: Wish, things: Things, box: OpenBox) -> Gift? {
+  claim result == fairness.offer(child_id, child, wish, things, box)
+
+  Wish { thing_id, note, .. } = wish
+  if box.purchase(child_id, thing_id) is some(gift) { return gift }
+  Thing { name, kind, size, is_available, .. } =
+    things.get((child.mama_id, thing_id)) else panic("a thing isn't deleted while it's wished for")
+  if not is_available { return none }
+  Gift { child_id, child_name: child.name, thing_id, name, kind, size, note }
 }

@@ -30,7 +30,7 @@ pub fn no_list_gets_repeats(before: State, after: State) -> Bool {
   after.children.all_changes(before.children, (_, _, now) => has_no_repeats(now?.wishes else []))
 }
 
-fn has_no_repeats(wishes: [Wish]) -> Bool {
+pub fn has_no_repeats(wishes: [Wish]) -> Bool {
   wishes.all(wish => wishes.count(other => other.thing_id == wish.thing_id) <= 1)
 }
 

@@ -16,6 +16,7 @@ pub fn fill(room: Int, bought: [Gift], wishes: [Gift]) -> List<Gift> {
   // What's bought stays in, whatever the wishes are, and the rest was wished for.
   claim every gift in bought { result.count_of(gift) == 1 }
   claim every gift in result { bought.has(gift) or wishes.has(gift) }
+  claim every gift in result { result.count_of(gift) == 1 }
 
   // The box never overflows, and no wish is left out that would still fit.
   claim if total_size(bought) <= room { total_size(result) <= room }
@@ -88,11 +89,11 @@ fn next_wish(room: Int, packed: [Gift], wishes: [Gift], standings: [Standing]) -
   wishes[try best]
 }
 
-spec fn can_add(room: Int, packed: [Gift], wish: Gift) -> Bool {
+pub spec fn can_add(room: Int, packed: [Gift], wish: Gift) -> Bool {
   not packed.has(wish) and total_size(packed) + wish.size <= room
 }
 
-spec fn is_fair_choice(room: Int, packed: [Gift], wishes: [Gift], chosen: Gift) -> Bool {
+pub spec fn is_fair_choice(room: Int, packed: [Gift], wishes: [Gift], chosen: Gift) -> Bool {
   any at in 0..wishes.size {
     wishes[at] == chosen and is_fair_turn(room, packed, wishes, at)
   }

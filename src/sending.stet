@@ -29,17 +29,12 @@ export mutation close(user: User, edit db: State, edit tx: Tx, seen: Seen<Closin
 
   sent = SentBox { closed_at: tx.now, settings: box.settings, gifts: box.bought() }
   db.sent_boxes.insert((mama.id, box.number), sent)
-  surprises.save(edit db, mama, planned.filter(it => it.is_bought))
+  surprises.carry_over(edit db, mama, box.number)
   cross_off_sent_wishes(edit db, mama.id, box)
 
   settings = BoxSettings { ..box.settings, closes_on: none }
   db.save_box(mama.id, OpenBox { number: box.number + 1, settings })
-  unsent = planned.filter(it => not it.is_bought)
-  prove unsent.sum(it => it.size) <= planned.sum(it => it.size)
-  surprises.save(edit db, mama, unsent)
   boxes.refill(edit db, mama.id)
-  prove access.her_surprises(db, mama, box.number) == planned.filter(it => it.is_bought)
-  prove access.her_surprises(db, mama, box.number + 1) == planned.filter(it => not it.is_bought)
 }
 
 fn cross_off_sent_wishes(edit db: State, mama_id: Str, box: OpenBox) {

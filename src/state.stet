@@ -7,6 +7,7 @@ import server/saved_state
 import server/store
 import ../share/gifts { Thing }
 import ../share/words { Name }
+import ./fairness
 import ./invariants { all_surprises_fit, no_list_has_repeats, nobody_is_in_two_families }
 import ./rows {
   Child, ChildIndexes, Family, FamilyIndexes, OpenBox, Request, RequestIndexes, SentBox, Surprises,
@@ -31,6 +32,8 @@ pub type State {
 }
 
 pub State is store.Tables
+
+pub type Things = store.Table<(Text, Text), Thing>
 
 pub fn State.family(self, mama_id: Str) -> Family {
   @families.get(mama_id) else panic("a family isn't deleted while anyone is in it")
@@ -61,6 +64,14 @@ pub fn State.remove_box(edit self, mama_id: Str) { @boxes.remove(mama_id) }
 
 // A family's children and their ids, in the order that they joined.
 pub fn State.children_of(self, mama_id: Str) -> List<(Text, Child)> {
+  claim every (id, child) in result { @children.row(id) == child and child.mama_id == mama_id }
+  claim every id: Text {
+    if @children.row(id) is some(child) and child.mama_id == mama_id { result.has((id, child)) }
+  }
+
+  claim result.all_distinct(((id, _)) => id)
+  claim every at in 1..result.size { result[at - 1].1.joined_at <= result[at].1.joined_at }
+
   @children
     .all_with_key(it => it.mama, mama_id)
     .to_list()

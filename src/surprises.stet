@@ -9,6 +9,7 @@ import ../share/words { Name, Note }
 import ./access { Mama }
 import ./rows { Surprise, Surprises }
 import ./state { State }
+import ./surprise_rules
 
 export query list(user: User, db: State) -> List<Surprise> {
   in_open_box(db, access.as_mama(db, user))
@@ -63,10 +64,26 @@ pub fn in_open_box(db: State, mama: Mama) -> List<Surprise> {
 
 pub fn space_taken(planned: [Surprise]) -> Int { planned.sum(surprise => surprise.size) }
 
+// Leaves the bought surprises in a box that's being closed, and moves the others to the next.
+pub fn carry_over(edit db: State, mama: Mama, number: Int) {
+  spec was = surprise_rules.planned(old db, mama.id, number)
+  claim surprise_rules.planned(db, mama.id, number) == was.filter(it => it.is_bought)
+  claim surprise_rules.planned(db, mama.id, number + 1) == was.filter(it => not it.is_bought)
+  claim surprise_rules.planned(db, mama.id, number + 1).sum(it => it.size) <= was.sum(it => it.size)
+
+  planned = access.her_surprises(db, mama, number)
+  save_in_box(edit db, mama, number, planned.filter(it => it.is_bought))
+  save_in_box(edit db, mama, number + 1, planned.filter(it => not it.is_bought))
+}
+
 // Makes these the surprises of the open box.
-pub fn save(edit db: State, mama: Mama, take planned: List<Surprise>) {
-  key = (mama.id, db.open_box(mama.id).number)
-  db.surprises.put(key, Private(mama.id, Surprises { planned }))
+fn save(edit db: State, mama: Mama, take planned: List<Surprise>) {
+  number = db.open_box(mama.id).number
+  save_in_box(edit db, mama, number, planned)
+}
+
+fn save_in_box(edit db: State, mama: Mama, number: Int, take planned: List<Surprise>) {
+  db.surprises.put((mama.id, number), Private(mama.id, Surprises { planned }))
 }
 
 fn position(planned: [Surprise], id: Str) -> Size {

@@ -7,6 +7,7 @@ import ../share/limits { max_wishes }
 import ../share/words { Note }
 import ./access { Relative }
 import ./boxes
+import ./invariants { has_no_repeats }
 import ./rows { Child, OpenBox, Wish }
 import ./state { State }
 import ./things { ListedThing }
@@ -98,7 +99,9 @@ export mutation set_note(
 export mutation remove(user: User, edit db: State, child_id: Text, thing_id: Text) {
   var child = access.list_to_edit(db, user, child_id)
   check_not_bought(db, child.mama_id, child_id, thing_id)
+  spec was = child.wishes
   child.wishes.retain(wish => wish.thing_id != thing_id)
+  prove if has_no_repeats(was) { has_no_repeats(child.wishes) }
   save(edit db, child_id, child)
 }
 
