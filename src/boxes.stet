@@ -52,6 +52,7 @@ fn reworded(box: OpenBox, wanted: [Gift]) -> OpenBox {
   claim result.number == box.number and result.settings == box.settings
   claim result.bought() == box.bought() and result.without_words() == box.without_words()
   claim total_size(result.gifts) == total_size(box.gifts)
+  claim fairness.differ_in_words_or_ticks(box.gifts, result.gifts)
 
   var gifts = copy box.gifts
   for edit gift in gifts {

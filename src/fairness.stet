@@ -40,9 +40,12 @@ pub spec fn all_boxes_are_fair(db: State) -> Bool {
   every mama_id: Text { has_fair_box(db, mama_id) }
 }
 
-// Someone who has no box has no children either.
+// Someone who has no box has no family either.
 pub spec fn has_fair_box(db: State, mama_id: Str) -> Bool {
-  box = db.boxes.row(mama_id) else return every id: Text { db.children.row(id)?.mama_id != mama_id }
+  box = db.boxes.row(mama_id)
+    else return db.families.row(mama_id) is none
+      and every id: Text { db.children.row(id)?.mama_id != mama_id }
+
   is_fair(orders_of(db, mama_id), box.settings.space - box.settings.surprise_room, box.gifts)
 }
 

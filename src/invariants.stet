@@ -34,6 +34,14 @@ pub fn has_no_repeats(wishes: [Wish]) -> Bool {
   wishes.all(wish => wishes.count(other => other.thing_id == wish.thing_id) <= 1)
 }
 
+pub spec fn every_wish_has_its_thing(db: State) -> Bool {
+  every id: Text {
+    if db.children.row(id) is some(child) {
+      every wish in child.wishes { db.things.row((child.mama_id, wish.thing_id)) is not none }
+    }
+  }
+}
+
 pub spec fn all_surprises_fit(db: State) -> Bool {
   every mama_id: Text { surprises_fit(db, mama_id) }
 }

@@ -7,8 +7,10 @@ import server/saved_state
 import server/store
 import ../share/gifts { Thing }
 import ../share/words { Name }
-import ./fairness
-import ./invariants { all_surprises_fit, no_list_has_repeats, nobody_is_in_two_families }
+import ./fairness { all_boxes_are_fair }
+import ./invariants {
+  all_surprises_fit, every_wish_has_its_thing, no_list_has_repeats, nobody_is_in_two_families,
+}
 import ./rows {
   Child, ChildIndexes, Family, FamilyIndexes, OpenBox, Request, RequestIndexes, SentBox, Surprises,
 }
@@ -183,6 +185,13 @@ pub State is saved_state.Stored {
       proved require if all_surprises_fit(before) { all_surprises_fit(after) }
       proved require if nobody_is_in_two_families(before) { nobody_is_in_two_families(after) }
       proved require if no_list_has_repeats(before) { no_list_has_repeats(after) }
+      proved require if every_wish_has_its_thing(before) { every_wish_has_its_thing(after) }
+      proof fairness.still_boxes_stay_fair(before, after)
+      proved require if all_boxes_are_fair(before)
+          and no_list_has_repeats(before)
+          and every_wish_has_its_thing(before) {
+        all_boxes_are_fair(after)
+      }
     }
   }
 
@@ -216,4 +225,6 @@ pub proof fn a_new_store_is_valid() {
   claim all_surprises_fit(State {})
   claim nobody_is_in_two_families(State {})
   claim no_list_has_repeats(State {})
+  claim every_wish_has_its_thing(State {})
+  claim all_boxes_are_fair(State {})
 }

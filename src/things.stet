@@ -26,7 +26,7 @@ pub fn listed(db: State, mama_id: Str) -> List<ListedThing> {
 export mutation add(user: User, edit db: State, edit tx: Tx, thing: Thing) -> Text {
   mama = access.as_mama(db, user)
   id = tx.new_id()
-  save(edit db, mama, id, thing)
+  save_new(edit db, mama, id, thing)
   id
 }
 
@@ -34,7 +34,11 @@ export mutation add(user: User, edit db: State, edit tx: Tx, thing: Thing) -> Te
 export mutation add_usual(user: User, edit db: State, edit tx: Tx) {
   mama = access.as_mama(db, user)
   for thing in pasalubong {
-    if id_named(db, mama, thing.name) is none { save(edit db, mama, tx.new_id(), thing) }
+    invariant every key: (Text, Text) {
+      (old db).things.row(key) is none or db.things.row(key) == (old db).things.row(key)
+    }
+
+    if id_named(db, mama, thing.name) is none { save_new(edit db, mama, tx.new_id(), thing) }
   }
 }
 
@@ -64,6 +68,11 @@ export mutation delete(user: User, edit db: State, seen: Seen<ListedThing>) {
   }
 
   db.things.remove((mama.id, id))
+}
+
+fn save_new(edit db: State, mama: Mama, id: Str, thing: Thing) {
+  if db.things.has((mama.id, id)) { panic("a new id isn't in use") }
+  save(edit db, mama, id, thing)
 }
 
 fn save(edit db: State, mama: Mama, id: Str, thing: Thing) {
