@@ -13,6 +13,11 @@ pub data Closing { number: Int, bought: List<Gift> }
 
 // Sends what's been bought, and starts the next box with everything that hasn't.
 export mutation close(user: User, edit db: State, edit tx: Tx, seen: Seen<Closing>) {
+  // The rules only look at the lists that change, so they'd miss a child who was skipped.
+  claim if succeeds {
+    (old db).boxes.row(user.id) is some(closed) and are_crossed_off(old db, db, user.id, closed)
+  }
+
   mama = access.as_mama(db, user)
   box = db.open_box(mama.id)
   if seen.value.number != box.number { fail calls.invalid("That box has already been closed.") }
@@ -38,8 +43,11 @@ export mutation close(user: User, edit db: State, edit tx: Tx, seen: Seen<Closin
 }
 
 fn cross_off_sent_wishes(edit db: State, mama_id: Str, box: OpenBox) {
+  claim are_crossed_off(old db, db, mama_id, box)
+
   lists = copy db.children
-  for id in lists.all_with_key(it => it.mama, mama_id).keys() {
+  ids = lists.all_with_key(it => it.mama, mama_id).keys()
+  for done, id in ids {
     invariant every other: Text {
       db.children.row(other) == lists.row(other)
         or (lists.row(other) is some(was)
@@ -47,8 +55,22 @@ fn cross_off_sent_wishes(edit db: State, mama_id: Str, box: OpenBox) {
           and db.children.row(other) == Child { ..was, wishes: box.unmet(other, was.wishes) })
     }
 
+    invariant every other in ids[..done] {
+      lists.row(other) is some(was)
+        and db.children.row(other)?.wishes == box.unmet(other, was.wishes)
+    }
+
     child = lists.get(id) else panic("the index has just listed them")
     db.children.put(id, Child { ..child, wishes: box.unmet(id, child.wishes) })
+  }
+}
+
+// Whether each of this family's children is left with just the wishes that the box didn't meet.
+spec fn are_crossed_off(before: State, after: State, mama_id: Str, box: OpenBox) -> Bool {
+  every id: Text {
+    if before.children.row(id) is some(child) and child.mama_id == mama_id {
+      after.children.row(id)?.wishes == box.unmet(id, child.wishes)
+    }
   }
 }
 

@@ -3,10 +3,12 @@
 import calls { Edit, Seen }
 import time
 import server/backend
+import server/saved_state
 import ../share/gifts { BoxSettings, Thing }
 import ./boxes
 import ./children
 import ./rows { Child, Family, OpenBox }
+import ./sending { Closing }
 import ./shopping
 import ./state { State, empty_state }
 import ./things
@@ -23,6 +25,8 @@ data Pick { kid: Kid, item: Item, size: Int }
 
 data Paper {
   room: Int,
+  boxes_sent: Int = 0,
+  kids: List<Kid> = [0, 1, 2],
   sizes: List<Int>,
   is_gone: List<Bool> = List.filled(5, false),
   lists: List<List<Item>> = [[], [], []],
@@ -45,7 +49,12 @@ fn Paper.take_turns(self, first: [Pick]) -> List<Pick> {
   var box: List<Pick> = first, used = [0, 0, 0]
   var hopes = [0, 1, 2].map(kid => @hopes(kid).filter(it => not first.has(it)))
   for pick in first { used[pick.kid] += pick.size }
-  while [0, 1, 2].filter(it => not hopes[it].is_empty()).min_by(it => (used[it], it)) is some(kid) {
+  var queue = copy @kids
+  for _ in 0..@boxes_sent {
+    if not queue.is_empty() { queue = queue[1..] + [queue[0]] }
+  }
+
+  while queue.filter(it => not hopes[it].is_empty()).min_by(it => used[it]) is some(kid) {
     top = hopes[kid].remove(0)
     if used.sum() + top.size > @room { continue }
     used[kid] += top.size
@@ -86,6 +95,7 @@ type Step =
   | resize_box(SmallRoom)
   | set_day
   | remove_child(Kid)
+  | close
 
 // The children are all little ones, so Mama makes every change.
 data Both { db: State, paper: Paper }
@@ -149,8 +159,15 @@ fn Both.apply(edit self, step: Step) {
     :remove_child(kid) => if @db.children.has("{kid}") {
       children.remove(luz, edit @db, "{kid}")
       @paper.lists[kid].clear()
-      @paper.share_out()
-      return
+      @paper.kids.retain(it => it != kid)
+    }
+    :close => if not was.bought.is_empty() {
+      var tx = saved_state.fake_tx("luz", Moment.epoch())
+      closing = Closing { number: was.boxes_sent + 1, bought: @db.open_box("luz").bought() }
+      sending.close(luz, edit @db, edit tx, Seen.of(closing))
+      for pick in was.bought { @paper.lists[pick.kid].retain(it => it != pick.item) }
+      @paper.bought.clear()
+      @paper.boxes_sent += 1
     }
   }
 
@@ -165,7 +182,7 @@ fn Both.may_edit(self, kid: Kid, item: Item) -> Bool {
 fn Both.set_bought(edit self, kid: Kid, item: Item, is_bought: Bool) {
   at = @paper.box.find_where(it => it.kid == kid and it.item == item) else return
   seen = Seen.of(@db.open_box("luz").gifts[at])
-  shopping.set_bought(backend.fake_user("luz"), edit @db, 1, seen, is_bought)
+  shopping.set_bought(backend.fake_user("luz"), edit @db, @paper.boxes_sent + 1, seen, is_bought)
   pick = @paper.box[at]
   @paper.bought.retain(it => it != pick)
   if is_bought { @paper.bought.push(pick) }
