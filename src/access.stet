@@ -2,8 +2,7 @@
 // themselves. No export takes a family's id, so a caller can only ever reach their own.
 import calls
 import server/backend { User }
-import server/private_rows
-import ./rows { Child, Request, Surprise }
+import ./rows { Child, Request }
 import ./state { State }
 
 pub type Role = newcomer | waiting | child | mama
@@ -74,12 +73,4 @@ fn child_in(db: State, mama_id: Str, id: Str) -> Child {
 pub fn request_to(db: State, mama: Mama, id: Str) -> Request {
   if db.requests.get(id) is some(asking) and asking.mama_id == mama.id { return asking }
   fail calls.not_found("They're no longer asking to join.")
-}
-
-// This is the only way for an export to read surprises, as main.stet claims.
-pub fn her_surprises(db: State, mama: Mama, box_number: Int) -> List<Surprise> {
-  claim result.is_empty() or db.surprises.get((mama.id, box_number))?.owner == mama.id
-
-  stored = db.surprises.get((mama.id, box_number)) else return []
-  stored.read(private_rows.read_as(mama.id))?.planned else []
 }

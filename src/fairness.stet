@@ -2,19 +2,14 @@
 // the prover, and uses none of the code that gathers the wishes or takes the turns.
 part proofs/fairness
 
-import server/store
 import ../share/gifts { Gift, share_of, total_size }
-import ./invariants { has_no_repeats, no_list_has_repeats }
+import ./invariants { no_list_has_repeats }
 import ./packing { can_add, is_fair_choice }
-import ./rows { Child, ChildIndexes, OpenBox, Wish }
-import ./state { State, Things }
+import ./rows { Child, OpenBox, Wish, has_no_repeats }
+import ./state { Children, State, Things }
 
 // What one family asks for.
-pub spec data Orders {
-  mama_id: Text,
-  children: store.Table<Text, Child, store.InMemory, ChildIndexes>,
-  things: Things,
-}
+pub spec data Orders { mama_id: Text, children: Children, things: Things }
 
 pub spec fn orders_of(db: State, mama_id: Str) -> Orders {
   Orders { mama_id, children: db.children, things: db.things }

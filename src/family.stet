@@ -59,8 +59,7 @@ export mutation delete(user: User, edit db: State) {
 
   for id in db.requests.all_with_key(it => it.mama, mama.id).keys() { db.requests.remove(id) }
   for key in db.things.all().under(mama.id).keys() { db.things.remove(key) }
-  db.surprises.remove((mama.id, 1))
-  db.remove_box(mama.id)
+  db.remove_first_box(mama)
   db.families.remove(mama.id)
 }
 

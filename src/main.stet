@@ -12,17 +12,33 @@ import server/earlier_pages
 import server/http
 import server/private_rows
 import server/saved_state
-import ./access
+import ./boxes
+import ./family
 import ./routes
 import ./secrecy
+import ./sending
 import ./shopping
 import ./state { database }
+import ./surprises
 
 // No other code can look inside the saved surprises.
 claim never uses private_rows.read_as except [
-  access.her_surprises,
+  state.State.her_surprises,
   state.State.rules,
   state.State.invariants,
+]
+
+// No other query or mutation can depend on the surprises, even one that's added later. secrecy.stet
+// proves that these give nothing away, so add to its proofs if you add to this list.
+claim never uses state.State.her_surprises except [
+  surprises.list,
+  surprises.in_box,
+  surprises.add,
+  surprises.set_bought,
+  surprises.remove,
+  boxes.change_settings,
+  sending.close,
+  family.delete,
 ]
 
 // The rules can't tell an untick from some other call that only loses a purchase, but this can.

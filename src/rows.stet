@@ -26,6 +26,10 @@ pub type BoxNumber = Int where it >= 1
 // `first_box` is the box that was open when the wish was made.
 pub data Wish { thing_id: Text, note: Note = "", first_box: BoxNumber }
 
+pub fn has_no_repeats(wishes: [Wish]) -> Bool {
+  wishes.all(wish => wishes.count(other => other.thing_id == wish.thing_id) <= 1)
+}
+
 pub data Child {
   mama_id: Text,
   name: Name,
@@ -88,6 +92,7 @@ pub fn OpenBox.unmet(self, child_id: Str, wishes: [Wish]) -> List<Wish> {
 
   // The rest keep their order, and none is added or repeated.
   claim result == wishes.filter(wish => not @meets(child_id, wish))
+  claim if has_no_repeats(wishes) { has_no_repeats(result) }
 
   wishes.filter(wish => not @has_bought(child_id, wish.thing_id))
 }

@@ -1,23 +1,21 @@
 // The tests behind `State.rules`. Each is given the data before and after a change, and the id of
 // whoever made it.
-import ../share/gifts { BoxSettings, are_same_gifts, copies }
-import ./rows { OpenBox }
-import ./state { State }
+part of state
 
-pub fn only_mama_changes_hers(before: State, after: State, user_id: Str) -> Bool {
+fn only_mama_changes_hers(before: State, after: State, user_id: Str) -> Bool {
   after.families.all_changes(before.families, (id, _, _) => id == user_id)
     and after.things.all_changes(before.things, (key, _, _) => key.0 == user_id)
     and after.surprises.all_changes(before.surprises, (key, _, _) => key.0 == user_id)
     and after.sent_boxes.all_changes(before.sent_boxes, (key, _, _) => key.0 == user_id)
 }
 
-pub fn asks_for_self(before: State, after: State, user_id: Str) -> Bool {
+fn asks_for_self(before: State, after: State, user_id: Str) -> Bool {
   after.requests.all_changes(before.requests, (id, was, now) => {
     id == user_id or (now is none and was?.mama_id == user_id)
   })
 }
 
-pub fn joins_by_consent(before: State, after: State, user_id: Str) -> Bool {
+fn joins_by_consent(before: State, after: State, user_id: Str) -> Bool {
   after.children.all_changes(before.children, (id, was, now) => match (was, now) {
     (none, some(child)) =>
       child.mama_id == user_id and (child.is_little or before.requests.get(id)?.mama_id == user_id)
@@ -27,7 +25,7 @@ pub fn joins_by_consent(before: State, after: State, user_id: Str) -> Bool {
 }
 
 // Closing a box takes what was sent off the lists, and has to leave the rest as it was.
-pub fn edits_only_own_list(before: State, after: State, user_id: Str) -> Bool {
+fn edits_only_own_list(before: State, after: State, user_id: Str) -> Bool {
   after.children.all_changes(before.children, (id, was, now) => {
     child = now else return true
     old_wishes = was?.wishes else []
@@ -40,7 +38,7 @@ pub fn edits_only_own_list(before: State, after: State, user_id: Str) -> Bool {
 }
 
 // A child's wishes change what's chosen, and nothing else about the box.
-pub fn only_mama_sets_up(before: State, after: State, user_id: Str) -> Bool {
+fn only_mama_sets_up(before: State, after: State, user_id: Str) -> Bool {
   after.boxes.all_changes(before.boxes, (mama_id, was, now) => {
     is_same_box = was?.number == now?.number and was?.settings == now?.settings
     mama_id == user_id or (is_same_box and after.children.get(user_id)?.mama_id == mama_id)
@@ -49,7 +47,7 @@ pub fn only_mama_sets_up(before: State, after: State, user_id: Str) -> Bool {
 
 // The purchases stay just as they are, unless Mama ticks or unticks one of them and changes nothing
 // else. A box starts with none, and when she closes it, exactly those are sent.
-pub fn bought_stays_in(before: State, after: State, user_id: Str) -> Bool {
+fn bought_stays_in(before: State, after: State, user_id: Str) -> Bool {
   only_boxes_change = changes_only_boxes(before, after)
   after.boxes.all_changes(before.boxes, (mama_id, old_box, new_box) => match (old_box, new_box) {
     (some(was), some(now)) if was.number == now.number => are_same_gifts(was.bought(), now.bought())
@@ -64,7 +62,7 @@ pub fn bought_stays_in(before: State, after: State, user_id: Str) -> Bool {
 // Only a change to the rankings, to the things' sizes or whether Mama can get them, or to the room
 // may move a wish into or out of a box. So may an untick, or a child's removal, but words and ticks
 // never do.
-pub fn words_move_nothing(before: State, after: State) -> Bool {
+fn words_move_nothing(before: State, after: State) -> Bool {
   same_rankings = after.children.all_changes(before.children, (_, was, now) => {
     now?.wishes.map(wish => wish.thing_id) == (was?.wishes else []).map(wish => wish.thing_id)
   })
@@ -113,7 +111,7 @@ fn changes_only_boxes(before: State, after: State) -> Bool {
 
 // A family's boxes count up from 1, so a closed one is never opened again. Closing is the only way
 // to send one, and gives the next the same size and room for surprises.
-pub fn boxes_follow_in_order(before: State, after: State) -> Bool {
+fn boxes_follow_in_order(before: State, after: State) -> Bool {
   in_order = after.boxes.all_changes(
     before.boxes,
     (_, old_box, new_box) => match (old_box, new_box) {
@@ -131,7 +129,7 @@ pub fn boxes_follow_in_order(before: State, after: State) -> Bool {
 }
 
 // The family's box as it was, if this change closes it.
-pub fn closed_box(before: State, after: State, mama_id: Str) -> OpenBox? {
+fn closed_box(before: State, after: State, mama_id: Str) -> OpenBox? {
   (was, now) = (try before.boxes.get(mama_id), try after.boxes.get(mama_id))
   if was.number == now.number { none } else { was }
 }

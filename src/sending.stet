@@ -4,8 +4,10 @@ import server/backend { Tx, User }
 import ../share/gifts { BoxSettings, Gift, are_same_gifts }
 import ./access
 import ./boxes
+import ./fairness { has_fair_box }
+import ./invariants { no_list_has_repeats }
 import ./rows { Child, OpenBox, SentBox }
-import ./state { State }
+import ./state { Children, State }
 import ./surprises
 
 // What Mama saw when she chose to close the box.
@@ -15,7 +17,8 @@ pub data Closing { number: Int, bought: List<Gift> }
 export mutation close(user: User, edit db: State, edit tx: Tx, seen: Seen<Closing>) {
   // The rules only look at the lists that change, so they'd miss a child who was skipped.
   claim if succeeds {
-    (old db).boxes.row(user.id) is some(closed) and are_crossed_off(old db, db, user.id, closed)
+    (old db).boxes.row(user.id) is some(closed)
+      and are_crossed_off((old db).children, db.children, user.id, closed)
   }
 
   mama = access.as_mama(db, user)
@@ -35,41 +38,42 @@ export mutation close(user: User, edit db: State, edit tx: Tx, seen: Seen<Closin
   sent = SentBox { closed_at: tx.now, settings: box.settings, gifts: box.bought() }
   db.sent_boxes.insert((mama.id, box.number), sent)
   surprises.carry_over(edit db, mama, box.number)
-  cross_off_sent_wishes(edit db, mama.id, box)
+  cross_off_sent_wishes(edit db.children, mama.id, box)
+  prove if no_list_has_repeats(old db) { no_list_has_repeats(db) }
 
   settings = BoxSettings { ..box.settings, closes_on: none }
   db.save_box(mama.id, OpenBox { number: box.number + 1, settings })
   boxes.refill(edit db, mama.id)
+  prove if no_list_has_repeats(old db) { has_fair_box(db, mama.id) }
 }
 
-fn cross_off_sent_wishes(edit db: State, mama_id: Str, box: OpenBox) {
-  claim are_crossed_off(old db, db, mama_id, box)
+fn cross_off_sent_wishes(edit children: Children, mama_id: Str, box: OpenBox) {
+  claim are_crossed_off(old children, children, mama_id, box)
 
-  lists = copy db.children
+  lists = copy children
   ids = lists.all_with_key(it => it.mama, mama_id).keys()
   for done, id in ids {
     invariant every other: Text {
-      db.children.row(other) == lists.row(other)
+      children.row(other) == lists.row(other)
         or (lists.row(other) is some(was)
           and was.mama_id == mama_id
-          and db.children.row(other) == Child { ..was, wishes: box.unmet(other, was.wishes) })
+          and children.row(other) == Child { ..was, wishes: box.unmet(other, was.wishes) })
     }
 
     invariant every other in ids[..done] {
-      lists.row(other) is some(was)
-        and db.children.row(other)?.wishes == box.unmet(other, was.wishes)
+      lists.row(other) is some(was) and children.row(other)?.wishes == box.unmet(other, was.wishes)
     }
 
     child = lists.get(id) else panic("the index has just listed them")
-    db.children.put(id, Child { ..child, wishes: box.unmet(id, child.wishes) })
+    children.put(id, Child { ..child, wishes: box.unmet(id, child.wishes) })
   }
 }
 
 // Whether each of this family's children is left with just the wishes that the box didn't meet.
-spec fn are_crossed_off(before: State, after: State, mama_id: Str, box: OpenBox) -> Bool {
+spec fn are_crossed_off(before: Children, after: Children, mama_id: Str, box: OpenBox) -> Bool {
   every id: Text {
-    if before.children.row(id) is some(child) and child.mama_id == mama_id {
-      after.children.row(id)?.wishes == box.unmet(id, child.wishes)
+    if before.row(id) is some(child) and child.mama_id == mama_id {
+      after.row(id)?.wishes == box.unmet(id, child.wishes)
     }
   }
 }

@@ -1,21 +1,21 @@
 // What the server saves, and the rules that every change has to follow. Rows are held in memory,
 // and each change is synced to a log on disk before the reply is sent.
+part rules, surprise_rules
+
 import calls
 import server/members
 import server/private_rows { Private }
 import server/saved_state
 import server/store
-import ../share/gifts { Thing }
+import ../share/gifts { BoxSettings, Thing, are_same_gifts, copies }
 import ../share/words { Name }
+import ./access { Mama }
 import ./fairness { all_boxes_are_fair }
-import ./invariants {
-  all_surprises_fit, every_wish_has_its_thing, no_list_has_repeats, nobody_is_in_two_families,
-}
+import ./invariants { every_wish_has_its_thing, no_list_has_repeats, nobody_is_in_two_families }
 import ./rows {
-  Child, ChildIndexes, Family, FamilyIndexes, OpenBox, Request, RequestIndexes, SentBox, Surprises,
+  Child, ChildIndexes, Family, FamilyIndexes, OpenBox, Request, RequestIndexes, SentBox, Surprise,
+  Surprises,
 }
-import ./rules
-import ./surprise_rules
 
 // A family has no id of its own. It goes by the id of Mama's account.
 pub type State {
@@ -30,11 +30,12 @@ pub type State {
   pub things: store.Table<(Text, Text), Thing> = store.Table(),
   // By Mama and box number.
   pub sent_boxes: store.Table<(Text, Int), SentBox> = store.Table(),
-  pub surprises: store.Table<(Text, Int), Private<Surprises>> = store.Table(),
+  surprises: store.Table<(Text, Int), Private<Surprises>> = store.Table(),
 }
 
 pub State is store.Tables
 
+pub type Children = store.Table<Text, Child, store.InMemory, ChildIndexes>
 pub type Things = store.Table<(Text, Text), Thing>
 
 pub fn State.family(self, mama_id: Str) -> Family {
@@ -62,7 +63,27 @@ pub fn State.save_box(edit self, mama_id: Str, take box: OpenBox) {
 // The only way to change an open box's purchases. main.stet says who may call it.
 pub fn State.save_tick(edit self, mama_id: Str, take box: OpenBox) { @boxes.put(mama_id, box) }
 
-pub fn State.remove_box(edit self, mama_id: Str) { @boxes.remove(mama_id) }
+pub fn State.remove_first_box(edit self, mama: Mama) {
+  @surprises.remove((mama.id, 1))
+  @boxes.remove(mama.id)
+}
+
+// The table is private, so this is the only way for an export to learn anything of it, even a
+// count.
+pub fn State.her_surprises(self, mama: Mama, box_number: Int) -> List<Surprise> {
+  claim result.is_empty() or @surprises.get((mama.id, box_number))?.owner == mama.id
+
+  stored = @surprises.get((mama.id, box_number)) else return []
+  stored.read(private_rows.read_as(mama.id))?.planned else []
+}
+
+pub fn State.save_surprises(edit self, key: (Text, Int), take surprises: Private<Surprises>) {
+  @surprises.put(key, surprises)
+}
+
+pub spec fn State.differs_only_in_surprises(self, other: State) -> Bool {
+  identical(self, State { ..other, surprises: @surprises })
+}
 
 // A family's children and their ids, in the order that they joined.
 pub fn State.children_of(self, mama_id: Str) -> List<(Text, Child)> {
@@ -121,62 +142,60 @@ pub State is saved_state.Stored {
 
     kept_only_mama = tx.keeps_rule(
       "only Mama changes what's hers",
-      rules.only_mama_changes_hers(before, after, tx.user_id),
+      only_mama_changes_hers(before, after, tx.user_id),
     )
     proved require kept_only_mama
 
     kept_asking = tx.keeps_rule(
       "people ask for themselves, and their Mama answers",
-      rules.asks_for_self(before, after, tx.user_id),
+      asks_for_self(before, after, tx.user_id),
     )
     proved require kept_asking
 
     kept_joining = tx.keeps_rule(
       "only Mama lets in a child who has asked, or removes one",
-      rules.joins_by_consent(before, after, tx.user_id),
+      joins_by_consent(before, after, tx.user_id),
     )
     proved require kept_joining
 
     kept_lists = tx.keeps_rule(
       "children edit only their own lists",
-      rules.edits_only_own_list(before, after, tx.user_id),
+      edits_only_own_list(before, after, tx.user_id),
     )
     proved require kept_lists
 
     kept_settings =
-      tx.keeps_rule("only Mama sets up the box", rules.only_mama_sets_up(before, after, tx.user_id))
+      tx.keeps_rule("only Mama sets up the box", only_mama_sets_up(before, after, tx.user_id))
     proved require kept_settings
 
     kept_bought = tx.keeps_rule(
       "something bought stays in until Mama unticks it",
-      rules.bought_stays_in(before, after, tx.user_id),
+      bought_stays_in(before, after, tx.user_id),
     )
     proved require kept_bought
 
-    kept_still =
-      tx.keeps_rule("words and ticks move nothing", rules.words_move_nothing(before, after))
+    kept_still = tx.keeps_rule("words and ticks move nothing", words_move_nothing(before, after))
     proved require kept_still
 
     kept_history = tx.keeps_rule(
       "a closed box never changes",
       sent_boxes.all_old_rows(before.sent_boxes, _ => false)
-        and surprise_rules.only_open_surprises_change(before, after),
+        and only_open_surprises_change(before, after),
     )
     proved require kept_history
 
-    kept_order =
-      tx.keeps_rule("each box follows the last", rules.boxes_follow_in_order(before, after))
+    kept_order = tx.keeps_rule("each box follows the last", boxes_follow_in_order(before, after))
     proved require kept_order
 
     kept_surprises = tx.keeps_rule(
       "a bought surprise stays in until Mama unticks it",
-      surprise_rules.bought_surprises_stay_in(before, after),
+      bought_surprises_stay_in(before, after),
     )
     proved require kept_surprises
 
     kept_unsent = tx.keeps_rule(
       "closing sends the bought surprises, and carries the others over",
-      surprise_rules.surprises_carry_over(before, after),
+      surprises_carry_over(before, after),
     )
     proved require kept_unsent
 
@@ -208,7 +227,7 @@ pub State is saved_state.Stored {
     // `rules` proves that no mutation breaks these three.
     checks.guard_rule(
       "the surprises fit in the room kept for them",
-      invariants.surprises_still_fit(before, after),
+      surprises_still_fit(before, after),
     )
     checks.guard_rule(
       "nobody is in two families",

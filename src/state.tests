@@ -240,7 +240,7 @@ test "losing a purchase along with other changes doesn't pass for an untick" {
   var after = copy before
   do_chore(edit after, each(:rename_thing, :add_thing, :set_day, :plan_surprise))
   edit_box(edit after, box => box.gifts.clear())
-  expect not rules.words_move_nothing(before, after)
+  expect not words_move_nothing(before, after)
 }
 
 test "words and ticks move nothing" {
@@ -270,7 +270,7 @@ test "words and ticks move nothing" {
   before = sample_state()
   var after = copy before
   edit_box(edit after, box => box.gifts.push(Gift { ..bag, is_bought: true }))
-  expect not rules.words_move_nothing(before, after)
+  expect not words_move_nothing(before, after)
 }
 
 fn bag_verdict(size: Int) -> Text {

@@ -8,15 +8,14 @@ import ../share/limits { max_surprises }
 import ../share/words { Name, Note }
 import ./access { Mama }
 import ./rows { Surprise, Surprises }
-import ./state { State }
-import ./surprise_rules
+import ./state { State, surprises_in }
 
 export query list(user: User, db: State) -> List<Surprise> {
   in_open_box(db, access.as_mama(db, user))
 }
 
 export query in_box(user: User, db: State, number: Int) -> List<Surprise> {
-  access.her_surprises(db, access.as_mama(db, user), number)
+  db.her_surprises(access.as_mama(db, user), number)
 }
 
 export mutation add(user: User, edit db: State, edit tx: Tx, name: Name, size: Liters, note: Note) {
@@ -59,19 +58,19 @@ export mutation remove(user: User, edit db: State, seen: Seen<Surprise>) {
 }
 
 pub fn in_open_box(db: State, mama: Mama) -> List<Surprise> {
-  access.her_surprises(db, mama, db.open_box(mama.id).number)
+  db.her_surprises(mama, db.open_box(mama.id).number)
 }
 
 pub fn space_taken(planned: [Surprise]) -> Int { planned.sum(surprise => surprise.size) }
 
 // Leaves the bought surprises in a box that's being closed, and moves the others to the next.
 pub fn carry_over(edit db: State, mama: Mama, number: Int) {
-  spec was = surprise_rules.planned(old db, mama.id, number)
-  claim surprise_rules.planned(db, mama.id, number) == was.filter(it => it.is_bought)
-  claim surprise_rules.planned(db, mama.id, number + 1) == was.filter(it => not it.is_bought)
-  claim surprise_rules.planned(db, mama.id, number + 1).sum(it => it.size) <= was.sum(it => it.size)
+  spec was = surprises_in(old db, mama.id, number)
+  claim surprises_in(db, mama.id, number) == was.filter(it => it.is_bought)
+  claim surprises_in(db, mama.id, number + 1) == was.filter(it => not it.is_bought)
+  claim surprises_in(db, mama.id, number + 1).sum(it => it.size) <= was.sum(it => it.size)
 
-  planned = access.her_surprises(db, mama, number)
+  planned = db.her_surprises(mama, number)
   save_in_box(edit db, mama, number, planned.filter(it => it.is_bought))
   save_in_box(edit db, mama, number + 1, planned.filter(it => not it.is_bought))
 }
@@ -83,7 +82,7 @@ fn save(edit db: State, mama: Mama, take planned: List<Surprise>) {
 }
 
 fn save_in_box(edit db: State, mama: Mama, number: Int, take planned: List<Surprise>) {
-  db.surprises.put((mama.id, number), Private(mama.id, Surprises { planned }))
+  db.save_surprises((mama.id, number), Private(mama.id, Surprises { planned }))
 }
 
 fn position(planned: [Surprise], id: Str) -> Size {

@@ -7,8 +7,7 @@ import ../share/limits { max_wishes }
 import ../share/words { Note }
 import ./access { Relative }
 import ./boxes
-import ./invariants { has_no_repeats }
-import ./rows { Child, OpenBox, Wish }
+import ./rows { Child, OpenBox, Wish, has_no_repeats }
 import ./state { State }
 import ./things { ListedThing }
 
