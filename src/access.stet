@@ -63,7 +63,7 @@ pub fn list_to_edit(db: State, user: User, child_id: Str) -> Child {
   )
 }
 
-pub fn her_child(db: State, mama: Mama, id: Str) -> Child { child_in(db, mama.id, id) }
+pub fn is_her_child(db: State, mama: Mama, id: Str) -> Bool { db.children.get(id)?.mama_id == mama.id }
 
 fn child_in(db: State, mama_id: Str, id: Str) -> Child {
   if db.children.get(id) is some(child) and child.mama_id == mama_id { return child }

@@ -59,8 +59,10 @@ fn add_child(edit db: State, id: Str, take child: Child) {
 // Their wishes go, but what she has already bought for them stays in the box.
 export mutation remove(user: User, edit db: State, id: Text) {
   mama = access.as_mama(db, user)
-  if not db.children.has(id) { return }  // She may have done it already, on another device.
-  _ = access.her_child(db, mama, id)
+
+  // She may have done it already, on another device. Refusing someone else's child would tell her
+  // that they've since joined a family.
+  if not access.is_her_child(db, mama, id) { return }
   db.children.remove(id)
   boxes.refill(edit db, mama.id)
 }

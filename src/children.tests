@@ -16,9 +16,24 @@ test "only the Mama who was asked can let someone in" {
     expect refusal(jun, letting_in) == "Only Mama can do that."
     expect refusal(ana, letting_in) == "Only Mama can do that."
     expect refusal(other_mama, letting_in) == "They're no longer asking to join."
-    expect refusal(other_mama, Server.children.remove(id_of(ana)))
-      == "That child isn't in your family."
+    other_mama.send(Server.children.remove(id_of(ana)))
+    expect ana.send(Server.family.me()).role == :child
     expect jun.send(Server.family.me()).role == :waiting
+  })
+}
+
+test "Mama can't tell whether a child whom she removed has joined another family" {
+  play(() => {
+    (luz, tess) = (new_mama(), new_mama("Tess", "Reyes family"))
+    ana = new_child(luz, "Ana")
+    removing = Server.children.remove(id_of(ana))
+    luz.send(removing)
+    expect refusal(luz, removing) == "allowed"
+
+    ana.send(Server.family.ask_to_join(tess.send(Server.children.roster()).code))
+    tess.send(Server.children.let_in(id_of(ana)))
+    expect refusal(luz, removing) == "allowed"
+    expect ana.send(Server.family.me()).family_name == "Reyes family"
   })
 }
 
