@@ -12,6 +12,7 @@ pub data Standing { role: Role, family_name: Text = "" }
 
 pub fn standing(db: State, user: User) -> Standing {
   (role, mama_id) = role_and_mama(db, user)
+  if role == :newcomer { return Standing { role } }
   Standing { role, family_name: db.families.get(mama_id)?.name else "" }
 }
 
@@ -63,7 +64,9 @@ pub fn list_to_edit(db: State, user: User, child_id: Str) -> Child {
   )
 }
 
-pub fn is_her_child(db: State, mama: Mama, id: Str) -> Bool { db.children.get(id)?.mama_id == mama.id }
+pub fn is_her_child(db: State, mama: Mama, id: Str) -> Bool {
+  db.children.get(id)?.mama_id == mama.id
+}
 
 fn child_in(db: State, mama_id: Str, id: Str) -> Child {
   if db.children.get(id) is some(child) and child.mama_id == mama_id { return child }

@@ -14,7 +14,7 @@ pub data Roster { code: Text, members: List<Member>, applicants: List<Applicant>
 
 export query roster(user: User, db: State) -> Roster {
   mama = access.as_mama(db, user)
-  requests = db.requests.all_with_key(it => it.mama, mama.id).to_list()
+  requests = db.requests_to(mama.id)
   Roster {
     code: db.family(mama.id).code,
     members: db.children_of(mama.id)

@@ -17,6 +17,7 @@ import ./family
 import ./routes
 import ./secrecy
 import ./sending
+import ./separation
 import ./shopping
 import ./state { database }
 import ./surprises

@@ -6,20 +6,12 @@ import server/private_rows { Private }
 import ../share/gifts { BoxSettings, Liters }
 import ../share/words { Name, Note }
 import ./boxes
-import ./children
 import ./family
+import ./replies { all_replies }
 import ./rows { Surprise, Surprises }
 import ./sending { Closing }
 import ./state { State }
 import ./surprises
-import ./things
-import ./wishes
-
-type Outcome<T, E> = replied(T) | refused(E)
-
-fn outcome<T, E>(ask: fn() -> T fails E) -> Outcome<T, E> {
-  :replied(ask() catch failure { return :refused(failure) })
-}
 
 // Whatever is done to the surprises of any box, a child's queries give the same replies and
 // refusals as before.
@@ -34,27 +26,9 @@ pub fn children_cannot_tell(
   claim result
 
   if db.families.has(user.id) { return proof_only(true) }
-  before = (
-    outcome(() => boxes.current(user, db)),
-    outcome(() => wishes.choices(user, db, list_id)),
-    outcome(() => sending.past_boxes(user, db)),
-    outcome(() => family.me(user, db)),
-    outcome(() => children.roster(user, db)),
-    outcome(() => things.list(user, db)),
-    outcome(() => surprises.list(user, db)),
-    outcome(() => surprises.in_box(user, db, number)),
-  )
+  before = all_replies(db, user, list_id, number)
   db.save_surprises(box, other)
-  after = (
-    outcome(() => boxes.current(user, db)),
-    outcome(() => wishes.choices(user, db, list_id)),
-    outcome(() => sending.past_boxes(user, db)),
-    outcome(() => family.me(user, db)),
-    outcome(() => children.roster(user, db)),
-    outcome(() => things.list(user, db)),
-    outcome(() => surprises.list(user, db)),
-    outcome(() => surprises.in_box(user, db, number)),
-  )
+  after = all_replies(db, user, list_id, number)
   proof_only(identical(before, after))
 }
 

@@ -83,7 +83,7 @@ pub data PastBox { key number: Int, closed_at: Moment, settings: BoxSettings, gi
 // Gives the newest first.
 export query past_boxes(user: User, db: State) -> List<PastBox> {
   relative = access.as_relative(db, user)
-  db.sent_boxes.all().under(relative.mama_id).reversed().to_list().map(((key, sent)) => {
-    PastBox { number: key.1, closed_at: sent.closed_at, settings: sent.settings, gifts: sent.gifts }
+  db.boxes_sent_by(relative.mama_id).reversed().map(((number, sent)) => {
+    PastBox { number, closed_at: sent.closed_at, settings: sent.settings, gifts: sent.gifts }
   })
 }

@@ -93,7 +93,9 @@ pub fn State.children_of(self, mama_id: Str) -> List<(Text, Child)> {
   }
 
   claim result.all_distinct(((id, _)) => id)
-  claim every at in 1..result.size { result[at - 1].1.joined_at <= result[at].1.joined_at }
+  claim every at in 1..result.size {
+    (result[at - 1].1.joined_at, result[at - 1].0) < (result[at].1.joined_at, result[at].0)
+  }
 
   @children
     .all_with_key(it => it.mama, mama_id)
@@ -103,7 +105,38 @@ pub fn State.children_of(self, mama_id: Str) -> List<(Text, Child)> {
 
 // A family's things and their ids.
 pub fn State.things_of(self, mama_id: Str) -> List<(Text, Thing)> {
-  @things.all().under(mama_id).map(row => (row.key().1, row.value()))
+  claim every (id, thing) in result { @things.row((mama_id, id)) == thing }
+  claim every id: Text {
+    if @things.row((mama_id, id)) is some(thing) { result.has((id, thing)) }
+  }
+
+  claim every at in 1..result.size { result[at - 1].0 < result[at].0 }
+
+  @things.all().under(mama_id).to_list().map(((key, thing)) => (key.1, thing))
+}
+
+// The boxes that a family has sent and their numbers, oldest first.
+pub fn State.boxes_sent_by(self, mama_id: Str) -> List<(Int, SentBox)> {
+  claim every (number, box) in result { @sent_boxes.row((mama_id, number)) == box }
+  claim every number: Int {
+    if @sent_boxes.row((mama_id, number)) is some(box) { result.has((number, box)) }
+  }
+
+  claim every at in 1..result.size { result[at - 1].0 < result[at].0 }
+
+  @sent_boxes.all().under(mama_id).to_list().map(((key, box)) => (key.1, box))
+}
+
+// Those who are asking to join a family, and their ids.
+pub fn State.requests_to(self, mama_id: Str) -> List<(Text, Request)> {
+  claim every (id, asking) in result { @requests.row(id) == asking and asking.mama_id == mama_id }
+  claim every id: Text {
+    if @requests.row(id) is some(asking) and asking.mama_id == mama_id { result.has((id, asking)) }
+  }
+
+  claim every at in 1..result.size { result[at - 1].0 < result[at].0 }
+
+  @requests.all_with_key(it => it.mama, mama_id).to_list()
 }
 
 pub fn State.thing(self, mama_id: Str, id: Str) -> Thing {

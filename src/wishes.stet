@@ -24,14 +24,26 @@ pub data ShownWish {
 pub data WishList { key child_id: Text, name: Text, may_edit: Bool, wishes: List<ShownWish> }
 
 pub fn all_lists(db: State, relative: Relative) -> List<WishList> {
-  box = db.open_box(relative.mama_id)
-  db.children_of(relative.mama_id).map(((child_id, child)) => WishList {
+  mama_id = relative.mama_id
+  shown_lists(relative, db.children_of(mama_id), db.things_of(mama_id), db.open_box(mama_id))
+}
+
+// This is given only one family's rows, so it can't show another's.
+fn shown_lists(
+  relative: Relative,
+  children: [(Text, Child)],
+  listed: [(Text, Thing)],
+  box: OpenBox,
+) -> List<WishList> {
+  by_id = Map.of(listed, row => row)
+  children.map(((child_id, child)) => WishList {
     child_id,
     name: child.name,
     may_edit: access.keeps_list(relative, child_id, child),
-    wishes: child.wishes.map(
-      wish => shown(wish, db.thing(child.mama_id, wish.thing_id), child_id, box)
-    ),
+    wishes: child.wishes.map(wish => {
+      thing = by_id.get(wish.thing_id) else panic("a thing isn't deleted while it's wished for")
+      shown(wish, thing, child_id, box)
+    }),
   })
 }
 

@@ -1,0 +1,48 @@
+// What every query tells one person, for the proofs in secrecy.stet and separation.stet to compare.
+import calls { CallError }
+import error
+import server/backend { User }
+import ./boxes { CurrentBox }
+import ./children { Roster }
+import ./family { Me }
+import ./rows { Surprise }
+import ./sending { PastBox }
+import ./state { State }
+import ./surprises
+import ./things { ListedThing }
+import ./wishes
+
+pub type Outcome<T> = replied(T) | refused(CallError) | failed(error.Error)
+
+pub fn outcome<T>(ask: fn() -> T fails CallError | error.Error) -> Outcome<T> {
+  :replied(ask() catch failure {
+    return match failure {
+      CallError(refusal) => :refused(refusal)
+      error.Error(problem) => :failed(problem)
+    }
+  })
+}
+
+pub data Replies {
+  box: Outcome<CurrentBox>,
+  choices: Outcome<List<ListedThing>>,
+  past_boxes: Outcome<List<PastBox>>,
+  me: Outcome<Me>,
+  roster: Outcome<Roster>,
+  things: Outcome<List<ListedThing>>,
+  surprises: Outcome<List<Surprise>>,
+  surprises_in_box: Outcome<List<Surprise>>,
+}
+
+pub fn all_replies(db: State, user: User, list_id: Text, number: Int) -> Replies fails nothing {
+  Replies {
+    box: outcome(() => boxes.current(user, db)),
+    choices: outcome(() => wishes.choices(user, db, list_id)),
+    past_boxes: outcome(() => sending.past_boxes(user, db)),
+    me: outcome(() => family.me(user, db)),
+    roster: outcome(() => children.roster(user, db)),
+    things: outcome(() => things.list(user, db)),
+    surprises: outcome(() => surprises.list(user, db)),
+    surprises_in_box: outcome(() => surprises.in_box(user, db, number)),
+  }
+}
