@@ -73,7 +73,12 @@ pub fn copies(gifts: [Gift], gift: Gift) -> Int {
   gifts.count(it => it == gift)
 }
 
-pub fn total_size(gifts: [Gift]) -> Int { gifts.sum(gift => gift.size) }
+pub fn total_size(gifts: [Gift]) -> Int {
+  // The claims about fair turns call this, as the code does, so they wouldn't notice a slip in it.
+  claim result == gifts.map(gift => Int(gift.size)).sum()
+
+  gifts.sum(gift => gift.size)
+}
 
 // The space that one child has used.
 pub fn share_of(gifts: [Gift], child_id: Str) -> Int {

@@ -1,5 +1,5 @@
-// What's true of all the rows at all times. Each fact is stated for the prover, and then as a test
-// of the rows that have changed.
+// What's true of all the rows at all times. Each `spec fn` states a fact for the prover, and the
+// function below it tests that fact on the rows that have changed.
 import ./rows { has_no_repeats }
 import ./state { State }
 
@@ -29,6 +29,7 @@ pub fn no_list_gets_repeats(before: State, after: State) -> Bool {
   after.children.all_changes(before.children, (_, _, now) => has_no_repeats(now?.wishes else []))
 }
 
+// This one is only proved. Reading a wish that had no thing would panic.
 pub spec fn every_wish_has_its_thing(db: State) -> Bool {
   every id: Text {
     if db.children.row(id) is some(child) {

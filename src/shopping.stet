@@ -4,6 +4,7 @@ import server/backend { User }
 import ../share/gifts { Gift }
 import ./access
 import ./boxes
+import ./rows { OpenBox }
 import ./state { State }
 
 // A tick moves nothing else in the box. It's refused if the gift isn't as Mama saw it, since a
@@ -20,6 +21,13 @@ export mutation set_bought(
       == (old db).boxes.row(user.id)?.gifts.map(gift => gift.unticked())
   }
 
+  // The rules let any one purchase come or go. It has to be the one that she chose.
+  claim if succeeds {
+    (old db).boxes.row(user.id) is some(earlier)
+      and db.boxes.row(user.id) is some(now)
+      and keeps_other_purchases(earlier, now, seen.value)
+  }
+
   mama = access.as_mama(db, user)
   var box = db.open_box(mama.id)
   if box.number != box_number { fail calls.invalid("That box has been closed.") }
@@ -33,6 +41,16 @@ export mutation set_bought(
   prove box.without_words() == was.without_words()
   prove box.gifts.map(gift => gift.unticked()) == was.gifts.map(gift => gift.unticked())
   prove box.bought().size == was.bought().size + if is_bought { 1 } else { -1 }
+  prove keeps_other_purchases(was, box, seen.value)
+  spec ticked = box
   db.save_tick(mama.id, box)
   if not is_bought { boxes.refill(edit db, mama.id) }
+  prove db.boxes.row(mama.id) is some(now) and is_permutation(ticked.bought(), now.bought())
+}
+
+spec fn keeps_other_purchases(was: OpenBox, now: OpenBox, chosen: Gift) -> Bool {
+  every gift: Gift {
+    gift.answers(chosen.child_id, chosen.thing_id)
+      or now.bought().has(gift) == was.bought().has(gift)
+  }
 }
