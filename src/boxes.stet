@@ -73,6 +73,12 @@ pub fn refill(edit db: State, mama_id: Str) {
     db.boxes.row(mama_id) is some(now) and is_shared_out(old db, mama_id, now.gifts)
   }
 
+  claim if succeeds {
+    (old db).boxes.row(mama_id) is some(was)
+      and db.boxes.row(mama_id) is some(now)
+      and is_permutation(was.bought(), now.bought())
+  }
+
   claim if succeeds
       and no_list_has_repeats(old db)
       and fairness.has_no_doubles((old db).boxes.row(mama_id)?.gifts else []) {

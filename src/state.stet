@@ -72,7 +72,7 @@ pub fn State.remove_first_box(edit self, mama: Mama) {
 // count.
 pub fn State.her_surprises(self, mama: Mama, box_number: Int) -> List<Surprise> {
   claim result.is_empty() or @surprises.get((mama.id, box_number))?.owner == mama.id
-  claim result == surprises_in(self, mama.id, box_number)
+  claim identical(result, surprises_in(self, mama.id, box_number))
 
   stored = @surprises.get((mama.id, box_number)) else return []
   stored.read(private_rows.read_as(mama.id))?.planned else []

@@ -33,7 +33,7 @@ fn bought_surprises_stay_in(before: State, after: State) -> Bool {
   })
 }
 
-fn differ_by_one_tick(was: [Surprise], now: [Surprise]) -> Bool {
+pub fn differ_by_one_tick(was: [Surprise], now: [Surprise]) -> Bool {
   was.size == now.size and any at in 0..was.size {
     now[at] == Surprise { ..was[at], is_bought: not was[at].is_bought }
       and every other in 0..was.size { other == at or now[other] == was[other] }

@@ -8,7 +8,7 @@ import ../share/limits { max_surprises }
 import ../share/words { Name, Note }
 import ./access { Mama }
 import ./rows { Surprise, Surprises }
-import ./state { State, surprises_in }
+import ./state { State, differ_by_one_tick, surprises_in }
 
 export query list(user: User, db: State) -> List<Surprise> {
   in_open_box(db, access.as_mama(db, user))
@@ -38,7 +38,14 @@ export mutation set_bought(user: User, edit db: State, id: Text, is_bought: Bool
   mama = access.as_mama(db, user)
   var planned = in_open_box(db, mama)
   at = position(planned, id)
+  spec was = planned
   planned[at].is_bought = is_bought
+  prove if was[at].is_bought == is_bought {
+    planned == was
+  } else {
+    differ_by_one_tick(was, planned)
+  }
+
   save(edit db, mama, planned)
 }
 
@@ -82,6 +89,8 @@ fn save(edit db: State, mama: Mama, take planned: List<Surprise>) {
 }
 
 fn save_in_box(edit db: State, mama: Mama, number: Int, take planned: List<Surprise>) {
+  claim identical(surprises_in(db, mama.id, number), old planned)
+
   db.save_surprises((mama.id, number), Private(mama.id, Surprises { planned }))
 }
 
