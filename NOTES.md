@@ -2,18 +2,20 @@
 
 ## Open questions
 - **Should a purchase that goes in first be able to cost a child a higher wish?** By the ticket's rule it still can. With 22 L for wishes, Ana wants Shoes (10 L) and Jeans (4 L), and Jun a Backpack (12 L) and a Cap (3 L). If the Cap and the Jeans are bought, the turns leave both out, so both go first, and the Backpack takes the room of the Shoes. Putting only the Cap first would have kept the Shoes and both purchases. For now all that are left out go first together.
+- **May Mama delete a family while something is ticked as bought?** She could, and it lost the purchase, against the rule below. For now she has to untick it first.
 
 ## Rules that always hold
 ### The box
 - What's chosen for a box, with the room kept for surprises, never takes more than its space.
-- Something already bought stays in, however the wishes are reordered. It only comes out if Mama takes back her tick.
-- Changing only words never changes which wishes are in the box. That covers a note, a name, a kind and the closing day. Nor does a tick, or saving something unchanged.
+- Something already bought stays in, however the wishes are reordered. It only comes out if Mama takes back her tick, and nothing else that she does drops or alters it. That goes for a surprise too.
+- Changing only words never changes which wishes are in the box. That covers a note, a name, a kind and the closing day. Nor does a tick, adding a thing or a child, or saving something unchanged.
 - If the turns, taken as though nothing were ticked, include every purchase, sharing out gives exactly that box.
 - Only a purchase ever goes in out of turn. Each turn goes to whoever has used the least space and still has a wish that fits. They get the highest such wish on their list.
 - Room that one child doesn't use goes to the others. No wish is left out that would still fit.
 - The surprises never take more than the room kept for them.
-- Closing a box loses no wish. Each was either bought and sent, or is still on its list, in the same order.
-- A closed box never changes.
+- Closing a box loses no wish. Each was either bought and sent, or is still on its list, in the same order. The surprises that weren't bought go in the next box.
+- A closed box never changes, and nor do its surprises.
+- A thing is on a child's list at most once.
 
 ### Who may see and do what
 - **Mama** sees everything in her own family. Only she lets children in or removes them, lists things, sets the box's size and the room for surprises, ticks off purchases and closes the box.
@@ -32,11 +34,12 @@
 - Mama can't tick a wish that got no room. She can make more room, or send it as a surprise.
 - Everyone starts each box at zero, whatever they got in the last.
 - When children have used the same space, they go in the order that they joined. Each new box starts one child further along.
-- A thing is on a child's list at most once. A list holds 20 wishes, and a family has up to 12 children, 200 things, and 50 surprises in a box.
+- A list holds 20 wishes, and a family has up to 12 children, 200 things, and 50 surprises in a box.
 - A wish that has been bought can't be removed or reworded. It keeps the name and size that it was bought with, even if Mama edits the thing.
 - A thing that Mama can't get for now stays on the lists, and is passed over. A thing can only be deleted while nobody wishes for it.
 - Removing a child deletes their list. What's been bought for them stays in its box, under their name. It's on no list, so the turns always leave it out, and it goes in first.
+- Removing someone who isn't her child does nothing, and isn't refused, so Mama can't tell whether they're in another family.
 - A surprise that's been bought has to be unticked before it's removed. Room that's kept for surprises isn't passed to the children unless Mama lowers it, and she can't make the box too small for what she has bought.
-- A box can't be closed until something has been bought. The next one has the same size and room for surprises, and the surprises that weren't bought.
+- A box can't be closed until something has been bought. The next one has the same size and room for surprises.
 - The day that Mama plans to close the box is only a reminder. Nothing happens when it passes.
 - Someone who started a family by mistake can delete it, while it has no children, has sent no box, and has nothing ticked as bought.

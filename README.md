@@ -9,28 +9,41 @@ A mother working abroad takes her family's orders for the next balikbayan box. S
 Create an account with the code that's printed, choose "I'm Mama", and send your children the link on the Family screen. To try it alone, start with the usual pasalubong under Things, and add a few little ones, whose lists Mama keeps. One server holds many families, and has no admin.
 
 ## What's proved
-For every mutation (src/state.stet and src/rules.stet):
-- What's chosen, with the room kept for surprises, never takes more than the box's space.
-- No change to a wish list takes a purchase out of the box. Only Mama ticks or unticks one.
-- Changing only a note, a name, a kind or the closing day moves nothing into or out of the box. Nor does a tick, or saving something unchanged.
-- Only a child edits their own list, and only Mama a little one's. She can remove a child, and their list with them.
-- Closing sends exactly the wishes that were bought. It takes no other wish off a list, and a sent box's gifts never change.
-- Only Mama changes her things, her surprises or the box's size. Only she adds a child, who has to have asked unless they're a little one.
+The proofs trust Stet's store and sign-in. They're about calls that don't panic, and a server that refused everything would pass most of them, so it's the tests that show that fair requests are accepted.
 
-For single functions:
-- Given the wishes in order, each turn goes to the child who has used the least space, among those with a wish that fits, and they get their highest such wish, bought or not. If those turns include every purchase, that's exactly the box. Only a purchase ever goes in out of turn, and nothing that would still fit is left out (src/packing.stet).
-- Ticking something off moves nothing in the box (src/shopping.stet).
-- Each of today's eight queries gives a child the same answer, whatever the surprises are (src/secrecy.stet). That mutations give nothing away is only tested, and timing isn't covered.
+**For every mutation, even one that's added later** (`State.rules` in src/state.stet). These are also checked on every save.
+- What's chosen, with the room kept for surprises, never takes more than the box's space.
+- An open box's purchases stay just as they are, unless Mama ticks or unticks one and changes nothing else. A family can't be deleted with one in its box.
+- Changing only a note, a name, a kind or the closing day moves nothing into or out of the box. Nor does a tick, adding a thing or a child, or saving something unchanged.
+- Only a child edits their own list, and only Mama a little one's. She can remove a child, and their list with them.
+- Only Mama changes her things, her surprises or the box's size. Only she adds a child, who has to have asked unless they're a little one.
+- A bought surprise stays as it is until she unticks it.
+- Closing sends exactly the wishes and surprises that were bought. The others carry over in the same order, to a box of the same size. A closed box never changes, and nor do its surprises.
+
+**Of all the saved data.** These are true of a new store, and every mutation keeps them true.
+- Every box is fair to its family's lists (src/fairness.stet). No wish that Mama can get and that would still fit is left out, and none is in twice. Each gift that isn't bought is on its child's list, at the thing's size. At its turn, no child who had used less space had a wish that fit, and no higher wish of that child's did.
+- The surprises fit in their room, nobody is in two families, a thing is on a list at most once, and every wish is for a thing that's listed (src/invariants.stet and src/surprise_rules.stet).
+
+Those proofs don't cover rows that an older build saved. A release tests such rows as it starts, and again at each save, except for fairness and that each wish's thing is listed.
+
+**For single functions:**
+- Sharing out saves just what `packing.fill` gives for the saved lists, with each purchase at its place and size, and the ties rotated (src/boxes.stet). If the turns include every purchase, that's exactly the box (src/packing.stet).
+- Only `shopping.set_bought` can change an open box's purchases, and only the one that Mama chose.
+- Closing takes the sent wishes off every child's list (src/sending.stet).
+
+**About what people can learn.** Neither of these covers timing.
+- The surprises stay secret (src/secrecy.stet). The compiler lets only the eight exports listed in src/main.stet read them, so no other reply or refusal can depend on them. Those eight give a child the same answer whatever the surprises are. When Mama plans surprises, resizes the box or closes it, nothing about them is copied to another table. A child can still infer that they fit their room, and that a box that was sent with no wishes had one.
+- Families can't see one another (src/separation.stet). Each of today's eight queries gives the same reply or refusal whatever is saved about other families, and someone who is waiting learns only the family's name. Today's mutations that take a person's id tell nothing about someone outside the family. These proofs list their exports by hand.
 
 ## What's only tested
-- Gathering the wishes, with each purchase at its place and size, which purchases go first when the turns leave some out, and that the box is shared out again when it should be. src/sharing_model.tests compares those with sharing by hand.
-- Rotating the ties, and that new words reach the shopping list.
-- That the surprises fit in their room, which is also checked on every save, and that those which weren't bought carry over.
-- That closing crosses the sent wishes off, that families can't see one another, that nobody is in two, and the limits on a family's size.
+- Which purchases go first when the turns leave some out, and that each mutation that should share the box out gives exactly that box, and not just a fair one. src/sharing_model.tests compares those with sharing by hand, over several boxes.
+- That the other mutations, and exports that are added later, tell nothing of another family. src/access.tests finds each export by itself.
+- That a mutation makes the change that was asked for, that a query shows the family's rows rightly, and that new words reach the shopping list.
+- That a bought wish can't be removed or reworded, and the limits on a family's size.
 - Accounts, and everything that the page shows. Scenes use it as several people, with stale screens, races, lost replies and crashes.
 
 ## The code
-Start with src/rows.stet, src/state.stet and src/access.stet. The other files in src/ export what the screens in site/src/ call, and share/ has what both sides use.
+Start with src/rows.stet, src/state.stet and src/access.stet. Most other files in src/ export what the screens in site/src/ call, and share/ has what both sides use. src/proofs/ has lemmas, which you needn't read to see what's claimed.
 
 The page uses Stet's look, data_table, sortable, dialog, menus, tabs, toasts, tooltips and icons. It leaves out combobox, since children browse all of Mama's things, with their sizes, and don't pick one by name.
 
