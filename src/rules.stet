@@ -85,14 +85,14 @@ fn words_move_nothing(before: State, after: State) -> Bool {
 }
 
 // One more gift is marked as bought, and the box is otherwise the same.
-fn is_tick(was: OpenBox, now: OpenBox) -> Bool {
+pub fn is_tick(was: OpenBox, now: OpenBox) -> Bool {
   is_untick(now, was)
     and was.gifts.map(gift => gift.unticked()) == now.gifts.map(gift => gift.unticked())
 }
 
 // One purchase is gone, and the others and the settings are the same. The box is then shared out
 // again, so the rest of it may differ.
-fn is_untick(was: OpenBox, now: OpenBox) -> Bool {
+pub fn is_untick(was: OpenBox, now: OpenBox) -> Bool {
   was.settings == now.settings
     and now.bought().size == was.bought().size - 1
     and now.bought().all(gift => copies(now.gifts, gift) <= copies(was.gifts, gift))

@@ -1,11 +1,11 @@
 // Mama ticks off what she has bought.
 import calls { Seen }
 import server/backend { User }
-import ../share/gifts { Gift }
+import ../share/gifts { Gift, total_size }
 import ./access
 import ./boxes
 import ./rows { OpenBox }
-import ./state { State }
+import ./state { State, is_tick, is_untick }
 
 // A tick moves nothing else in the box. It's refused if the gift isn't as Mama saw it, since a
 // child may have changed the shoe size while she was in the shop.
@@ -36,16 +36,26 @@ export mutation set_bought(
   if box.gifts[at].is_bought == is_bought { return }
 
   seen.check_unchanged(Gift { ..box.gifts[at], is_bought: seen.value.is_bought })
-  spec was = box
-  box.gifts[at].is_bought = is_bought
-  prove box.without_words() == was.without_words()
-  prove box.gifts.map(gift => gift.unticked()) == was.gifts.map(gift => gift.unticked())
-  prove box.bought().size == was.bought().size + if is_bought { 1 } else { -1 }
-  prove keeps_other_purchases(was, box, seen.value)
-  spec ticked = box
-  db.save_tick(mama.id, box)
+  ticked = with_tick(box, at, is_bought)
+  spec changed = ticked
+  db.save_tick(mama.id, ticked)
   if not is_bought { boxes.refill(edit db, mama.id) }
-  prove db.boxes.row(mama.id) is some(now) and is_permutation(ticked.bought(), now.bought())
+  prove db.boxes.row(mama.id) is some(now) and is_permutation(changed.bought(), now.bought())
+  prove db.boxes.row(mama.id) is some(now)
+    and if is_bought { is_tick(box, now) } else { is_untick(box, now) }
+}
+
+fn with_tick(box: OpenBox, at: Size, is_bought: Bool) -> OpenBox {
+  proved require at < box.gifts.size and box.gifts[at].is_bought != is_bought
+  claim result.number == box.number and result.settings == box.settings
+  claim result.without_words() == box.without_words()
+  claim total_size(result.gifts) == total_size(box.gifts)
+  claim if is_bought { is_tick(box, result) } else { is_untick(box, result) }
+  claim keeps_other_purchases(box, result, box.gifts[at])
+
+  var changed = copy box
+  changed.gifts[at].is_bought = is_bought
+  changed
 }
 
 spec fn keeps_other_purchases(was: OpenBox, now: OpenBox, chosen: Gift) -> Bool {
