@@ -8,6 +8,7 @@ import ./children
 import ./family
 import ./sending { Closing }
 import ./shopping
+import ./surprises
 import ./things { ListedThing }
 import ./wishes
 
@@ -68,6 +69,10 @@ pub fn Santos.ticking(self, name: Str, is_bought: Bool) -> ExportCall<()> {
   tick_call(@luz, name, is_bought)
 }
 
+pub fn Santos.ticking_surprise(self, name: Str, is_bought: Bool) -> ExportCall<()> {
+  surprise_tick_call(@luz, name, is_bought)
+}
+
 pub fn Santos.buy(self, name: Str) { @luz.send(@ticking(name, true)) }
 
 pub fn Santos.closing(self) -> ExportCall<()> { close_call(@luz) }
@@ -78,6 +83,12 @@ pub fn tick_call(mama: TestClient, name: Str, is_bought: Bool) -> ExportCall<()>
   box = mama.send(Server.boxes.current())
   gift = box.gifts.first_where(it => it.name == name) else panic("not in the box")
   Server.shopping.set_bought(box.number, Seen.of(gift), is_bought)
+}
+
+pub fn surprise_tick_call(mama: TestClient, name: Str, is_bought: Bool) -> ExportCall<()> {
+  planned = mama.send(Server.surprises.list())
+  surprise = planned.first_where(it => it.name == name) else panic("not planned")
+  Server.surprises.set_bought(surprise.id, is_bought)
 }
 
 pub fn close_call(mama: TestClient) -> ExportCall<()> {

@@ -131,3 +131,24 @@ test "Mama can still close the box if her purchases change places as she decides
     expect luz.address() == "/sent"
   })
 }
+
+test "the box isn't closed if a surprise is ticked or unticked as Mama decides" with test_tabs {
+  play(() => {
+    home = Santos()
+    home.buy("Shoes")
+    home.luz.send(Server.surprises.add("Watch", 1, ""))
+    luz = home.luz.open_tab("/shopping")
+    for is_bought in [true, false] {
+      luz.click("Close the box")
+      home.luz.send(home.ticking_surprise("Watch", is_bought))
+      wait(5s)
+      luz.click("Tape it shut")
+      expect luz.address() == "/shopping" and luz.is_visible("Close the box")
+      expect luz.has_text(css("body"), "That wasn't saved")
+    }
+
+    luz.click("Close the box")
+    luz.click("Tape it shut")
+    expect luz.address() == "/sent"
+  })
+}

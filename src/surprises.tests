@@ -1,6 +1,6 @@
 import calls { Edit }
 import test_tabs { css }
-import server/scenarios { anonymous }
+import server/scenarios { anonymous, wait }
 import server/two_worlds
 import ./main { play }
 import ./santos { Santos, new_mama, refusal }
@@ -82,5 +82,20 @@ test "Mama adds, ticks and removes surprises, and none reaches a child's browser
     child_tab.reload()
     expect child_tab.texts(css(".totals dd")) == ["26 L", "5 L", "2 L"]
     expect not child_tab.received_text().contains("Ukulele")
+  })
+}
+
+test "a tick that arrives after its box has closed isn't put in the next one" with test_tabs {
+  play(() => {
+    home = Santos()
+    home.buy("Shoes")
+    home.luz.send(Server.surprises.add("Watch", 1, ""))
+    tab = home.luz.open_tab("/shopping")
+    tab.set_network(:late_request(5s))
+    tab.click("Bought Watch")
+    home.luz.send(home.closing())
+    wait(6s)
+    expect home.luz.send(Server.surprises.list()).map(it => it.is_bought) == [false]
+    expect tab.has_text(css("body"), "That box has been closed.")
   })
 }
