@@ -5,7 +5,9 @@ import ./account { joined }
 import ./children
 import ./family
 import ./main { play }
-import ./santos { close_call, id_of, new_applicant, new_child, new_mama, new_thing, tick_call }
+import ./santos {
+  close_call, id_of, new_applicant, new_child, new_mama, new_thing, surprise_tick_call, tick_call,
+}
 import ./surprises
 import ./wishes
 
@@ -64,7 +66,7 @@ fn send_a_box(mother: TestClient, child: TestClient, name: Str) {
     mother.send(Server.surprises.add("{gift} for {name}", 1, ""))
   }
 
-  mother.send(Server.surprises.set_bought(mother.send(Server.surprises.list())[0].id, true))
+  mother.send(surprise_tick_call(mother, "watch for {name}", true))
   child.send(Server.wishes.add(id_of(child), new_thing(mother, "socks for {name}", 1)))
   mother.send(tick_call(mother, "socks for {name}", true))
   mother.send(close_call(mother))

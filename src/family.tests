@@ -61,9 +61,9 @@ test "deleting a family doesn't lose a surprise that was bought" {
     luz = new_mama()
     luz.send(Server.surprises.add("Watch", 1, ""))
     watch = copy luz.send(Server.surprises.list())[0].id
-    luz.send(Server.surprises.set_bought(watch, true))
+    luz.send(Server.surprises.set_bought(watch, 1, true))
     expect refusal(luz, Server.family.delete()) == untick_first
-    luz.send(Server.surprises.set_bought(watch, false))
+    luz.send(Server.surprises.set_bought(watch, 1, false))
     luz.send(Server.family.delete())
     luz.send(Server.family.start("Santos family"))
     expect luz.send(Server.surprises.list()).is_empty()

@@ -88,13 +88,14 @@ pub fn tick_call(mama: TestClient, name: Str, is_bought: Bool) -> ExportCall<()>
 pub fn surprise_tick_call(mama: TestClient, name: Str, is_bought: Bool) -> ExportCall<()> {
   planned = mama.send(Server.surprises.list())
   surprise = planned.first_where(it => it.name == name) else panic("not planned")
-  Server.surprises.set_bought(surprise.id, is_bought)
+  Server.surprises.set_bought(surprise.id, mama.send(Server.boxes.current()).number, is_bought)
 }
 
 pub fn close_call(mama: TestClient) -> ExportCall<()> {
   box = mama.send(Server.boxes.current())
   bought = box.gifts.filter(it => it.is_bought)
-  Server.sending.close(Seen.of(Closing { number: box.number, bought }))
+  ticked = mama.send(Server.surprises.list()).filter(it => it.is_bought)
+  Server.sending.close(Seen.of(Closing { number: box.number, bought, surprises: ticked }))
 }
 
 pub fn new_mama(name: Str = "Luz", family_name: Str = "Santos family") -> TestClient {

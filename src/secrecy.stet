@@ -35,7 +35,7 @@ pub fn children_cannot_tell(
 // Each mutation that can read the surprises, with its arguments.
 pub type Mutation =
   | add(Name, Liters, Note)
-  | set_bought(Text, Bool)
+  | set_bought(Text, Int, Bool)
   | remove(Seen<Surprise>)
   | change_settings(Edit<BoxSettings>)
   | close(Seen<Closing>)
@@ -44,7 +44,7 @@ pub type Mutation =
 fn run(edit db: State, edit tx: Tx, user: User, call: Mutation) {
   match call {
     :add(name, size, note) => surprises.add(user, edit db, edit tx, name, size, note)
-    :set_bought(id, is_bought) => surprises.set_bought(user, edit db, id, is_bought)
+    :set_bought(id, number, is_bought) => surprises.set_bought(user, edit db, id, number, is_bought)
     :remove(seen) => surprises.remove(user, edit db, seen)
     :change_settings(change) => { _ = boxes.change_settings(user, edit db, change) }
     :close(seen) => sending.close(user, edit db, edit tx, seen)

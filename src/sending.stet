@@ -6,15 +6,23 @@ import ./access
 import ./boxes
 import ./fairness { has_fair_box }
 import ./invariants { no_list_has_repeats }
-import ./rows { Child, OpenBox, SentBox }
-import ./state { Children, State }
+import ./rows { Child, OpenBox, SentBox, Surprise }
+import ./state { Children, State, surprises_in }
 import ./surprises
 
-// What Mama saw when she chose to close the box.
-pub data Closing { number: Int, bought: List<Gift> }
+// What Mama had ticked off when she chose to close the box.
+pub data Closing { number: Int, bought: List<Gift>, surprises: List<Surprise> }
 
 // Sends what's been bought, and starts the next box with everything that hasn't.
 export mutation close(user: User, edit db: State, edit tx: Tx, seen: Seen<Closing>) {
+  // A box can't be reopened, so it goes with just what she saw, however old her screen was.
+  claim if succeeds {
+    (old db).boxes.row(user.id)?.number == seen.value.number
+      and db.sent_boxes.row((user.id, seen.value.number)) is some(sent)
+      and is_permutation(sent.gifts, seen.value.bought)
+      and surprises_in(db, user.id, seen.value.number) == seen.value.surprises
+  }
+
   // The rules only look at the lists that change, so they'd miss a child who was skipped.
   claim if succeeds {
     (old db).boxes.row(user.id) is some(closed)
@@ -27,7 +35,7 @@ export mutation close(user: User, edit db: State, edit tx: Tx, seen: Seen<Closin
 
   // A child's ranking can change the order of the purchases, which is no reason to stop her.
   if not are_same_gifts(seen.value.bought, box.bought()) {
-    seen.check_unchanged(Closing { number: box.number, bought: box.bought() })
+    seen.check_unchanged(Closing { ..seen.value, bought: box.bought() })
   }
 
   planned = surprises.in_open_box(db, mama)

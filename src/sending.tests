@@ -17,7 +17,7 @@ test "closing sends what's bought, and carries the other wishes and surprises ov
     home.jun.send(Server.wishes.add(home.jun_id, home.thing("Shoes")))
     for name in ["Shoes", "Ball"] { home.buy(name) }
     for name in ["Watch", "Scarf"] { luz.send(Server.surprises.add(name, 2, "")) }
-    luz.send(Server.surprises.set_bought(luz.send(Server.surprises.list())[0].id, true))
+    luz.send(home.ticking_surprise("Watch", true))
     luz.send(home.closing())
 
     expect home.ana.send(Server.sending.past_boxes())[0].gifts.map(it => it.name)
@@ -58,6 +58,24 @@ test "a box isn't closed by a child, while it's empty, or from a screen that's o
     home.luz.send(closing)
     expect refusal(home.luz, closing) == "That box has already been closed."
     expect refusal(home.luz, late_tick) == "That box has been closed."
+  })
+}
+
+test "a closing that arrives after a surprise was ticked or unticked is refused" {
+  play(() => {
+    home = Santos()
+    home.buy("Shoes")
+    home.luz.send(Server.surprises.add("Watch", 1, ""))
+    for is_bought in [true, false] {
+      late = home.closing()
+      home.luz.send(home.ticking_surprise("Watch", is_bought))
+      expect refusal(home.luz, late).contains("changed since you saw it")
+    }
+
+    // One that's only planned carries over, so it's no reason to stop her.
+    closing = home.closing()
+    home.luz.send(Server.surprises.add("Scarf", 1, ""))
+    expect refusal(home.luz, closing) == "allowed"
   })
 }
 

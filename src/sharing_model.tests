@@ -163,7 +163,8 @@ fn Both.apply(edit self, step: Step) {
     }
     :close => if not was.bought.is_empty() {
       var tx = saved_state.fake_tx("luz", Moment.epoch())
-      closing = Closing { number: was.boxes_sent + 1, bought: @db.open_box("luz").bought() }
+      bought = @db.open_box("luz").bought()
+      closing = Closing { number: was.boxes_sent + 1, bought, surprises: [] }
       sending.close(luz, edit @db, edit tx, Seen.of(closing))
       for pick in was.bought { @paper.lists[pick.kid].retain(it => it != pick.item) }
       @paper.bought.clear()

@@ -28,6 +28,16 @@ export mutation set_bought(
       and keeps_other_purchases(earlier, now, seen.value)
   }
 
+  // She only ever buys what she saw, and for the box that she was looking at.
+  claim if succeeds {
+    (old db).boxes.row(user.id) is some(earlier)
+      and db.boxes.row(user.id) is some(now)
+      and earlier.number == box_number
+      and every gift in now.bought() {
+        earlier.gifts.has(gift) or gift == Gift { ..seen.value, is_bought: true }
+      }
+  }
+
   mama = access.as_mama(db, user)
   var box = db.open_box(mama.id)
   if box.number != box_number { fail calls.invalid("That box has been closed.") }

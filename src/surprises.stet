@@ -34,7 +34,19 @@ export mutation add(user: User, edit db: State, edit tx: Tx, name: Name, size: L
   save(edit db, mama, planned)
 }
 
-export mutation set_bought(user: User, edit db: State, id: Text, is_bought: Bool) {
+export mutation set_bought(user: User, edit db: State, id: Text, box_number: Int, is_bought: Bool) {
+  // The rules let any one surprise be ticked. It has to be the one that she chose, in the box that
+  // she was looking at.
+  claim if succeeds {
+    (old db).boxes.row(user.id)?.number == box_number
+      and sets_only_this_tick(
+        surprises_in(old db, user.id, box_number),
+        surprises_in(db, user.id, box_number),
+        id,
+        is_bought,
+      )
+  }
+
   mama = access.as_mama(db, user)
   var planned = in_open_box(db, mama)
   at = position(planned, id)
@@ -47,6 +59,14 @@ export mutation set_bought(user: User, edit db: State, id: Text, is_bought: Bool
   }
 
   save(edit db, mama, planned)
+}
+
+spec fn sets_only_this_tick(was: [Surprise], now: [Surprise], id: Str, is_bought: Bool) -> Bool {
+  was.size == now.size and any at in 0..was.size {
+    was[at].id == id
+      and now[at] == Surprise { ..was[at], is_bought }
+      and every other in 0..was.size { other == at or now[other] == was[other] }
+  }
 }
 
 export mutation remove(user: User, edit db: State, seen: Seen<Surprise>) {

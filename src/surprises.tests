@@ -30,7 +30,7 @@ test "a child can't list, add, tick or remove a surprise" {
     expect refusal(home.ana, Server.surprises.list()) == "Only Mama can do that."
     for call in [
       Server.surprises.add("Pony", 5, ""),
-      Server.surprises.set_bought(watch.id, true),
+      Server.surprises.set_bought(watch.id, 1, true),
       Server.surprises.remove(Seen.of(watch)),
     ] {
       expect refusal(home.ana, call) == "Only Mama can do that."

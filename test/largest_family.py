@@ -58,7 +58,7 @@ def buy_half_and_close():
     for gift in gifts[:120]:
         call("shopping/set_bought", box_number=1, seen=gift, is_bought=True)
     bought = [gift | {"is_bought": True} for gift in gifts[:120]]
-    call("sending/close", seen={"number": 1, "bought": bought})
+    call("sending/close", seen={"number": 1, "bought": bought, "surprises": []})
     assert [len(child["wishes"]) for child in call("boxes/current")["lists"]] == [10] * 12
 
 

@@ -5,6 +5,7 @@ import router
 import widgets/dialog
 import ../../share/gifts { Gift }
 import ../../src/boxes { CurrentBox }
+import ../../src/rows { Surprise }
 import ../../src/sending { Closing }
 import ../../src/shopping
 import ../../src/surprises
@@ -25,7 +26,7 @@ view ShoppingScreen() at "/shopping" in Shell {
       <h1>"Shopping list"</h1>
       <p>"{@bought} of {@total} bought for box {@box.number}"</p>
     </hgroup>
-    <CloseButton box={@box} bought_count={@bought}/>
+    <CloseButton box={@box} planned={@planned}/>
   </header>
   if @total > 0 {
     <progress aria-label="Bought so far" value={@bought} max={@total}></progress>
@@ -42,26 +43,33 @@ view ShoppingScreen() at "/shopping" in Shell {
         }
       </ul>
     </div>
-    <SurpriseList planned={@planned} settings={@box.settings}/>
+    <SurpriseList planned={@planned} box_number={@box.number} settings={@box.settings}/>
   </div>
 }
 
-view CloseButton(box: CurrentBox, bought_count: Int) {
+view CloseButton(box: CurrentBox, planned: [Surprise]) {
   // These are sorted, so that Mama isn't warned when they only change places.
   live bought =
     box.gifts.filter(it => it.is_bought).sorted_by(it => (it.child_id[..], it.thing_id[..]))
-  live decision = calls.deciding_on(Closing { number: box.number, bought: @bought })
+  live closing = Closing {
+    number: box.number,
+    bought: @bought,
+    surprises: planned.filter(it => it.is_bought),
+  }
+
+  live decision = calls.deciding_on(@closing)
+  live count = @closing.bought.size + @closing.surprises.size
   live unmet = box.lists.sum(list => list.wishes.count(wish => wish.status != :bought))
 
   fn close() {
-    detail = "It goes with the {bought_count.with_noun("thing", "things")} that you've ticked off, and {@unmet.with_noun("wish", "wishes")} will carry over to the next box. You can't reopen it."
+    detail = "It goes with the {@count.with_noun("thing", "things")} that you've ticked off, and {@unmet.with_noun("wish", "wishes")} will carry over to the next box. You can't reopen it."
     if await dialog.confirm("Close box {box.number}?", detail, accept: "Tape it shut") {
       await Server.sending.close(@decision.seen)
       router.push("/sent")
     }
   }
 
-  <button class="primary" disabled={bought_count == 0} on.click={await close()}>
+  <button class="primary" disabled={@count == 0} on.click={await close()}>
     <Icon name={icons.package_check}/>"Close the box"
   </button>
 }

@@ -8,7 +8,7 @@ import ./box_settings { BoxSettingsButton }
 import ./gift_parts { ThingLabel }
 import ./layout { Field }
 
-pub view SurpriseList(planned: [Surprise], settings: BoxSettings) {
+pub view SurpriseList(planned: [Surprise], box_number: Int, settings: BoxSettings) {
   <div class="card stack surprises">
     <hgroup>
       <h2>"Your surprises"</h2>
@@ -18,7 +18,9 @@ pub view SurpriseList(planned: [Surprise], settings: BoxSettings) {
     </hgroup>
     if not planned.is_empty() {
       <ul class="list">
-        for surprise in planned { <SurpriseRow surprise={surprise}/> }
+        for surprise in planned {
+          <SurpriseRow surprise={surprise} box_number={box_number}/>
+        }
       </ul>
     }
     <NewSurpriseForm/>
@@ -31,7 +33,7 @@ pub view SurpriseList(planned: [Surprise], settings: BoxSettings) {
   </div>
 }
 
-view SurpriseRow(surprise: Surprise) {
+view SurpriseRow(surprise: Surprise, box_number: Int) {
   live decision = calls.deciding_on(surprise)
   live is_bought =
     Server.surprises.set_bought.pending_for(surprise.id)?.is_bought else surprise.is_bought
@@ -42,7 +44,7 @@ view SurpriseRow(surprise: Surprise) {
         type="checkbox"
         aria-label="Bought {surprise.name}"
         checked={@is_bought}
-        on.change={Server.surprises.set_bought(surprise.id, checked)}
+        on.change={Server.surprises.set_bought(surprise.id, box_number, checked)}
       />
       <ThingLabel name={surprise.name} kind={:other} detail={surprise.note}/>
       <span class="muted liters">"{surprise.size} L"</span>
