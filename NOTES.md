@@ -40,6 +40,7 @@
 - Removing a child deletes their list. What's been bought for them stays in its box, under their name. It's on no list, so the turns always leave it out, and it goes in first.
 - Removing someone who isn't her child does nothing, and isn't refused, so Mama can't tell whether they're in another family.
 - A surprise that's been bought has to be unticked before it's removed. Room that's kept for surprises isn't passed to the children unless Mama lowers it, and she can't make the box too small for what she has bought.
+- Closing is refused if a wish or a surprise has been ticked or unticked since Mama saw the list. So is a tick that arrives after its box has closed.
 - A box can't be closed until something has been bought. The next one has the same size and room for surprises.
 - The day that Mama plans to close the box is only a reminder. Nothing happens when it passes.
 - Someone who started a family by mistake can delete it, while it has no children, has sent no box, and has nothing ticked as bought.

@@ -29,7 +29,8 @@ Those proofs don't cover rows that an older build saved. A release tests such ro
 **For single functions:**
 - Sharing out saves just what `packing.fill` gives for the saved lists, with each purchase at its place and size, and the ties rotated (src/boxes.stet). If the turns include every purchase, that's exactly the box (src/packing.stet).
 - Only `shopping.set_bought` can change an open box's purchases, and only the one that Mama chose.
-- Closing takes the sent wishes off every child's list (src/sending.stet).
+- A tick, of a wish or a surprise, only counts in the box that Mama was looking at. A wish is bought just as she saw it, and `surprises.set_bought` changes only the surprise that she chose.
+- Closing sends just the wishes and surprises that her screen had ticked, and takes the sent wishes off every child's list (src/sending.stet).
 
 **About what people can learn.** Neither of these covers timing.
 - The surprises stay secret (src/secrecy.stet). The compiler lets only the eight exports listed in src/main.stet read them, so no other reply or refusal can depend on them. Those eight give a child the same answer whatever the surprises are. When Mama plans surprises, resizes the box or closes it, nothing about them is copied to another table. A child can still infer that they fit their room, and that a box that was sent with no wishes had one.

@@ -33,13 +33,14 @@ export mutation close(user: User, edit db: State, edit tx: Tx, seen: Seen<Closin
   box = db.open_box(mama.id)
   if seen.value.number != box.number { fail calls.invalid("That box has already been closed.") }
 
+  ticked = surprises.in_open_box(db, mama).filter(it => it.is_bought)
+
   // A child's ranking can change the order of the purchases, which is no reason to stop her.
-  if not are_same_gifts(seen.value.bought, box.bought()) {
-    seen.check_unchanged(Closing { ..seen.value, bought: box.bought() })
+  if not are_same_gifts(seen.value.bought, box.bought()) or seen.value.surprises != ticked {
+    seen.check_unchanged(Closing { number: box.number, bought: box.bought(), surprises: ticked })
   }
 
-  planned = surprises.in_open_box(db, mama)
-  if box.bought().is_empty() and not planned.any(it => it.is_bought) {
+  if box.bought().is_empty() and ticked.is_empty() {
     fail calls.invalid("The box is still empty. Tick off what you've bought first.")
   }
 
