@@ -5,8 +5,10 @@ import time
 import server/scenarios
 import ../share/gifts { BoxSettings }
 import ./boxes
+import ./children
 import ./main { play }
 import ./santos { Santos, new_thing }
+import ./surprises
 import ./wishes
 
 with scenarios
@@ -159,5 +161,47 @@ test "words move nothing, even where sharing out again would" {
     // The turns alone give the boots and the backpack, so now both purchases go in first.
     home.jun.send(Server.wishes.add(home.jun_id, new_thing(home.luz, "Bike", 40)))
     expect home.contents() == "Jun: Cap ✓, Ana: Jeans ✓, Jun: Backpack"
+  })
+}
+
+// ## Who goes first
+
+// There's room for only one of these, so it goes to whoever is first.
+fn with_room_for_one() -> Santos { Santos.wishing(15, [("Shoes", 10)], [("Ball", 10)]) }
+
+fn send_only_a_surprise(home: Santos) {
+  home.luz.send(Server.surprises.add("Watch", 1, ""))
+  home.luz.send(home.ticking_surprise("Watch", true))
+  home.luz.send(home.closing())
+}
+
+test "a new child doesn't cost the child who goes first their turn" {
+  play(() => {
+    home = with_room_for_one()
+    for _ in 0..3 { send_only_a_surprise(home) }
+    expect home.contents() == "Jun: Ball"
+    bea = home.luz.send(Server.children.add_little_one("Bea"))
+    home.luz.send(Server.wishes.add(bea, new_thing(home.luz, "Bike", 40)))
+    expect home.contents() == "Jun: Ball"
+
+    home.luz.send(Server.wishes.add(bea, new_thing(home.luz, "Doll", 10)))
+    for first in ["Bea: Doll", "Ana: Shoes", "Jun: Ball"] {
+      send_only_a_surprise(home)
+      expect home.contents() == first
+    }
+  })
+}
+
+test "nor does removing another child" {
+  play(() => {
+    home = with_room_for_one()
+    bea = home.luz.send(Server.children.add_little_one("Bea"))
+    home.luz.send(Server.wishes.add(bea, new_thing(home.luz, "Doll", 10)))
+    send_only_a_surprise(home)
+    expect home.contents() == "Jun: Ball"
+    home.luz.send(Server.children.remove(home.ana_id))
+    expect home.contents() == "Jun: Ball"
+    send_only_a_surprise(home)
+    expect home.contents() == "Bea: Doll"
   })
 }
