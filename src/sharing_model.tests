@@ -7,7 +7,7 @@ import server/saved_state
 import ../share/gifts { BoxSettings, Thing }
 import ./boxes
 import ./children
-import ./rows { Child, Family, OpenBox }
+import ./rows { Child, Family, OpenBox, Request }
 import ./sending { Closing }
 import ./shopping
 import ./state { State, empty_state }
@@ -26,7 +26,8 @@ data Pick { kid: Kid, item: Item, size: Int }
 data Paper {
   room: Int,
   boxes_sent: Int = 0,
-  kids: List<Kid> = [0, 1, 2],
+  kids: List<Kid> = [0, 1, 2],   // in the order that they joined
+  queue: List<Kid> = [0, 1, 2],  // in the order that they win ties
   sizes: List<Int>,
   is_gone: List<Bool> = List.filled(5, false),
   lists: List<List<Item>> = [[], [], []],
@@ -49,12 +50,7 @@ fn Paper.take_turns(self, first: [Pick]) -> List<Pick> {
   var box: List<Pick> = first, used = [0, 0, 0]
   var hopes = [0, 1, 2].map(kid => @hopes(kid).filter(it => not first.has(it)))
   for pick in first { used[pick.kid] += pick.size }
-  var queue = copy @kids
-  for _ in 0..@boxes_sent {
-    if not queue.is_empty() { queue = queue[1..] + [queue[0]] }
-  }
-
-  while queue.filter(it => not hopes[it].is_empty()).min_by(it => used[it]) is some(kid) {
+  while @queue.filter(it => not hopes[it].is_empty()).min_by(it => used[it]) is some(kid) {
     top = hopes[kid].remove(0)
     if used.sum() + top.size > @room { continue }
     used[kid] += top.size
@@ -79,6 +75,13 @@ fn Paper.share_out(edit self) {
   }
 }
 
+// A newcomer stands behind whoever joined last, and nobody else moves.
+fn Paper.join(edit self, kid: Kid) {
+  latest = @queue.find_where(it => it == @kids.last())
+  @queue.insert(if latest is some(at) { at + 1 } else { 0 }, kid)
+  @kids.push(kid)
+}
+
 // ## Side by side
 
 type Step =
@@ -95,10 +98,11 @@ type Step =
   | resize_box(SmallRoom)
   | set_day
   | remove_child(Kid)
+  | let_in(Kid)
   | close
 
-// The children are all little ones, so Mama makes every change.
-data Both { db: State, paper: Paper }
+// The children start as little ones. One who is removed may come back with an account.
+data Both { db: State, paper: Paper, now: Moment = Moment.epoch() + 1m }
 
 fn Both.new(room: SmallRoom, sizes: [SmallSize]) -> Both {
   var db = empty_state()
@@ -119,23 +123,25 @@ fn Both.new(room: SmallRoom, sizes: [SmallSize]) -> Both {
 fn Both.apply(edit self, step: Step) {
   luz = backend.fake_user("luz")
   was = copy @paper
+  @now += 1s
+  var tx = saved_state.fake_tx("luz", @now)
   match step {
     :wish(kid, item) => if @db.children.has("{kid}") and not was.is_gone[item] {
-      wishes.add(luz, edit @db, "{kid}", "{item}")
+      wishes.add(@keeper(kid), edit @db, "{kid}", "{item}")
       if not was.lists[kid].has(item) { @paper.lists[kid].push(item) }
     }
     :put_last(kid, item) => if was.lists[kid].has(item) {
-      wishes.move(luz, edit @db, "{kid}", "{item}", none)
+      wishes.move(@keeper(kid), edit @db, "{kid}", "{item}", none)
       @paper.lists[kid] = was.lists[kid].filter(it => it != item) + [item]
     }
     :remove(kid, item) => if @may_edit(kid, item) {
-      wishes.remove(luz, edit @db, "{kid}", "{item}")
+      wishes.remove(@keeper(kid), edit @db, "{kid}", "{item}")
       @paper.lists[kid].retain(it => it != item)
     }
     :note(kid, item) => if @may_edit(kid, item) {
       noted = @db.children.get("{kid}")?.wishes.first_where(it => it.thing_id == "{item}")?.note
         else return
-      _ = wishes.set_note(luz, edit @db, "{kid}", "{item}", Edit.of(noted, "size 7"))
+      _ = wishes.set_note(@keeper(kid), edit @db, "{kid}", "{item}", Edit.of(noted, "size 7"))
     }
     :tick(kid, item) => @set_bought(kid, item, true)
     :tick_last => if was.box.last_where(it => not was.bought.has(it)) is some(pick) {
@@ -160,20 +166,31 @@ fn Both.apply(edit self, step: Step) {
       children.remove(luz, edit @db, "{kid}")
       @paper.lists[kid].clear()
       @paper.kids.retain(it => it != kid)
+      @paper.queue.retain(it => it != kid)
+    }
+    :let_in(kid) => if not @db.children.has("{kid}") {
+      @db.requests.put("{kid}", Request { mama_id: "luz", name: "{kid}", email: "" })
+      children.let_in(luz, edit @db, edit tx, "{kid}")
+      @paper.join(kid)
+      return
     }
     :close => if not was.bought.is_empty() {
-      var tx = saved_state.fake_tx("luz", Moment.epoch())
       bought = @db.open_box("luz").bought()
       closing = Closing { number: was.boxes_sent + 1, bought, surprises: [] }
       sending.close(luz, edit @db, edit tx, Seen.of(closing))
       for pick in was.bought { @paper.lists[pick.kid].retain(it => it != pick.item) }
       @paper.bought.clear()
       @paper.boxes_sent += 1
+      if not was.queue.is_empty() { @paper.queue = was.queue[1..] + was.queue[..1] }
     }
   }
 
   is_untick = @paper.bought.size < was.bought.size
   if is_untick or Paper { ..@paper, bought: was.bought } != was { @paper.share_out() }
+}
+
+fn Both.keeper(self, kid: Kid) -> backend.User {
+  backend.fake_user(if @db.children.get("{kid}")?.is_little == true { "luz" } else { "{kid}" })
 }
 
 fn Both.may_edit(self, kid: Kid, item: Item) -> Bool {
@@ -203,6 +220,12 @@ fn Both.edit_settings(edit self, change: fn(edit BoxSettings)) {
   _ = boxes.change_settings(backend.fake_user("luz"), edit @db, Edit.of(was, now))
 }
 
+fn Both.apply_and_compare(edit self, step: Step) {
+  @apply(step)
+  expect @db.open_box("luz").gifts.map(it => (it.child_id, it.thing_id, Int(it.size), it.is_bought))
+    == @paper.box.map(it => ("{it.kid}", "{it.item}", it.size, @paper.bought.has(it)))
+}
+
 test "the box agrees with sharing by hand, whatever is bought and whatever changes" (
   room: SmallRoom,
   sizes: [SmallSize; 5],
@@ -211,9 +234,23 @@ test "the box agrees with sharing by hand, whatever is bought and whatever chang
 ) {
   var both = Both(room, sizes)
   for step in first_wishes.map(((kid, item)) => Step.wish(kid, item)) + [Step.tick_last] + steps {
-    both.apply(step)
-    expect both.db.open_box("luz").gifts
-        .map(it => (it.child_id, it.thing_id, Int(it.size), it.is_bought))
-      == both.paper.box.map(it => ("{it.kid}", "{it.item}", it.size, both.paper.bought.has(it)))
+    both.apply_and_compare(step)
+  }
+}
+
+type FamilyChange = leave(Kid) | join(Kid) | next_box
+
+// Everyone always wants one thing of the same size, so the box shows the whole order of the ties.
+test "ties go round in order, whoever joins or leaves" (changes: List<FamilyChange>) {
+  var both = Both(50, [1, 1, 1, 1, 1])
+  for change in changes {
+    for kid in 0..3 { both.apply_and_compare(:wish(kid, 0)) }
+    steps: List<Step> = match change {
+      :leave(kid) => [:remove_child(kid)]
+      :join(kid) => [:let_in(kid), :wish(kid, 0)]
+      :next_box => [:tick_last, :close]
+    }
+
+    for step in steps { both.apply_and_compare(step) }
   }
 }
