@@ -33,7 +33,7 @@
 - If the turns leave purchases out, all of those go in first, counting toward their children's shares, and the turns are taken again. That's repeated, keeping those already put first, until none is left out. Those put first keep the order that they had in the box.
 - Mama can't tick a wish that got no room. She can make more room, or send it as a surprise.
 - Everyone starts each box at zero, whatever they got in the last.
-- When children have used the same space, they go in the order that they joined. Each new box starts one child further along.
+- When children have used the same space, they go in the order that they joined. Each new box starts one child further along. Whoever goes first keeps that place when another child joins or is removed, and if they're removed themselves, it passes to the next.
 - A list holds 20 wishes, and a family has up to 12 children, 200 things, and 50 surprises in a box.
 - A wish that has been bought can't be removed or reworded. It keeps the name and size that it was bought with, even if Mama edits the thing.
 - A thing that Mama can't get for now stays on the lists, and is passed over. A thing can only be deleted while nobody wishes for it.

@@ -27,7 +27,7 @@ The proofs trust Stet's store and sign-in. They're about calls that don't panic,
 Those proofs don't cover rows that an older build saved. A release tests such rows as it starts, and again at each save, except for fairness and that each wish's thing is listed.
 
 **For single functions:**
-- Sharing out saves just what `packing.fill` gives for the saved lists, with each purchase at its place and size, and the ties rotated (src/boxes.stet). If the turns include every purchase, that's exactly the box (src/packing.stet).
+- Sharing out saves just what `packing.fill` gives for the saved lists, with each purchase at its place and size, and ties going round from the child whom the box has first (src/boxes.stet). If the turns include every purchase, that's exactly the box (src/packing.stet).
 - Only `shopping.set_bought` can change an open box's purchases, and only the one that Mama chose.
 - A tick, of a wish or a surprise, only counts in the box that Mama was looking at. A wish is bought just as she saw it, and `surprises.set_bought` changes only the surprise that she chose.
 - Closing sends just the wishes and surprises that her screen had ticked, and takes the sent wishes off every child's list (src/sending.stet).
@@ -37,7 +37,7 @@ Those proofs don't cover rows that an older build saved. A release tests such ro
 - Families can't see one another (src/separation.stet). Each of today's eight queries gives the same reply or refusal whatever is saved about other families, and someone who is waiting learns only the family's name. Today's mutations that take a person's id tell nothing about someone outside the family. These proofs list their exports by hand.
 
 ## What's only tested
-- Which purchases go first when the turns leave some out, and that each mutation that should share the box out gives exactly that box, and not just a fair one. src/sharing_model.tests compares those with sharing by hand, over several boxes.
+- Which child a box has first, which purchases go first when the turns leave some out, and that each mutation that should share the box out gives exactly that box, and not just a fair one. src/sharing_model.tests compares those with sharing by hand, over several boxes.
 - That the other mutations, and exports that are added later, tell nothing of another family. src/access.tests finds each export by itself.
 - That a mutation makes the change that was asked for, that a query shows the family's rows rightly, and that new words reach the shopping list.
 - That a bought wish can't be removed or reworded, and the limits on a family's size.

@@ -6,7 +6,7 @@ import ./access
 import ./fairness
 import ./invariants { no_list_has_repeats }
 import ./packing
-import ./rows { BoxNumber, Child, OpenBox, Wish }
+import ./rows { Child, OpenBox, Wish }
 import ./state { State, Things }
 import ./surprises
 import ./wishes { WishList }
@@ -16,7 +16,7 @@ pub data CurrentBox { number: Int, settings: BoxSettings, gifts: List<Gift>, lis
 
 export query current(user: User, db: State) -> CurrentBox {
   relative = access.as_relative(db, user)
-  OpenBox { number, settings, gifts } = db.open_box(relative.mama_id)
+  OpenBox { number, settings, gifts, .. } = db.open_box(relative.mama_id)
   CurrentBox { number, settings, gifts, lists: wishes.all_lists(db, relative) }
 }
 
@@ -115,7 +115,7 @@ spec fn is_shared_out(db: State, mama_id: Str, chosen: [Gift]) -> Bool {
 
   box = db.boxes.row(mama_id) else return false
   room = box.settings.space - box.settings.surprise_room
-  wanted = fairness.lineup(in_turn_order(db.children_of(mama_id), box.number), db.things, box)
+  wanted = fairness.lineup(in_turn_order(db.children_of(mama_id), box), db.things, box)
   chosen == packing.fill(room, box.bought(), wanted)
 }
 
@@ -139,20 +139,30 @@ fn wanted_gifts(db: State, mama_id: Str, box: OpenBox) -> List<Gift> {
     fairness.follows_the_lists(fairness.orders_of(db, mama_id), box.bought(), result)
   }
 
-  children = in_turn_order(db.children_of(mama_id), box.number)
+  children = in_turn_order(db.children_of(mama_id), box)
   proof fairness.whole_lineup_follows_the_lists(db, mama_id, children, box)
   gather(children, db.things, box)
 }
 
-// Each box starts one child further along, so that the same child doesn't win every tie.
-fn in_turn_order(children: [(Text, Child)], box_number: BoxNumber) -> List<(Text, Child)> {
+// The ids of a family's children, in the order that they win ties in its open box.
+pub fn tie_order(db: State, mama_id: Str) -> List<Text> {
+  in_turn_order(db.children_of(mama_id), db.open_box(mama_id)).map(((id, _)) => id)
+}
+
+// Call this just before a child joins or leaves, so that the others keep their order in ties.
+pub fn hold_tie_order(edit db: State, mama_id: Str, child_id: Str) {
+  first_child = tie_order(db, mama_id).first_where(id => id != child_id)
+  db.save_box(mama_id, OpenBox { ..db.open_box(mama_id), first_child })
+}
+
+fn in_turn_order(children: [(Text, Child)], box: OpenBox) -> List<(Text, Child)> {
+  spec start = children.map(((id, _)) => some(id)).find(box.first_child) else box.number - 1
   claim is_permutation(result, children)
-  claim every turn in 0..children.size {
-    result[turn] == children[(box_number - 1 + turn) % children.size]
-  }
+  claim every turn in 0..children.size { result[turn] == children[(start + turn) % children.size] }
 
   if children.is_empty() { return [] }
-  first = (box_number - 1) % children.size
+  first =
+    children.find_where(((id, _)) => id == box.first_child) else ((box.number - 1) % children.size)
   children[first..] + children[..first]
 }
 

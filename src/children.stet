@@ -53,6 +53,7 @@ fn add_child(edit db: State, id: Str, take child: Child) {
     fail calls.invalid("A family can have up to {max_children} children here.")
   }
 
+  boxes.hold_tie_order(edit db, child.mama_id, id)
   db.children.insert(id, child)
 }
 
@@ -63,6 +64,7 @@ export mutation remove(user: User, edit db: State, id: Text) {
   // She may have done it already, on another device. Refusing someone else's child would tell her
   // that they've since joined a family.
   if not access.is_her_child(db, mama, id) { return }
+  boxes.hold_tie_order(edit db, mama.id, id)
   db.children.remove(id)
   boxes.refill(edit db, mama.id)
 }

@@ -62,6 +62,9 @@ pub data OpenBox {
   number: BoxNumber = 1,
   settings: BoxSettings = BoxSettings {},
   gifts: List<Gift> = [],
+  // Who wins ties. With none, the children are counted off by the box's number, which is how an
+  // older build chose.
+  first_child: Text? = none,
 }
 
 pub fn OpenBox.bought(self) -> List<Gift> {

@@ -40,7 +40,9 @@ fn edits_only_own_list(before: State, after: State, user_id: Str) -> Bool {
 // A child's wishes change what's chosen, and nothing else about the box.
 fn only_mama_sets_up(before: State, after: State, user_id: Str) -> Bool {
   after.boxes.all_changes(before.boxes, (mama_id, was, now) => {
-    is_same_box = was?.number == now?.number and was?.settings == now?.settings
+    is_same_box = was?.number == now?.number
+      and was?.settings == now?.settings
+      and was?.first_child == now?.first_child
     mama_id == user_id or (is_same_box and after.children.get(user_id)?.mama_id == mama_id)
   })
 }

@@ -50,8 +50,10 @@ export mutation close(user: User, edit db: State, edit tx: Tx, seen: Seen<Closin
   cross_off_sent_wishes(edit db.children, mama.id, box)
   prove if no_list_has_repeats(old db) { no_list_has_repeats(db) }
 
+  // Each box starts one child further along, so that the same child doesn't win every tie.
+  first_child = boxes.tie_order(db, mama.id).get(1)
   settings = BoxSettings { ..box.settings, closes_on: none }
-  db.save_box(mama.id, OpenBox { number: box.number + 1, settings })
+  db.save_box(mama.id, OpenBox { number: box.number + 1, settings, first_child })
   boxes.refill(edit db, mama.id)
   prove if no_list_has_repeats(old db) { has_fair_box(db, mama.id) }
 }

@@ -75,6 +75,11 @@ fn Paper.share_out(edit self) {
   }
 }
 
+fn Paper.start_next_box(edit self) {
+  @boxes_sent += 1
+  if not @queue.is_empty() { @queue = @queue[1..] + @queue[..1] }
+}
+
 // A newcomer stands behind whoever joined last, and nobody else moves.
 fn Paper.join(edit self, kid: Kid) {
   latest = @queue.find_where(it => it == @kids.last())
@@ -180,8 +185,7 @@ fn Both.apply(edit self, step: Step) {
       sending.close(luz, edit @db, edit tx, Seen.of(closing))
       for pick in was.bought { @paper.lists[pick.kid].retain(it => it != pick.item) }
       @paper.bought.clear()
-      @paper.boxes_sent += 1
-      if not was.queue.is_empty() { @paper.queue = was.queue[1..] + was.queue[..1] }
+      @paper.start_next_box()
     }
   }
 
@@ -241,8 +245,12 @@ test "the box agrees with sharing by hand, whatever is bought and whatever chang
 type FamilyChange = leave(Kid) | join(Kid) | next_box
 
 // Everyone always wants one thing of the same size, so the box shows the whole order of the ties.
-test "ties go round in order, whoever joins or leaves" (changes: List<FamilyChange>) {
+test "ties go round in order, whoever joins or leaves" (sent: u8, changes: List<FamilyChange>) {
+  // The box starts as an older build saved it, with no `first_child`.
   var both = Both(50, [1, 1, 1, 1, 1])
+  both.db.save_box("luz", OpenBox { ..both.db.open_box("luz"), number: Int(sent) + 1 })
+  for _ in 0..sent { both.paper.start_next_box() }
+
   for change in changes {
     for kid in 0..3 { both.apply_and_compare(:wish(kid, 0)) }
     steps: List<Step> = match change {

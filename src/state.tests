@@ -146,6 +146,7 @@ test "only Mama sets up the box" {
   rule = "only Mama sets up the box"
   expect box_verdict("luz", box => { box.settings.surprise_room = 4 }) == "allowed"
   expect box_verdict("ana", box => { box.settings.surprise_room = 4 }) == rule
+  expect box_verdict("jun", box => { box.first_child = "jun" }) == rule
   expect box_verdict("cy", box => box.gifts.push(for_ana("bag", 1))) == rule
 }
 
