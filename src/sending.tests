@@ -170,3 +170,13 @@ test "the box isn't closed if a surprise is ticked or unticked as Mama decides" 
     expect luz.address() == "/sent"
   })
 }
+
+test "the room that a sent box kept for surprises can be read without a mouse" with test_tabs {
+  play(() => {
+    home = Santos()
+    home.buy("Shoes")
+    home.luz.send(home.closing())
+    _ = home.luz.send(home.resizing(50, 9))
+    expect home.ana.open_tab("/sent").texts(css(".totals dd")) == ["10 L", "5 L", "18 L"]
+  })
+}
