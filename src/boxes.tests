@@ -43,6 +43,24 @@ test "the drawing is to scale" {
   })
 }
 
+test "each size that the drawing tells a mouse is also written out, on either screen" {
+  play(() => {
+    // No two sizes or totals are the same.
+    home = Santos.wishing(50, [("Shoes", 10), ("Jeans", 4)], [("Cap", 3), ("Ball", 8)])
+    for name in ["Shoes", "Ball"] { home.buy(name) }
+    home.luz.send(home.closing())
+    for address in ["/", "/sent"] {
+      tab = home.ana.open_tab(address)
+      written = tab.texts(css("main dd, main li")).join(" ")
+      expect tab.count(css("[data-tip]")) == 3
+      for layer in 1..=3 {
+        tip = tab.attribute(css(".layer:nth-child({layer}) [data-tip]"), "data-tip") else ""
+        expect " {written}".contains(tip.cut_last(',').1 else "no size")
+      }
+    }
+  })
+}
+
 test "Mama gets a bigger box, and the children's screens follow" {
   play(() => {
     home = Santos()
