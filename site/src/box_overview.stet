@@ -2,11 +2,11 @@
 import icons { Icon }
 import locale
 import time
-import ../../share/gifts { total_size }
 import ../../src/boxes { CurrentBox }
 import ./box_settings { BoxSettingsButton }
 import ./carton { Carton }
 import ./shares { BoughtShare, ChildShare, Turns, recipients }
+import ./totals { Totals }
 
 pub view BoxOverview(box: CurrentBox, is_mama: Bool) {
   live child_ids = recipients(box.lists, box.gifts)
@@ -27,7 +27,7 @@ pub view BoxOverview(box: CurrentBox, is_mama: Bool) {
         child_ids={@child_ids}
         caption="Box {box.number} · {box.settings.space} L"
       />
-      <Totals box={box}/>
+      <Totals settings={box.settings} gifts={box.gifts} free_label="Still free"/>
     </div>
     <div class="stack">
       if box.lists.is_empty() { <FirstSteps/> }
@@ -53,16 +53,6 @@ view ClosingDay(day: time.Date?) {
         and due < today => "Mama planned to close it on {locale.date(due)}, but it's still open."
     some(due) => "Mama plans to close it on {locale.date(due)}."
   }
-}
-
-view Totals(box: CurrentBox) {
-  live chosen = total_size(box.gifts)
-
-  <dl class="totals">
-    <div><dt>"Wishes"</dt><dd>"{@chosen} L"</dd></div>
-    <div><dt>"Surprises"</dt><dd>"{box.settings.surprise_room} L"</dd></div>
-    <div><dt>"Still free"</dt><dd>"{box.settings.room_for_wishes() - @chosen} L"</dd></div>
-  </dl>
 }
 
 view FirstSteps() {

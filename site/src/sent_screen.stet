@@ -10,6 +10,7 @@ import ./carton { Carton }
 import ./gift_parts { ThingLabel }
 import ./layout { Shell }
 import ./shares { BoughtShare, recipients }
+import ./totals { Totals }
 
 view SentScreen(edit number: Int? = none) at "/sent" in Shell {
   live me = await Server.family.me()
@@ -50,12 +51,15 @@ view SentScreen(edit number: Int? = none) at "/sent" in Shell {
 
 view PackingList(box: PastBox, child_ids: [Text], is_mama: Bool) {
   <div class="pair">
-    <Carton
-      settings={box.settings}
-      gifts={box.gifts}
-      child_ids={child_ids}
-      caption="Closed {locale.moment_date(box.closed_at)}"
-    />
+    <div class="stack">
+      <Carton
+        settings={box.settings}
+        gifts={box.gifts}
+        child_ids={child_ids}
+        caption="Closed {locale.moment_date(box.closed_at)}"
+      />
+      <Totals settings={box.settings} gifts={box.gifts} free_label="Unused"/>
+    </div>
     <div class="stack">
       for color, child_id in child_ids key child_id {
         <BoughtShare child_id={child_id} gifts={box.gifts} color={color}/>
