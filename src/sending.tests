@@ -3,7 +3,7 @@ import test_tabs { css }
 import time
 import server/scenarios { wait }
 import ./main { play }
-import ./santos { Santos, refusal }
+import ./santos { Santos, new_thing, refusal }
 import ./wishes
 import ./children
 import ./family
@@ -178,5 +178,30 @@ test "the room that a sent box kept for surprises can be read without a mouse" w
     home.luz.send(home.closing())
     _ = home.luz.send(home.resizing(50, 9))
     expect home.ana.open_tab("/sent").texts(css(".totals dd")) == ["10 L", "5 L", "18 L"]
+  })
+}
+
+test "the Sent screen fetches only the box that it shows" with test_tabs {
+  play(() => {
+    home = Santos.wishing(20, [], [])
+    for name in ["Ukulele", "Kite", "Yo-yo"] {
+      home.ana.send(Server.wishes.add(home.ana_id, new_thing(home.luz, name, 2)))
+      home.buy(name)
+      home.luz.send(home.closing())
+    }
+
+    tab = home.ana.open_tab("/sent")
+    expect tab.texts(css("[role=tab]")) == ["Box 3", "Box 2", "Box 1"]
+    expect tab.texts(css(".share li")) == ["Yo-yo · 2 L (bought)"]
+    tab.click("Box 2")
+    expect tab.texts(css(".share li")) == ["Kite · 2 L (bought)"]
+
+    // A number that isn't a sent box's shows the last one.
+    for number in [0, 4] {
+      tab.visit("/sent?number={number}")
+      expect tab.texts(css(".share li")) == ["Yo-yo · 2 L (bought)"]
+    }
+
+    expect not tab.received_text().contains("Ukulele")
   })
 }
