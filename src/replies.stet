@@ -5,7 +5,7 @@ import server/backend { User }
 import ./boxes { CurrentBox }
 import ./children { Roster }
 import ./family { Me }
-import ./rows { Surprise }
+import ./rows { SentBox, Surprise }
 import ./sending { PastBox }
 import ./state { State }
 import ./surprises
@@ -45,4 +45,23 @@ pub fn all_replies(db: State, user: User, list_id: Text, number: Int) -> Replies
     surprises: outcome(() => surprises.list(user, db)),
     surprises_in_box: outcome(() => surprises.in_box(user, db, number)),
   }
+}
+
+// A family can send any number of boxes, so a reply that had them all could grow without limit. No
+// query depends on any but the one that's asked for and the last. Nothing calls this proof.
+pub fn replies_leave_out_other_boxes(
+  edit db: State,
+  user: User,
+  list_id: Text,
+  number: Int,
+  key: (Text, Int),
+  other: SentBox,
+) -> ProofOnly<Bool> fails nothing {
+  claim result
+
+  spec is_wanted = key.1 == number or db.boxes.row(key.0)?.number == key.1 + 1
+  before = all_replies(db, user, list_id, number)
+  db.sent_boxes.put(key, other)
+  after = all_replies(db, user, list_id, number)
+  proof_only(is_wanted or identical(before, after))
 }
