@@ -28,6 +28,7 @@ Those proofs don't cover rows that an older build saved. A release tests such ro
 
 **For single functions:**
 - Sharing out saves just what `packing.fill` gives for the saved lists, with each purchase at its place and size, and ties going round from the child whom the box has first (src/boxes.stet). If the turns include every purchase, that's exactly the box (src/packing.stet).
+- No query's reply depends on any sent box but the one that's asked for and the last (src/replies.stet).
 - Only `shopping.set_bought` can change an open box's purchases, and only the one that Mama chose.
 - A tick, of a wish or a surprise, only counts in the box that Mama was looking at. A wish is bought just as she saw it, and `surprises.set_bought` changes only the surprise that she chose.
 - Closing sends just the wishes and surprises that her screen had ticked, and takes the sent wishes off every child's list (src/sending.stet).

@@ -26,7 +26,7 @@ test "each route keeps families apart" with scenarios {
 const only_for_mama = """
   /_calls/* except /_calls/account/* /_calls/reset/* /_calls/session /_calls/sign_out
   /_calls/family/me /_calls/family/stop_asking /_calls/boxes/current /_calls/wishes/*
-  /_calls/sending/past_boxes
+  /_calls/sending/past_box
   """
 
 // This is called for each of two families, on one server. It makes the calls that the test can't

@@ -26,7 +26,8 @@ pub fn outcome<T>(ask: fn() -> T fails CallError | error.Error) -> Outcome<T> {
 pub data Replies {
   box: Outcome<CurrentBox>,
   choices: Outcome<List<ListedThing>>,
-  past_boxes: Outcome<List<PastBox>>,
+  past_box: Outcome<PastBox?>,
+  last_box: Outcome<PastBox?>,
   me: Outcome<Me>,
   roster: Outcome<Roster>,
   things: Outcome<List<ListedThing>>,
@@ -38,7 +39,8 @@ pub fn all_replies(db: State, user: User, list_id: Text, number: Int) -> Replies
   Replies {
     box: outcome(() => boxes.current(user, db)),
     choices: outcome(() => wishes.choices(user, db, list_id)),
-    past_boxes: outcome(() => sending.past_boxes(user, db)),
+    past_box: outcome(() => sending.past_box(user, db, number)),
+    last_box: outcome(() => sending.past_box(user, db, none)),
     me: outcome(() => family.me(user, db)),
     roster: outcome(() => children.roster(user, db)),
     things: outcome(() => things.list(user, db)),

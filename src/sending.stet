@@ -89,12 +89,14 @@ spec fn are_crossed_off(before: Children, after: Children, mama_id: Str, box: Op
   }
 }
 
-pub data PastBox { key number: Int, closed_at: Moment, settings: BoxSettings, gifts: List<Gift> }
+pub data PastBox { number: Int, closed_at: Moment, settings: BoxSettings, gifts: List<Gift> }
 
-// Gives the newest first.
-export query past_boxes(user: User, db: State) -> List<PastBox> {
-  relative = access.as_relative(db, user)
-  db.boxes_sent_by(relative.mama_id).reversed().map(((number, sent)) => {
-    PastBox { number, closed_at: sent.closed_at, settings: sent.settings, gifts: sent.gifts }
-  })
+// Gives the sent box with that number, or else the last one, if there is one. Boxes are numbered
+// from 1, so the open box's number says how many there are.
+export query past_box(user: User, db: State, number: Int?) -> PastBox? {
+  mama_id = access.as_relative(db, user).mama_id
+  last = db.open_box(mama_id).number - 1
+  shown = if number is some(asked) and 1 <= asked <= last { asked } else { last }
+  SentBox { closed_at, settings, gifts } = try db.sent_boxes.get((mama_id, shown))
+  PastBox { number: shown, closed_at, settings, gifts }
 }

@@ -20,7 +20,7 @@ test "closing sends what's bought, and carries the other wishes and surprises ov
     luz.send(home.ticking_surprise("Watch", true))
     luz.send(home.closing())
 
-    expect home.ana.send(Server.sending.past_boxes())[0].gifts.map(it => it.name)
+    expect (home.ana.send(Server.sending.past_box(1))?.gifts else []).map(it => it.name)
       == ["Shoes", "Ball"]
     expect luz.send(Server.surprises.in_box(1)).map(it => it.name) == ["Watch"]
     expect luz.send(Server.surprises.list()).map(it => it.name) == ["Scarf"]
@@ -86,7 +86,7 @@ test "a box is closed once, even if the server crashes or its disk fails" {
     (same_call, closing) = (home.luz.with_header("idempotency-key", "closing"), home.closing())
     _ = simulate(() => same_call.post_call(closing))
     same_call.send(closing)
-    expect home.ana.send(Server.sending.past_boxes()).size == 1
+    expect home.ana.send(Server.sending.past_box(none))?.number == 1
     expect home.contents() == "Jun: Cap, Ana: Jeans, Jun: Ball, Ana: Bag"
   })
 }
@@ -99,8 +99,8 @@ test "a sent box outlasts its children, and its family can't be deleted" {
     for id in [home.ana_id, home.jun_id] { home.luz.send(Server.children.remove(id)) }
     expect refusal(home.luz, Server.family.delete())
       == "A family that has sent a box can't be deleted."
-    expect home.luz.send(Server.sending.past_boxes())[0].gifts[0].child_name == "Ana"
-    expect refusal(home.ana, Server.sending.past_boxes()) == "You aren't in a family yet."
+    expect (home.luz.send(Server.sending.past_box(1))?.gifts else [])[0].child_name == "Ana"
+    expect refusal(home.ana, Server.sending.past_box(1)) == "You aren't in a family yet."
   })
 }
 

@@ -67,12 +67,12 @@ pub fn queries_show_only_their_family(
   proof same_children(one, other, mama_id)
   proof same_requests(one, other, mama_id)
   proof same_things(one, other, mama_id)
-  proof same_sent_boxes(one, other, mama_id)
   (first, second) =
     (all_replies(one, user, list_id, number), all_replies(other, user, list_id, number))
   prove if are_alike { identical(first.box, second.box) }
   prove if are_alike { identical(first.choices, second.choices) }
-  prove if are_alike { identical(first.past_boxes, second.past_boxes) }
+  prove if are_alike { identical(first.past_box, second.past_box) }
+  prove if are_alike { identical(first.last_box, second.last_box) }
   prove if are_alike { identical(first.me, second.me) }
   prove if are_alike { identical(first.roster, second.roster) }
   prove if are_alike { identical(first.things, second.things) }

@@ -116,18 +116,6 @@ pub fn State.things_of(self, mama_id: Str) -> List<(Text, Thing)> {
   @things.all().under(mama_id).to_list().map(((key, thing)) => (key.1, thing))
 }
 
-// The boxes that a family has sent and their numbers, oldest first.
-pub fn State.boxes_sent_by(self, mama_id: Str) -> List<(Int, SentBox)> {
-  claim every (number, box) in result { @sent_boxes.row((mama_id, number)) == box }
-  claim every number: Int {
-    if @sent_boxes.row((mama_id, number)) is some(box) { result.has((number, box)) }
-  }
-
-  claim every at in 1..result.size { result[at - 1].0 < result[at].0 }
-
-  @sent_boxes.all().under(mama_id).to_list().map(((key, box)) => (key.1, box))
-}
-
 // Those who are asking to join a family, and their ids.
 pub fn State.requests_to(self, mama_id: Str) -> List<(Text, Request)> {
   claim every (id, asking) in result { @requests.row(id) == asking and asking.mama_id == mama_id }

@@ -14,7 +14,7 @@ import ./totals { Totals }
 
 view SentScreen(edit number: Int? = none) at "/sent" in Shell {
   live me = await Server.family.me()
-  live past = await Server.sending.past_boxes()
+  live past = await Server.sending.past_box(@number)
   live current = await Server.boxes.current()
 
   <title>"Sent home"</title>
@@ -24,11 +24,11 @@ view SentScreen(edit number: Int? = none) at "/sent" in Shell {
       <p>"What went in each box, and who it's for."</p>
     </hgroup>
   </header>
-  if (@past.first_where(it => it.number == @number) else @past.first()) is some(box) {
+  if @past is some(box) {
     <tabs.Tabs
       id="boxes"
       aria-label="Boxes"
-      items={@past.map(it => it.number)}
+      items={List.filled_by(@current.number - 1, back => @current.number - 1 - back)}
       selected={box.number}
       on.select={@number = value}
     >

@@ -33,22 +33,6 @@ proof fn same_things(one: State, other: State, mama_id: Text) {
   }
 }
 
-proof fn same_sent_boxes(one: State, other: State, mama_id: Text) {
-  claim if agree_on_family(one, other, mama_id)
-      and one.boxes_sent_by(mama_id) returns these
-      and other.boxes_sent_by(mama_id) returns those {
-    identical(these, those)
-  }
-
-  if agree_on_family(one, other, mama_id)
-      and one.boxes_sent_by(mama_id) returns these
-      and other.boxes_sent_by(mama_id) returns those {
-    prove every row in these { those.has(row) }
-    prove every row in those { these.has(row) }
-    same_members_sorted(these, those, (a, b) => a.0 < b.0)
-  }
-}
-
 proof fn same_requests(one: State, other: State, mama_id: Text) {
   claim if agree_on_family(one, other, mama_id)
       and one.requests_to(mama_id) returns these
