@@ -4,6 +4,7 @@ import server/backend { User }
 import ../share/gifts { Gift, total_size }
 import ./access
 import ./boxes
+import ./fairness
 import ./rows { OpenBox }
 import ./state { State, is_tick, is_untick }
 
@@ -60,6 +61,12 @@ fn with_tick(box: OpenBox, at: Size, is_bought: Bool) -> OpenBox {
   claim result.number == box.number and result.settings == box.settings
   claim result.without_words() == box.without_words()
   claim total_size(result.gifts) == total_size(box.gifts)
+  claim if is_bought { fairness.differ_in_words_or_ticks(box.gifts, result.gifts) }
+  claim if fairness.has_no_doubles(box.gifts) { fairness.has_no_doubles(result.gifts) }
+  claim every gift in result.gifts {
+    box.gifts.has(gift) or gift == Gift { ..box.gifts[at], is_bought }
+  }
+
   claim if is_bought { is_tick(box, result) } else { is_untick(box, result) }
   claim keeps_other_purchases(box, result, box.gifts[at])
 
