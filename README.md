@@ -34,7 +34,7 @@ Those proofs don't cover rows that an older build saved. A release tests such ro
 - Closing sends just the wishes and surprises that her screen had ticked, and takes the sent wishes off every child's list (src/sending.stet).
 
 **About what people can learn.** Neither of these covers timing.
-- The surprises stay secret (src/secrecy.stet). The compiler lets only the eight exports listed in src/main.stet read them, so no other reply or refusal can depend on them. Those eight give a child the same answer whatever the surprises are. When Mama plans surprises, resizes the box or closes it, nothing about them is copied to another table. A child can still infer that they fit their room, and that a box that was sent with no wishes had one.
+- The surprises stay secret (src/secrecy.stet). The compiler lets only the eight exports listed in src/main.stet read what they are, and no other file's export can call those. It wouldn't stop a new export in the same file from calling one, or src/state.stet from telling whether a box ever had surprises. Those eight give a child the same answer whatever the surprises are. When Mama plans surprises, resizes the box or closes it, nothing about them is copied to another table. A child can still infer that they fit their room, and that a box that was sent with no wishes had one.
 - Families can't see one another (src/separation.stet). Each of today's eight queries gives the same reply or refusal whatever is saved about other families, and someone who is waiting learns only the family's name. Today's mutations that take a person's id tell nothing about someone outside the family. These proofs list their exports by hand.
 
 ## What's only tested

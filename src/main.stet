@@ -42,8 +42,20 @@ claim never uses state.State.her_surprises except [
   family.delete,
 ]
 
+// Those are let off whoever calls them, so another file's export could copy a surprise out of a
+// reply or a refusal. These leave each one to its own file's routes.
+claim never uses surprises.list except [surprises.add_routes]
+claim never uses surprises.in_box except [surprises.add_routes]
+claim never uses surprises.add except [surprises.add_routes]
+claim never uses surprises.set_bought except [surprises.add_routes]
+claim never uses surprises.remove except [surprises.add_routes]
+claim never uses boxes.change_settings except [boxes.add_routes]
+claim never uses sending.close except [sending.add_routes]
+claim never uses family.delete except [family.add_routes]
+
 // The rules can't tell an untick from some other call that only loses a purchase, but this can.
 claim never uses state.State.save_tick except [shopping.set_bought]
+claim never uses shopping.set_bought except [shopping.add_routes]
 
 fn main() {
   system.private_file_modes()  // so that this machine's other users can't read what it saves
