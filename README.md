@@ -18,7 +18,7 @@ The proofs trust Stet's store and sign-in. They're about calls that don't panic,
 - Only a child edits their own list, and only Mama a little one's. She can remove a child, and their list with them.
 - Only Mama changes her things, her surprises or the box's size. Only she adds a child, who has to have asked unless they're a little one.
 - A bought surprise stays as it is until she unticks it.
-- Closing sends exactly the wishes and surprises that were bought. The others carry over in the same order, to a box of the same size. A closed box never changes, and nor do its surprises.
+- Closing sends exactly the wishes and surprises that were bought, in a box of the size that it had. The others carry over in the same order, to a box of the same size. A closed box never changes, and nor do its surprises.
 
 **Of all the saved data.** These are true of a new store, and every mutation keeps them true.
 - Every box is fair to its family's lists (src/fairness.stet). No wish that Mama can get and that would still fit is left out, and none is in twice. Each gift that isn't bought is on its child's list, at the thing's size. At its turn, no child who had used less space had a wish that fit, and no higher wish of that child's did.

@@ -112,7 +112,7 @@ fn changes_only_boxes(before: State, after: State) -> Bool {
 }
 
 // A family's boxes count up from 1, so a closed one is never opened again. Closing is the only way
-// to send one, and gives the next the same size and room for surprises.
+// to send one. It goes with the size and room for surprises that it had, and the next has the same.
 fn boxes_follow_in_order(before: State, after: State) -> Bool {
   in_order = after.boxes.all_changes(
     before.boxes,
@@ -125,8 +125,9 @@ fn boxes_follow_in_order(before: State, after: State) -> Bool {
     },
   )
 
-  in_order and after.sent_boxes.all_changes(before.sent_boxes, ((mama_id, number), _, _) => {
-    closed_box(before, after, mama_id)?.number == number
+  in_order and after.sent_boxes.all_changes(before.sent_boxes, ((mama_id, number), _, sent) => {
+    closed = closed_box(before, after, mama_id) else return false
+    closed.number == number and sent?.settings == closed.settings
   })
 }
 

@@ -348,6 +348,10 @@ test "each box follows the last" {
 
   expect verdict("luz", db => db.sent_boxes.put(("luz", 1), sent_with([]))) == rule
   expect verdict("di", db => db.boxes.put("di", OpenBox { number: 2 })) == rule
+  expect verdict("luz", db => {
+    close_box(edit db)
+    _ = db.sent_boxes.update(("luz", 1), sent => { sent.settings.space = 20 })
+  }) == rule
 
   var closed = sample_state()
   close_box(edit closed)
