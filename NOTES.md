@@ -1,8 +1,10 @@
 # Notes
 
 ## Open questions
-- **Should a purchase that goes in first be able to cost a child a higher wish?** By the ticket's rule it still can. With 22 L for wishes, Ana wants Shoes (10 L) and Jeans (4 L), and Jun a Backpack (12 L) and a Cap (3 L). If the Cap and the Jeans are bought, the turns leave both out, so both go first, and the Backpack takes the room of the Shoes. Putting only the Cap first would have kept the Shoes and both purchases. For now all that are left out go first together.
+- **Should a purchase that goes in first be able to cost a child a higher wish?** By the ticket's rule it still can. With 22 L for wishes, Ana wants Shoes (10 L) and Jeans (4 L), and Jun a Backpack (12 L) and a Cap (3 L). If the Cap and the Jeans are bought, the turns leave both out, so both go first, and the Backpack takes the room of the Shoes. Putting only the Cap first would have kept the Shoes and both purchases. The tick itself moves nothing, so Ana may lose them days later, as when Jun adds a last wish that can't fit. For now all that are left out go first together.
 - **May Mama delete a family while something is ticked as bought?** She could, and it lost the purchase, against the rule below. For now she has to untick it first.
+- **May a child leave a family, and may Mama change her code?** For now neither. A child who was let into the wrong family can't join their own until that Mama removes them. Someone whom she has turned down or removed still has the code, and can ask again and again.
+- **Should one family's use of the server be limited?** For now anyone may sign up, and may send any number of boxes, which all stay in memory. And the limits on a family don't count what was bought for removed children. A family that's built to be slow, with 480 purchases, takes up to half a second to share out, and every other family's saves wait for that. A quota would cap the first, and a faster `packing.fill` or a cap on purchases the second.
 
 ## Rules that always hold
 ### The box

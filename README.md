@@ -28,7 +28,7 @@ Those proofs don't cover rows that an older build saved. A release tests such ro
 
 **For single functions:**
 - Sharing out saves just what `packing.fill` gives for the saved lists, with each purchase at its place and size, and ties going round from the child whom the box has first (src/boxes.stet). If the turns include every purchase, that's exactly the box (src/packing.stet).
-- No query's reply depends on any sent box but the one that's asked for and the last (src/replies.stet).
+- None of today's queries depends on any sent box but the one that's asked for and the last (src/replies.stet).
 - Only `shopping.set_bought` can change an open box's purchases, and only the one that Mama chose.
 - A tick, of a wish or a surprise, only counts in the box that Mama was looking at. A wish is bought just as she saw it, and `surprises.set_bought` changes only the surprise that she chose.
 - Closing sends just the wishes and surprises that her screen had ticked, and takes the sent wishes off every child's list (src/sending.stet).
@@ -42,7 +42,7 @@ Those proofs don't cover rows that an older build saved. A release tests such ro
 - That the other mutations, and exports that are added later, tell nothing of another family. src/access.tests finds each export by itself.
 - That a mutation makes the change that was asked for, that a query shows the family's rows rightly, and that new words reach the shopping list.
 - That a bought wish can't be removed or reworded, and the limits on a family's size.
-- Accounts, and everything that the page shows. Scenes use it as several people, with stale screens, races, lost replies and crashes.
+- Accounts, everything that the page shows, and that it tells the server rightly what Mama saw. Scenes use it as several people, with stale screens, races, lost replies and crashes.
 
 ## The code
 Start with src/rows.stet, src/state.stet and src/access.stet. Most other files in src/ export what the screens in site/src/ call, and share/ has what both sides use. src/proofs/ has lemmas, which you needn't read to see what's claimed.

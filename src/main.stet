@@ -29,8 +29,8 @@ claim never uses private_rows.read_as except [
   state.State.invariants,
 ]
 
-// No other query or mutation can depend on the surprises, even one that's added later. secrecy.stet
-// proves that these give nothing away, so add to its proofs if you add to this list.
+// No other query or mutation can read the surprises, even one that's added later. secrecy.stet
+// proves that these give nothing away, so add to its proofs, and to the next list, if you add one.
 claim never uses state.State.her_surprises except [
   surprises.list,
   surprises.in_box,

@@ -63,7 +63,7 @@ def buy_half_and_close():
 
 
 def wish_into_a_box_full_of_purchases():
-    """The slowest sharing: one wish pushes out each of 220 purchases, a round at a time."""
+    """The most rounds of sharing: one wish pushes out each of 220 purchases, a round at a time."""
     things = [listed["id"] for listed in call("things/list")]
     latecomer, *others = call("boxes/current")["lists"]
     for wish in latecomer["wishes"]:
