@@ -1,5 +1,6 @@
 import test_tabs { css }
 import server/scenarios { becomes_true, wait }
+import ./children
 import ./main { play }
 import ./santos { Santos, new_mama }
 
@@ -40,6 +41,23 @@ test "the drawing is to scale" {
     ] {
       expect (tab.attribute(css(part), "style") else "").contains(style)
     }
+  })
+}
+
+test "each child's layer is named, even after they've left or the box has gone" {
+  play(() => {
+    home = Santos()
+    _ = home.luz.send(Server.children.add_little_one("Bea"))
+    tab = home.jun.open_tab("/")
+    expect tab.texts(css(".carton .names span")) == ["Ana", "Jun"]
+    expect tab.attribute(css(".names .kin-1"), "style") is some(style)
+      and style.contains("grow: 11")
+
+    for name in ["Shoes", "Cap"] { home.buy(name) }
+    home.luz.send(Server.children.remove(home.ana_id))
+    home.luz.send(home.closing())
+    tab.visit("/sent")
+    expect tab.texts(css(".carton .names span")) == ["Jun", "Ana"]
   })
 }
 

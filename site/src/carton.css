@@ -1,4 +1,5 @@
 .carton {
+  display: grid; grid-template-columns: auto minmax(0, 1fr);
   position: relative; margin: 2.75rem 1.25rem 0; padding: 0 0.7rem;
   background: var(--carton); border-radius: 0 0 0.5rem 0.5rem;
   box-shadow: 0 1.25rem 1.5rem -1.25rem #3b240866;
@@ -15,10 +16,20 @@
 .carton::after { right: 0; transform: skewX(-26deg) }
 
 .inside {
-  display: flex; flex-direction: column-reverse; aspect-ratio: 1 / 0.92; padding: 3px; min-height: 0;
+  grid-column: 2; display: flex; flex-direction: column-reverse; aspect-ratio: 1 / 0.92; padding: 3px; min-height: 0;
   background: var(--carton-inside); box-shadow: inset 0 0.6rem 0.9rem -0.4rem #3b240855;
 }
 .layer { display: flex; flex: none }
+
+/* Each name is as tall as its layer. One whose layer is thinner than a line borrows from the others. */
+.wall, .names { display: flex; flex-direction: column-reverse }
+.wall { max-width: 4.5rem; margin-inline: -0.3rem 0.2rem; padding-block: 3px }
+.names > div {
+  display: flex; flex-basis: 0; align-items: center; justify-content: end; padding: 1.5px 0.5rem 1.5px 0;
+  background: linear-gradient(var(--solid), var(--solid)) right / 4px calc(100% - 3px) no-repeat;
+  color: var(--carton-ink); font-size: 0.75rem; font-weight: 700; line-height: 1.15;
+}
+.names span { overflow: hidden; text-overflow: ellipsis; white-space: nowrap }
 
 .parcel { position: relative; container-type: size }
 .parcel > div {
@@ -40,5 +51,5 @@
 @container (width < 4.2rem) or ((height < 3rem) and (width < 8rem)) { .parcel span { display: none } }
 @container (width < 1.4rem) or (height < 1.05rem) { .parcel > div > :global(*) { display: none } }
 
-.stamp { display: flex; justify-content: space-between; margin: 0; padding: 0.6rem 0.2rem; color: var(--carton-ink) }
+.stamp { grid-column: 1 / -1; display: flex; justify-content: space-between; margin: 0; padding: 0.6rem 0.2rem; color: var(--carton-ink) }
 .stamp b { letter-spacing: 0.2em; text-transform: uppercase }

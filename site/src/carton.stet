@@ -1,7 +1,7 @@
-// A drawing of the box with one side cut away. Each child has a layer, and each gift's area is in
-// proportion to its size.
+// A drawing of the box with one side cut away. Each child has a layer with their name beside it,
+// and each gift's area is in proportion to its size.
 import icons { Icon }
-import ../../share/gifts { BoxSettings, Gift, total_size }
+import ../../share/gifts { BoxSettings, Gift, share_of, total_size }
 import ./gift_parts { icon_for }
 
 // A child's place in `child_ids` chooses their color.
@@ -13,6 +13,7 @@ pub view Carton(settings: BoxSettings, gifts: [Gift], child_ids: [Text], caption
     role="img"
     aria-label="A box with {@filled} of its {settings.space} liters taken"
   >
+    <LayerNames gifts={gifts} child_ids={child_ids} space={settings.space}/>
     <div class="inside">
       for color, child_id in child_ids key child_id {
         theirs = gifts.filter(gift => gift.child_id == child_id)
@@ -35,6 +36,21 @@ pub view Carton(settings: BoxSettings, gifts: [Gift], child_ids: [Text], caption
       }
     </div>
     <p class="stamp"><b>"Balikbayan"</b> <span>{caption}</span></p>
+  </div>
+}
+
+// These are on the carton's wall, since a layer may be too thin to hold a name.
+view LayerNames(gifts: [Gift], child_ids: [Text], space: Int) {
+  if gifts.is_empty() { return }
+  <div class="wall">
+    <div class="names" style.flex-basis="{percent(total_size(gifts), space)}%">
+      for color, child_id in child_ids key child_id {
+        name = gifts.first_where(gift => gift.child_id == child_id)?.child_name else continue
+        <div class="kin kin-{color}" style.flex-grow="{share_of(gifts, child_id)}">
+          <span>{name}</span>
+        </div>
+      }
+    </div>
   </div>
 }
 
