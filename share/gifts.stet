@@ -1,6 +1,7 @@
 // What goes in a box, and how much space it takes.
 import json { Json }
 import time
+import ./money { Amount }
 import ./words { Name, Note }
 
 pub type Liters = Int where 1 <= it <= 500, "Enter a whole number of liters, from 1 to 500."
@@ -34,13 +35,16 @@ pub data Thing {
   size: Liters,
   note: Note = "",
   is_available: Bool = true,
+  price: Amount? = none,
 }
 
-// Mama sets all of a thing, and her children see all of it, so the saved row is sent as it is.
+// Mama sets and sees all of a thing, so she's sent the saved row. Her children get it `unpriced`.
 pub Thing is Json
 
-// One thing for one child. It has its own copy of the names and the size, so that once it's bought
-// it stays as it was, whatever happens to the lists.
+pub fn Thing.unpriced(self) -> Thing { Thing { ..self, price: none } }
+
+// One thing for one child. It has its own copy of the names, the size and the price, so that once
+// it's bought it stays as it was, whatever happens to the lists.
 pub data Gift {
   child_id: Text,
   child_name: Text,
@@ -50,6 +54,7 @@ pub data Gift {
   size: Liters,
   note: Text = "",
   is_bought: Bool = false,
+  price: Amount? = none,
 }
 
 // Whether this is what that child's wish for that thing became.
@@ -58,6 +63,8 @@ pub fn Gift.answers(self, child_id: Str, thing_id: Str) -> Bool {
 }
 
 pub fn Gift.unticked(self) -> Gift { Gift { ..self, is_bought: false } }
+
+pub fn Gift.unpriced(self) -> Gift { Gift { ..self, price: none } }
 
 // Whether these differ only in their order.
 pub fn are_same_gifts(these: [Gift], those: [Gift]) -> Bool {

@@ -2,6 +2,7 @@
 // themselves. No export takes a family's id, so a caller can only ever reach their own.
 import calls
 import server/backend { User }
+import ../share/gifts { Gift }
 import ./rows { Child, Request }
 import ./state { State }
 
@@ -35,15 +36,20 @@ pub fn as_mama(db: State, user: User) -> Mama {
 }
 
 // A caller who is in a family, as its Mama or as a child whom she has let in.
-pub check Relative { id: Text, pub readonly mama_id: Text }
+pub check Relative { id: Text, pub readonly mama_id: Text, is_mama: Bool }
 
 pub fn as_relative(db: State, user: User) -> Relative {
   (role, mama_id) = role_and_mama(db, user)
   match role {
-    :mama | :child => Relative { id: user.id, mama_id }
+    :mama | :child => Relative { id: user.id, mama_id, is_mama: role == :mama }
     :waiting => fail calls.forbidden("Mama hasn't let you in yet.")
     :newcomer => fail calls.forbidden("You aren't in a family yet.")
   }
+}
+
+// Only Mama is sent any amount.
+pub fn visible_gifts(relative: Relative, gifts: [Gift]) -> List<Gift> {
+  if relative.is_mama { gifts } else { gifts.map(gift => gift.unpriced()) }
 }
 
 // The page is sent this answer too, so it offers only what the server would allow.

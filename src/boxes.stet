@@ -17,7 +17,12 @@ pub data CurrentBox { number: Int, settings: BoxSettings, gifts: List<Gift>, lis
 export query current(user: User, db: State) -> CurrentBox {
   relative = access.as_relative(db, user)
   OpenBox { number, settings, gifts, .. } = db.open_box(relative.mama_id)
-  CurrentBox { number, settings, gifts, lists: wishes.all_lists(db, relative) }
+  CurrentBox {
+    number,
+    settings,
+    gifts: access.visible_gifts(relative, gifts),
+    lists: wishes.all_lists(db, relative),
+  }
 }
 
 export mutation change_settings(
@@ -65,9 +70,9 @@ fn reworded(box: OpenBox, wanted: [Gift]) -> OpenBox {
   OpenBox { ..box, gifts }
 }
 
-// Shares the box out again. Call this after a change to the rankings, to a thing's size or whether
-// Mama can get it, or to the room, and after an untick. Don't call it at other times, since the
-// ticks made since the last call can change its answer.
+// Shares the box out again. Call this after a change to the rankings, to a thing's size, its price
+// or whether Mama can get it, or to the room, and after an untick. Don't call it at other times,
+// since the ticks made since the last call can change its answer.
 pub fn refill(edit db: State, mama_id: Str) {
   claim if succeeds {
     db.boxes.row(mama_id) is some(now) and is_shared_out(old db, mama_id, now.gifts)
@@ -182,8 +187,8 @@ fn gift_for(child_id: Str, child: Child, wish: Wish, things: Things, box: OpenBo
 
   Wish { thing_id, note, .. } = wish
   if box.purchase(child_id, thing_id) is some(gift) { return gift }
-  Thing { name, kind, size, is_available, .. } =
+  Thing { name, kind, size, is_available, price, .. } =
     things.get((child.mama_id, thing_id)) else panic("a thing isn't deleted while it's wished for")
   if not is_available { return none }
-  Gift { child_id, child_name: child.name, thing_id, name, kind, size, note }
+  Gift { child_id, child_name: child.name, thing_id, name, kind, size, note, price }
 }

@@ -142,5 +142,6 @@ pub spec fn offer(child_id: Str, child: Child, wish: Wish, things: Things, box: 
     kind: thing.kind,
     size: thing.size,
     note: wish.note,
+    price: thing.price,
   }
 }

@@ -1,6 +1,7 @@
 // The rows that the server saves. state.stet puts them in tables.
 import server/store
 import ../share/gifts { BoxSettings, Gift, Liters }
+import ../share/money { Amount }
 import ../share/words { Name, Note }
 
 // Children ask to join by giving `code`.
@@ -75,9 +76,9 @@ pub fn OpenBox.bought(self) -> List<Gift> {
   @gifts.filter(gift => gift.is_bought)
 }
 
-// Who gets which thing, and in how much space.
-pub fn OpenBox.without_words(self) -> List<(Text, Text, Int)> {
-  @gifts.map(gift => (gift.child_id, gift.thing_id, gift.size))
+// Who gets which thing, in how much space and at what price.
+pub fn OpenBox.without_words(self) -> List<(Text, Text, Int, Amount?)> {
+  @gifts.map(gift => (gift.child_id, gift.thing_id, gift.size, gift.price))
 }
 
 pub fn OpenBox.purchase(self, child_id: Str, thing_id: Str) -> Gift? {

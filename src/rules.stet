@@ -61,9 +61,9 @@ fn bought_stays_in(before: State, after: State, user_id: Str) -> Bool {
   })
 }
 
-// Only a change to the rankings, to the things' sizes or whether Mama can get them, or to the room
-// may move a wish into or out of a box. So may an untick, or a child's removal, but words and ticks
-// never do.
+// Only a change to the rankings, to the things' sizes, their prices or whether Mama can get them,
+// or to the room may move a wish into or out of a box. So may an untick, or a child's removal, but
+// words and ticks never do.
 fn words_move_nothing(before: State, after: State) -> Bool {
   same_rankings = after.children.all_changes(before.children, (_, was, now) => {
     now?.wishes.map(wish => wish.thing_id) == (was?.wishes else []).map(wish => wish.thing_id)
@@ -71,7 +71,7 @@ fn words_move_nothing(before: State, after: State) -> Bool {
 
   same_things = after.things.all_changes(before.things, (_, old_thing, new_thing) => {
     (some(was), some(now)) = (old_thing, new_thing) else return true
-    was.size == now.size and was.is_available == now.is_available
+    was.size == now.size and was.is_available == now.is_available and was.price == now.price
   })
 
   if not same_rankings or not same_things { return true }

@@ -2,6 +2,7 @@
 import calls { Edit, ExportCall, Seen }
 import server/scenarios { TestClient }
 import ../share/gifts { BoxSettings, Liters, Room, Thing }
+import ../share/money { Amount }
 import ./account { joined }
 import ./boxes
 import ./children
@@ -22,6 +23,21 @@ pub fn Santos.new() -> Santos {
     [("Shoes", 10), ("Jeans", 5), ("Bag", 12)],
     [("Cap", 3), ("Ball", 8), ("Robot", 6)],
   )
+}
+
+// The same box, with a price on everything. With no limits, it holds all but Jun's robot.
+pub fn Santos.with_prices() -> Santos {
+  home = Santos.wishing(
+    33,
+    [("Shoes", 10), ("Perfume", 1), ("Jeans", 4)],
+    [("Cap", 3), ("Ball", 8), ("Robot", 6)],
+  )
+
+  prices: [(Str, Amount)] = [
+    ("Shoes", 60), ("Perfume", 45), ("Jeans", 25.50), ("Cap", 9.99), ("Ball", 20), ("Robot", 30),
+  ]
+  for (name, price) in prices { home.set_price(name, price) }
+  home
 }
 
 // The family with another box and other lists. 5 L is still for surprises.
@@ -58,6 +74,15 @@ pub fn Santos.edit_thing(self, name: Str, change: fn(edit Thing)) {
   var changed = copy thing
   change(edit changed)
   _ = @luz.send(Server.things.update(id, Edit.of(thing, changed)))
+}
+
+pub fn Santos.set_price(self, name: Str, price: Amount?) {
+  @edit_thing(name, thing => { thing.price = price })
+}
+
+// The price of each gift in their box, as Mama is sent it.
+pub fn Santos.prices(self) -> List<Amount?> {
+  @luz.send(Server.boxes.current()).gifts.map(gift => gift.price)
 }
 
 pub fn Santos.resizing(self, space: Liters, surprise_room: Room) -> ExportCall<BoxSettings> {

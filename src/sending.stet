@@ -94,9 +94,10 @@ pub data PastBox { number: Int, closed_at: Moment, settings: BoxSettings, gifts:
 // Gives the sent box with that number, or else the last one, if there is one. Boxes are numbered
 // from 1, so the open box's number says how many there are.
 export query past_box(user: User, db: State, number: Int?) -> PastBox? {
-  mama_id = access.as_relative(db, user).mama_id
+  relative = access.as_relative(db, user)
+  mama_id = relative.mama_id
   last = db.open_box(mama_id).number - 1
   shown = if number is some(asked) and 1 <= asked <= last { asked } else { last }
   SentBox { closed_at, settings, gifts } = try db.sent_boxes.get((mama_id, shown))
-  PastBox { number: shown, closed_at, settings, gifts }
+  PastBox { number: shown, closed_at, settings, gifts: access.visible_gifts(relative, gifts) }
 }

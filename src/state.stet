@@ -116,6 +116,11 @@ pub fn State.things_of(self, mama_id: Str) -> List<(Text, Thing)> {
   @things.all().under(mama_id).to_list().map(((key, thing)) => (key.1, thing))
 }
 
+// The same without their prices, for the wish lists.
+pub fn State.unpriced_things_of(self, mama_id: Str) -> List<(Text, Thing)> {
+  @things_of(mama_id).map(((id, thing)) => (id, thing.unpriced()))
+}
+
 // Those who are asking to join a family, and their ids.
 pub fn State.requests_to(self, mama_id: Str) -> List<(Text, Request)> {
   claim every (id, asking) in result { @requests.row(id) == asking and asking.mama_id == mama_id }

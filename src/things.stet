@@ -12,12 +12,12 @@ import ./usual_things { pasalubong }
 pub data ListedThing { key id: Text, thing: Thing }
 
 export query list(user: User, db: State) -> List<ListedThing> {
-  listed(db, access.as_mama(db, user).id)
+  listed(db.things_of(access.as_mama(db, user).id))
 }
 
 // A family's things, by kind and then by name.
-pub fn listed(db: State, mama_id: Str) -> List<ListedThing> {
-  unsorted = db.things_of(mama_id).map(((id, thing)) => ListedThing { id, thing })
+pub fn listed(rows: [(Text, Thing)]) -> List<ListedThing> {
+  unsorted = rows.map(((id, thing)) => ListedThing { id, thing })
   unsorted.sorted_by(it => (Int(it.thing.kind), unicode.lower(it.thing.name)))
 }
 
@@ -48,7 +48,9 @@ export mutation update(user: User, edit db: State, id: Text, change: Edit<Thing>
   was = db.thing(mama.id, id)
   thing = change.over(was)
   save(edit db, mama, id, thing)
-  if thing.size == was.size and thing.is_available == was.is_available {
+  if thing.size == was.size
+      and thing.is_available == was.is_available
+      and thing.price == was.price {
     boxes.reword(edit db, mama.id)
   } else {
     boxes.refill(edit db, mama.id)

@@ -25,7 +25,12 @@ pub data WishList { key child_id: Text, name: Text, may_edit: Bool, wishes: List
 
 pub fn all_lists(db: State, relative: Relative) -> List<WishList> {
   mama_id = relative.mama_id
-  shown_lists(relative, db.children_of(mama_id), db.things_of(mama_id), db.open_box(mama_id))
+  shown_lists(
+    relative,
+    db.children_of(mama_id),
+    db.unpriced_things_of(mama_id),
+    db.open_box(mama_id),
+  )
 }
 
 // This is given only one family's rows, so it can't show another's.
@@ -63,7 +68,7 @@ fn shown(wish: Wish, take thing: Thing, child_id: Str, box: OpenBox) -> ShownWis
 // What could be added to this list.
 export query choices(user: User, db: State, child_id: Text) -> List<ListedThing> {
   child = access.list_to_edit(db, user, child_id)
-  things.listed(db, child.mama_id)
+  things.listed(db.unpriced_things_of(child.mama_id))
     .filter(it => it.thing.is_available and child.rank_of(it.id) is none)
 }
 

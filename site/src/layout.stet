@@ -82,3 +82,10 @@ view AccountMenu(me: Me) {
 // An input and its label. If what's typed is refused, Stet puts the reason after the label, inside
 // the div.
 pub view Field(label: Str, ...input) {<div><label>{label} <input .../></label></div>}
+
+// Mama may be on a computer that the family shares, so an amount that she types isn't kept on it.
+pub view AmountInput(...input) {
+  <input inputmode="decimal" autocomplete="off" data-never-store="" .../>
+}
+
+pub view AmountField(label: Str, ...input) {<div><label>{label} <AmountInput .../></label></div>}

@@ -4,7 +4,7 @@ import editing { Draft }
 import widgets/dialog
 import ../../share/gifts { Kind, Liters, Thing }
 import ../../src/things { ListedThing }
-import ./layout { Field }
+import ./layout { AmountField, Field }
 
 pub view NewThingDialog(on.close) {
   var draft = Draft<Thing>.blank()
@@ -96,4 +96,5 @@ view ThingFields(edit thing: Draft<Thing>) {
       </button>
     }
   </div>
+  <AmountField label="Price" value={edit @thing.price} placeholder="Only you see this"/>
 }

@@ -51,7 +51,7 @@ data ThingRow {
 ThingRow is fields.Fields
 
 fn ThingRow.new(listed: ListedThing) -> ThingRow {
-  Thing { name, note, kind, size, is_available } = listed.thing
+  Thing { name, note, kind, size, is_available, .. } = listed.thing
   ThingRow { id: listed.id, name, note, kind, aisle: kind.label, size, is_available }
 }
 

@@ -1,0 +1,82 @@
+// What things cost, and what a purchase keeps.
+import calls { Edit }
+import test_tabs { css }
+import server/scenarios
+import ../share/gifts { Thing }
+import ./boxes
+import ./main { play }
+import ./santos { Santos, new_mama, refusal }
+import ./sending
+import ./things
+import ./wishes
+
+with scenarios
+
+test "a gift follows its thing's price until it's bought, and then keeps it" {
+  play(() => {
+    home = Santos.with_prices()
+    expect home.contents() == "Ana: Shoes, Jun: Cap, Jun: Ball, Ana: Perfume, Ana: Jeans"
+    expect home.prices() == [60, 9.99, 20, 45, 25.50]
+    home.set_price("Cap", none)
+    for name in ["Shoes", "Cap"] { home.buy(name) }
+    for name in ["Shoes", "Cap", "Ball"] { home.set_price(name, 7) }
+    expect home.prices() == [60, none, 7, 45, 25.50]
+    home.luz.send(home.ticking("Shoes", false))
+    expect home.prices() == [7, none, 7, 45, 25.50]
+  })
+}
+
+test "a tick is refused if the price has changed since Mama saw it" {
+  play(() => {
+    home = Santos.with_prices()
+    late = home.ticking("Shoes", true)
+    home.set_price("Shoes", 61)
+    expect refusal(home.luz, late).contains("changed since you saw it")
+  })
+}
+
+test "a child can't set a price, and is sent none" {
+  play(() => {
+    home = Santos.with_prices()
+    cap = home.listed("Cap")
+    cheaper = Edit.of(cap.thing, Thing { ..cap.thing, price: 1 })
+    expect refusal(home.jun, Server.things.update(cap.id, cheaper)) == "Only Mama can do that."
+
+    home.buy("Shoes")
+    box = home.ana.send(Server.boxes.current())
+    expect box.gifts.map(gift => gift.price) == List.filled(5, none)
+    expect box.lists.flat_map(list => list.wishes.map(it => it.thing.price)) == List.filled(6, none)
+    expect home.ana.send(Server.wishes.choices(home.ana_id)).map(it => it.thing.price)
+      == List.filled(3, none)
+
+    home.luz.send(home.closing())
+    expect home.ana.send(Server.sending.past_box(1))?.gifts.map(gift => gift.price) == [none]
+    expect home.luz.send(Server.sending.past_box(1))?.gifts.map(gift => gift.price) == [60]
+  })
+}
+
+// ## Through the page
+
+test "Mama prices a thing as she adds it, and can blank the price" with test_tabs {
+  play(() => {
+    luz = new_mama()
+    tab = luz.open_tab("/things")
+    tab.click("Add a thing")
+    tab.type("Name", "Cap")
+    tab.click("A loaf")
+    for wrong in ["-1", "9.999", "1000000.01", "lots"] {
+      tab.type("Price", wrong)
+      tab.click("Add")
+      expect tab.count(css(".field-error")) == 1 and luz.send(Server.things.list()).is_empty()
+    }
+
+    tab.type("Price", "1000000")
+    tab.click("Add")
+    expect luz.send(Server.things.list())[0].thing.price == 1_000_000
+    tab.click("Edit Cap")
+    expect tab.value("Price") == "1000000.00"
+    tab.type("Price", "")
+    tab.click("Save")
+    expect luz.send(Server.things.list())[0].thing.price is none
+  })
+}
