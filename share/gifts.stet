@@ -1,7 +1,7 @@
-// What goes in a box, and how much space it takes.
+// What goes in a box, how much space it takes, and what it costs.
 import json { Json }
 import time
-import ./money { Amount }
+import ./money { Amount, Limits, Money }
 import ./words { Name, Note }
 
 pub type Liters = Int where 1 <= it <= 500, "Enter a whole number of liters, from 1 to 500."
@@ -9,7 +9,12 @@ pub type Liters = Int where 1 <= it <= 500, "Enter a whole number of liters, fro
 pub type Room = Int where 0 <= it <= 500, "Enter a whole number of liters, from 0 to 500."
 
 // A family's first box is the size that couriers call large.
-pub data BoxSettings { space: Liters = 125, surprise_room: Room = 15, closes_on: time.Date? = none }
+pub data BoxSettings {
+  space: Liters = 125,
+  surprise_room: Room = 15,
+  closes_on: time.Date? = none,
+  limits: Limits = Limits {},
+}
 
 pub fn BoxSettings.room_for_wishes(self) -> Int { @space - @surprise_room }
 
@@ -66,6 +71,8 @@ pub fn Gift.unticked(self) -> Gift { Gift { ..self, is_bought: false } }
 
 pub fn Gift.unpriced(self) -> Gift { Gift { ..self, price: none } }
 
+pub fn Gift.cost(self) -> Money { @price else 0 }
+
 // Whether these differ only in their order.
 pub fn are_same_gifts(these: [Gift], those: [Gift]) -> Bool {
   claim result == is_permutation(these, those)
@@ -92,4 +99,19 @@ pub fn share_of(gifts: [Gift], child_id: Str) -> Int {
   claim result == gifts.filter(gift => gift.child_id == child_id).sum(gift => gift.size)
 
   gifts.sum(gift => if gift.child_id == child_id { gift.size } else { 0 })
+}
+
+pub fn total_cost(gifts: [Gift]) -> Money {
+  // The claims about the limits call this and `cost_of`, as the code does.
+  claim result == gifts.sum(gift => Money(gift.price else 0))
+
+  gifts.sum(gift => gift.cost())
+}
+
+// What one child's gifts cost.
+pub fn cost_of(gifts: [Gift], child_id: Str) -> Money {
+  claim result
+    == gifts.filter(gift => gift.child_id == child_id).sum(gift => Money(gift.price else 0))
+
+  gifts.sum(gift => if gift.child_id == child_id { gift.cost() } else { 0 })
 }

@@ -2,7 +2,8 @@
 // themselves. No export takes a family's id, so a caller can only ever reach their own.
 import calls
 import server/backend { User }
-import ../share/gifts { Gift }
+import ../share/gifts { BoxSettings, Gift }
+import ../share/money { Limits }
 import ./rows { Child, Request }
 import ./state { State }
 
@@ -50,6 +51,10 @@ pub fn as_relative(db: State, user: User) -> Relative {
 // Only Mama is sent any amount.
 pub fn visible_gifts(relative: Relative, gifts: [Gift]) -> List<Gift> {
   if relative.is_mama { gifts } else { gifts.map(gift => gift.unpriced()) }
+}
+
+pub fn visible_settings(relative: Relative, settings: BoxSettings) -> BoxSettings {
+  if relative.is_mama { settings } else { BoxSettings { ..settings, limits: Limits {} } }
 }
 
 // The page is sent this answer too, so it offers only what the server would allow.

@@ -19,7 +19,7 @@ export query current(user: User, db: State) -> CurrentBox {
   OpenBox { number, settings, gifts, .. } = db.open_box(relative.mama_id)
   CurrentBox {
     number,
-    settings,
+    settings: access.visible_settings(relative, settings),
     gifts: access.visible_gifts(relative, gifts),
     lists: wishes.all_lists(db, relative),
   }
@@ -40,9 +40,7 @@ export mutation change_settings(
   }
 
   db.save_box(mama.id, box)
-  if box.settings.space != was.space or box.settings.surprise_room != was.surprise_room {
-    refill(edit db, mama.id)
-  }
+  if BoxSettings { ..box.settings, closes_on: was.closes_on } != was { refill(edit db, mama.id) }
 
   box.settings
 }
@@ -71,8 +69,8 @@ fn reworded(box: OpenBox, wanted: [Gift]) -> OpenBox {
 }
 
 // Shares the box out again. Call this after a change to the rankings, to a thing's size, its price
-// or whether Mama can get it, or to the room, and after an untick. Don't call it at other times,
-// since the ticks made since the last call can change its answer.
+// or whether Mama can get it, to the room or to a limit, and after an untick. Don't call it at
+// other times, since the ticks made since the last call can change its answer.
 pub fn refill(edit db: State, mama_id: Str) {
   claim if succeeds {
     db.boxes.row(mama_id) is some(now) and is_shared_out(old db, mama_id, now.gifts)
@@ -106,6 +104,7 @@ pub fn refill(edit db: State, mama_id: Str) {
   proof fairness.filling_is_fair(
     fairness.orders_of(db, mama_id),
     room,
+    box.settings.limits,
     box.bought(),
     wanted,
     filled.gifts,
@@ -121,7 +120,7 @@ spec fn is_shared_out(db: State, mama_id: Str, chosen: [Gift]) -> Bool {
   box = db.boxes.row(mama_id) else return false
   room = box.settings.space - box.settings.surprise_room
   wanted = fairness.lineup(in_turn_order(db.children_of(mama_id), box), db.things, box)
-  chosen == packing.fill(room, box.bought(), wanted)
+  chosen == packing.fill(room, box.settings.limits, box.bought(), wanted)
 }
 
 fn refilled(box: OpenBox, wanted: [Gift]) -> OpenBox {
@@ -130,10 +129,17 @@ fn refilled(box: OpenBox, wanted: [Gift]) -> OpenBox {
   claim result.number == box.number and result.settings == box.settings
   claim is_permutation(box.bought(), result.bought())
   claim total_size(result.gifts) <= box.settings.room_for_wishes()
-  claim fairness.is_filled(box.settings.room_for_wishes(), box.bought(), wanted, result.gifts)
+  claim fairness.is_filled(
+    box.settings.room_for_wishes(),
+    box.settings.limits,
+    box.bought(),
+    wanted,
+    result.gifts,
+  )
 
   bought = box.bought()
-  filled = OpenBox { ..box, gifts: packing.fill(box.settings.room_for_wishes(), bought, wanted) }
+  chosen = packing.fill(box.settings.room_for_wishes(), box.settings.limits, bought, wanted)
+  filled = OpenBox { ..box, gifts: chosen }
   prove every gift in filled.bought() { bought.has(gift) }
   filled
 }

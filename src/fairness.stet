@@ -3,8 +3,9 @@
 part proofs/fairness
 
 import ../share/gifts { Gift, share_of, total_size }
+import ../share/money { Amount, Limits }
 import ./invariants { no_list_has_repeats }
-import ./packing { can_add, is_fair_choice }
+import ./packing { can_add, can_afford, is_fair_choice }
 import ./rows { Child, OpenBox, Wish, has_no_repeats }
 import ./state { Children, State, Things }
 
@@ -31,6 +32,11 @@ pub spec fn Orders.size(self, thing_id: Str) -> Int? {
   if thing.is_available { thing.size } else { none }
 }
 
+pub spec fn Orders.price(self, thing_id: Str) -> Amount? {
+  thing = try @things.row((@mama_id, thing_id))
+  thing.price
+}
+
 pub spec fn all_boxes_are_fair(db: State) -> Bool {
   every mama_id: Text { has_fair_box(db, mama_id) }
 }
@@ -41,19 +47,21 @@ pub spec fn has_fair_box(db: State, mama_id: Str) -> Bool {
     else return db.families.row(mama_id) is none
       and every id: Text { db.children.row(id)?.mama_id != mama_id }
 
-  is_fair(orders_of(db, mama_id), box.settings.space - box.settings.surprise_room, box.gifts)
+  room = box.settings.space - box.settings.surprise_room
+  is_fair(orders_of(db, mama_id), room, box.settings.limits, box.gifts)
 }
 
-pub spec fn is_fair(orders: Orders, room: Int, chosen: [Gift]) -> Bool {
+pub spec fn is_fair(orders: Orders, room: Int, limits: Limits, chosen: [Gift]) -> Bool {
   opaque
 
   has_no_doubles(chosen)
     and (every child_id: Text, thing_id: Text {
-      not could_go_in(orders, room, chosen, chosen.size, child_id, thing_id)
+      not could_go_in(orders, room, limits, chosen, chosen.size, child_id, thing_id)
     })
     and every turn in 0..chosen.size {
       chosen[turn].is_bought
-        or (is_wished_for(orders, chosen[turn]) and had_its_turn(orders, room, chosen, turn))
+        or (is_wished_for(orders, chosen[turn])
+          and had_its_turn(orders, room, limits, chosen, turn))
     }
 }
 
@@ -66,17 +74,19 @@ pub spec fn has_no_doubles(chosen: [Gift]) -> Bool {
   }
 }
 
-// It's on that child's list, Mama can get it, and it takes the space that she says.
+// It's on that child's list, Mama can get it, and it has the size and the price that she says.
 pub spec fn is_wished_for(orders: Orders, gift: Gift) -> Bool {
-  orders.rank(gift.child_id, gift.thing_id) is not none and orders.size(gift.thing_id) == gift.size
+  orders.rank(gift.child_id, gift.thing_id) is not none
+    and orders.size(gift.thing_id) == gift.size
+    and orders.price(gift.thing_id) == gift.price
 }
 
 // No wish that could have gone in at this turn was of a child who had used less space, or was
 // higher on the same list.
-spec fn had_its_turn(orders: Orders, room: Int, chosen: [Gift], turn: Int) -> Bool {
+spec fn had_its_turn(orders: Orders, room: Int, limits: Limits, chosen: [Gift], turn: Int) -> Bool {
   gift = chosen.get(turn) else return false
   every child_id: Text, thing_id: Text {
-    if could_go_in(orders, room, chosen, turn, child_id, thing_id) {
+    if could_go_in(orders, room, limits, chosen, turn, child_id, thing_id) {
       share_of(chosen[..turn], child_id) >= share_of(chosen[..turn], gift.child_id)
         and not (child_id == gift.child_id and is_higher(orders, child_id, thing_id, gift.thing_id))
     }
@@ -94,6 +104,7 @@ pub spec fn is_higher(orders: Orders, child_id: Str, thing_id: Str, than: Str) -
 spec fn could_go_in(
   orders: Orders,
   room: Int,
+  limits: Limits,
   chosen: [Gift],
   turn: Int,
   child_id: Str,
@@ -102,7 +113,9 @@ spec fn could_go_in(
   if orders.rank(child_id, thing_id) is none or not 0 <= turn <= chosen.size { return false }
   if has_wish(chosen[..turn], child_id, thing_id) { return false }
   has_wish(chosen, child_id, thing_id)
-    or (orders.size(thing_id) is some(size) and total_size(chosen[..turn]) + size <= room)
+    or (orders.size(thing_id) is some(size)
+      and total_size(chosen[..turn]) + size <= room
+      and can_afford(limits, chosen[..turn], child_id, orders.price(thing_id) else 0))
 }
 
 pub spec fn has_wish(gifts: [Gift], child_id: Str, thing_id: Str) -> Bool {

@@ -1,16 +1,19 @@
 // How a box is shared out: the next wish that fits goes to whoever has used the least space.
-import ../share/gifts { Gift, copies, share_of, total_size }
+// A wish fits if there's room for it, and its price takes neither the box nor its child past a
+// limit.
+import ../share/gifts { Gift, copies, cost_of, share_of, total_cost, total_size }
+import ../share/money { Limits, Money, is_within }
 
 // Returns what goes in `room` liters, in the order that it was chosen. `wishes` has each child's
 // list from first choice to last, and the children in the order in which they win ties.
 //
 // A purchase takes its turn at its place in `wishes`. Any that the turns leave out go in first, in
 // the order of `bought`, and the turns are taken again.
-pub fn fill(room: Int, bought: [Gift], wishes: [Gift]) -> List<Gift> {
+pub fn fill(room: Int, limits: Limits, bought: [Gift], wishes: [Gift]) -> List<Gift> {
   require bought.all(gift => copies(bought, gift) == 1)
 
   // Buying something that would have got its turn anyway costs nobody anything.
-  spec plain_turns = take_turns(room, [], wishes)
+  spec plain_turns = take_turns(room, limits, [], wishes)
   claim if (every gift in bought { plain_turns.has(gift) }) { result == plain_turns }
 
   // What's bought stays in, whatever the wishes are, and the rest was wished for.
@@ -20,11 +23,11 @@ pub fn fill(room: Int, bought: [Gift], wishes: [Gift]) -> List<Gift> {
 
   // The box never overflows, and no wish is left out that would still fit.
   claim if total_size(bought) <= room { total_size(result) <= room }
-  claim every wish in wishes { result.has(wish) or total_size(result) + wish.size > room }
+  claim every wish in wishes { not can_add(room, limits, result, wish) }
 
   // Only a purchase ever goes in out of turn.
   claim every turn in 0..result.size {
-    bought.has(result[turn]) or is_fair_choice(room, result[..turn], wishes, result[turn])
+    bought.has(result[turn]) or is_fair_choice(room, limits, result[..turn], wishes, result[turn])
   }
 
   // Each round puts at least one more purchase first, so this ends.
@@ -32,30 +35,31 @@ pub fn fill(room: Int, bought: [Gift], wishes: [Gift]) -> List<Gift> {
   loop {
     invariant every gift in bought { first.count_of(gift) <= 1 }
 
-    packed = take_turns(room, first, wishes)
+    packed = take_turns(room, limits, first, wishes)
     if bought.all(gift => packed.has(gift)) { return packed }
     first = bought.filter(gift => first.has(gift) or not packed.has(gift))
   }
 }
 
-fn take_turns(room: Int, first: [Gift], wishes: [Gift]) -> List<Gift> {
+fn take_turns(room: Int, limits: Limits, first: [Gift], wishes: [Gift]) -> List<Gift> {
   claim result.size >= first.size and result[..first.size] == first
   claim every gift in result[first.size..] { wishes.has(gift) }
   claim every gift: Gift { result.count_of(gift) <= max(1, first.count_of(gift)) }
   claim if total_size(first) <= room { total_size(result) <= room }
-  claim every wish in wishes { result.has(wish) or total_size(result) + wish.size > room }
+  claim every wish in wishes { not can_add(room, limits, result, wish) }
 
   claim every turn in first.size..result.size {
-    is_fair_choice(room, result[..turn], wishes, result[turn])
+    is_fair_choice(room, limits, result[..turn], wishes, result[turn])
   }
 
   // `fill` may take the turns once for each purchase, so this keeps count as it goes.
   var packed: List<Gift> = first
   var standings = wishes.map(wish => standing(first, wish))
-  while next_wish(room, packed, wishes, standings) is some(chosen) {
+  while next_wish(room, limits, packed, wishes, standings) is some(chosen) {
     for at, wish in wishes {
       if wish.child_id != chosen.child_id { continue }
       standings[at].used += chosen.size
+      standings[at].spent += chosen.cost()
       if wish == chosen { standings[at].is_packed = true }
     }
 
@@ -65,47 +69,77 @@ fn take_turns(room: Int, first: [Gift], wishes: [Gift]) -> List<Gift> {
   packed
 }
 
-// Whether a wish is in the box yet, and how much space its child has used.
-data Standing { is_packed: Bool, used: Int }
+// Whether a wish is in the box yet, and how much space and money its child has used.
+data Standing { is_packed: Bool, used: Int, spent: Money }
 
 fn standing(packed: [Gift], wish: Gift) -> Standing {
-  Standing { is_packed: packed.has(wish), used: share_of(packed, wish.child_id) }
+  Standing {
+    is_packed: packed.has(wish),
+    used: share_of(packed, wish.child_id),
+    spent: cost_of(packed, wish.child_id),
+  }
 }
 
-fn next_wish(room: Int, packed: [Gift], wishes: [Gift], standings: [Standing]) -> Gift? {
+fn next_wish(
+  room: Int,
+  limits: Limits,
+  packed: [Gift],
+  wishes: [Gift],
+  standings: [Standing],
+) -> Gift? {
   proved require standings.size == wishes.size
   proved require every at in 0..wishes.size { standings[at] == standing(packed, wishes[at]) }
-  claim (result is none) == (every wish in wishes { not can_add(room, packed, wish) })
-  claim if result is some(chosen) { is_fair_choice(room, packed, wishes, chosen) }
+  claim (result is none) == (every wish in wishes { not can_add(room, limits, packed, wish) })
+  claim if result is some(chosen) { is_fair_choice(room, limits, packed, wishes, chosen) }
 
-  taken = total_size(packed)
+  (taken, spent) = (total_size(packed), total_cost(packed))
   var best: Size? = none
   for at, wish in wishes {
     if standings[at].is_packed or taken + wish.size > room { continue }
     if best is some(leader) and standings[leader].used <= standings[at].used { continue }
+    cost = wish.cost()
+    if cost > 0 and not is_within(spent + cost, limits.budget) { continue }
+    if cost > 0 and not is_within(standings[at].spent + cost, limits.per_child) { continue }
     best = at
   }
 
   wishes[try best]
 }
 
-pub spec fn can_add(room: Int, packed: [Gift], wish: Gift) -> Bool {
-  not packed.has(wish) and total_size(packed) + wish.size <= room
+pub spec fn can_add(room: Int, limits: Limits, packed: [Gift], wish: Gift) -> Bool {
+  not packed.has(wish)
+    and total_size(packed) + wish.size <= room
+    and can_afford(limits, packed, wish.child_id, wish.cost())
 }
 
-pub spec fn is_fair_choice(room: Int, packed: [Gift], wishes: [Gift], chosen: Gift) -> Bool {
+// What's free needs only room, even in a box that's already past a limit.
+pub spec fn can_afford(limits: Limits, packed: [Gift], child_id: Str, cost: Money) -> Bool {
+  cost == 0
+    or ((if limits.budget is some(most) { total_cost(packed) + cost <= most })
+      and if limits.per_child is some(most) { cost_of(packed, child_id) + cost <= most })
+}
+
+pub spec fn is_fair_choice(
+  room: Int,
+  limits: Limits,
+  packed: [Gift],
+  wishes: [Gift],
+  chosen: Gift,
+) -> Bool {
   any at in 0..wishes.size {
-    wishes[at] == chosen and is_fair_turn(room, packed, wishes, at)
+    wishes[at] == chosen and is_fair_turn(room, limits, packed, wishes, at)
   }
 }
 
 // The wish at this position fits. Any other that fits belongs to someone who has used more space,
 // or has used the same and comes later. So a child never gets a lower wish while a higher one fits.
-spec fn is_fair_turn(room: Int, packed: [Gift], wishes: [Gift], at: Int) -> Bool {
+spec fn is_fair_turn(room: Int, limits: Limits, packed: [Gift], wishes: [Gift], at: Int) -> Bool {
   chosen = wishes.get(at) else return false
   least = share_of(packed, chosen.child_id)
-  can_add(room, packed, chosen) and every other in 0..wishes.size {
+  can_add(room, limits, packed, chosen) and every other in 0..wishes.size {
     used = share_of(packed, wishes[other].child_id)
-    if can_add(room, packed, wishes[other]) { used > least or (used == least and other >= at) }
+    if can_add(room, limits, packed, wishes[other]) {
+      used > least or (used == least and other >= at)
+    }
   }
 }

@@ -1,7 +1,7 @@
 // The rows that the server saves. state.stet puts them in tables.
 import server/store
-import ../share/gifts { BoxSettings, Gift, Liters }
-import ../share/money { Amount }
+import ../share/gifts { BoxSettings, Gift, Liters, cost_of, total_cost }
+import ../share/money { Amount, is_within }
 import ../share/words { Name, Note }
 
 // Children ask to join by giving `code`.
@@ -79,6 +79,16 @@ pub fn OpenBox.bought(self) -> List<Gift> {
 // Who gets which thing, in how much space and at what price.
 pub fn OpenBox.without_words(self) -> List<(Text, Text, Int, Amount?)> {
   @gifts.map(gift => (gift.child_id, gift.thing_id, gift.size, gift.price))
+}
+
+// Only money that's already spent can take the box or a child past a limit.
+pub fn OpenBox.plans_no_overspending(self) -> Bool {
+  is_in_budget = is_within(total_cost(@gifts), @settings.limits.budget)
+  @gifts.all(
+    gift => gift.is_bought
+      or gift.cost() == 0
+      or (is_in_budget and is_within(cost_of(@gifts, gift.child_id), @settings.limits.per_child))
+  )
 }
 
 pub fn OpenBox.purchase(self, child_id: Str, thing_id: Str) -> Gift? {

@@ -62,8 +62,8 @@ fn bought_stays_in(before: State, after: State, user_id: Str) -> Bool {
 }
 
 // Only a change to the rankings, to the things' sizes, their prices or whether Mama can get them,
-// or to the room may move a wish into or out of a box. So may an untick, or a child's removal, but
-// words and ticks never do.
+// to the room or to a limit may move a wish into or out of a box. So may an untick, or a child's
+// removal, but words and ticks never do.
 fn words_move_nothing(before: State, after: State) -> Bool {
   same_rankings = after.children.all_changes(before.children, (_, was, now) => {
     now?.wishes.map(wish => wish.thing_id) == (was?.wishes else []).map(wish => wish.thing_id)
@@ -81,6 +81,7 @@ fn words_move_nothing(before: State, after: State) -> Bool {
     was.number != now.number
       or was.settings.space != now.settings.space
       or was.settings.surprise_room != now.settings.surprise_room
+      or was.settings.limits != now.settings.limits
       or (only_boxes_change and is_untick(was, now))
       or was.without_words() == now.without_words()
   })
@@ -112,7 +113,8 @@ fn changes_only_boxes(before: State, after: State) -> Bool {
 }
 
 // A family's boxes count up from 1, so a closed one is never opened again. Closing is the only way
-// to send one. It goes with the size and room for surprises that it had, and the next has the same.
+// to send one. It goes with the size, room for surprises and limits that it had, and the next has
+// the same.
 fn boxes_follow_in_order(before: State, after: State) -> Bool {
   in_order = after.boxes.all_changes(
     before.boxes,

@@ -2,7 +2,7 @@
 import calls { Edit, ExportCall, Seen }
 import server/scenarios { TestClient }
 import ../share/gifts { BoxSettings, Liters, Room, Thing }
-import ../share/money { Amount }
+import ../share/money { Amount, Limits, Money }
 import ./account { joined }
 import ./boxes
 import ./children
@@ -37,6 +37,13 @@ pub fn Santos.with_prices() -> Santos {
     ("Shoes", 60), ("Perfume", 45), ("Jeans", 25.50), ("Cap", 9.99), ("Ball", 20), ("Robot", 30),
   ]
   for (name, price) in prices { home.set_price(name, price) }
+  home
+}
+
+// With a budget of 120, Ana's perfume is passed over too. What's left comes to 115.49.
+pub fn Santos.on_a_budget() -> Santos {
+  home = Santos.with_prices()
+  home.set_limits(120, none)
   home
 }
 
@@ -85,9 +92,25 @@ pub fn Santos.prices(self) -> List<Amount?> {
   @luz.send(Server.boxes.current()).gifts.map(gift => gift.price)
 }
 
+pub fn Santos.cost(self) -> Money { @prices().sum(price => Money(price else 0)) }
+
 pub fn Santos.resizing(self, space: Liters, surprise_room: Room) -> ExportCall<BoxSettings> {
   seen = @luz.send(Server.boxes.current()).settings
-  Server.boxes.change_settings(Edit.of(seen, BoxSettings { space, surprise_room }))
+  Server.boxes.change_settings(Edit.of(seen, BoxSettings {
+    space,
+    surprise_room,
+    limits: seen.limits,
+  }))
+}
+
+pub fn Santos.limiting(self, budget: Amount?, per_child: Amount?) -> ExportCall<BoxSettings> {
+  seen = @luz.send(Server.boxes.current()).settings
+  limited = BoxSettings { ..seen, limits: Limits { budget, per_child } }
+  Server.boxes.change_settings(Edit.of(seen, limited))
+}
+
+pub fn Santos.set_limits(self, budget: Amount?, per_child: Amount?) {
+  _ = @luz.send(@limiting(budget, per_child))
 }
 
 pub fn Santos.ticking(self, name: Str, is_bought: Bool) -> ExportCall<()> {

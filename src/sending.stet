@@ -99,5 +99,10 @@ export query past_box(user: User, db: State, number: Int?) -> PastBox? {
   last = db.open_box(mama_id).number - 1
   shown = if number is some(asked) and 1 <= asked <= last { asked } else { last }
   SentBox { closed_at, settings, gifts } = try db.sent_boxes.get((mama_id, shown))
-  PastBox { number: shown, closed_at, settings, gifts: access.visible_gifts(relative, gifts) }
+  PastBox {
+    number: shown,
+    closed_at,
+    settings: access.visible_settings(relative, settings),
+    gifts: access.visible_gifts(relative, gifts),
+  }
 }

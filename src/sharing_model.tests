@@ -5,6 +5,7 @@ import time
 import server/backend
 import server/saved_state
 import ../share/gifts { BoxSettings, Thing }
+import ../share/money { Amount, Limits, Money }
 import ./boxes
 import ./children
 import ./rows { Child, Family, OpenBox, Request }
@@ -19,9 +20,13 @@ type Item = Int where 0 <= it < 5
 type SmallSize = Int where 1 <= it <= 12
 type SmallRoom = Int where 1 <= it <= 50
 
+// Money is in cents on paper, and there's so little that totals often just reach a limit.
+type Cents = Int where 0 <= it <= 9
+type Cap = Int where 0 <= it <= 30
+
 // ## On paper
 
-data Pick { kid: Kid, item: Item, size: Int }
+data Pick { kid: Kid, item: Item, size: Int, price: Int? }
 
 data Paper {
   room: Int,
@@ -29,6 +34,9 @@ data Paper {
   kids: List<Kid> = [0, 1, 2],   // in the order that they joined
   queue: List<Kid> = [0, 1, 2],  // in the order that they win ties
   sizes: List<Int>,
+  prices: List<Int?> = List.filled(5, none),
+  budget: Int? = none,
+  most_each: Int? = none,
   is_gone: List<Bool> = List.filled(5, false),
   lists: List<List<Item>> = [[], [], []],
   bought: List<Pick> = [],
@@ -42,8 +50,17 @@ fn Paper.hopes(self, kid: Kid) -> List<Pick> {
       return some(pick)
     }
 
-    if @is_gone[item] { none } else { Pick { kid, item, size: @sizes[item] } }
+    if @is_gone[item] { none } else { Pick { kid, item, size: @sizes[item], price: @prices[item] } }
   })
+}
+
+// Whether adding this pick would spend past either limit.
+fn Paper.is_too_dear(self, box: [Pick], pick: Pick) -> Bool {
+  if pick.price is none or pick.price == 0 { return false }
+  var paid = [0, 0, 0]
+  for each_pick in box + [pick] { paid[each_pick.kid] += each_pick.price else 0 }
+  (@budget is some(most) and paid.sum() > most)
+    or (@most_each is some(most) and paid[pick.kid] > most)
 }
 
 fn Paper.take_turns(self, first: [Pick]) -> List<Pick> {
@@ -52,7 +69,7 @@ fn Paper.take_turns(self, first: [Pick]) -> List<Pick> {
   for pick in first { used[pick.kid] += pick.size }
   while @queue.filter(it => not hopes[it].is_empty()).min_by(it => used[it]) is some(kid) {
     top = hopes[kid].remove(0)
-    if used.sum() + top.size > @room { continue }
+    if used.sum() + top.size > @room or @is_too_dear(box, top) { continue }
     used[kid] += top.size
     box.push(top)
   }
@@ -98,6 +115,8 @@ type Step =
   | tick_last
   | untick(Kid, Item)
   | resize_thing(Item, SmallSize)
+  | set_price(Item, Cents?)
+  | set_limits(Cap?, Cap?)
   | set_gone(Item, Bool)
   | rename(Item)
   | resize_box(SmallRoom)
@@ -157,6 +176,15 @@ fn Both.apply(edit self, step: Step) {
       @edit_thing(item, thing => { thing.size = size })
       @paper.sizes[item] = size
     }
+    :set_price(item, price) => {
+      @edit_thing(item, thing => { thing.price = amount(price) })
+      @paper.prices[item] = price
+    }
+    :set_limits(budget, most_each) => {
+      limits = Limits { budget: amount(budget), per_child: amount(most_each) }
+      @edit_settings(settings => { settings.limits = limits })
+      (@paper.budget, @paper.most_each) = (budget, most_each)
+    }
     :set_gone(item, is_gone) => {
       @edit_thing(item, thing => { thing.is_available = not is_gone })
       @paper.is_gone[item] = is_gone
@@ -193,6 +221,8 @@ fn Both.apply(edit self, step: Step) {
   if is_untick or Paper { ..@paper, bought: was.bought } != was { @paper.share_out() }
 }
 
+fn amount(cents: Int?) -> Amount? { Amount.of(Money.units(try cents)) }
+
 fn Both.keeper(self, kid: Kid) -> backend.User {
   backend.fake_user(if @db.children.get("{kid}")?.is_little == true { "luz" } else { "{kid}" })
 }
@@ -228,6 +258,7 @@ fn Both.apply_and_compare(edit self, step: Step) {
   @apply(step)
   expect @db.open_box("luz").gifts.map(it => (it.child_id, it.thing_id, Int(it.size), it.is_bought))
     == @paper.box.map(it => ("{it.kid}", "{it.item}", it.size, @paper.bought.has(it)))
+  expect @db.open_box("luz").gifts.map(it => it.price) == @paper.box.map(it => amount(it.price))
 }
 
 test "the box agrees with sharing by hand, whatever is bought and whatever changes" (
@@ -238,6 +269,21 @@ test "the box agrees with sharing by hand, whatever is bought and whatever chang
 ) {
   var both = Both(room, sizes)
   for step in first_wishes.map(((kid, item)) => Step.wish(kid, item)) + [Step.tick_last] + steps {
+    both.apply_and_compare(step)
+  }
+}
+
+test "it agrees when everything starts with a price, and there are limits" (
+  sizes: [SmallSize; 5],
+  prices: [Cents; 5],
+  limits: (Cap, Cap),
+  first_wishes: [(Kid, Item); 12],
+  steps: List<Step>,
+) {
+  var both = Both(50, sizes)
+  for item in 0..5 { both.apply_and_compare(:set_price(item, prices[item])) }
+  for (kid, item) in first_wishes { both.apply_and_compare(:wish(kid, item)) }
+  for step in [Step.tick_last, Step.tick_last, Step.set_limits(limits.0, limits.1)] + steps {
     both.apply_and_compare(step)
   }
 }

@@ -251,6 +251,11 @@ pub State is saved_state.Stored {
     kept_space = checks.keeps_rule("a box never holds more than its space", never_overflows)
     proved require kept_space
 
+    never_overspends =
+      after.boxes.all_new_values(before.boxes, box => box.plans_no_overspending(), holds => holds)
+    kept_limits = checks.keeps_rule("a box never plans overspending", never_overspends)
+    proved require kept_limits
+
     // `rules` proves that no mutation breaks these three.
     checks.guard_rule(
       "the surprises fit in the room kept for them",

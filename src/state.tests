@@ -2,6 +2,7 @@
 // would notice if a rule were weakened or removed.
 import time
 import ../share/gifts { BoxSettings, Gift }
+import ../share/money { Amount, Limits }
 import ./rows { Surprise, Wish }
 
 // For other tests, since only this module can make a State.
@@ -146,6 +147,7 @@ test "only Mama sets up the box" {
   rule = "only Mama sets up the box"
   expect box_verdict("luz", box => { box.settings.surprise_room = 4 }) == "allowed"
   expect box_verdict("ana", box => { box.settings.surprise_room = 4 }) == rule
+  expect box_verdict("ana", box => { box.settings.limits.budget = 500 }) == rule
   expect box_verdict("jun", box => { box.first_child = "jun" }) == rule
   expect box_verdict("cy", box => box.gifts.push(for_ana("bag", 1))) == rule
 }
@@ -168,8 +170,10 @@ test "something bought stays in until Mama unticks it" {
 type Chore =
   | rename_thing
   | resize_thing
+  | price_thing
   | add_thing
   | resize_box
+  | set_budget
   | set_day
   | plan_surprise
   | turn_down
@@ -178,8 +182,10 @@ fn do_chore(edit db: State, chore: Chore) {
   match chore {
     :rename_thing => db.things.put(("luz", "bag"), Thing { name: "Tote", size: 12 })
     :resize_thing => db.things.put(("luz", "bag"), Thing { name: "Bag", size: 13 })
+    :price_thing => db.things.put(("luz", "bag"), Thing { name: "Bag", size: 12, price: 9 })
     :add_thing => db.things.put(("luz", "cap"), Thing { name: "Cap", size: 3 })
     :resize_box => edit_box(edit db, box => { box.settings.space = 100 })
+    :set_budget => edit_box(edit db, box => { box.settings.limits.budget = 100 })
     :set_day => edit_box(edit db, box => { box.settings.closes_on = time.Date.of(2027, 3, 20) })
     :plan_surprise => set_surprise(edit db, 5)
     :turn_down => db.requests.remove("cy")
@@ -201,6 +207,7 @@ test "nothing else that Mama does can drop, untick, alter or add a purchase" {
     expect chore_verdict(chore, box => { box.gifts[0].is_bought = false }) == rule
     expect chore_verdict(chore, box => { box.gifts[0].name = "Boots" }) == rule
     expect chore_verdict(chore, box => { box.gifts[0].size = 9 }) == rule
+    expect chore_verdict(chore, box => { box.gifts[0].price = 9 }) == rule
     expect chore_verdict(chore, box => box.gifts.push(bought_for_ana("bag", 12))) == rule
   }
 }
@@ -288,6 +295,24 @@ test "a box never holds more than its space" {
   expect box_verdict("luz", box => { box.settings.space = 24 }) == rule
 }
 
+// Ana's shoes were bought for 60, and her bag is still to buy.
+fn spending_verdict(bag_price: Amount?, limits: Limits) -> Text {
+  var before = sample_state()
+  edit_box(edit before, box => { box.gifts[0].price = 60 })
+  verdict_on(before, "luz", db => edit_box(edit db, box => {
+    box.gifts.push(Gift { ..for_ana("bag", 12), price: bag_price })
+    box.settings.limits = limits
+  }))
+}
+
+test "a box never plans overspending" {
+  rule = "a box never plans overspending"
+  expect spending_verdict(10, Limits { budget: 70, per_child: 70 }) == "allowed"
+  expect spending_verdict(10, Limits { budget: 69.99 }) == rule
+  expect spending_verdict(10, Limits { per_child: 69.99 }) == rule
+  expect spending_verdict(each(none, 0), Limits { budget: 5, per_child: 5 }) == "allowed"
+}
+
 test "only Mama changes the surprises, and they fit in the room kept for them" {
   rule = "the surprises fit in the room kept for them"
   expect verdict("luz", db => set_surprise(edit db, 15)) == "allowed"
@@ -337,7 +362,11 @@ test "the next box starts with no purchases" {
 
 test "each box follows the last" {
   rule = "each box follows the last"
-  for next in [OpenBox { number: 3 }, OpenBox { number: 2, settings: BoxSettings { space: 99 } }] {
+  for next in [
+    OpenBox { number: 3 },
+    OpenBox { number: 2, settings: BoxSettings { space: 99 } },
+    OpenBox { number: 2, settings: BoxSettings { limits: Limits { per_child: 99 } } },
+  ] {
     expect verdict("luz", db => {
       close_box(edit db)
       db.surprises.remove(("luz", 2))

@@ -135,7 +135,13 @@ pub proof fn whole_lineup_follows_the_lists(
 }
 
 // What `packing.fill` claims.
-pub spec fn is_filled(room: Int, bought: [Gift], wanted: [Gift], chosen: [Gift]) -> Bool {
+pub spec fn is_filled(
+  room: Int,
+  limits: Limits,
+  bought: [Gift],
+  wanted: [Gift],
+  chosen: [Gift],
+) -> Bool {
   opaque
 
   total_size(chosen) <= room
@@ -143,22 +149,23 @@ pub spec fn is_filled(room: Int, bought: [Gift], wanted: [Gift], chosen: [Gift])
     and (every gift in chosen {
       chosen.count_of(gift) == 1 and (bought.has(gift) or wanted.has(gift))
     })
-    and (every wish in wanted { chosen.has(wish) or total_size(chosen) + wish.size > room })
+    and (every wish in wanted { not can_add(room, limits, chosen, wish) })
     and every turn in 0..chosen.size {
-      bought.has(chosen[turn]) or is_fair_choice(room, chosen[..turn], wanted, chosen[turn])
+      bought.has(chosen[turn]) or is_fair_choice(room, limits, chosen[..turn], wanted, chosen[turn])
     }
 }
 
 pub proof fn filling_is_fair(
   orders: Orders,
   room: Int,
+  limits: Limits,
   bought: [Gift],
   wanted: [Gift],
   chosen: [Gift],
 ) {
-  require is_filled(room, bought, wanted, chosen)
+  require is_filled(room, limits, bought, wanted, chosen)
   claim if has_no_doubles(bought) and follows_the_lists(orders, bought, wanted) {
-    is_fair(orders, room, chosen)
+    is_fair(orders, room, limits, chosen)
   }
 
   if not has_no_doubles(bought) or not follows_the_lists(orders, bought, wanted) { return }
@@ -167,13 +174,13 @@ pub proof fn filling_is_fair(
   prove agree(chosen, chosen)
   once_each_has_no_doubles(chosen)
   prove every child_id: Text, thing_id: Text {
-    not could_go_in(orders, room, chosen, chosen.size, child_id, thing_id)
+    not could_go_in(orders, room, limits, chosen, chosen.size, child_id, thing_id)
   }
 
   prove every turn in 0..chosen.size {
-    if not chosen[turn].is_bought { had_its_turn(orders, room, chosen, turn) }
+    if not chosen[turn].is_bought { had_its_turn(orders, room, limits, chosen, turn) }
   } by {
-    fair_choice_had_its_turn(orders, room, bought, wanted, chosen, turn)
+    fair_choice_had_its_turn(orders, room, limits, bought, wanted, chosen, turn)
   }
 }
 
@@ -199,6 +206,7 @@ proof fn once_each_has_no_doubles(chosen: [Gift]) {
 proof fn fair_choice_had_its_turn(
   orders: Orders,
   room: Int,
+  limits: Limits,
   bought: [Gift],
   wanted: [Gift],
   chosen: [Gift],
@@ -208,8 +216,8 @@ proof fn fair_choice_had_its_turn(
   require every gift in bought { chosen.has(gift) }
   require are_wanted(orders, bought, wanted), are_wanted(orders, bought, chosen)
   require misses_none(orders, bought, wanted), are_ranked(orders, wanted)
-  require is_fair_choice(room, chosen[..turn], wanted, chosen[turn])
-  claim had_its_turn(orders, room, chosen, turn)
+  require is_fair_choice(room, limits, chosen[..turn], wanted, chosen[turn])
+  claim had_its_turn(orders, room, limits, chosen, turn)
 
   prove every later in turn..chosen.size {
     total_size(chosen[..turn]) + chosen[later].size <= room
@@ -219,16 +227,16 @@ proof fn fair_choice_had_its_turn(
   }
 
   prove every child_id: Text, thing_id: Text {
-    if could_go_in(orders, room, chosen, turn, child_id, thing_id) {
+    if could_go_in(orders, room, limits, chosen, turn, child_id, thing_id) {
       any wish in wanted {
-        wish.answers(child_id, thing_id) and can_add(room, chosen[..turn], wish)
+        wish.answers(child_id, thing_id) and can_add(room, limits, chosen[..turn], wish)
       }
     }
   } by {
     prove takes_part(orders, bought, child_id, thing_id)
     prove has_wish(wanted, child_id, thing_id)
     prove every wish in wanted {
-      if wish.answers(child_id, thing_id) { can_add(room, chosen[..turn], wish) }
+      if wish.answers(child_id, thing_id) { can_add(room, limits, chosen[..turn], wish) }
     }
   }
 }
@@ -238,7 +246,9 @@ proof fn fair_choice_had_its_turn(
 pub spec fn ask_the_same(was: Orders, now: Orders) -> Bool {
   every child_id: Text, thing_id: Text {
     now.rank(child_id, thing_id) == was.rank(child_id, thing_id)
-      and (was.rank(child_id, thing_id) is none or now.size(thing_id) == was.size(thing_id))
+      and (was.rank(child_id, thing_id) is none
+        or (now.size(thing_id) == was.size(thing_id)
+          and now.price(thing_id) == was.price(thing_id)))
   }
 }
 
@@ -246,18 +256,25 @@ pub spec fn differ_in_words_or_ticks(was: [Gift], now: [Gift]) -> Bool {
   was.size == now.size and every at in 0..was.size {
     now[at].answers(was[at].child_id, was[at].thing_id)
       and now[at].size == was[at].size
+      and now[at].price == was[at].price
       and (now[at].is_bought or not was[at].is_bought)
   }
 }
 
-proof fn same_orders_keep_it_fair(was: Orders, now: Orders, room: Int, chosen: [Gift]) {
-  require ask_the_same(was, now), is_fair(was, room, chosen)
-  claim is_fair(now, room, chosen)
+proof fn same_orders_keep_it_fair(
+  was: Orders,
+  now: Orders,
+  room: Int,
+  limits: Limits,
+  chosen: [Gift],
+) {
+  require ask_the_same(was, now), is_fair(was, room, limits, chosen)
+  claim is_fair(now, room, limits, chosen)
 }
 
-proof fn words_keep_it_fair(orders: Orders, room: Int, was: [Gift], now: [Gift]) {
-  require differ_in_words_or_ticks(was, now), is_fair(orders, room, was)
-  claim is_fair(orders, room, now)
+proof fn words_keep_it_fair(orders: Orders, room: Int, limits: Limits, was: [Gift], now: [Gift]) {
+  require differ_in_words_or_ticks(was, now), is_fair(orders, room, limits, was)
+  claim is_fair(orders, room, limits, now)
 
   prove every turn in 0..=was.size { total_size(now[..turn]) == total_size(was[..turn]) }
   prove every turn in 0..=was.size {
@@ -268,8 +285,8 @@ proof fn words_keep_it_fair(orders: Orders, room: Int, was: [Gift], now: [Gift])
 
   prove every turn in 0..=was.size {
     every child_id: Text, thing_id: Text {
-      could_go_in(orders, room, now, turn, child_id, thing_id)
-        == could_go_in(orders, room, was, turn, child_id, thing_id)
+      could_go_in(orders, room, limits, now, turn, child_id, thing_id)
+        == could_go_in(orders, room, limits, was, turn, child_id, thing_id)
     }
   }
 }
@@ -280,6 +297,7 @@ pub spec fn holds_still(before: State, after: State, mama_id: Str) -> Bool {
   ask_the_same(orders_of(before, mama_id), orders_of(after, mama_id))
     and now.settings.space == was.settings.space
     and now.settings.surprise_room == was.settings.surprise_room
+    and now.settings.limits == was.settings.limits
     and differ_in_words_or_ticks(was.gifts, now.gifts)
 }
 
@@ -295,9 +313,10 @@ pub proof fn still_boxes_stay_fair(before: State, after: State) {
         orders_of(before, mama_id),
         orders_of(after, mama_id),
         room,
+        was.settings.limits,
         was.gifts,
       )
-      words_keep_it_fair(orders_of(after, mama_id), room, was.gifts, now.gifts)
+      words_keep_it_fair(orders_of(after, mama_id), room, was.settings.limits, was.gifts, now.gifts)
     }
   }
 }
