@@ -6,7 +6,8 @@ import ./children
 import ./family
 import ./main { play }
 import ./santos {
-  close_call, id_of, new_applicant, new_child, new_mama, new_thing, surprise_tick_call, tick_call,
+  close_call, correction_call, id_of, new_applicant, new_child, new_mama, new_thing,
+  surprise_tick_call, tick_call,
 }
 import ./surprises
 import ./wishes
@@ -43,6 +44,8 @@ fn set_up_family(name: Str) -> Customer {
   child.send(Server.wishes.move(id_of(child), ball, cap))
   _ = child.send(Server.wishes.set_note(id_of(child), ball, Edit.of("", "red for {name}")))
   send_a_box(mother, child, name)
+  mother.send(tick_call(mother, "ball for {name}", true))
+  _ = mother.send(correction_call(mother, "ball for {name}", 12.50))
   _ = new_thing(mother, "kite for {name}", 2)
 
   Customer {

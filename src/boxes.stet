@@ -69,8 +69,8 @@ fn reworded(box: OpenBox, wanted: [Gift]) -> OpenBox {
 }
 
 // Shares the box out again. Call this after a change to the rankings, to a thing's size, its price
-// or whether Mama can get it, to the room or to a limit, and after an untick. Don't call it at
-// other times, since the ticks made since the last call can change its answer.
+// or whether Mama can get it, to the room or to a limit, and after an untick or a correction.
+// Don't call it at other times, since the ticks made since the last call can change its answer.
 pub fn refill(edit db: State, mama_id: Str) {
   claim if succeeds {
     db.boxes.row(mama_id) is some(now) and is_shared_out(old db, mama_id, now.gifts)

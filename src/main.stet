@@ -57,6 +57,10 @@ claim never uses family.delete except [family.add_routes]
 claim never uses state.State.save_tick except [shopping.set_bought]
 claim never uses shopping.set_bought except [shopping.add_routes]
 
+// Nor can they tell a correction from a slip that alters what was paid.
+claim never uses state.State.save_correction except [shopping.correct_price]
+claim never uses shopping.correct_price except [shopping.add_routes]
+
 fn main() {
   system.private_file_modes()  // so that this machine's other users can't read what it saves
   host = settings.host("HOST") else "127.0.0.1"

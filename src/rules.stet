@@ -47,13 +47,15 @@ fn only_mama_sets_up(before: State, after: State, user_id: Str) -> Bool {
   })
 }
 
-// The purchases stay just as they are, unless Mama ticks or unticks one of them and changes nothing
-// else. A box starts with none, and when she closes it, exactly those are sent.
+// The purchases stay just as they are, unless Mama ticks, unticks or corrects one of them and
+// changes nothing else. A box starts with none, and when she closes it, exactly those are sent.
 fn bought_stays_in(before: State, after: State, user_id: Str) -> Bool {
   only_boxes_change = changes_only_boxes(before, after)
   after.boxes.all_changes(before.boxes, (mama_id, old_box, new_box) => match (old_box, new_box) {
     (some(was), some(now)) if was.number == now.number => are_same_gifts(was.bought(), now.bought())
-      or (mama_id == user_id and only_boxes_change and (is_tick(was, now) or is_untick(was, now)))
+      or (mama_id == user_id
+        and only_boxes_change
+        and (is_tick(was, now) or is_untick(was, now) or is_correction(was, now)))
     (some(was), some(now)) =>
       after.sent_boxes.get((mama_id, was.number))?.gifts == was.bought() and now.bought().is_empty()
     (some(box), none) | (none, some(box)) => box.bought().is_empty()
@@ -62,8 +64,8 @@ fn bought_stays_in(before: State, after: State, user_id: Str) -> Bool {
 }
 
 // Only a change to the rankings, to the things' sizes, their prices or whether Mama can get them,
-// to the room or to a limit may move a wish into or out of a box. So may an untick, or a child's
-// removal, but words and ticks never do.
+// to the room or to a limit may move a wish into or out of a box. So may an untick, a correction or
+// a child's removal, but words and ticks never do.
 fn words_move_nothing(before: State, after: State) -> Bool {
   same_rankings = after.children.all_changes(before.children, (_, was, now) => {
     now?.wishes.map(wish => wish.thing_id) == (was?.wishes else []).map(wish => wish.thing_id)
@@ -82,7 +84,7 @@ fn words_move_nothing(before: State, after: State) -> Bool {
       or was.settings.space != now.settings.space
       or was.settings.surprise_room != now.settings.surprise_room
       or was.settings.limits != now.settings.limits
-      or (only_boxes_change and is_untick(was, now))
+      or (only_boxes_change and (is_untick(was, now) or is_correction(was, now)))
       or was.without_words() == now.without_words()
   })
 }
@@ -99,6 +101,15 @@ pub fn is_untick(was: OpenBox, now: OpenBox) -> Bool {
   was.settings == now.settings
     and now.bought().size == was.bought().size - 1
     and now.bought().all(gift => copies(now.gifts, gift) <= copies(was.gifts, gift))
+}
+
+// One purchase has a new price, and the purchases and the settings are otherwise the same. The box
+// is then shared out again, so the rest of it may differ.
+pub fn is_correction(was: OpenBox, now: OpenBox) -> Bool {
+  (before, after) = (was.bought(), now.bought())
+  was.settings == now.settings
+    and are_same_gifts(before.map(gift => gift.unpriced()), after.map(gift => gift.unpriced()))
+    and after.count(gift => not before.has(gift)) == 1
 }
 
 fn changes_only_boxes(before: State, after: State) -> Bool {

@@ -123,6 +123,12 @@ pub fn Santos.ticking_surprise(self, name: Str, is_bought: Bool) -> ExportCall<(
 
 pub fn Santos.buy(self, name: Str) { @luz.send(@ticking(name, true)) }
 
+pub fn Santos.correcting(self, name: Str, paid: Amount?) -> ExportCall<Amount?> {
+  correction_call(@luz, name, paid)
+}
+
+pub fn Santos.correct(self, name: Str, paid: Amount?) { _ = @luz.send(@correcting(name, paid)) }
+
 pub fn Santos.closing(self) -> ExportCall<()> { close_call(@luz) }
 
 // ## For any family
@@ -131,6 +137,12 @@ pub fn tick_call(mama: TestClient, name: Str, is_bought: Bool) -> ExportCall<()>
   box = mama.send(Server.boxes.current())
   gift = box.gifts.first_where(it => it.name == name) else panic("not in the box")
   Server.shopping.set_bought(box.number, Seen.of(gift), is_bought)
+}
+
+pub fn correction_call(mama: TestClient, name: Str, paid: Amount?) -> ExportCall<Amount?> {
+  box = mama.send(Server.boxes.current())
+  gift = box.gifts.first_where(it => it.name == name) else panic("not in the box")
+  Server.shopping.correct_price(box.number, gift.child_id, gift.thing_id, Edit.of(gift.price, paid))
 }
 
 pub fn surprise_tick_call(mama: TestClient, name: Str, is_bought: Bool) -> ExportCall<()> {

@@ -3,9 +3,11 @@ part proofs/separation
 
 import calls { Edit }
 import server/backend { Tx, User }
+import ../share/money { Amount }
 import ../share/words { Note }
 import ./children
 import ./replies { outcome, all_replies }
+import ./shopping
 import ./state { State }
 import ./wishes
 
@@ -90,6 +92,7 @@ pub type Mutation =
   | move_wish(Text, Text?)
   | set_note(Text, Edit<Note>)
   | remove_wish(Text)
+  | correct_price(Int, Text, Edit<Amount?>)
 
 fn run(edit db: State, edit tx: Tx, user: User, id: Text, call: Mutation) {
   match call {
@@ -100,6 +103,9 @@ fn run(edit db: State, edit tx: Tx, user: User, id: Text, call: Mutation) {
     :move_wish(thing_id, before) => wishes.move(user, edit db, id, thing_id, before)
     :set_note(thing_id, change) => { _ = wishes.set_note(user, edit db, id, thing_id, change) }
     :remove_wish(thing_id) => wishes.remove(user, edit db, id, thing_id)
+    :correct_price(number, thing_id, change) => {
+      _ = shopping.correct_price(user, edit db, number, id, thing_id, change)
+    }
   }
 }
 

@@ -156,6 +156,7 @@ test "words move nothing, even where sharing out again would" {
     home.ana.send(Server.wishes.move(list, shoes, home.thing("Jeans")))
     home.edit_thing("Shoes", thing => { thing.name = "Boots" })
     _ = home.luz.send(home.resizing(27, 5))
+    home.correct("Jeans", none)
     expect home.contents() == "Jun: Cap ✓, Ana: Boots, Ana: Jeans ✓"
 
     // The turns alone give the boots and the backpack, so now both purchases go in first.

@@ -92,6 +92,11 @@ fn Paper.share_out(edit self) {
   }
 }
 
+fn Paper.correct(edit self, pick: Pick, paid: Int?) {
+  @bought = @bought.map(it => if it == pick { Pick { ..it, price: paid } } else { it })
+  @box = @box.map(it => if it == pick { Pick { ..it, price: paid } } else { it })
+}
+
 fn Paper.start_next_box(edit self) {
   @boxes_sent += 1
   if not @queue.is_empty() { @queue = @queue[1..] + @queue[..1] }
@@ -114,6 +119,7 @@ type Step =
   | tick(Kid, Item)
   | tick_last
   | untick(Kid, Item)
+  | correct(Kid, Cents?)
   | resize_thing(Item, SmallSize)
   | set_price(Item, Cents?)
   | set_limits(Cap?, Cap?)
@@ -172,6 +178,11 @@ fn Both.apply(edit self, step: Step) {
       @set_bought(pick.kid, pick.item, true)
     }
     :untick(kid, item) => @set_bought(kid, item, false)
+    :correct(kid, paid) => if was.bought.first_where(it => it.kid == kid) is some(pick) {
+      change = Edit.of(amount(pick.price), amount(paid))
+      _ = shopping.correct_price(luz, edit @db, was.boxes_sent + 1, "{kid}", "{pick.item}", change)
+      @paper.correct(pick, paid)
+    }
     :resize_thing(item, size) => {
       @edit_thing(item, thing => { thing.size = size })
       @paper.sizes[item] = size

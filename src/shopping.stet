@@ -1,12 +1,13 @@
-// Mama ticks off what she has bought.
-import calls { Seen }
+// Mama ticks off what she has bought, and corrects what she paid.
+import calls { Edit, Seen }
 import server/backend { User }
 import ../share/gifts { Gift, total_size }
+import ../share/money { Amount }
 import ./access
 import ./boxes
 import ./fairness
 import ./rows { OpenBox }
-import ./state { State, is_tick, is_untick }
+import ./state { State, is_correction, is_tick, is_untick }
 
 // A tick moves nothing else in the box. It's refused if the gift isn't as Mama saw it, since a
 // child may have changed the shoe size while she was in the shop.
@@ -72,6 +73,47 @@ fn with_tick(box: OpenBox, at: Size, is_bought: Bool) -> OpenBox {
 
   var changed = copy box
   changed.gifts[at].is_bought = is_bought
+  changed
+}
+
+// This is never refused for going past a limit, since the money is already spent.
+export mutation correct_price(
+  user: User,
+  edit db: State,
+  box_number: Int,
+  child_id: Text,
+  thing_id: Text,
+  change: Edit<Amount?>,
+) -> Amount? {
+  // The rules let any one purchase's price change. It has to be the one that she chose, in the box
+  // that she was looking at.
+  claim if succeeds {
+    (old db).boxes.row(user.id) is some(earlier)
+      and db.boxes.row(user.id) is some(now)
+      and earlier.number == box_number
+      and earlier.purchase(child_id, thing_id) is some(purchase)
+      and now.bought().has(Gift { ..purchase, price: result })
+      and keeps_other_purchases(earlier, now, purchase)
+  }
+
+  mama = access.as_mama(db, user)
+  box = db.open_box(mama.id)
+  if box.number != box_number { fail calls.invalid("That box has been closed.") }
+  at = box.gifts.find_where(gift => gift.is_bought and gift.answers(child_id, thing_id))
+    else fail calls.invalid("That's no longer ticked as bought.")
+  paid = change.over(box.gifts[at].price)
+  if paid == box.gifts[at].price { return paid }
+
+  db.save_correction(mama.id, with_price(box, at, paid))
+  boxes.refill(edit db, mama.id)
+  paid
+}
+
+fn with_price(box: OpenBox, at: Size, price: Amount?) -> OpenBox {
+  proved require at < box.gifts.size and box.gifts[at].is_bought and box.gifts[at].price != price
+
+  var changed = copy box
+  changed.gifts[at].price = price
   changed
 }
 

@@ -60,8 +60,14 @@ pub fn State.save_box(edit self, mama_id: Str, take box: OpenBox) {
   @boxes.put(mama_id, box)
 }
 
-// The only way to change an open box's purchases. main.stet says who may call it.
+// These two are the only ways to change an open box's purchases. main.stet says who may call them.
 pub fn State.save_tick(edit self, mama_id: Str, take box: OpenBox) { @boxes.put(mama_id, box) }
+
+pub fn State.save_correction(edit self, mama_id: Str, take box: OpenBox) {
+  proved require @boxes.row(mama_id) is some(was) and is_correction(was, box)
+
+  @boxes.put(mama_id, box)
+}
 
 pub fn State.remove_first_box(edit self, mama: Mama) {
   @surprises.remove((mama.id, 1))

@@ -242,6 +242,23 @@ test "a tick or an untick is of one gift, and leaves the other purchases alone" 
   }) == rule
 }
 
+test "a correction is Mama's, and is of just one purchase's price" {
+  rule = "something bought stays in until Mama unticks it"
+  expect ticking_verdict(chosen => { chosen[1].price = 9 }) == "allowed"
+  expect box_verdict("ana", box => { box.gifts[0].price = 9 }) == rule
+  for slip in 0..4 {
+    expect ticking_verdict(chosen => {
+      chosen[1].price = 9
+      match slip {
+        0 => chosen[0].price = 9
+        1 => chosen[1].size = 4
+        2 => chosen[0].is_bought = false
+        else => chosen[2].is_bought = true
+      }
+    }) == rule
+  }
+}
+
 // `verdict` only names the first rule that's broken, so this asks the second one itself.
 test "losing a purchase along with other changes doesn't pass for an untick" {
   before = sample_state()
