@@ -72,12 +72,25 @@ fn take_turns(room: Int, limits: Limits, first: [Gift], wishes: [Gift]) -> List<
 // Whether a wish is in the box yet, and how much space and money its child has used.
 data Standing { is_packed: Bool, used: Int, spent: Money }
 
+spec fn Standing.describes(self, packed: [Gift], wish: Gift) -> Bool {
+  @is_packed == packed.has(wish)
+    and @used == share_of(packed, wish.child_id)
+    and @spent == cost_of(packed, wish.child_id)
+}
+
+// A full box spends most of its time here, so this goes through it only once.
 fn standing(packed: [Gift], wish: Gift) -> Standing {
-  Standing {
-    is_packed: packed.has(wish),
-    used: share_of(packed, wish.child_id),
-    spent: cost_of(packed, wish.child_id),
+  claim result.describes(packed, wish)
+
+  var is_packed = false, used = 0, spent: Money = 0
+  for gift in packed {
+    if gift.child_id != wish.child_id { continue }
+    if gift == wish { is_packed = true }
+    used += gift.size
+    spent += gift.cost()
   }
+
+  Standing { is_packed, used, spent }
 }
 
 fn next_wish(
@@ -88,7 +101,7 @@ fn next_wish(
   standings: [Standing],
 ) -> Gift? {
   proved require standings.size == wishes.size
-  proved require every at in 0..wishes.size { standings[at] == standing(packed, wishes[at]) }
+  proved require every at in 0..wishes.size { standings[at].describes(packed, wishes[at]) }
   claim (result is none) == (every wish in wishes { not can_add(room, limits, packed, wish) })
   claim if result is some(chosen) { is_fair_choice(room, limits, packed, wishes, chosen) }
 
