@@ -1,12 +1,14 @@
 // How the two limits change the sharing.
-import server/scenarios
+import test_tabs { css }
+import server/scenarios { becomes_true }
 import ../share/money { Limits }
 import ./boxes
 import ./children
 import ./main { play }
-import ./santos { Santos, refusal }
+import ./santos { Santos, new_thing, refusal }
 import ./sending
 import ./surprises
+import ./wishes
 
 with scenarios
 
@@ -84,5 +86,56 @@ test "the next box has the same limits, which a child can neither set nor see" {
       expect person.send(Server.boxes.current()).settings.limits == limits
       expect person.send(Server.sending.past_box(1))?.settings.limits == limits
     }
+  })
+}
+
+// ## Through the page
+
+test "a child is told which wishes were passed over for money, and which for room" with test_tabs {
+  play(() => {
+    home = Santos.on_a_budget()
+
+    // 3 L is free, which is just enough for the watch, and too little for the robot or the boots.
+    for (name, size) in [("Watch", 3), ("Boots", 4)] {
+      id = new_thing(home.luz, name, size)
+      home.set_price(name, 500)
+      home.jun.send(Server.wishes.add(home.jun_id, id))
+    }
+
+    expect home.jun.open_tab("/wishes/{home.jun_id}").texts(css(".ranking .badge"))
+      == ["Fits", "Fits", "No room", "Not in the budget", "No room"]
+    ana = home.ana.open_tab("/")
+    expect ana.texts(css(".share p"))
+      == ["For another box: Perfume", "For another box: Robot, Watch, Boots"]
+    ana.click("How the room was shared")
+    expect ana.has_text(css("details"), "A wish can also be passed over for money")
+    ana.click("My wishes")
+    expect ana.texts(css(".ranking .badge")) == ["Fits", "Not in the budget", "Fits"]
+    home.edit_thing("Perfume", perfume => { perfume.is_available = false })
+    expect becomes_true(
+      5s,
+      () => ana.texts(css(".ranking .badge")) == ["Fits", "Can't get it", "Fits"],
+    )
+  })
+}
+
+test "Mama sets and blanks the limits, and what isn't an amount changes nothing" with test_tabs {
+  play(() => {
+    home = Santos.on_a_budget()
+    tab = home.luz.open_tab("/")
+    tab.click("Set up the box")
+    expect tab.value("Budget for all the wishes") == "120.00"
+    for wrong in ["-1", "9.999", "1000000.01", "lots"] {
+      tab.type("Budget for all the wishes", wrong)
+      tab.click("Save")
+      expect tab.count(css(".field-error")) == 1
+      expect home.luz.send(Server.boxes.current()).settings.limits == Limits { budget: 120 }
+    }
+
+    tab.type("Budget for all the wishes", "")
+    tab.type("Most for any one child", "60")
+    tab.click("Save")
+    expect home.luz.send(Server.boxes.current()).settings.limits == Limits { per_child: 60 }
+    expect home.contents() == "Ana: Shoes, Jun: Cap, Jun: Ball, Jun: Robot"
   })
 }

@@ -2,7 +2,7 @@
 // by the ids of its child and its thing.
 import calls { Edit }
 import server/backend { User }
-import ../share/gifts { Thing }
+import ../share/gifts { Thing, total_size }
 import ../share/limits { max_wishes }
 import ../share/words { Note }
 import ./access { Relative }
@@ -11,7 +11,7 @@ import ./rows { Child, OpenBox, Wish, has_no_repeats }
 import ./state { State }
 import ./things { ListedThing }
 
-pub type Status = bought | in_box | no_room | unavailable
+pub type Status = bought | in_box | no_room | not_in_budget | unavailable
 
 pub data ShownWish {
   key thing_id: Text,
@@ -41,20 +41,24 @@ fn shown_lists(
   box: OpenBox,
 ) -> List<WishList> {
   by_id = Map.of(listed, row => row)
+  free = box.settings.room_for_wishes() - total_size(box.gifts)
   children.map(((child_id, child)) => WishList {
     child_id,
     name: child.name,
     may_edit: access.keeps_list(relative, child_id, child),
     wishes: child.wishes.map(wish => {
       thing = by_id.get(wish.thing_id) else panic("a thing isn't deleted while it's wished for")
-      shown(wish, thing, child_id, box)
+      shown(wish, thing, child_id, box, free)
     }),
   })
 }
 
-fn shown(wish: Wish, take thing: Thing, child_id: Str, box: OpenBox) -> ShownWish {
+fn shown(wish: Wish, take thing: Thing, child_id: Str, box: OpenBox, free: Int) -> ShownWish {
   Wish { thing_id, note, first_box } = wish
-  var status: Status = if thing.is_available { :no_room } else { :unavailable }
+
+  // Only money can keep out a wish that fits the free room, so this needn't look at any amount.
+  var status: Status = if thing.size <= free { :not_in_budget } else { :no_room }
+  if not thing.is_available { status = :unavailable }
   if box.gifts.first_where(it => it.answers(child_id, thing_id)) is some(gift) {
     status = if gift.is_bought { :bought } else { :in_box }
 

@@ -1,10 +1,11 @@
-// Where Mama says how big the box is, and how much of it she keeps for surprises.
+// Where Mama says how big the box is, how much of it she keeps for surprises, and what she can
+// spend.
 import editing { Draft }
 import icons { Icon }
 import widgets/dialog
 import ../../share/gifts { BoxSettings, Liters }
 import ../../src/boxes
-import ./layout { Field }
+import ./layout { AmountField, Field }
 
 pub view BoxSettingsButton(settings: BoxSettings) {
   var is_open = false
@@ -54,6 +55,10 @@ view SettingsDialog(settings: BoxSettings, on.close) {
         required
       />
       <Field label="When you plan to close it" type="date" value={edit @draft.closes_on}/>
+      <h2>"What can you spend?"</h2>
+      <p class="muted">"Only you see these. A blank limits nothing, and surprises don't count."</p>
+      <AmountField label="Budget for all the wishes" value={edit @draft.limits.budget}/>
+      <AmountField label="Most for any one child" value={edit @draft.limits.per_child}/>
       <footer>
         <button type="button" on.click={on.close()}>"Cancel"</button>
         <button class="primary">"Save"</button>

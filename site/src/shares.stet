@@ -11,7 +11,8 @@ pub fn recipients(lists: [WishList], gifts: [Gift]) -> List<Text> {
 }
 
 pub view ChildShare(list: WishList, box: CurrentBox, color: Int) {
-  live left_out = list.wishes.filter(wish => wish.status is :no_room | :unavailable)
+  live left_out =
+    list.wishes.filter(wish => wish.status is :no_room | :not_in_budget | :unavailable)
 
   <article class="card share kin kin-{color}">
     <header>
@@ -47,7 +48,7 @@ pub view Turns(gifts: [Gift]) {
   <details>
     <summary>"How the room was shared"</summary>
     <p class="muted">
-      "Whoever has used the least space gets their highest wish that fits, again and again, until nothing more does. If that would leave out something that Mama has already bought, it goes in first, and the turns are taken again."
+      "Whoever has used the least space gets their highest wish that fits, again and again, until nothing more does. A wish can also be passed over for money, if Mama has set a budget or a limit for each child. If the turns would leave out something that Mama has already bought, it goes in first, and they're taken again."
     </p>
     <ol class="turns">
       for turn, gift in gifts key turn {

@@ -35,7 +35,7 @@ view ShoppingScreen() at "/shopping" in Shell {
     <div class="part">
       <h2>"Their wishes"</h2>
       if @box.gifts.is_empty() {
-        <p class="empty">"Wishes show up here once they have room in the box."</p>
+        <p class="empty">"Wishes show up here once they fit in the box and the budget."</p>
       }
       <ul class="list purchases">
         for gift in by_aisle(@box.gifts) key "{@box.number} {gift.child_id} {gift.thing_id}" {
