@@ -33,9 +33,15 @@ pub view BoxOverview(box: CurrentBox, is_mama: Bool) {
       if box.lists.is_empty() { <FirstSteps/> }
       for color, child_id in @child_ids key child_id {
         if box.lists.first_where(it => it.child_id == child_id) is some(list) {
-          <ChildShare list={list} box={box} color={color}/>
+          <ChildShare list={list} box={box} color={color} is_mama={is_mama}/>
         } else {
-          <BoughtShare child_id={child_id} gifts={box.gifts} color={color}/>
+          <BoughtShare
+            child_id={child_id}
+            gifts={box.gifts}
+            color={color}
+            is_mama={is_mama}
+            limit={box.settings.limits.per_child}
+          />
         }
       }
     </div>

@@ -10,6 +10,7 @@ import ./carton { Carton }
 import ./gift_parts { ThingLabel }
 import ./layout { Shell }
 import ./shares { BoughtShare, recipients }
+import ./spending { Paid }
 import ./totals { Totals }
 
 view SentScreen(edit number: Int? = none) at "/sent" in Shell {
@@ -59,10 +60,17 @@ view PackingList(box: PastBox, child_ids: [Text], is_mama: Bool) {
         caption="Closed {locale.moment_date(box.closed_at)}"
       />
       <Totals settings={box.settings} gifts={box.gifts} free_label="Unused"/>
+      if is_mama { <Paid gifts={box.gifts}/> }
     </div>
     <div class="stack">
       for color, child_id in child_ids key child_id {
-        <BoughtShare child_id={child_id} gifts={box.gifts} color={color}/>
+        <BoughtShare
+          child_id={child_id}
+          gifts={box.gifts}
+          color={color}
+          is_mama={is_mama}
+          limit={box.settings.limits.per_child}
+        />
       }
       if is_mama { <SentSurprises number={box.number}/> }
     </div>

@@ -1,8 +1,10 @@
 // What each child has in a box, and how that came about.
 import ../../share/gifts { Gift, share_of }
+import ../../share/money { Amount }
 import ../../src/boxes { CurrentBox }
 import ../../src/wishes { WishList }
 import ./gift_parts { GiftChips }
+import ./spending { ShareCost }
 
 // The ids of the family's children, and then of any who have left it but have one of these gifts.
 // A child's place here chooses their color.
@@ -10,7 +12,7 @@ pub fn recipients(lists: [WishList], gifts: [Gift]) -> List<Text> {
   Set.of(lists.map(list => list.child_id) + gifts.map(gift => gift.child_id)).into_list()
 }
 
-pub view ChildShare(list: WishList, box: CurrentBox, color: Int) {
+pub view ChildShare(list: WishList, box: CurrentBox, color: Int, is_mama: Bool) {
   live left_out =
     list.wishes.filter(wish => wish.status is :no_room | :not_in_budget | :unavailable)
 
@@ -26,6 +28,9 @@ pub view ChildShare(list: WishList, box: CurrentBox, color: Int) {
       <p class="muted">"No wishes yet, so this room goes to the others."</p>
     }
     <GiftChips gifts={box.gifts.filter(gift => gift.child_id == list.child_id)}/>
+    if is_mama {
+      <ShareCost gifts={box.gifts} child_id={list.child_id} limit={box.settings.limits.per_child}/>
+    }
     if not @left_out.is_empty() {
       <p class="muted">"For another box: {@left_out.map(wish => wish.thing.name).join(", ")}"</p>
     }
@@ -33,13 +38,16 @@ pub view ChildShare(list: WishList, box: CurrentBox, color: Int) {
 }
 
 // A share that has no list behind it, since the box is closed or the child has left.
-pub view BoughtShare(child_id: Str, gifts: [Gift], color: Int) {
+pub view BoughtShare(child_id: Str, gifts: [Gift], color: Int, is_mama: Bool, limit: Amount?) {
   theirs = gifts.filter(gift => gift.child_id == child_id)
   name = theirs.first()?.child_name else return
 
   <article class="card share kin kin-{color}">
     <header><h2>{name}</h2><b class="end liters">"{share_of(gifts, child_id)} L"</b></header>
     <GiftChips gifts={theirs}/>
+    if is_mama {
+      <ShareCost gifts={gifts} child_id={child_id} limit={limit}/>
+    }
   </article>
 }
 

@@ -12,6 +12,7 @@ import ../../src/surprises
 import ./gift_parts { ThingLabel }
 import ./layout { Shell }
 import ./shares { recipients }
+import ./spending { Spending }
 import ./surprise_list { SurpriseList }
 
 view ShoppingScreen() at "/shopping" in Shell {
@@ -34,6 +35,7 @@ view ShoppingScreen() at "/shopping" in Shell {
   <div class="pair">
     <div class="part">
       <h2>"Their wishes"</h2>
+      <Spending gifts={@box.gifts} budget={@box.settings.limits.budget}/>
       if @box.gifts.is_empty() {
         <p class="empty">"Wishes show up here once they fit in the box and the budget."</p>
       }
@@ -122,7 +124,12 @@ view Purchase(box: CurrentBox, gift: Gift) {
           }
         }
       />
-      <span class="muted liters">"{gift.size} L"</span>
+      <span class="figures">
+        <span class="price" class.muted={gift.price is none}>
+          {gift.price?.text() else "No price"}
+        </span>
+        <span class="muted liters">"{gift.size} L"</span>
+      </span>
     </label>
   </li>
 }
