@@ -1,6 +1,7 @@
 // Mama corrects what she paid for a purchase.
 import tasks
-import server/scenarios { kill, start }
+import test_tabs { css }
+import server/scenarios { kill, start, wait }
 import ./main { play }
 import ./santos { Santos, new_thing, refusal }
 import ./wishes
@@ -76,5 +77,49 @@ test "a correction, a tick and a child's change at once never plan overspending"
           "Ana: Shoes ✓, Jun: Ball, Jun: Cap"
         }
     })
+  })
+}
+
+// ## Through the page
+
+const correct_shoes = "Correct what you paid: Shoes for Ana"
+
+test "Mama ticks, corrects, unticks and ticks again, and then closes the box" with test_tabs {
+  play(() => {
+    home = Santos.on_a_budget()
+    tab = home.luz.open_tab("/shopping")
+    expect not tab.is_visible(correct_shoes)
+    tab.click("Shoes for Ana")
+    tab.click(correct_shoes)
+    expect tab.value("What you paid") == "60.00"
+    tab.type("What you paid", "75")
+    tab.click("Save")
+    expect tab.texts(css(".purchases .price")) == ["20.00", "9.99", "75.00"]
+    expect tab.texts(css(".spending dd")) == ["75.00", "29.99", "15.01"]
+
+    tab.click("Shoes for Ana")
+    tab.click("Untick")
+    expect tab.texts(css(".spending dd")) == ["0.00", "115.49", "4.51"]
+    tab.click("Shoes for Ana")
+    tab.click(correct_shoes)
+    tab.type("What you paid", "")
+    tab.click("Save")
+    expect tab.is_visible("1 gift has no price.")
+    tab.click("Close the box")
+    tab.click("Tape it shut")
+    expect tab.texts(css(".paid p"))
+      == ["You paid 0.00 in all for their wishes.", "1 gift has no price."]
+  })
+}
+
+test "a tick isn't saved at a price that changed while it was on its way" with test_tabs {
+  play(() => {
+    home = Santos.on_a_budget()
+    tab = home.luz.open_tab("/shopping")
+    tab.set_network(:late_request(5s))
+    tab.click("Shoes for Ana")
+    home.set_price("Shoes", 61)
+    wait(12s)
+    expect not tab.is_checked("Shoes for Ana") and not home.contents().contains("✓")
   })
 }

@@ -9,6 +9,7 @@ import ../../src/rows { Surprise }
 import ../../src/sending { Closing }
 import ../../src/shopping
 import ../../src/surprises
+import ./correction { CorrectionButton }
 import ./gift_parts { ThingLabel }
 import ./layout { Shell }
 import ./shares { recipients }
@@ -93,7 +94,7 @@ view Purchase(box: CurrentBox, gift: Gift) {
   action untick() {
     skip if running
 
-    detail = "The box will be shared out again, and its room may go to another wish."
+    detail = "The box will be shared out again, and its room may go to another wish. Any correction to what you paid is forgotten."
     if await dialog.confirm("Untick {gift.name} for {gift.child_name}?", detail, accept: "Untick") {
       await Server.shopping.set_bought(box.number, @decision.seen, false)
     }
@@ -131,5 +132,8 @@ view Purchase(box: CurrentBox, gift: Gift) {
         <span class="muted liters">"{gift.size} L"</span>
       </span>
     </label>
+    <span class="correction">
+      if gift.is_bought { <CorrectionButton box_number={box.number} gift={gift}/> }
+    </span>
   </li>
 }
