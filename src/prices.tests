@@ -1,8 +1,9 @@
 // What things cost, and what a purchase keeps.
 import calls { Edit }
 import test_tabs { css }
-import server/scenarios
+import server/scenarios { becomes_true, wait }
 import ../share/gifts { Thing }
+import ../share/money { Amount }
 import ./boxes
 import ./main { play }
 import ./santos { Santos, new_mama, refusal }
@@ -78,5 +79,54 @@ test "Mama prices a thing as she adds it, and can blank the price" with test_tab
     tab.type("Price", "")
     tab.click("Save")
     expect luz.send(Server.things.list())[0].thing.price is none
+  })
+}
+
+// In the order of the list: Ball, Cap, Jeans, Perfume, Robot and Shoes.
+fn listed_prices(home: Santos) -> List<Amount?> {
+  home.luz.send(Server.things.list()).map(it => it.thing.price)
+}
+
+test "Mama types prices down her list on a phone, without waiting for each save" with test_tabs {
+  play(() => {
+    home = Santos.with_prices()
+    tab = home.luz.open_tab("/things")
+    tab.resize(390, 800)
+    tab.set_network(:late_request(2s))
+    tab.click("Price of Ball")
+    for (name, typed) in [
+      ("Ball", "21"), ("Cap", ""), ("Jeans", "0"), ("Perfume", "45"), ("Robot", "7.5"),
+      ("Shoes", "61.25"),
+    ] {
+      expect tab.is_focused("Price of {name}")
+      tab.type("Price of {name}", typed)
+      tab.press("enter")
+    }
+
+    wait(20s)
+    expect listed_prices(home) == [21, none, 0, 45, 7.50, 61.25]
+    expect tab.value("Price of Robot") == "7.50"
+    expect home.prices() == [61.25, none, 21, 45, 0]
+  })
+}
+
+test "a price in the list is saved as she leaves it, unless it isn't an amount" with test_tabs {
+  play(() => {
+    home = Santos.with_prices()
+    tab = home.luz.open_tab("/things")
+    tab.type("Price of Cap", "9.999")
+    tab.press("enter")
+    expect tab.is_focused("Price of Cap") and tab.count(css(".field-error")) == 1
+    expect home.listed("Cap").thing.price == 9.99
+    tab.type("Price of Cap", "12")
+    tab.press("tab")
+    expect home.listed("Cap").thing.price == 12 and tab.count(css(".field-error")) == 0
+
+    // It follows another device, and doesn't undo what that did.
+    home.edit_thing("Cap", cap => { (cap.size, cap.price) = (2, 13) })
+    expect becomes_true(5s, () => tab.value("Price of Cap") == "13.00")
+    tab.type("Price of Cap", "14")
+    tab.press("enter")
+    expect home.listed("Cap").thing == Thing { name: "Cap", size: 2, price: 14 }
   })
 }

@@ -21,7 +21,8 @@ test "Mama lists a thing, is told of her mistakes, edits it and deletes it" with
     tab.type("Name", "Sandals")
     tab.type(css("dialog select"), "shoes")
     tab.click("Add")
-    expect tab.texts(css("td")) == ["Sandals", "Shoes", "10 L", "", "Cap", "Other", "3 L", ""]
+    expect tab.texts(css("td"))
+      == ["Sandals", "Shoes", "10 L", "", "", "Cap", "Other", "3 L", "", ""]
 
     tab.click("Edit Cap")
     tab.type("Space in liters", "2")
@@ -29,7 +30,7 @@ test "Mama lists a thing, is told of her mistakes, edits it and deletes it" with
     tab.click("Save")
     tab.click("Edit Sandals")
     tab.click("Delete")
-    expect tab.texts(css("td")) == ["Cap", "Can't get it now", "2 L", ""]
+    expect tab.texts(css("td")) == ["Cap", "Can't get it now", "2 L", "", ""]
   })
 }
 

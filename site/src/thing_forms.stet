@@ -1,10 +1,10 @@
-// The dialogs in which Mama adds a thing, or edits one.
+// The forms in which Mama adds a thing, edits one or prices one.
 import calls
 import editing { Draft }
 import widgets/dialog
 import ../../share/gifts { Kind, Liters, Thing }
 import ../../src/things { ListedThing }
-import ./layout { AmountField, Field }
+import ./layout { AmountField, AmountInput, Field }
 
 pub view NewThingDialog(on.close) {
   var draft = Draft<Thing>.blank()
@@ -60,6 +60,37 @@ pub view ThingEditor(listed: ListedThing, on.close) {
       </footer>
     </form>
   </dialog.Dialog>
+}
+
+// A price that's typed in the list itself. It's saved as she leaves it, and Enter goes to the next.
+pub view PriceForm(id: Str, thing: Thing, next_id: Text?) {
+  var draft = Draft.of(thing)
+
+  <form
+    class="price"
+    edits={edit @draft}
+    key={id}
+    on.keydown.enter.prevent={
+      if next_id is some(next) and @draft.value() is not none {
+        Window.focus("price-{next}")
+      } else {
+        form.submit()
+      }
+    }
+    on.submit={
+      await Server.things.update(id, form)
+      form.reset()  // so that it shows with two decimals
+    }
+  >
+    <AmountInput
+      id="price-{id}"
+      aria-label="Price of {thing.name}"
+      enterkeyhint={if next_id is none { "done" } else { "next" }}
+      placeholder="No price"
+      value={edit @draft.price}
+      on.change={form.submit()}
+    />
+  </form>
 }
 
 // Few people know how many liters a thing is, but anyone can say what it's about as big as.

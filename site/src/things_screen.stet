@@ -6,7 +6,7 @@ import ../../share/gifts { Kind, Thing }
 import ../../src/things { ListedThing }
 import ./gift_parts { ThingLabel }
 import ./layout { Shell }
-import ./thing_forms { NewThingDialog, ThingEditor }
+import ./thing_forms { NewThingDialog, PriceForm, ThingEditor }
 
 view ThingsScreen() at "/things" in Shell {
   live listed = await Server.things.list()
@@ -17,7 +17,7 @@ view ThingsScreen() at "/things" in Shell {
   <header>
     <hgroup>
       <h1>"Things you can buy"</h1>
-      <p>"Your children choose their wishes from these."</p>
+      <p>"Your children choose their wishes from these. Only you see the prices."</p>
     </hgroup>
     <button class="primary" on.click={@is_adding = true}>
       <Icon name={icons.plus}/>"Add a thing"
@@ -60,10 +60,14 @@ view ThingTable(listed: [ListedThing], on.open: Text) {
     data_table.column("name", "Thing", also_shows: ["note"]),
     data_table.column("aisle", "Kind"),
     data_table.column("size", "Space", numeric: true),
+    // This can't be sorted by, or the rows would move as she types down them.
+    data_table.column("price", "Price", numeric: true, has_data: false),
     data_table.actions_column("Edit"),
   ]
   live table =
     data_table.table(listed.map(it => ThingRow(it)), row => row.id, @columns, is_paged: false)
+  live things = Map.of(listed, it => (it.id, it.thing))
+  live ids = @table.positions.filter_map(position => @table.id_at(position))
 
   <data_table.Search table={@table}/>
   <data_table.Table table={@table} label="Things" empty="Nothing matches that.">
@@ -73,10 +77,18 @@ view ThingTable(listed: [ListedThing], on.open: Text) {
         "aisle" if row.is_available => "{row.aisle}"
         "aisle" => <span class="badge warning">"Can't get it now"</span>
         "size" => "{row.size} L"
+        "price" => if @things.get(row.id) is some(thing) {
+          <PriceForm id={row.id} thing={thing} next_id={id_after(@ids, row.id)}/>
+        }
         else => <button class="ghost icon" aria-label="Edit {row.name}" on.click={on.open(row.id)}>
           <Icon name={icons.pencil}/>
         </button>
       }
     }
   </data_table.Table>
+}
+
+fn id_after(ids: [Text], id: Str) -> Text? {
+  at = try ids.find(id)
+  ids.get(at + 1)
 }
