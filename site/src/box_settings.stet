@@ -55,8 +55,10 @@ view SettingsDialog(settings: BoxSettings, on.close) {
         required
       />
       <Field label="When you plan to close it" type="date" value={edit @draft.closes_on}/>
-      <h2>"What can you spend?"</h2>
-      <p class="muted">"Only you see these. A blank limits nothing, and surprises don't count."</p>
+      <hgroup>
+        <h2>"What can you spend?"</h2>
+        <p>"Only you see these. Leave one blank for no limit. Surprises don't count."</p>
+      </hgroup>
       <AmountField label="Budget for all the wishes" value={edit @draft.limits.budget}/>
       <AmountField label="Most for any one child" value={edit @draft.limits.per_child}/>
       <footer>

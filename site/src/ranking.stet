@@ -70,7 +70,7 @@ view StatusBadge(status: Status) {
     :bought => <span class="badge success"><Icon name={icons.check}/>"Bought"</span>
     :in_box => <span class="badge primary">"Fits"</span>
     :no_room => <span class="badge">"No room"</span>
-    :not_in_budget => <span class="badge">"Not in the budget"</span>
+    :not_in_budget => <span class="badge long">"Not in the budget"</span>
     :unavailable => <span class="badge warning">"Can't get it"</span>
   }
 }

@@ -60,9 +60,9 @@ view PackingList(box: PastBox, child_ids: [Text], is_mama: Bool) {
         caption="Closed {locale.moment_date(box.closed_at)}"
       />
       <Totals settings={box.settings} gifts={box.gifts} free_label="Unused"/>
-      if is_mama { <Paid gifts={box.gifts}/> }
     </div>
     <div class="stack">
+      if is_mama { <Paid gifts={box.gifts}/> }
       for color, child_id in child_ids key child_id {
         <BoughtShare
           child_id={child_id}

@@ -1,4 +1,7 @@
 .spending, .paid { display: grid; gap: 0.4rem }
-.paid { text-align: center }
-p, .stats { margin: 0 }
-.cost { font-variant-numeric: tabular-nums }
+p, .stats, .cost { margin: 0 }
+
+/* The three figures share a line on a phone, unless they're very long. */
+.stats { display: flex; flex-wrap: wrap; gap: 0.5rem 1rem }
+.stats > div { flex: 1 1 auto }
+.stats dd { font-size: 1.4rem }
