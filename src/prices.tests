@@ -130,3 +130,20 @@ test "a price in the list is saved as she leaves it, unless it isn't an amount" 
     expect home.listed("Cap").thing == Thing { name: "Cap", size: 2, price: 14 }
   })
 }
+
+test "Enter tries a failed save again, and typing replaces the next price" with test_tabs {
+  play(() => {
+    home = Santos.with_prices()
+    tab = home.luz.open_tab("/things")
+    tab.set_network(:offline)
+    tab.type("Price of Ball", "3")
+    tab.press("enter")
+    wait(1m)
+    expect tab.is_visible("The server can't be reached. Please try again.")
+    tab.set_network(:ok)
+    tab.press_in("Price of Ball", "enter")
+    for key in ["5", "enter"] { tab.press(key) }
+    wait(1m)
+    expect listed_prices(home) == [3, 5, 25.50, 45, 30, 60]
+  })
+}

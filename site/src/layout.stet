@@ -1,5 +1,6 @@
 // What the screens share.
 import avatar { Avatar }
+import browser
 import icons { Icon }
 import router
 import widgets/dialog
@@ -84,8 +85,15 @@ view AccountMenu(me: Me) {
 pub view Field(label: Str, ...input) {<div><label>{label} <input .../></label></div>}
 
 // Mama may be on a computer that the family shares, so an amount that she types isn't kept on it.
+// What she types replaces the amount that's there.
 pub view AmountInput(...input) {
-  <input inputmode="decimal" autocomplete="off" data-never-store="" .../>
+  <input
+    inputmode="decimal"
+    autocomplete="off"
+    data-never-store=""
+    on.mount={element.on_focus(_ => element.select())}
+    ...
+  />
 }
 
 pub view AmountField(label: Str, ...input) {<div><label>{label} <AmountInput .../></label></div>}

@@ -71,10 +71,11 @@ pub view PriceForm(id: Str, thing: Thing, next_id: Text?) {
     edits={edit @draft}
     key={id}
     on.keydown.enter.prevent={
+      // This also tries again after a save that failed.
+      if @draft.value() != thing { form.submit() }
       if next_id is some(next) and @draft.value() is not none {
         Window.focus("price-{next}")
-      } else {
-        form.submit()
+        Window.scroll_into_view("price-{next}")
       }
     }
     on.submit={
