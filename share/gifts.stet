@@ -102,16 +102,24 @@ pub fn share_of(gifts: [Gift], child_id: Str) -> Int {
 }
 
 pub fn total_cost(gifts: [Gift]) -> Money {
-  // The claims about the limits call this and `cost_of`, as the code does.
-  claim result == gifts.sum(gift => Money(gift.price else 0))
+  claim result.units == cents_in(gifts)
 
   gifts.sum(gift => gift.cost())
 }
 
 // What one child's gifts cost.
 pub fn cost_of(gifts: [Gift], child_id: Str) -> Money {
-  claim result
-    == gifts.filter(gift => gift.child_id == child_id).sum(gift => Money(gift.price else 0))
+  claim result.units == cents_for(gifts, child_id)
 
   gifts.sum(gift => if gift.child_id == child_id { gift.cost() } else { 0 })
+}
+
+// ## For claims, which count money in cents
+
+pub spec fn cents(price: Amount?) -> Int { price?.units else 0 }
+
+pub spec fn cents_in(gifts: [Gift]) -> Int { gifts.sum(gift => cents(gift.price)) }
+
+pub spec fn cents_for(gifts: [Gift], child_id: Str) -> Int {
+  gifts.sum(gift => if gift.child_id == child_id { cents(gift.price) } else { 0 })
 }

@@ -56,6 +56,9 @@ fn reworded(box: OpenBox, wanted: [Gift]) -> OpenBox {
   claim result.bought() == box.bought() and result.without_words() == box.without_words()
   claim total_size(result.gifts) == total_size(box.gifts)
   claim fairness.differ_in_words_or_ticks(box.gifts, result.gifts)
+  claim if fairness.is_affordable(box.settings.limits, box.gifts) {
+    fairness.is_affordable(box.settings.limits, result.gifts)
+  }
 
   var gifts = copy box.gifts
   for edit gift in gifts {
@@ -65,6 +68,7 @@ fn reworded(box: OpenBox, wanted: [Gift]) -> OpenBox {
     gift = Gift { ..gift, name: wish.name, kind: wish.kind, note: wish.note }
   }
 
+  proof fairness.words_keep_it_affordable(box.settings.limits, box.gifts, gifts)
   OpenBox { ..box, gifts }
 }
 
@@ -129,6 +133,7 @@ fn refilled(box: OpenBox, wanted: [Gift]) -> OpenBox {
   claim result.number == box.number and result.settings == box.settings
   claim is_permutation(box.bought(), result.bought())
   claim total_size(result.gifts) <= box.settings.room_for_wishes()
+  claim fairness.is_affordable(box.settings.limits, result.gifts)
   claim fairness.is_filled(
     box.settings.room_for_wishes(),
     box.settings.limits,

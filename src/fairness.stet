@@ -2,10 +2,10 @@
 // the prover, and uses none of the code that gathers the wishes or takes the turns.
 part proofs/fairness
 
-import ../share/gifts { Gift, share_of, total_size }
+import ../share/gifts { Gift, cents, cents_for, cents_in, share_of, total_size }
 import ../share/money { Amount, Limits }
 import ./invariants { no_list_has_repeats }
-import ./packing { can_add, can_afford, is_fair_choice }
+import ./packing { are_affordable_from, can_add, can_afford, is_fair_choice, keeps_limits }
 import ./rows { Child, OpenBox, Wish, has_no_repeats }
 import ./state { Children, State, Things }
 
@@ -115,11 +115,18 @@ spec fn could_go_in(
   has_wish(chosen, child_id, thing_id)
     or (orders.size(thing_id) is some(size)
       and total_size(chosen[..turn]) + size <= room
-      and can_afford(limits, chosen[..turn], child_id, orders.price(thing_id) else 0))
+      and can_afford(limits, chosen[..turn], child_id, orders.price(thing_id)))
 }
 
 pub spec fn has_wish(gifts: [Gift], child_id: Str, thing_id: Str) -> Bool {
   any gift in gifts { gift.child_id == child_id and gift.thing_id == thing_id }
+}
+
+// While a gift that costs money is still to buy, the box and its child are within their limits.
+pub spec fn is_affordable(limits: Limits, chosen: [Gift]) -> Bool {
+  opaque
+
+  every gift in chosen { gift.is_bought or keeps_limits(limits, chosen, gift) }
 }
 
 // ## The wishes that take turns

@@ -1,8 +1,8 @@
 // How a box is shared out: the next wish that fits goes to whoever has used the least space.
 // A wish fits if there's room for it, and its price takes neither the box nor its child past a
 // limit.
-import ../share/gifts { Gift, copies, cost_of, share_of, total_cost, total_size }
-import ../share/money { Limits, Money, is_within }
+import ../share/gifts { Gift, cents, cents_for, cents_in, copies, share_of, total_cost, total_size }
+import ../share/money { Amount, Limits, Money, is_within }
 
 // Returns what goes in `room` liters, in the order that it was chosen. `wishes` has each child's
 // list from first choice to last, and the children in the order in which they win ties.
@@ -30,6 +30,14 @@ pub fn fill(room: Int, limits: Limits, bought: [Gift], wishes: [Gift]) -> List<G
     bought.has(result[turn]) or is_fair_choice(room, limits, result[..turn], wishes, result[turn])
   }
 
+  // Those that go in out of turn come first, so nothing after a wish's turn overspends.
+  claim every turn in 0..result.size {
+    bought.has(result[turn]) or are_affordable_from(limits, result, turn)
+  }
+
+  // Only purchases can take the box or a child past a limit, and then nothing adds to it.
+  claim every gift in result { bought.has(gift) or keeps_limits(limits, result, gift) }
+
   // Each round puts at least one more purchase first, so this ends.
   var first = List<Gift>()
   loop {
@@ -52,18 +60,28 @@ fn take_turns(room: Int, limits: Limits, first: [Gift], wishes: [Gift]) -> List<
     is_fair_choice(room, limits, result[..turn], wishes, result[turn])
   }
 
+  claim are_affordable_from(limits, result, first.size)
+  claim every gift in result[first.size..] { keeps_limits(limits, result, gift) }
+
   // `fill` may take the turns once for each purchase, so this keeps count as it goes.
   var packed: List<Gift> = first
   var standings = wishes.map(wish => standing(first, wish))
   while next_wish(room, limits, packed, wishes, standings) is some(chosen) {
+    invariant standings.size == wishes.size
+    invariant every at in 0..wishes.size { standings[at].describes(packed, wishes[at]) }
+
+    spec was = standings
+    packed.push(chosen)
     for at, wish in wishes {
+      invariant standings.size == wishes.size
+      invariant every done in 0..at { standings[done].describes(packed, wishes[done]) }
+      invariant every rest in at..wishes.size { standings[rest] == was[rest] }
+
       if wish.child_id != chosen.child_id { continue }
       standings[at].used += chosen.size
       standings[at].spent += chosen.cost()
       if wish == chosen { standings[at].is_packed = true }
     }
-
-    packed.push(chosen)
   }
 
   packed
@@ -75,7 +93,7 @@ data Standing { is_packed: Bool, used: Int, spent: Money }
 spec fn Standing.describes(self, packed: [Gift], wish: Gift) -> Bool {
   @is_packed == packed.has(wish)
     and @used == share_of(packed, wish.child_id)
-    and @spent == cost_of(packed, wish.child_id)
+    and @spent.units == cents_for(packed, wish.child_id)
 }
 
 // A full box spends most of its time here, so this goes through it only once.
@@ -122,14 +140,29 @@ fn next_wish(
 pub spec fn can_add(room: Int, limits: Limits, packed: [Gift], wish: Gift) -> Bool {
   not packed.has(wish)
     and total_size(packed) + wish.size <= room
-    and can_afford(limits, packed, wish.child_id, wish.cost())
+    and can_afford(limits, packed, wish.child_id, wish.price)
 }
 
 // What's free needs only room, even in a box that's already past a limit.
-pub spec fn can_afford(limits: Limits, packed: [Gift], child_id: Str, cost: Money) -> Bool {
-  cost == 0
-    or ((if limits.budget is some(most) { total_cost(packed) + cost <= most })
-      and if limits.per_child is some(most) { cost_of(packed, child_id) + cost <= most })
+pub spec fn can_afford(limits: Limits, packed: [Gift], child_id: Str, price: Amount?) -> Bool {
+  cents(price) == 0
+    or ((if limits.budget is some(most) { cents_in(packed) + cents(price) <= most.units })
+      and if limits.per_child is some(most) {
+        cents_for(packed, child_id) + cents(price) <= most.units
+      })
+}
+
+pub spec fn are_affordable_from(limits: Limits, packed: [Gift], start: Size) -> Bool {
+  every turn in start..packed.size {
+    can_afford(limits, packed[..turn], packed[turn].child_id, packed[turn].price)
+  }
+}
+
+// Whether this gift is free, or else the whole box and all of its child's share are within limits.
+pub spec fn keeps_limits(limits: Limits, packed: [Gift], gift: Gift) -> Bool {
+  cents(gift.price) == 0
+    or ((if limits.budget is some(most) { cents_in(packed) <= most.units })
+      and if limits.per_child is some(most) { cents_for(packed, gift.child_id) <= most.units })
 }
 
 pub spec fn is_fair_choice(

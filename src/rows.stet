@@ -3,6 +3,7 @@ import server/store
 import ../share/gifts { BoxSettings, Gift, Liters, cost_of, total_cost }
 import ../share/money { Amount, is_within }
 import ../share/words { Name, Note }
+import ./fairness
 
 // Children ask to join by giving `code`.
 pub data Family { name: Name, code: Text }
@@ -83,6 +84,8 @@ pub fn OpenBox.without_words(self) -> List<(Text, Text, Int, Amount?)> {
 
 // Only money that's already spent can take the box or a child past a limit.
 pub fn OpenBox.plans_no_overspending(self) -> Bool {
+  claim result == fairness.is_affordable(@settings.limits, @gifts)
+
   is_in_budget = is_within(total_cost(@gifts), @settings.limits.budget)
   @gifts.all(
     gift => gift.is_bought

@@ -105,11 +105,30 @@ pub fn is_untick(was: OpenBox, now: OpenBox) -> Bool {
 
 // One purchase has a new price, and the purchases and the settings are otherwise the same. The box
 // is then shared out again, so the rest of it may differ.
-pub fn is_correction(was: OpenBox, now: OpenBox) -> Bool {
+fn is_correction(was: OpenBox, now: OpenBox) -> Bool {
+  claim result == (was.settings == now.settings and corrects_one(was.bought(), now.bought()))
+
   (before, after) = (was.bought(), now.bought())
-  was.settings == now.settings
-    and are_same_gifts(before.map(gift => gift.unpriced()), after.map(gift => gift.unpriced()))
-    and after.count(gift => not before.has(gift)) == 1
+  was.settings == now.settings and before.any(wrong => after.any(right => {
+    differ_only_in_price(wrong, right) and are_same_gifts(before[..] + [right], after[..] + [wrong])
+  }))
+}
+
+// `after` is `before` in any order, with `right` in place of `wrong`.
+pub spec fn corrects_one(before: [Gift], after: [Gift]) -> Bool {
+  opaque
+
+  any wrong in before {
+    any right in after {
+      differ_only_in_price(wrong, right) and is_permutation(before + [right], after + [wrong])
+    }
+  }
+}
+
+fn differ_only_in_price(one: Gift, other: Gift) -> Bool {
+  one.answers(other.child_id, other.thing_id)
+    and one != other
+    and one.unpriced() == other.unpriced()
 }
 
 fn changes_only_boxes(before: State, after: State) -> Bool {

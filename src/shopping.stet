@@ -7,7 +7,7 @@ import ./access
 import ./boxes
 import ./fairness
 import ./rows { OpenBox }
-import ./state { State, is_correction, is_tick, is_untick }
+import ./state { State, corrects_one, is_tick, is_untick }
 
 // A tick moves nothing else in the box. It's refused if the gift isn't as Mama saw it, since a
 // child may have changed the shoe size while she was in the shop.
@@ -63,6 +63,10 @@ fn with_tick(box: OpenBox, at: Size, is_bought: Bool) -> OpenBox {
   claim result.without_words() == box.without_words()
   claim total_size(result.gifts) == total_size(box.gifts)
   claim if is_bought { fairness.differ_in_words_or_ticks(box.gifts, result.gifts) }
+  claim if is_bought and fairness.is_affordable(box.settings.limits, box.gifts) {
+    fairness.is_affordable(box.settings.limits, result.gifts)
+  }
+
   claim if fairness.has_no_doubles(box.gifts) { fairness.has_no_doubles(result.gifts) }
   claim every gift in result.gifts {
     box.gifts.has(gift) or gift == Gift { ..box.gifts[at], is_bought }
@@ -73,6 +77,7 @@ fn with_tick(box: OpenBox, at: Size, is_bought: Bool) -> OpenBox {
 
   var changed = copy box
   changed.gifts[at].is_bought = is_bought
+  proof fairness.words_keep_it_affordable(box.settings.limits, box.gifts, changed.gifts)
   changed
 }
 
@@ -104,16 +109,31 @@ export mutation correct_price(
   paid = change.over(box.gifts[at].price)
   if paid == box.gifts[at].price { return paid }
 
-  db.save_correction(mama.id, with_price(box, at, paid))
+  corrected = with_price(box, at, paid)
+  spec changed = corrected
+  db.save_correction(mama.id, corrected)
   boxes.refill(edit db, mama.id)
+  prove db.boxes.row(mama.id) is some(now) and is_permutation(changed.bought(), now.bought())
+  proof any_order_corrects_one(
+    box.bought(),
+    changed.bought(),
+    db.boxes.row(mama.id)?.bought() else [],
+  )
   paid
 }
 
 fn with_price(box: OpenBox, at: Size, price: Amount?) -> OpenBox {
   proved require at < box.gifts.size and box.gifts[at].is_bought and box.gifts[at].price != price
+  claim result.number == box.number and result.settings == box.settings
+  claim result.first_child == box.first_child
+  claim if fairness.has_no_doubles(box.gifts) { fairness.has_no_doubles(result.gifts) }
+  claim result.bought().has(Gift { ..box.gifts[at], price })
+  claim corrects_one(box.bought(), result.bought())
+  claim keeps_other_purchases(box, result, box.gifts[at])
 
   var changed = copy box
   changed.gifts[at].price = price
+  prove is_permutation(box.bought() + [changed.gifts[at]], changed.bought() + [box.gifts[at]])
   changed
 }
 
@@ -122,4 +142,9 @@ spec fn keeps_other_purchases(was: OpenBox, now: OpenBox, chosen: Gift) -> Bool 
     gift.answers(chosen.child_id, chosen.thing_id)
       or now.bought().has(gift) == was.bought().has(gift)
   }
+}
+
+proof fn any_order_corrects_one(was: [Gift], now: [Gift], reordered: [Gift]) {
+  require corrects_one(was, now), is_permutation(now, reordered)
+  claim corrects_one(was, reordered)
 }

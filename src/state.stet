@@ -7,7 +7,7 @@ import server/members
 import server/private_rows { Private }
 import server/saved_state
 import server/store
-import ../share/gifts { BoxSettings, Thing, are_same_gifts, copies }
+import ../share/gifts { BoxSettings, Gift, Thing, are_same_gifts, copies }
 import ../share/words { Name }
 import ./access { Mama }
 import ./fairness { all_boxes_are_fair }
@@ -64,7 +64,7 @@ pub fn State.save_box(edit self, mama_id: Str, take box: OpenBox) {
 pub fn State.save_tick(edit self, mama_id: Str, take box: OpenBox) { @boxes.put(mama_id, box) }
 
 pub fn State.save_correction(edit self, mama_id: Str, take box: OpenBox) {
-  proved require @boxes.row(mama_id) is some(was) and is_correction(was, box)
+  proved require @boxes.row(mama_id) is some(was) and corrects_one(was.bought(), box.bought())
 
   @boxes.put(mama_id, box)
 }

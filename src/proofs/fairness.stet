@@ -150,6 +150,9 @@ pub spec fn is_filled(
       chosen.count_of(gift) == 1 and (bought.has(gift) or wanted.has(gift))
     })
     and (every wish in wanted { not can_add(room, limits, chosen, wish) })
+    and (every turn in 0..chosen.size {
+      bought.has(chosen[turn]) or are_affordable_from(limits, chosen, turn)
+    })
     and every turn in 0..chosen.size {
       bought.has(chosen[turn]) or is_fair_choice(room, limits, chosen[..turn], wanted, chosen[turn])
     }
@@ -217,6 +220,7 @@ proof fn fair_choice_had_its_turn(
   require are_wanted(orders, bought, wanted), are_wanted(orders, bought, chosen)
   require misses_none(orders, bought, wanted), are_ranked(orders, wanted)
   require is_fair_choice(room, limits, chosen[..turn], wanted, chosen[turn])
+  require are_affordable_from(limits, chosen, turn)
   claim had_its_turn(orders, room, limits, chosen, turn)
 
   prove every later in turn..chosen.size {
@@ -224,6 +228,15 @@ proof fn fair_choice_had_its_turn(
   } by {
     prove total_size(chosen) == total_size(chosen[..turn]) + total_size(chosen[turn..])
     prove chosen[turn..].has(chosen[later])
+  }
+
+  prove every later in turn..chosen.size {
+    can_afford(limits, chosen[..turn], chosen[later].child_id, chosen[later].price)
+  } by {
+    prove chosen[..later] == chosen[..turn] + chosen[turn..later]
+    prove cents_in(chosen[..turn]) <= cents_in(chosen[..later])
+    prove cents_for(chosen[..turn], chosen[later].child_id)
+      <= cents_for(chosen[..later], chosen[later].child_id)
   }
 
   prove every child_id: Text, thing_id: Text {
@@ -283,12 +296,29 @@ proof fn words_keep_it_fair(orders: Orders, room: Int, limits: Limits, was: [Gif
     }
   }
 
+  prove every turn in 0..=was.size { cents_in(now[..turn]) == cents_in(was[..turn]) }
+  prove every turn in 0..=was.size {
+    every child_id: Text {
+      cents_for(now[..turn], child_id) == cents_for(was[..turn], child_id)
+    }
+  }
+
   prove every turn in 0..=was.size {
     every child_id: Text, thing_id: Text {
       could_go_in(orders, room, limits, now, turn, child_id, thing_id)
         == could_go_in(orders, room, limits, was, turn, child_id, thing_id)
     }
   }
+}
+
+pub proof fn words_keep_it_affordable(limits: Limits, was: [Gift], now: [Gift]) {
+  claim if differ_in_words_or_ticks(was, now) and is_affordable(limits, was) {
+    is_affordable(limits, now)
+  }
+
+  if not differ_in_words_or_ticks(was, now) { return }
+  prove cents_in(now) == cents_in(was)
+  prove every child_id: Text { cents_for(now, child_id) == cents_for(was, child_id) }
 }
 
 // Whether a change leaves alone all that the fairness of this family's box depends on.
