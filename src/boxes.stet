@@ -16,13 +16,11 @@ pub data CurrentBox { number: Int, settings: BoxSettings, gifts: List<Gift>, lis
 
 export query current(user: User, db: State) -> CurrentBox {
   relative = access.as_relative(db, user)
-  OpenBox { number, settings, gifts, .. } = db.open_box(relative.mama_id)
-  CurrentBox {
-    number,
-    settings: access.visible_settings(relative, settings),
-    gifts: access.visible_gifts(relative, gifts),
-    lists: wishes.all_lists(db, relative),
-  }
+  saved = db.open_box(relative.mama_id)
+  settings = access.visible_settings(relative, saved.settings)
+  gifts = access.visible_gifts(relative, saved.gifts)
+  lists = wishes.all_lists(db, relative, OpenBox { ..saved, settings, gifts })
+  CurrentBox { number: saved.number, settings, gifts, lists }
 }
 
 export mutation change_settings(

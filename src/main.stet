@@ -14,6 +14,7 @@ import server/private_rows
 import server/saved_state
 import ./boxes
 import ./family
+import ./hidden_amounts
 import ./routes
 import ./secrecy
 import ./sending

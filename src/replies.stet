@@ -1,4 +1,5 @@
-// What every query tells one person, for the proofs in secrecy.stet and separation.stet to compare.
+// What every query tells one person, for the proofs in secrecy.stet, hidden_amounts.stet and
+// separation.stet to compare.
 import calls { CallError }
 import error
 import server/backend { User }

@@ -124,6 +124,13 @@ pub fn State.things_of(self, mama_id: Str) -> List<(Text, Thing)> {
 
 // The same without their prices, for the wish lists.
 pub fn State.unpriced_things_of(self, mama_id: Str) -> List<(Text, Thing)> {
+  claim every (id, thing) in result { @things.row((mama_id, id))?.unpriced() == thing }
+  claim every id: Text {
+    if @things.row((mama_id, id)) is some(thing) { result.has((id, thing.unpriced())) }
+  }
+
+  claim every at in 1..result.size { result[at - 1].0 < result[at].0 }
+
   @things_of(mama_id).map(((id, thing)) => (id, thing.unpriced()))
 }
 

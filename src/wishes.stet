@@ -23,14 +23,10 @@ pub data ShownWish {
 
 pub data WishList { key child_id: Text, name: Text, may_edit: Bool, wishes: List<ShownWish> }
 
-pub fn all_lists(db: State, relative: Relative) -> List<WishList> {
+// `box` is the open box as this person may see it.
+pub fn all_lists(db: State, relative: Relative, box: OpenBox) -> List<WishList> {
   mama_id = relative.mama_id
-  shown_lists(
-    relative,
-    db.children_of(mama_id),
-    db.unpriced_things_of(mama_id),
-    db.open_box(mama_id),
-  )
+  shown_lists(relative, db.children_of(mama_id), db.unpriced_things_of(mama_id), box)
 }
 
 // This is given only one family's rows, so it can't show another's.
