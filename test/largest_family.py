@@ -36,9 +36,16 @@ def sign_up():
 def reach_every_limit():
     settings = call("boxes/current")["settings"]
     largest = settings | {"space": 500, "surprise_room": 60}
+    for wrong in [-1, 9.999, 1000000.01, "lots"]:
+        refused = largest | {"limits": {"budget": wrong}}
+        call("boxes/change_settings", 400, change={"was": settings, "now": refused})
+    assert call("boxes/current")["settings"] == settings
+
+    largest["limits"] = {"budget": 1_000_000, "per_child": 1_000_000}
     call("boxes/change_settings", change={"was": settings, "now": largest})
 
-    things = [call("things/add", thing={"name": f"Thing {n}", "size": 1}) for n in range(200)]
+    listed = [{"name": f"Thing {n}", "size": 1, "price": 4166.66} for n in range(200)]
+    things = [call("things/add", thing=thing) for thing in listed]
     assert "200 things" in call("things/add", 400, thing={"name": "More", "size": 1})["message"]
     for n in range(50):
         call("surprises/add", name=f"Surprise {n}", size=1, note="")
@@ -84,6 +91,22 @@ def wish_into_a_box_full_of_purchases():
     assert [gift["is_bought"] for gift in call("boxes/current")["gifts"]] == [True] * 220
 
 
+def overpay_for_everything():
+    """Each purchase is corrected to the largest amount, so that the turns leave them all out."""
+    slowest = 0
+    for gift in call("boxes/current")["gifts"]:
+        wish = {"child_id": gift["child_id"], "thing_id": gift["thing_id"]}
+        change = {"was": gift["price"], "now": 1_000_000}
+        started = time.monotonic()
+        call("shopping/correct_price", box_number=2, change=change, **wish)
+        slowest = max(slowest, time.monotonic() - started)
+    print(f"The slowest correction took {slowest * 1000:.0f} ms.")
+
+    gifts = call("boxes/current")["gifts"]
+    call("sending/close", seen={"number": 2, "bought": gifts, "surprises": []})
+    assert sum(gift["price"] for gift in call("sending/past_box", number=2)["gifts"]) == 220_000_000
+
+
 with open("server.log", "w") as log:
     environment = os.environ | {"SMTP": "log", "DATA": "data"}
     server = subprocess.Popen([os.environ["PROGRAM"]], env=environment, stdout=log, stderr=log)
@@ -93,6 +116,7 @@ with open("server.log", "w") as log:
         reach_every_limit()
         buy_half_and_close()
         wish_into_a_box_full_of_purchases()
+        overpay_for_everything()
     finally:
         server.terminate()
         server.wait()
