@@ -31,7 +31,7 @@ None.
 ## Other rules
 - Space is counted in whole liters, from 1 to 500.
 - An amount runs from 0 to 1,000,000, with up to two decimals and no currency, or is blank, as each is at first. Amounts add up exactly, and are shown with two decimals. A gift with no price adds nothing to a total, and one at 0.00 counts as priced.
-- The box is shared out again when a wish is added, moved or removed, when a thing's size, its price or whether Mama can get it changes, when the box's size, the room for surprises or a limit changes, when a child is removed, when a tick is taken back, and when what was paid is corrected.
+- The box is shared out again when a wish is added, moved or removed, when a thing's size, its price or whether Mama can get it changes, when the box's size, the room for surprises or a limit changes, when a child is removed, when a tick is taken back, and when what was paid is corrected. A new price or a correction does this even with both limits blank.
 - A purchase takes its turn at its place on the list, with the size that it was bought with and at what she paid, even if Mama can no longer get that thing.
 - If the turns leave purchases out, all of those go in first together, counting toward their children's shares and both limits, and the turns are taken again. That's repeated, keeping those already put first, until none is left out. Those put first keep the order that they had in the box. This can cost a child a higher wish, even some time after the tick.
 - Mama can't tick a wish that was left out. She can make more room, raise a limit, or send it as a surprise.

@@ -10,7 +10,7 @@ Create an account with the code that's printed, choose "I'm Mama", and send your
 
 ## What a child can infer about money
 A child is sent no amount, but sees which gifts were chosen, and money affects that.
-- "Not in the budget" tells them that the thing costs something, that Mama has set a limit, and that the price is more than what's left under it. It doesn't say which limit, though they can tell that it's the one for each child if a sibling's wish for the same thing then goes in.
+- "Not in the budget" tells them that the thing costs something, that Mama has set a limit, and that the price is more than what's left under it. It doesn't say which limit, though a sibling's wishes still going in may show that it's the one for each child.
 - By adding and moving wishes, and watching what goes in, they can tell which things cost more than others. A child who knows what things cost in the shops can narrow a limit down closely, and so estimate what's spent on each sibling. Nothing limits how often they try.
 - When gifts come or go with no change to any list or size, Mama has changed a price or a limit, or corrected a purchase. A purchase that jumps to the front of the turns though it had room suggests that money is tight, and what still goes in when little else does is probably free or unpriced.
 
