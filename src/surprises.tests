@@ -57,6 +57,7 @@ test "nothing that a child reads or does tells them what a surprise is" {
     bag = home.listed("Bag")
     expect home.ana.send(Server.things.update(bag.id, Edit.of(bag.thing, bag.thing))) fails _
     for call in [home.ticking("Ball", true), home.closing()] { expect home.ana.send(call) fails _ }
+    expect home.ana.send(home.correcting("Ball", 1)) fails _
   })
 }
 
