@@ -53,6 +53,7 @@ test "nothing that a child reads or does tells them what a surprise is" {
 
     // The surprise is carried over, and the child also tries the calls that can't be guessed.
     home.buy("Cap")
+    home.correct("Cap", 1)
     home.luz.send(home.closing())
     bag = home.listed("Bag")
     expect home.ana.send(Server.things.update(bag.id, Edit.of(bag.thing, bag.thing))) fails _
