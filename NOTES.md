@@ -1,25 +1,26 @@
 # Notes
 
 ## Open questions
-None.
+- **What if Mama has bought more than the box can hold?** The ticket says that the limits don't stop "I bought it anyway", and is silent about space. A box never holds more than its space, and what's bought stays in, so it's refused if the wish doesn't fit beside her other purchases and the room kept for surprises. She's told how much is left, and can make the box bigger or keep less for surprises.
 
 ## Rules that always hold
 ### The box
 - What's chosen for a box, with the room kept for surprises, never takes more than its space.
 - Something already bought stays in, however the wishes are reordered. It only comes out if Mama takes back her tick, and nothing else that she does drops or alters it, except that she can correct what she paid. A bought surprise stays in too.
-- Changing only words never changes which wishes are in the box. That covers a note, a name, a kind and the closing day. Nor does a tick, adding a thing or a child, or saving something unchanged.
+- Changing only words never changes which wishes are in the box. That covers a note, a name, a kind and the closing day. Nor does ticking a wish that's in the box, adding a thing or a child, or saving something unchanged.
 - If the turns, with each purchase waiting for its own, include every purchase, sharing out gives exactly that box.
 - Only a purchase ever goes in out of turn. Each turn goes to whoever has used the least space and still has a wish that fits. They get the highest such wish on their list.
 - Room that one child doesn't use goes to the others. No wish is left out that would still fit.
 - A wish fits if there's room, and its price takes neither the box past its budget nor its child past their limit. One that's free or unpriced needs only room. A blank limit limits nothing, so with both blank, prices make no difference to the sharing.
 - The app never plans overspending. While any gift that costs money is still to buy, the box is within its budget, and that gift's child is within their limit.
+- Buying a wish anyway buys just the wish that Mama saw, once, with the name, note, size and price that she saw.
 - The surprises never take more than the room kept for them. They have no price, and count toward no limit.
 - Closing a box loses no wish. Each was either bought and sent, or is still on its list, in the same order. The surprises that weren't bought go in the next box.
 - A closed box never changes, and nor do its surprises.
 - A thing is on a child's list at most once.
 
 ### Who may see and do what
-- **Mama** sees everything in her own family. Only she lets children in or removes them, lists things, sets the box's size and the room for surprises, sets any amount, ticks off purchases and closes the box.
+- **Mama** sees everything in her own family. Only she lets children in or removes them, lists things, sets the box's size and the room for surprises, sets any amount, ticks off purchases, buys a left-out wish anyway and closes the box.
 - **A child** sees their family's boxes, Mama's things and their siblings' wishes. Only they can edit their own list, and they can edit no other. Mama can't edit it either.
 - **A little one** has no account, so Mama keeps their list, and nobody else can edit it.
 - Children see the room kept for surprises, but never what the surprises are, even after the box is closed.
@@ -31,11 +32,13 @@ None.
 ## Other rules
 - Space is counted in whole liters, from 1 to 500.
 - An amount runs from 0 to 1,000,000, with up to two decimals and no currency, or is blank, as each is at first. Amounts add up exactly, and are shown with two decimals. A gift with no price adds nothing to a total, and one at 0.00 counts as priced.
-- The box is shared out again when a wish is added, moved or removed, when a thing's size, its price or whether Mama can get it changes, when the box's size, the room for surprises or a limit changes, when a child is removed, when a tick is taken back, and when what was paid is corrected. A new price or a correction does this even with both limits blank.
+- The box is shared out again when a wish is added, moved or removed, when a thing's size, its price or whether Mama can get it changes, when the box's size, the room for surprises or a limit changes, when a child is removed, when a tick is taken back, when a left-out wish is bought anyway, and when what was paid is corrected. A new price or a correction does this even with both limits blank.
 - A purchase takes its turn at its place on the list, with the size that it was bought with and at what she paid, even if Mama can no longer get that thing.
-- If the turns leave purchases out, all of those go in first together, counting toward their children's shares and both limits, and the turns are taken again. That's repeated, keeping those already put first, until none is left out. Those put first keep the order that they had in the box. This can cost a child a higher wish, even some time after the tick.
-- Mama can't tick a wish that was left out. She can make more room, raise a limit, or send it as a surprise.
+- If the turns leave purchases out, all of those go in first together, counting toward their children's shares and both limits, and the turns are taken again. That's repeated, keeping those already put first, until none is left out. Those put first keep the order that they had in the box, and a wish that has just been bought anyway follows them. This can cost a child a higher wish, even some time after the tick.
 - A wish that's left out reads "Not in the budget" if it fits the free room, and "No room" if it doesn't. Everyone sees the same.
+- Those wishes are listed under Mama's shopping list, in its order, in a folded section, "Left out", which is hidden when there are none. She can buy one anyway, after she's told that wishes still to buy may give way. Neither limit stops her, and it's then a purchase like any other.
+- Buying anyway is refused if the box has closed, the wish has been removed or has a new note, or the thing has been switched off or changed in any way, even in Mama's own note on it. A wish that has only moved on its list hasn't changed. If it has gone into the box, it's an ordinary tick, and if it's already bought, nothing changes.
+- An ordinary tick of a wish that's no longer in the box is refused. The refusal points Mama to "Left out" if the wish is listed there.
 - A purchase keeps the price that Mama saw as she ticked it, even a blank one. A tick is refused if the price has changed since she saw it.
 - Until the box closes, Mama can correct what she paid for a purchase, or blank it. That changes nothing else about it, and leaves the thing's price alone. Unticking forgets the correction.
 - Neither a correction nor a lower limit is refused for going over. Mama is shown the excess.
@@ -48,7 +51,7 @@ None.
 - Removing a child deletes their list. What's been bought for them stays in its box, under their name, and counts toward both limits. It's on no list, so the turns always leave it out, and it goes in first.
 - Removing someone who isn't her child does nothing, and isn't refused, so Mama can't tell whether they're in another family.
 - A surprise that's been bought has to be unticked before it's removed. Room that's kept for surprises isn't passed to the children unless Mama lowers it, and she can't make the box too small for what she has bought.
-- Closing is refused if a wish or a surprise has been ticked or unticked, or what she paid has been corrected, since Mama saw the list. So is a tick or a correction that arrives after its box has closed.
+- Closing is refused if a wish or a surprise has been ticked or unticked, a wish has been bought anyway, or what she paid has been corrected, since Mama saw the list. So is a tick or a correction that arrives after its box has closed.
 - A box can't be closed until something has been bought. The next one has the same size, room for surprises and limits.
 - The day that Mama plans to close the box is only a reminder. Nothing happens when it passes.
 - Someone who started a family by mistake can delete it, while it has no children, has sent no box, and has nothing ticked as bought. So Mama unticks first.
