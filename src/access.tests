@@ -6,7 +6,7 @@ import ./children
 import ./family
 import ./main { play }
 import ./santos {
-  close_call, correction_call, id_of, new_applicant, new_child, new_mama, new_thing,
+  anyway_call, close_call, correction_call, id_of, new_applicant, new_child, new_mama, new_thing,
   surprise_tick_call, tick_call,
 }
 import ./surprises
@@ -47,6 +47,13 @@ fn set_up_family(name: Str) -> Customer {
   mother.send(tick_call(mother, "ball for {name}", true))
   _ = mother.send(correction_call(mother, "ball for {name}", 12.50))
   _ = new_thing(mother, "kite for {name}", 2)
+
+  // The sofa leaves no room for the bed.
+  for big in ["sofa", "bed"] {
+    child.send(Server.wishes.add(id_of(child), new_thing(mother, "{big} for {name}", 60)))
+  }
+
+  mother.send(anyway_call(mother, "bed for {name}"))
 
   Customer {
     people: [copy mother, copy child],

@@ -2,7 +2,7 @@
 import calls { Edit }
 import server/backend { User }
 import ../share/gifts { BoxSettings, Gift, Thing, total_size }
-import ./access
+import ./access { Mama }
 import ./fairness
 import ./invariants { no_list_has_repeats }
 import ./packing
@@ -71,8 +71,9 @@ fn reworded(box: OpenBox, wanted: [Gift]) -> OpenBox {
 }
 
 // Shares the box out again. Call this after a change to the rankings, to a thing's size, its price
-// or whether Mama can get it, to the room or to a limit, and after an untick or a correction.
-// Don't call it at other times, since the ticks made since the last call can change its answer.
+// or whether Mama can get it, to the room or to a limit, and after an untick, a correction or
+// buying a left-out wish. Don't call it at other times, since the ticks made since the last call
+// can change its answer.
 pub fn refill(edit db: State, mama_id: Str) {
   claim if succeeds {
     db.boxes.row(mama_id) is some(now) and is_shared_out(old db, mama_id, now.gifts)
@@ -156,6 +157,13 @@ fn wanted_gifts(db: State, mama_id: Str, box: OpenBox) -> List<Gift> {
   children = in_turn_order(db.children_of(mama_id), box)
   proof fairness.whole_lineup_follows_the_lists(db, mama_id, children, box)
   gather(children, db.things, box)
+}
+
+// One of those wishes. It's none if that isn't her child, or they don't wish for that thing.
+pub fn wanted_gift(db: State, mama: Mama, box: OpenBox, child_id: Str, thing_id: Str) -> Gift? {
+  if not access.is_her_child(db, mama, child_id) { return none }
+  child = try db.children.get(child_id)
+  gift_for(child_id, child, child.wishes[try child.rank_of(thing_id)], db.things, box)
 }
 
 // The ids of a family's children, in the order that they win ties in its open box.

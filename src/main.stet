@@ -58,6 +58,10 @@ claim never uses family.delete except [family.add_routes]
 claim never uses state.State.save_tick except [shopping.set_bought]
 claim never uses shopping.set_bought except [shopping.add_routes]
 
+// Nor can they tell whether Mama asked to buy a wish that was left out.
+claim never uses state.State.save_bought_anyway except [shopping.buy_anyway]
+claim never uses shopping.buy_anyway except [shopping.add_routes]
+
 // Nor can they tell a correction from a slip that alters what was paid.
 claim never uses state.State.save_correction except [shopping.correct_price]
 claim never uses shopping.correct_price except [shopping.add_routes]

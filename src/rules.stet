@@ -47,15 +47,19 @@ fn only_mama_sets_up(before: State, after: State, user_id: Str) -> Bool {
   })
 }
 
-// The purchases stay just as they are, unless Mama ticks, unticks or corrects one of them and
-// changes nothing else. A box starts with none, and when she closes it, exactly those are sent.
+// The purchases stay just as they are, unless Mama ticks, unticks or corrects one of them, or buys
+// one left-out wish, and changes nothing else. A box starts with none, and when she closes it,
+// exactly those are sent.
 fn bought_stays_in(before: State, after: State, user_id: Str) -> Bool {
   only_boxes_change = changes_only_boxes(before, after)
   after.boxes.all_changes(before.boxes, (mama_id, old_box, new_box) => match (old_box, new_box) {
     (some(was), some(now)) if was.number == now.number => are_same_gifts(was.bought(), now.bought())
       or (mama_id == user_id
         and only_boxes_change
-        and (is_tick(was, now) or is_untick(was, now) or is_correction(was, now)))
+        and (is_tick(was, now)
+          or is_untick(was, now)
+          or is_correction(was, now)
+          or is_bought_anyway(before, mama_id, was, now)))
     (some(was), some(now)) =>
       after.sent_boxes.get((mama_id, was.number))?.gifts == was.bought() and now.bought().is_empty()
     (some(box), none) | (none, some(box)) => box.bought().is_empty()
@@ -64,8 +68,8 @@ fn bought_stays_in(before: State, after: State, user_id: Str) -> Bool {
 }
 
 // Only a change to the rankings, to the things' sizes, their prices or whether Mama can get them,
-// to the room or to a limit may move a wish into or out of a box. So may an untick, a correction or
-// a child's removal, but words and ticks never do.
+// to the room or to a limit may move a wish into or out of a box. So may an untick, a correction,
+// buying a left-out wish or a child's removal, but words and ticks never do.
 fn words_move_nothing(before: State, after: State) -> Bool {
   same_rankings = after.children.all_changes(before.children, (_, was, now) => {
     now?.wishes.map(wish => wish.thing_id) == (was?.wishes else []).map(wish => wish.thing_id)
@@ -78,13 +82,16 @@ fn words_move_nothing(before: State, after: State) -> Bool {
 
   if not same_rankings or not same_things { return true }
   only_boxes_change = changes_only_boxes(before, after)
-  after.boxes.all_changes(before.boxes, (_, old_box, new_box) => {
+  after.boxes.all_changes(before.boxes, (mama_id, old_box, new_box) => {
     (some(was), some(now)) = (old_box, new_box) else return true
     was.number != now.number
       or was.settings.space != now.settings.space
       or was.settings.surprise_room != now.settings.surprise_room
       or was.settings.limits != now.settings.limits
-      or (only_boxes_change and (is_untick(was, now) or is_correction(was, now)))
+      or (only_boxes_change
+        and (is_untick(was, now)
+          or is_correction(was, now)
+          or is_bought_anyway(before, mama_id, was, now)))
       or was.without_words() == now.without_words()
   })
 }
@@ -129,6 +136,27 @@ fn differ_only_in_price(one: Gift, other: Gift) -> Bool {
   one.answers(other.child_id, other.thing_id)
     and one != other
     and one.unpriced() == other.unpriced()
+}
+
+// There's one more purchase, of a wish that was left out, and the others and the settings are the
+// same. The box is then shared out again, so the rest of it may differ.
+fn is_bought_anyway(db: State, mama_id: Str, was: OpenBox, now: OpenBox) -> Bool {
+  was.settings == now.settings and now.bought().any(added => {
+    not was.gifts.any(gift => gift.answers(added.child_id, added.thing_id))
+      and is_on_offer(db, mama_id, added)
+      and are_same_gifts(was.bought() + [added], now.bought())
+  })
+}
+
+// It's on the list of one of her children, she can get it, and it has the thing's size and price.
+fn is_on_offer(db: State, mama_id: Str, gift: Gift) -> Bool {
+  child = db.children.get(gift.child_id) else return false
+  thing = db.things.get((mama_id, gift.thing_id)) else return false
+  child.mama_id == mama_id
+    and child.rank_of(gift.thing_id) is not none
+    and thing.is_available
+    and thing.size == gift.size
+    and thing.price == gift.price
 }
 
 fn changes_only_boxes(before: State, after: State) -> Bool {

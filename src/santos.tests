@@ -1,14 +1,14 @@
 // The Santos family, who appear in most scenes. Luz is their Mama.
 import calls { Edit, ExportCall, Seen }
 import server/scenarios { TestClient }
-import ../share/gifts { BoxSettings, Liters, Room, Thing }
+import ../share/gifts { BoxSettings, Gift, Liters, Room, Thing }
 import ../share/money { Amount, Limits, Money }
 import ./account { joined }
 import ./boxes
 import ./children
 import ./family
 import ./sending { Closing }
-import ./shopping
+import ./shopping { LeftOut }
 import ./surprises
 import ./things { ListedThing }
 import ./wishes
@@ -123,6 +123,10 @@ pub fn Santos.ticking_surprise(self, name: Str, is_bought: Bool) -> ExportCall<(
 
 pub fn Santos.buy(self, name: Str) { @luz.send(@ticking(name, true)) }
 
+pub fn Santos.buying_anyway(self, name: Str) -> ExportCall<()> { anyway_call(@luz, name) }
+
+pub fn Santos.buy_anyway(self, name: Str) { @luz.send(@buying_anyway(name)) }
+
 pub fn Santos.correcting(self, name: Str, paid: Amount?) -> ExportCall<Amount?> {
   correction_call(@luz, name, paid)
 }
@@ -137,6 +141,32 @@ pub fn tick_call(mama: TestClient, name: Str, is_bought: Bool) -> ExportCall<()>
   box = mama.send(Server.boxes.current())
   gift = box.gifts.first_where(it => it.name == name) else panic("not in the box")
   Server.shopping.set_bought(box.number, Seen.of(gift), is_bought)
+}
+
+// This is for the first child whose wish for that thing is left out.
+pub fn anyway_call(mama: TestClient, name: Str) -> ExportCall<()> {
+  box = mama.send(Server.boxes.current())
+  ListedThing { id, thing } = mama.send(Server.things.list())
+      .first_where(it => it.thing.name == name)
+    else panic("not listed")
+  for list in box.lists {
+    wish = list.wishes.first_where(it => it.thing_id == id) else continue
+    if wish.status is not :no_room | :not_in_budget { continue }
+    gift = Gift {
+      child_id: list.child_id,
+      child_name: list.name,
+      thing_id: id,
+      name,
+      kind: thing.kind,
+      size: thing.size,
+      note: wish.note,
+      price: thing.price,
+    }
+
+    return Server.shopping.buy_anyway(box.number, Seen.of(LeftOut { gift, thing }))
+  }
+
+  panic("not left out")
 }
 
 pub fn correction_call(mama: TestClient, name: Str, paid: Amount?) -> ExportCall<Amount?> {

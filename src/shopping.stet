@@ -1,7 +1,7 @@
-// Mama ticks off what she has bought, and corrects what she paid.
+// Mama ticks off what she has bought, even if it was left out, and corrects what she paid.
 import calls { Edit, Seen }
 import server/backend { User }
-import ../share/gifts { Gift, total_size }
+import ../share/gifts { Gift, Thing, total_size }
 import ../share/money { Amount }
 import ./access
 import ./boxes
@@ -79,6 +79,42 @@ fn with_tick(box: OpenBox, at: Size, is_bought: Bool) -> OpenBox {
   changed.gifts[at].is_bought = is_bought
   proof fairness.words_keep_it_affordable(box.settings.limits, box.gifts, changed.gifts)
   changed
+}
+
+// A wish that isn't in the box: the gift that it would be, and the thing that it's for.
+pub data LeftOut { gift: Gift, thing: Thing }
+
+// The limits don't stop this, since the money is already spent, but the box's space does.
+// allow(mass-assignment): What she saw is only compared.
+export mutation buy_anyway(user: User, edit db: State, box_number: Int, seen: Seen<LeftOut>) {
+  mama = access.as_mama(db, user)
+  box = db.open_box(mama.id)
+  if box.number != box_number { fail calls.invalid("That box has been closed.") }
+  Gift { child_id, thing_id, .. } = seen.value.gift
+  if box.has_bought(child_id, thing_id) { return }
+
+  gift = boxes.wanted_gift(db, mama, box, child_id, thing_id)
+    else fail calls.invalid("That's no longer wished for, or you've switched it off.")
+  seen.check_unchanged(LeftOut { gift, thing: db.thing(mama.id, thing_id) })
+  if box.gifts.any(it => it.answers(child_id, thing_id)) {
+    set_bought(user, edit db, box_number, Seen.of(gift), true)
+    return
+  }
+
+  free = box.settings.room_for_wishes() - total_size(box.bought())
+  if gift.size > free {
+    fail calls.invalid(
+      "That takes {gift.size} L, and what you've already bought leaves {free} L. Make the box bigger, or keep less room for surprises."
+    )
+  }
+
+  // It's added last, so that if it goes in first with other purchases, it follows them.
+  db.save_bought_anyway(mama.id, OpenBox {
+    ..box,
+    gifts: box.gifts + [Gift { ..gift, is_bought: true }],
+  })
+
+  boxes.refill(edit db, mama.id)
 }
 
 // This is never refused for going past a limit, since the money is already spent.

@@ -60,8 +60,13 @@ pub fn State.save_box(edit self, mama_id: Str, take box: OpenBox) {
   @boxes.put(mama_id, box)
 }
 
-// These two are the only ways to change an open box's purchases. main.stet says who may call them.
+// These three are the only ways to change an open box's purchases. main.stet says who may call
+// them.
 pub fn State.save_tick(edit self, mama_id: Str, take box: OpenBox) { @boxes.put(mama_id, box) }
+
+pub fn State.save_bought_anyway(edit self, mama_id: Str, take box: OpenBox) {
+  @boxes.put(mama_id, box)
+}
 
 pub fn State.save_correction(edit self, mama_id: Str, take box: OpenBox) {
   proved require @boxes.row(mama_id) is some(was) and corrects_one(was.bought(), box.bought())

@@ -259,6 +259,42 @@ test "a correction is Mama's, and is of just one purchase's price" {
   }
 }
 
+// Ana's shoes have been bought, her jeans are in the box, and her bag is left out. Mama can't get
+// her kite, and nobody wishes for the cap. Di is Tess's child, and somehow wishes for the bag too.
+fn anyway_verdict(user_id: Str, change: fn(edit List<Gift>)) -> Text {
+  var before = sample_state()
+  before.things.put(("luz", "jeans"), Thing { name: "Jeans", size: 5 })
+  before.things.put(("luz", "kite"), Thing { name: "Kite", size: 2, is_available: false })
+  before.things.put(("luz", "cap"), Thing { name: "Cap", size: 3 })
+  before.children.put("di", child_of("tess"))
+  set_wishes(edit before, "ana", ["shoes", "jeans", "bag", "kite"])
+  set_wishes(edit before, "di", ["bag"])
+  edit_box(edit before, box => box.gifts.push(for_ana("jeans", 5)))
+  verdict_on(before, user_id, db => edit_box(edit db, box => change(edit box.gifts)))
+}
+
+test "only Mama buys anyway, and just one left-out wish, at its size and price" {
+  rule = "something bought stays in until Mama unticks it"
+  (shoes, bag) = (bought_for_ana("shoes", 10), bought_for_ana("bag", 12))
+  expect anyway_verdict("luz", chosen => { chosen = [bag, shoes] }) == "allowed"
+  expect anyway_verdict("ana", chosen => { chosen = [bag, shoes] }) == rule
+  wrong_boxes: [List<Gift>] = [
+    [bag],
+    [shoes, bag, bag],
+    [shoes, bag, bought_for_ana("jeans", 5)],
+    [Gift { ..shoes, note: "Blue" }, bag],
+    [shoes, Gift { ..bag, size: 11 }],
+    [shoes, Gift { ..bag, price: 9 }],
+    [shoes, Gift { ..bag, child_id: "jun" }],
+    [shoes, Gift { ..bag, child_id: "di" }],
+    [shoes, bought_for_ana("kite", 2)],
+    [shoes, bought_for_ana("cap", 3)],
+  ]
+  for wrong in wrong_boxes {
+    expect anyway_verdict("luz", chosen => { chosen = wrong }) == rule
+  }
+}
+
 // `verdict` only names the first rule that's broken, so this asks the second one itself.
 test "losing a purchase along with other changes doesn't pass for an untick" {
   before = sample_state()
@@ -292,10 +328,16 @@ test "words and ticks move nothing" {
   }) == rule
 
   // A tick that brings a wish in breaks an earlier rule too, which is the one that `verdict` names.
-  before = sample_state()
+  var before = sample_state()
+  edit_box(edit before, box => box.gifts.push(bag))
   var after = copy before
-  edit_box(edit after, box => box.gifts.push(Gift { ..bag, is_bought: true }))
+  edit_box(edit after, box => {
+    box.gifts[1].is_bought = true
+    box.gifts.push(for_ana("jeans", 5))
+  })
+
   expect not words_move_nothing(before, after)
+  expect not bought_stays_in(before, after, "luz")
 }
 
 fn bag_verdict(size: Int) -> Text {

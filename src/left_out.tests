@@ -1,0 +1,180 @@
+// Mama buys a wish that was left out.
+import calls { Edit }
+import tasks
+import server/scenarios { kill, start }
+import ../share/gifts { total_cost }
+import ./boxes
+import ./children
+import ./main { play }
+import ./santos { Santos, refusal }
+import ./sending
+import ./wishes
+
+with scenarios
+
+const at_first = "Ana: Shoes, Jun: Cap, Jun: Ball, Ana: Jeans"
+const changed = "changed since you saw it"
+const gone = "That's no longer wished for, or you've switched it off."
+
+test "a wish with no room is bought anyway, others give way, and an untick undoes it" {
+  play(() => {
+    home = Santos.on_a_budget()
+    home.buy_anyway("Robot")
+    kill()
+    start([])
+    expect home.contents() == "Jun: Robot ✓, Ana: Shoes, Jun: Cap, Jun: Ball"
+    expect home.prices() == [30, 60, 9.99, 20]
+
+    home.luz.send(home.ticking("Robot", false))
+    expect home.contents() == at_first
+  })
+}
+
+test "what a correction pushed out is bought anyway and sent, and a late request is refused" {
+  play(() => {
+    home = Santos.on_a_budget()
+    home.buy("Shoes")
+    home.correct("Shoes", 75)
+    home.buy_anyway("Jeans")
+    expect home.contents() == "Ana: Shoes ✓, Ana: Jeans ✓, Jun: Cap"
+    expect home.prices() == [75, 25.50, 9.99]
+
+    late = home.buying_anyway("Perfume")
+    home.luz.send(home.closing())
+    sent = home.luz.send(Server.sending.past_box(1))?.gifts else []
+    expect sent.map(it => it.name).join(" ") == "Shoes Jeans" and total_cost(sent) == 100.50
+    expect home.ana.send(Server.boxes.current()).lists[0].wishes.map(it => it.thing.name)
+      == ["Perfume"]
+    expect refusal(home.luz, late) == "That box has been closed."
+    expect home.contents() == "Jun: Cap, Ana: Perfume, Jun: Ball, Jun: Robot"
+    expect home.cost() == 104.99
+  })
+}
+
+test "neither limit stops her, and it follows the other purchases that go in first" {
+  play(() => {
+    home = Santos.on_a_budget()
+    home.buy("Shoes")
+    home.correct("Shoes", 130)
+    home.buy_anyway("Cap")
+    expect home.contents() == "Ana: Shoes ✓, Jun: Cap ✓" and home.cost() == 139.99
+
+    home.set_limits(none, 10)
+    home.buy_anyway("Perfume")
+    home.correct("Perfume", 40)
+    expect home.contents() == "Ana: Shoes ✓, Ana: Perfume ✓, Jun: Cap ✓"
+    expect home.prices() == [130, 40, 9.99]
+  })
+}
+
+test "it's refused if it doesn't fit beside what's bought, until she makes room" {
+  play(() => {
+    home = Santos.on_a_budget()
+    for name in ["Shoes", "Cap", "Ball", "Jeans"] { home.buy(name) }
+    _ = home.luz.send(home.resizing(35, 5))
+    expect refusal(home.luz, home.buying_anyway("Robot"))
+      == "That takes 6 L, and what you've already bought leaves 5 L. Make the box bigger, or keep less room for surprises."
+    expect home.contents() == "Ana: Shoes ✓, Jun: Cap ✓, Jun: Ball ✓, Ana: Jeans ✓"
+
+    _ = home.luz.send(home.resizing(35, 4))
+    home.buy_anyway("Robot")
+    expect home.prices().size == 5 and home.cost() == 145.49
+  })
+}
+
+test "a request that arrives twice buys once, and leaves a correction alone" {
+  play(() => {
+    home = Santos.on_a_budget()
+    perfume = home.buying_anyway("Perfume")
+    for _ in 0..2 {
+      home.luz.send(perfume)
+      expect home.contents() == "Ana: Perfume ✓, Jun: Cap, Ana: Shoes"
+      expect home.prices() == [45, 9.99, 60]
+    }
+
+    home.correct("Perfume", 44)
+    home.edit_thing("Perfume", thing => { thing.is_available = false })
+    before = home.luz.send(Server.boxes.current())
+    home.luz.send(perfume)
+    expect home.luz.send(Server.boxes.current()) == before
+  })
+}
+
+type Meanwhile =
+  | noted
+  | removed
+  | child_left
+  | switched_off
+  | renamed
+  | resized
+  | priced
+  | recast
+  | described
+
+test "it's refused, and nothing changes, if the wish or the thing isn't as she saw it" {
+  meanwhile = each(Meanwhile.all)
+  play(() => {
+    home = Santos.on_a_budget()
+    (request, robot) = (home.buying_anyway("Robot"), home.thing("Robot"))
+    match meanwhile {
+      :noted => {
+        _ = home.jun.send(Server.wishes.set_note(home.jun_id, robot, Edit.of("", "the blue one")))
+      }
+      :removed => home.jun.send(Server.wishes.remove(home.jun_id, robot))
+      :child_left => home.luz.send(Server.children.remove(home.jun_id))
+      :switched_off => home.edit_thing("Robot", thing => { thing.is_available = false })
+      :renamed => home.edit_thing("Robot", thing => { thing.name = "Droid" })
+      :resized => home.edit_thing("Robot", thing => { thing.size = 7 })
+      // At this price and size it goes into the box, which doesn't make it an ordinary tick.
+      :priced => home.edit_thing("Robot", thing => { (thing.price, thing.size) = (1, 1) })
+      :recast => home.edit_thing("Robot", thing => { thing.kind = :toys })
+      :described => home.edit_thing("Robot", thing => { thing.note = "Only in red" })
+    }
+
+    before = home.luz.send(Server.boxes.current())
+    expect refusal(home.luz, request)
+      .contains(if meanwhile is :removed | :child_left | :switched_off { gone } else { changed })
+    expect home.luz.send(Server.boxes.current()) == before
+  })
+}
+
+test "only Mama buys anyway, and a wish that has only moved on its list is still bought" {
+  play(() => {
+    home = Santos.on_a_budget()
+    request = home.buying_anyway("Perfume")
+    for child in [home.ana, home.jun] { expect refusal(child, request) == "Only Mama can do that." }
+    expect home.contents() == at_first
+
+    home.ana.send(Server.wishes.move(home.ana_id, home.thing("Perfume"), none))
+    home.luz.send(request)
+    expect home.contents() == "Ana: Perfume ✓, Jun: Cap, Ana: Shoes"
+  })
+}
+
+test "if the wish has since gone into the box, it's an ordinary tick" {
+  play(() => {
+    home = Santos.on_a_budget()
+    request = home.buying_anyway("Perfume")
+    home.set_limits(none, none)
+    home.luz.send(request)
+    expect home.contents() == "Ana: Shoes, Jun: Cap, Jun: Ball, Ana: Perfume ✓, Ana: Jeans"
+    expect home.cost() == 160.49
+  })
+}
+
+test "if she buys from two devices as Jun takes the wish off, it's bought once or not at all" {
+  play(() => {
+    home = Santos.on_a_budget()
+    racing = [
+      (home.luz, home.buying_anyway("Robot")),
+      (home.luz, home.buying_anyway("Robot")),
+      (home.jun, Server.wishes.remove(home.jun_id, home.thing("Robot"))),
+    ]
+    simulate(only: [], () => {
+      worked = tasks.map_index(3, i => racing[i].0.post_call(racing[i].1).status() == 200)
+      expect worked[0] == worked[1] and worked[0] != worked[2]
+      expect home.contents()
+        == if worked[0] { "Jun: Robot ✓, Ana: Shoes, Jun: Cap, Jun: Ball" } else { at_first }
+    })
+  })
+}
