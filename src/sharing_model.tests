@@ -4,13 +4,13 @@ import calls { Edit, Seen }
 import time
 import server/backend
 import server/saved_state
-import ../share/gifts { BoxSettings, Thing }
+import ../share/gifts { BoxSettings, Gift, Thing }
 import ../share/money { Amount, Limits, Money }
 import ./boxes
 import ./children
 import ./rows { Child, Family, OpenBox, Request }
 import ./sending { Closing }
-import ./shopping
+import ./shopping { LeftOut }
 import ./state { State, empty_state }
 import ./things
 import ./wishes
@@ -92,6 +92,18 @@ fn Paper.share_out(edit self) {
   }
 }
 
+// Returns false if her purchases alone would overflow the box.
+fn Paper.buy_anyway(edit self, pick: Pick) -> Bool {
+  if @bought.sum(it => it.size) + pick.size > @room { return false }
+  @bought.push(pick)
+  if not @box.has(pick) {
+    @box.push(pick)
+    @share_out()
+  }
+
+  true
+}
+
 fn Paper.correct(edit self, pick: Pick, paid: Int?) {
   @bought = @bought.map(it => if it == pick { Pick { ..it, price: paid } } else { it })
   @box = @box.map(it => if it == pick { Pick { ..it, price: paid } } else { it })
@@ -119,6 +131,8 @@ type Step =
   | tick(Kid, Item)
   | tick_last
   | untick(Kid, Item)
+  | buy_anyway(Kid, Item)
+  | buy_left_out(Kid)
   | correct(Kid, Cents?)
   | resize_thing(Item, SmallSize)
   | set_price(Item, Cents?)
@@ -178,6 +192,15 @@ fn Both.apply(edit self, step: Step) {
       @set_bought(pick.kid, pick.item, true)
     }
     :untick(kid, item) => @set_bought(kid, item, false)
+    :buy_anyway(kid, item) => {
+      pick = was.hopes(kid).first_where(it => it.item == item) else return
+      if not was.bought.has(pick) { @buy_anyway(pick) }
+      return
+    }
+    :buy_left_out(kid) => {
+      @buy_anyway(was.hopes(kid).last_where(it => not was.box.has(it)) else return)
+      return
+    }
     :correct(kid, paid) => if was.bought.first_where(it => it.kid == kid) is some(pick) {
       change = Edit.of(amount(pick.price), amount(paid))
       _ = shopping.correct_price(luz, edit @db, was.boxes_sent + 1, "{kid}", "{pick.item}", change)
@@ -251,6 +274,23 @@ fn Both.set_bought(edit self, kid: Kid, item: Item, is_bought: Bool) {
   if is_bought { @paper.bought.push(pick) }
 }
 
+fn Both.buy_anyway(edit self, pick: Pick) {
+  (child_id, thing_id) = ("{pick.kid}", "{pick.item}")
+  thing = @db.thing("luz", thing_id)
+  note = @db.children.get(child_id)?.wishes.first_where(it => it.thing_id == thing_id)?.note
+    else panic("it's on their list on paper")
+  Thing { name, kind, size, price, .. } = thing
+  gift = Gift { child_id, child_name: child_id, thing_id, name, kind, size, note, price }
+  (luz, seen) = (backend.fake_user("luz"), Seen.of(LeftOut { gift, thing }))
+  number = @paper.boxes_sent + 1
+  if @paper.buy_anyway(pick) {
+    // The second request should change nothing.
+    for _ in 0..2 { shopping.buy_anyway(luz, edit @db, number, seen) }
+  } else {
+    expect shopping.buy_anyway(luz, edit @db, number, seen) fails _
+  }
+}
+
 fn Both.edit_thing(edit self, item: Item, change: fn(edit Thing)) {
   was = @db.thing("luz", "{item}")
   var now = copy was
@@ -297,6 +337,23 @@ test "it agrees when everything starts with a price, and there are limits" (
   for step in [Step.tick_last, Step.tick_last, Step.set_limits(limits.0, limits.1)] + steps {
     both.apply_and_compare(step)
   }
+}
+
+test "it agrees when Mama starts by buying what was left out" (
+  room: SmallRoom,
+  sizes: [SmallSize; 5],
+  prices: [Cents; 5],
+  budget: Cap?,
+  first_wishes: [(Kid, Item); 12],
+  buyers: [Kid; 3],
+  steps: List<Step>,
+) {
+  var both = Both(room, sizes)
+  for item in 0..5 { both.apply_and_compare(:set_price(item, prices[item])) }
+  for (kid, item) in first_wishes { both.apply_and_compare(:wish(kid, item)) }
+  for step in [Step.set_limits(budget, none), Step.tick_last] { both.apply_and_compare(step) }
+  for kid in buyers { both.apply_and_compare(:buy_left_out(kid)) }
+  for step in steps { both.apply_and_compare(step) }
 }
 
 type FamilyChange = leave(Kid) | join(Kid) | next_box
