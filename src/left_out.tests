@@ -34,7 +34,10 @@ test "what a correction pushed out is bought anyway and sent, and a late request
   play(() => {
     home = Santos.on_a_budget()
     home.buy("Shoes")
+    tick = home.ticking("Jeans", true)
     home.correct("Shoes", 75)
+    expect refusal(home.luz, tick)
+      == "That's no longer in the box. If you've bought it, find it under “Left out”."
     home.buy_anyway("Jeans")
     expect home.contents() == "Ana: Shoes ✓, Ana: Jeans ✓, Jun: Cap"
     expect home.prices() == [75, 25.50, 9.99]
@@ -48,6 +51,18 @@ test "what a correction pushed out is bought anyway and sent, and a late request
     expect refusal(home.luz, late) == "That box has been closed."
     expect home.contents() == "Jun: Cap, Ana: Perfume, Jun: Ball, Jun: Robot"
     expect home.cost() == 104.99
+  })
+}
+
+test "she isn't pointed to “Left out” for an untick, or for a wish that isn't listed there" {
+  play(() => {
+    home = Santos.on_a_budget()
+    (tick, untick) = (home.ticking("Jeans", true), home.ticking("Jeans", false))
+    home.set_limits(100, none)
+    dropped = "The wishes have changed, and that's no longer in the box."
+    expect refusal(home.luz, untick) == dropped
+    home.edit_thing("Jeans", thing => { thing.is_available = false })
+    expect refusal(home.luz, tick) == dropped
   })
 }
 

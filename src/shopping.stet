@@ -43,8 +43,17 @@ export mutation set_bought(
   mama = access.as_mama(db, user)
   var box = db.open_box(mama.id)
   if box.number != box_number { fail calls.invalid("That box has been closed.") }
-  at = box.gifts.find_where(gift => gift.answers(seen.value.child_id, seen.value.thing_id))
-    else fail calls.invalid("The wishes have changed, and that's no longer in the box.")
+  Gift { child_id, thing_id, .. } = seen.value
+  at = box.gifts.find_where(gift => gift.answers(child_id, thing_id)) else {
+    if is_bought and boxes.wanted_gift(db, mama, box, child_id, thing_id) is not none {
+      fail calls.invalid(
+        "That's no longer in the box. If you've bought it, find it under “Left out”."
+      )
+    }
+
+    fail calls.invalid("The wishes have changed, and that's no longer in the box.")
+  }
+
   if box.gifts[at].is_bought == is_bought { return }
 
   seen.check_unchanged(Gift { ..box.gifts[at], is_bought: seen.value.is_bought })

@@ -114,7 +114,10 @@ test "a tick shows at once, and Mama is told if a child's change overtakes it" w
     expect tab.is_checked("Jeans for Ana") and not tab.is_checked("Shoes for Ana")
     home.jun.send(Server.wishes.move(home.jun_id, home.thing("Robot"), home.thing("Cap")))
     wait(6s)
-    expect tab.has_text(css("body"), "The wishes have changed, and that's no longer in the box.")
+    expect tab.has_text(
+      css("body"),
+      "That's no longer in the box. If you've bought it, find it under “Left out”.",
+    )
     expect tab.texts(css(".purchases b")) == ["Ball", "Cap", "Robot", "Shoes"]
   })
 }
