@@ -1,8 +1,10 @@
 // Mama buys a wish that was left out.
 import calls { Edit }
 import tasks
-import server/scenarios { kill, start }
+import test_tabs { css }
+import server/scenarios { becomes_true, kill, start, wait }
 import ../share/gifts { total_cost }
+import ../share/words { Note }
 import ./boxes
 import ./children
 import ./main { play }
@@ -191,5 +193,168 @@ test "if she buys from two devices as Jun takes the wish off, it's bought once o
       expect home.contents()
         == if worked[0] { "Jun: Robot ✓, Ana: Shoes, Jun: Cap, Jun: Ball" } else { at_first }
     })
+  })
+}
+
+// ## Through the page
+
+const heading = ".left-out summary"
+const rows = ".left-out :is(b, small, .price, .liters, .status)"
+const robot_button = "I bought it anyway: Robot for Jun"
+const perfume_button = "I bought it anyway: Perfume for Ana"
+
+test "“Left out” starts folded, lists each wish, and goes when there are none" with test_tabs {
+  play(() => {
+    home = Santos.on_a_budget()
+    tab = home.luz.open_tab("/shopping")
+    expect tab.texts(css(heading)) == ["Left out (2)"] and not tab.is_visible(robot_button)
+    tab.click("Left out (2)")
+    expect tab.texts(css(rows)) == [
+      "Perfume", "For Ana", "45.00", "1 L", "Not in the budget",
+      "Robot", "For Jun", "30.00", "6 L", "No room",
+    ]
+
+    home.edit_thing("Robot", thing => { thing.is_available = false })
+    expect becomes_true(5s, () => tab.texts(css(heading)) == ["Left out (1)"])
+    expect tab.is_visible(perfume_button)
+    home.edit_thing("Perfume", thing => { thing.is_available = false })
+    expect becomes_true(5s, () => tab.count(css(".left-out")) == 0)
+  })
+}
+
+test "it's in the shopping list's order, and buys for the child whose row it is" with test_tabs {
+  play(() => {
+    home = Santos.wishing(13, [("Shoes", 8), ("Bag", 5)], [("Robot", 6), ("Atlas", 2)])
+    home.edit_thing("Robot", thing => { thing.kind = :toys })
+    home.jun.send(Server.wishes.add(home.jun_id, home.thing("Bag")))
+    _ = home.jun.send(Server.wishes.set_note(home.jun_id, home.thing("Bag"), Edit.of("", "Red")))
+    tab = home.luz.open_tab("/shopping")
+    tab.click("Left out (4)")
+    expect tab.texts(css(".left-out :is(b, small)"))
+      == ["Robot", "For Jun", "Atlas", "For Jun", "Bag", "For Ana", "Bag", "For Jun · Red"]
+
+    tab.click("I bought it anyway: Bag for Jun")
+    tab.click("I bought it")
+    expect tab.is_checked("Bag for Jun")
+    expect tab.texts(css(".purchases :is(b, small, .price)"))
+      == ["Atlas", "For Jun", "No price", "Bag", "For Jun · Red", "No price"]
+  })
+}
+
+test "Mama is asked first, and then everyone's screen follows" with test_tabs {
+  play(() => {
+    home = Santos.on_a_budget()
+    tab = home.luz.open_tab("/shopping")
+    tab.click("Left out (2)")
+    tab.click(robot_button)
+    expect tab.has_text(css("dialog"), "wishes that are still to buy may give way")
+    tab.click("Cancel")
+    expect home.contents() == at_first
+
+    tab.click(robot_button)
+    tab.set_network(:lost_reply(1))
+    tab.click("I bought it")
+    expect becomes_true(30s, () => tab.is_visible("1 of 4 bought for box 1"))
+    expect tab.is_checked("Robot for Jun")
+    expect tab.texts(css(".spending dd")) == ["30.00", "89.99", "0.01"]
+    expect tab.texts(css(".left-out b")) == ["Jeans", "Perfume"]
+    expect home.jun.open_tab("/wishes/{home.jun_id}").texts(css(".ranking .badge"))
+      == ["Fits", "Fits", "Bought"]
+    expect home.ana.open_tab("/wishes/{home.ana_id}").texts(css(".ranking .badge"))
+      == ["Fits", "Not in the budget", "No room"]
+
+    tab.click("Robot for Jun")
+    tab.click("Untick")
+    expect home.contents() == at_first and tab.texts(css(".left-out b")) == ["Perfume", "Robot"]
+  })
+}
+
+test "Mama goes down her receipt, and buys the jeans that her correction pushed out"
+    with test_tabs {
+  play(() => {
+    tab = Santos.on_a_budget().luz.open_tab("/shopping")
+    tab.click("Shoes for Ana")
+    tab.click("Correct what you paid: Shoes for Ana")
+    tab.type("What you paid", "75")
+    tab.click("Save")
+    tab.click("Left out (3)")
+    tab.click("I bought it anyway: Jeans for Ana")
+    tab.click("I bought it")
+    expect tab.texts(css(".purchases b")) == ["Cap", "Jeans", "Shoes"]
+    expect tab.texts(css(".spending dd")) == ["100.50", "9.99", "9.51"]
+    tab.click("Close the box")
+    tab.click("Tape it shut")
+    expect tab.texts(css(".paid p")) == ["You paid 100.50 in all for their wishes."]
+  })
+}
+
+test "the totals count what she bought anyway, even past the budget" with test_tabs {
+  play(() => {
+    home = Santos.on_a_budget()
+    home.buy("Shoes")
+    home.correct("Shoes", 130)
+    tab = home.luz.open_tab("/shopping")
+    tab.click("Left out (5)")
+    tab.click("I bought it anyway: Cap for Jun")
+    tab.click("I bought it")
+    expect tab.texts(css(".spending dd")) == ["139.99", "0.00", "19.99"]
+    expect tab.is_visible("Over the budget")
+  })
+}
+
+test "a note that's written while she's being asked stops her once" with test_tabs {
+  play(() => {
+    home = Santos.on_a_budget()
+    tab = home.luz.open_tab("/shopping")
+    tab.click("Left out (2)")
+    tab.click(robot_button)
+    note: Edit<Note> = Edit.of("", "the blue one")
+    _ = home.jun.send(Server.wishes.set_note(home.jun_id, home.thing("Robot"), note))
+    wait(5s)
+    tab.click("I bought it")
+    expect home.contents() == at_first and tab.has_text(css("body"), "changed")
+
+    tab.click(robot_button)
+    tab.click("I bought it")
+    expect tab.is_checked("Robot for Jun") and tab.is_visible("For Jun · the blue one")
+  })
+}
+
+test "a late request ticks a wish that has gone in, and she's told of one that's gone"
+    with test_tabs {
+  play(() => {
+    home = Santos.on_a_budget()
+    tab = home.luz.open_tab("/shopping")
+    tab.click("Left out (2)")
+    tab.click(perfume_button)
+    tab.set_network(:late_request(5s))
+    tab.click("I bought it")
+    home.set_limits(none, none)
+    wait(20s)
+    expect home.contents() == "Ana: Shoes, Jun: Cap, Jun: Ball, Ana: Perfume ✓, Ana: Jeans"
+    expect tab.is_checked("Perfume for Ana")
+
+    tab.click(robot_button)
+    tab.set_network(:late_request(5s))
+    tab.click("I bought it")
+    home.jun.send(Server.wishes.remove(home.jun_id, home.thing("Robot")))
+    wait(20s)
+    expect tab.has_text(css("body"), gone) and not home.contents().contains("Robot")
+  })
+}
+
+test "she's told if a wish leaves “Left out” while she's being asked" with test_tabs {
+  play(() => {
+    home = Santos.on_a_budget()
+    tab = home.luz.open_tab("/shopping")
+    tab.click("Left out (2)")
+    tab.click(perfume_button)
+    home.set_limits(none, none)
+    wait(5s)
+    expect tab.has_text(
+      css("body"),
+      "changed before you could answer “Did you buy Perfume for Ana?”",
+    )
+    expect not tab.is_checked("Perfume for Ana")
   })
 }

@@ -7,6 +7,7 @@ small { color: var(--muted-foreground) }
   display: grid; flex: none; place-items: center; width: 2.25rem; height: 2.25rem; border-radius: 0.6rem;
   background: var(--soft, var(--carton-inside)); color: var(--ink, var(--carton-ink));
 }
+.figures { display: grid; flex: none; justify-items: end; line-height: 1.3; font-variant-numeric: tabular-nums }
 
 .gifts { display: flex; flex-wrap: wrap; gap: 0.4rem; margin: 0; padding: 0; list-style: none }
 .gifts li {

@@ -28,6 +28,29 @@ pub view ThingLabel(name: Str, kind: Kind, detail: Str = "") {
   </div>
 }
 
+// What Mama needs to know of a gift in the shop.
+pub view GiftToBuy(gift: Gift) {
+  <ThingLabel
+    name={gift.name}
+    kind={gift.kind}
+    detail={
+      if gift.note.is_blank() {
+        "For {gift.child_name}"
+      } else {
+        "For {gift.child_name} · {gift.note}"
+      }
+    }
+  />
+  <span class="figures">
+    <span class="price" class.muted={gift.price is none}>{gift.price?.text() else "No price"}</span>
+    <span class="muted liters">"{gift.size} L"</span>
+  </span>
+}
+
+// The order of the shopping list. Things that are sold together are listed together, and a row
+// stays put when it's ticked.
+pub fn aisle(gift: Gift) -> (Int, Text, Text) { (Int(gift.kind), gift.name, gift.child_name) }
+
 pub view GiftChips(gifts: [Gift]) {
   if gifts.is_empty() { return }
   <ul class="gifts">

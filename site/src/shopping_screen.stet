@@ -9,15 +9,18 @@ import ../../src/rows { Surprise }
 import ../../src/sending { Closing }
 import ../../src/shopping
 import ../../src/surprises
+import ../../src/things
 import ./correction { CorrectionButton }
-import ./gift_parts { ThingLabel }
+import ./gift_parts { GiftToBuy, aisle }
 import ./layout { Shell }
+import ./left_out { LeftOutList }
 import ./shares { recipients }
 import ./spending { Spending }
 import ./surprise_list { SurpriseList }
 
 view ShoppingScreen() at "/shopping" in Shell {
   live box = await Server.boxes.current()
+  live listed = await Server.things.list()
   live planned = await Server.surprises.list()
   live bought = @box.gifts.count(it => it.is_bought) + @planned.count(it => it.is_bought)
   live total = @box.gifts.size + @planned.size
@@ -41,10 +44,12 @@ view ShoppingScreen() at "/shopping" in Shell {
         <p class="empty">"Wishes show up here once they fit in the box and the budget."</p>
       }
       <ul class="list purchases">
-        for gift in by_aisle(@box.gifts) key "{@box.number} {gift.child_id} {gift.thing_id}" {
+        for gift in @box.gifts.sorted_by(aisle)
+            key "{@box.number} {gift.child_id} {gift.thing_id}" {
           <Purchase box={@box} gift={gift}/>
         }
       </ul>
+      <LeftOutList box={@box} listed={@listed}/>
     </div>
     <SurpriseList planned={@planned} box_number={@box.number} settings={@box.settings}/>
   </div>
@@ -75,11 +80,6 @@ view CloseButton(box: CurrentBox, planned: [Surprise]) {
   <button class="primary" disabled={@count == 0} on.click={await close()}>
     <Icon name={icons.package_check}/>"Close the box"
   </button>
-}
-
-// Things that are sold together are listed together, and a row stays put when it's ticked.
-fn by_aisle(gifts: [Gift]) -> List<Gift> {
-  gifts.sorted_by(gift => (Int(gift.kind), gift.name[..], gift.child_name[..]))
 }
 
 view Purchase(box: CurrentBox, gift: Gift) {
@@ -114,23 +114,7 @@ view Purchase(box: CurrentBox, gift: Gift) {
           }
         }
       />
-      <ThingLabel
-        name={gift.name}
-        kind={gift.kind}
-        detail={
-          if gift.note.is_blank() {
-            "For {gift.child_name}"
-          } else {
-            "For {gift.child_name} · {gift.note}"
-          }
-        }
-      />
-      <span class="figures">
-        <span class="price" class.muted={gift.price is none}>
-          {gift.price?.text() else "No price"}
-        </span>
-        <span class="muted liters">"{gift.size} L"</span>
-      </span>
+      <GiftToBuy gift={gift}/>
     </label>
     <span class="correction">
       if gift.is_bought { <CorrectionButton box_number={box.number} gift={gift}/> }
