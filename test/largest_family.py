@@ -107,6 +107,32 @@ def overpay_for_everything():
     assert sum(gift["price"] for gift in call("sending/past_box", number=2)["gifts"]) == 220_000_000
 
 
+def buy_everything_anyway():
+    """With a budget of 0, all 240 wishes are left out. There's room for 220 of them."""
+    box = call("boxes/current")
+    penniless = box["settings"] | {"limits": {"budget": 0}}
+    call("boxes/change_settings", change={"was": box["settings"], "now": penniless})
+    left_out = []
+    for child in box["lists"]:
+        for listed in call("things/list")[:20]:
+            wish = {"child_id": child["child_id"], "thing_id": listed["id"]}
+            call("wishes/add", **wish)
+            gift = wish | {key: listed["thing"][key] for key in ["name", "kind", "size", "price"]}
+            left_out.append({"gift": gift | {"child_name": child["name"]}, "thing": listed["thing"]})
+
+    slowest = 0
+    for seen in left_out[:220]:
+        started = time.monotonic()
+        call("shopping/buy_anyway", box_number=3, seen=seen)
+        slowest = max(slowest, time.monotonic() - started)
+    print(f"The slowest wish to buy anyway took {slowest * 1000:.0f} ms.")
+
+    refusal = call("shopping/buy_anyway", 400, box_number=3, seen=left_out[220])
+    assert "leaves 0 L" in refusal["message"]
+    bought = [(gift["child_id"], gift["thing_id"]) for gift in call("boxes/current")["gifts"]]
+    assert bought == [(seen["gift"]["child_id"], seen["gift"]["thing_id"]) for seen in left_out[:220]]
+
+
 with open("server.log", "w") as log:
     environment = os.environ | {"SMTP": "log", "DATA": "data"}
     server = subprocess.Popen([os.environ["PROGRAM"]], env=environment, stdout=log, stderr=log)
@@ -117,6 +143,7 @@ with open("server.log", "w") as log:
         buy_half_and_close()
         wish_into_a_box_full_of_purchases()
         overpay_for_everything()
+        buy_everything_anyway()
     finally:
         server.terminate()
         server.wait()
