@@ -141,6 +141,8 @@ fn differ_only_in_price(one: Gift, other: Gift) -> Bool {
 // There's one more purchase, of a wish that was left out, and the others and the settings are the
 // same. The box is then shared out again, so the rest of it may differ.
 fn is_bought_anyway(db: State, mama_id: Str, was: OpenBox, now: OpenBox) -> Bool {
+  claim result == (was.settings == now.settings and adds_one(db, mama_id, was, now.bought()))
+
   was.settings == now.settings and now.bought().any(added => {
     not was.gifts.any(gift => gift.answers(added.child_id, added.thing_id))
       and is_on_offer(db, mama_id, added)
@@ -148,8 +150,19 @@ fn is_bought_anyway(db: State, mama_id: Str, was: OpenBox, now: OpenBox) -> Bool
   })
 }
 
+// `purchases` is those of `was` in any order, and one wish that it left out.
+pub spec fn adds_one(db: State, mama_id: Str, was: OpenBox, purchases: [Gift]) -> Bool {
+  opaque
+
+  any added in purchases {
+    not fairness.has_wish(was.gifts, added.child_id, added.thing_id)
+      and is_on_offer(db, mama_id, added)
+      and is_permutation(was.bought() + [added], purchases)
+  }
+}
+
 // It's on the list of one of her children, she can get it, and it has the thing's size and price.
-fn is_on_offer(db: State, mama_id: Str, gift: Gift) -> Bool {
+pub fn is_on_offer(db: State, mama_id: Str, gift: Gift) -> Bool {
   child = db.children.get(gift.child_id) else return false
   thing = db.things.get((mama_id, gift.thing_id)) else return false
   child.mama_id == mama_id

@@ -1,13 +1,14 @@
 // Proofs that families can't see one another. Nothing calls these.
 part proofs/separation
 
-import calls { Edit }
+import calls { Edit, Seen }
 import server/backend { Tx, User }
+import ../share/gifts { Gift }
 import ../share/money { Amount }
 import ../share/words { Note }
 import ./children
 import ./replies { outcome, all_replies }
-import ./shopping
+import ./shopping { LeftOut }
 import ./state { State }
 import ./wishes
 
@@ -92,6 +93,8 @@ pub type Mutation =
   | move_wish(Text, Text?)
   | set_note(Text, Edit<Note>)
   | remove_wish(Text)
+  | set_bought(Int, Gift, Bool)
+  | buy_anyway(Int, LeftOut)
   | correct_price(Int, Text, Edit<Amount?>)
 
 fn run(edit db: State, edit tx: Tx, user: User, id: Text, call: Mutation) {
@@ -103,6 +106,13 @@ fn run(edit db: State, edit tx: Tx, user: User, id: Text, call: Mutation) {
     :move_wish(thing_id, before) => wishes.move(user, edit db, id, thing_id, before)
     :set_note(thing_id, change) => { _ = wishes.set_note(user, edit db, id, thing_id, change) }
     :remove_wish(thing_id) => wishes.remove(user, edit db, id, thing_id)
+    :set_bought(number, gift, is_bought) => {
+      shopping.set_bought(user, edit db, number, Seen.of(Gift { ..gift, child_id: id }), is_bought)
+    }
+    :buy_anyway(number, wish) => {
+      gift = Gift { ..wish.gift, child_id: id }
+      shopping.buy_anyway(user, edit db, number, Seen.of(LeftOut { ..wish, gift }))
+    }
     :correct_price(number, thing_id, change) => {
       _ = shopping.correct_price(user, edit db, number, id, thing_id, change)
     }
@@ -127,5 +137,7 @@ pub fn mutations_tell_nothing_of_strangers(
 
   first = outcome(() => run(edit one, edit tx, user, id, call))
   second = outcome(() => run(edit other, edit tx, user, id, call))
+  prove if is_stranger and call is :set_bought(_, _, _) { identical(first, second) }
+  prove if is_stranger and call is :buy_anyway(_, _) { identical(first, second) }
   proof_only(if is_stranger { identical(first, second) })
 }

@@ -7,7 +7,7 @@ import ./access
 import ./boxes
 import ./fairness
 import ./rows { OpenBox }
-import ./state { State, corrects_one, is_tick, is_untick }
+import ./state { State, adds_one, corrects_one, is_on_offer, is_tick, is_untick }
 
 // A tick moves nothing else in the box. It's refused if the gift isn't as Mama saw it, since a
 // child may have changed the shoe size while she was in the shop.
@@ -28,6 +28,17 @@ export mutation set_bought(
     (old db).boxes.row(user.id) is some(earlier)
       and db.boxes.row(user.id) is some(now)
       and keeps_other_purchases(earlier, now, seen.value)
+  }
+
+  // A tick adds that purchase and no other.
+  claim if succeeds and is_bought {
+    (old db).boxes.row(user.id) is some(earlier)
+      and db.boxes.row(user.id) is some(now)
+      and (earlier.has_bought(seen.value.child_id, seen.value.thing_id)
+        or is_permutation(
+          earlier.bought() + [Gift { ..seen.value, is_bought: true }],
+          now.bought(),
+        ))
   }
 
   // She only ever buys what she saw, and for the box that she was looking at.
@@ -83,6 +94,9 @@ fn with_tick(box: OpenBox, at: Size, is_bought: Bool) -> OpenBox {
 
   claim if is_bought { is_tick(box, result) } else { is_untick(box, result) }
   claim keeps_other_purchases(box, result, box.gifts[at])
+  claim if is_bought {
+    is_permutation(box.bought() + [Gift { ..box.gifts[at], is_bought }], result.bought())
+  }
 
   var changed = copy box
   changed.gifts[at].is_bought = is_bought
@@ -96,6 +110,32 @@ pub data LeftOut { gift: Gift, thing: Thing }
 // The limits don't stop this, since the money is already spent, but the box's space does.
 // allow(mass-assignment): What she saw is only compared.
 export mutation buy_anyway(user: User, edit db: State, box_number: Int, seen: Seen<LeftOut>) {
+  spec chosen = seen.value.gift
+  claim if succeeds {
+    (old db).families.has(user.id) and (old db).boxes.row(user.id)?.number == box_number
+  }
+
+  // She buys just the wish that she saw, once, and only while it's still as she saw it.
+  claim if succeeds {
+    (old db).boxes.row(user.id) is some(earlier)
+      and db.boxes.row(user.id) is some(now)
+      and if earlier.has_bought(chosen.child_id, chosen.thing_id) {
+        identical(db, old db)
+      } else {
+        is_as_seen(old db, user.id, seen.value)
+          and is_permutation(earlier.bought() + [Gift { ..chosen, is_bought: true }], now.bought())
+      }
+  }
+
+  // If the wish has gone into the box meanwhile, nothing moves.
+  claim if succeeds {
+    (old db).boxes.row(user.id) is some(earlier)
+      and db.boxes.row(user.id) is some(now)
+      and if fairness.has_wish(earlier.gifts, chosen.child_id, chosen.thing_id) {
+        now.gifts.map(gift => gift.unticked()) == earlier.gifts.map(gift => gift.unticked())
+      }
+  }
+
   mama = access.as_mama(db, user)
   box = db.open_box(mama.id)
   if box.number != box_number { fail calls.invalid("That box has been closed.") }
@@ -107,6 +147,10 @@ export mutation buy_anyway(user: User, edit db: State, box_number: Int, seen: Se
   seen.check_unchanged(LeftOut { gift, thing: db.thing(mama.id, thing_id) })
   if box.gifts.any(it => it.answers(child_id, thing_id)) {
     set_bought(user, edit db, box_number, Seen.of(gift), true)
+    prove db.boxes.row(mama.id) is some(now)
+      and is_tick(box, now)
+      and now.without_words() == box.without_words()
+      and total_size(now.gifts) == total_size(box.gifts)
     return
   }
 
@@ -117,13 +161,39 @@ export mutation buy_anyway(user: User, edit db: State, box_number: Int, seen: Se
     )
   }
 
-  // It's added last, so that if it goes in first with other purchases, it follows them.
-  db.save_bought_anyway(mama.id, OpenBox {
-    ..box,
-    gifts: box.gifts + [Gift { ..gift, is_bought: true }],
-  })
-
+  db.save_bought_anyway(mama.id, with_purchase(box, gift))
   boxes.refill(edit db, mama.id)
+  prove db.boxes.row(mama.id) is some(now)
+    and total_size(now.gifts) <= now.settings.room_for_wishes()
+  proof any_order_adds_one(
+    old db,
+    mama.id,
+    box,
+    Gift { ..gift, is_bought: true },
+    db.boxes.row(mama.id)?.bought() else [],
+  )
+}
+
+// It's added last, so that if it goes in first with other purchases, it follows them.
+fn with_purchase(box: OpenBox, gift: Gift) -> OpenBox {
+  proved require not fairness.has_wish(box.gifts, gift.child_id, gift.thing_id)
+  claim result.number == box.number and result.settings == box.settings
+  claim result.first_child == box.first_child
+  claim result.bought() == box.bought() + [Gift { ..gift, is_bought: true }]
+  claim if fairness.has_no_doubles(box.gifts) { fairness.has_no_doubles(result.gifts) }
+
+  OpenBox { ..box, gifts: box.gifts + [Gift { ..gift, is_bought: true }] }
+}
+
+// Her child still wishes for it with that note, and it's still that very thing, which she can get.
+spec fn is_as_seen(db: State, mama_id: Str, seen: LeftOut) -> Bool {
+  LeftOut { gift, thing } = seen
+  child = db.children.row(gift.child_id) else return false
+  child.mama_id == mama_id
+    and (any wish in child.wishes { wish.thing_id == gift.thing_id and wish.note == gift.note })
+    and db.things.row((mama_id, gift.thing_id)) == thing
+    and thing.is_available
+    and (gift.name, gift.size, gift.price) == (thing.name, thing.size, thing.price)
 }
 
 // This is never refused for going past a limit, since the money is already spent.
@@ -192,4 +262,10 @@ spec fn keeps_other_purchases(was: OpenBox, now: OpenBox, chosen: Gift) -> Bool 
 proof fn any_order_corrects_one(was: [Gift], now: [Gift], reordered: [Gift]) {
   require corrects_one(was, now), is_permutation(now, reordered)
   claim corrects_one(was, reordered)
+}
+
+proof fn any_order_adds_one(db: State, mama_id: Str, was: OpenBox, added: Gift, now: [Gift]) {
+  require not fairness.has_wish(was.gifts, added.child_id, added.thing_id)
+  require is_on_offer(db, mama_id, added), is_permutation(was.bought() + [added], now)
+  claim adds_one(db, mama_id, was, now)
 }
