@@ -38,6 +38,7 @@
 - A wish that's left out reads "Not in the budget" if it fits the free room, and "No room" if it doesn't. Everyone sees the same.
 - Those wishes are listed under Mama's shopping list, in its order, in a folded section, "Left out", which is hidden when there are none. She can buy one anyway, after she's told that wishes still to buy may give way. Neither limit stops her, and it's then a purchase like any other.
 - Buying anyway is refused if the box has closed, the wish has been removed or has a new note, or the thing has been switched off or changed in any way, even in Mama's own note on it. A wish that has only moved on its list hasn't changed. If it has gone into the box, it's an ordinary tick, and if it's already bought, nothing changes.
+- If a wish leaves "Left out" while Mama is being asked to confirm, the question is withdrawn, she's told, and nothing is bought.
 - An ordinary tick of a wish that's no longer in the box is refused. The refusal points Mama to "Left out" if the wish is listed there.
 - A purchase keeps the price that Mama saw as she ticked it, even a blank one. A tick is refused if the price has changed since she saw it.
 - Until the box closes, Mama can correct what she paid for a purchase, or blank it. That changes nothing else about it, and leaves the thing's price alone. Unticking forgets the correction.
