@@ -48,13 +48,6 @@ fn set_up_family(name: Str) -> Customer {
   _ = mother.send(correction_call(mother, "ball for {name}", 12.50))
   _ = new_thing(mother, "kite for {name}", 2)
 
-  // The sofa leaves no room for the bed.
-  for big in ["sofa", "bed"] {
-    child.send(Server.wishes.add(id_of(child), new_thing(mother, "{big} for {name}", 60)))
-  }
-
-  mother.send(anyway_call(mother, "bed for {name}"))
-
   Customer {
     people: [copy mother, copy child],
     refused: [(signed_out, "/_calls/family/me"), (child, only_for_mama)],
@@ -79,5 +72,14 @@ fn send_a_box(mother: TestClient, child: TestClient, name: Str) {
   mother.send(surprise_tick_call(mother, "watch for {name}", true))
   child.send(Server.wishes.add(id_of(child), new_thing(mother, "socks for {name}", 1)))
   mother.send(tick_call(mother, "socks for {name}", true))
+  buy_a_left_out_wish(mother, child, name)
   mother.send(close_call(mother))
+}
+
+// The sofa leaves no room for the bed.
+fn buy_a_left_out_wish(mother: TestClient, child: TestClient, name: Str) {
+  (sofa, bed) = (new_thing(mother, "sofa for {name}", 60), new_thing(mother, "bed for {name}", 60))
+  for big in [copy sofa, bed] { child.send(Server.wishes.add(id_of(child), big)) }
+  mother.send(anyway_call(mother, "bed for {name}"))
+  child.send(Server.wishes.remove(id_of(child), sofa))
 }
