@@ -15,36 +15,44 @@ A child is sent no amount, but sees which gifts were chosen, and money affects t
 - When gifts come or go with no change to any list or size, Mama has changed a price or a limit, corrected a purchase, or bought a wish that was left out. A purchase that jumps to the front of the turns though it had room suggests that money is tight, and what still goes in when little else does is probably free or unpriced.
 
 ## What's proved
-The proofs trust Stet's store and sign-in. They're about calls that don't panic, and a server that refused everything would pass most of them, so it's the tests that show that fair requests are accepted.
+The proofs are about the server. They trust Stet's store and sign-in, and say nothing of a call that panics. A server that refused everything would pass most of them, so it's the tests that show that fair requests are accepted.
 
-**For every mutation, even one that's added later** (`State.rules` in src/state.stet). These are also checked on every save.
+In all of these rules, a gift with no price counts as free, and surprises cost nothing. A *purchase* is a wish that Mama has ticked or bought anyway.
+
+**Every change keeps these, even a kind that's added later** (`State.rules` in src/state.stet). They're also checked on every save.
 - What's chosen, with the room kept for surprises, never takes more than the box's space.
-- The app never plans overspending. While any gift that costs money is still to buy, the box is within its budget, and that gift's child is within their limit.
-- An open box's purchases stay just as they are, prices included, unless Mama ticks one, unticks one, corrects its price or buys one left-out wish, and changes nothing else. That wish has to be on her child's list, for a thing that she can get, at its size and price. A family can't be deleted with one in its box.
+- The app never plans overspending. While any gift that costs money is still to buy, the box is within its budget, and that gift's child is within their limit. What Mama has already bought can go over either.
+- A purchase stays in the open box just as it is, unless Mama unticks it or corrects its price. Only she adds one, by ticking it or buying it anyway. A family can't be deleted with one in its box.
+- A wish that's bought anyway is on her child's list, for a thing that she can get, at that thing's size and price.
 - Changing only a note, a name, a kind or the closing day moves nothing into or out of the box. Nor does ticking a wish that's in the box, adding a thing or a child, or saving something unchanged.
-- Only a child edits their own list, and only Mama a little one's. She can remove a child, and their list with them.
+- Nobody but a child can edit that child's list, and nobody but Mama a little one's. She can still remove a child, list and all, and closing a box crosses off what was sent.
 - Only Mama changes her things and their prices, her surprises, or the box's size and limits. Only she adds a child, who has to have asked unless they're a little one.
 - A bought surprise stays as it is until she unticks it.
-- Closing sends exactly the wishes and surprises that were bought, in a box of the size and limits that it had. The others carry over in the same order, to a box of the same size and limits. A closed box never changes, and nor do its surprises.
+- Closing sends exactly the wishes and surprises that were saved as bought. The others carry over in the same order. The sent box and the next one both keep the size and the limits.
+- A closed box never changes, and nor do its surprises.
 
-**Of all the saved data.** These are true of a new store, and every mutation keeps them true.
-- Every box is fair to its family's lists (src/fairness.stet). A wish fits if there's room, and it's free, unpriced or within each limit that's set. No wish that Mama can get and that would still fit is left out, and none is in twice. Each gift that isn't bought is on its child's list, at the thing's size and price. At its turn, no child who had used less space had a wish that fit, and no higher wish of that child's did.
-- The surprises fit in their room, nobody is in two families, a thing is on a list at most once, and every wish is for a thing that's listed (src/invariants.stet and src/surprise_rules.stet).
+**These are always true of the saved data** (src/fairness.stet, src/invariants.stet and src/surprise_rules.stet). A wish *fits* if there's room for it, and it's either free or within each limit that's set.
+- No wish that Mama can get is left out of the open box if it would still fit, and none is in twice.
+- Each gift that's still to buy is on its child's list, at the thing's size and price.
+- Each gift that's still to buy had a fair turn: no child who had used less space had a wish that fit, and no higher wish of its own child's did. A purchase may go in out of turn.
+- The surprises fit in their room, nobody is in two families, a thing is on a list at most once, and every wish is for a thing that's listed.
 
-Those proofs don't cover rows that an older build saved. A release tests such rows as it starts, and again at each save, except for fairness and that each wish's thing is listed.
+That isn't proved of data that an older build saved. A release checks such data as it starts and at each save, but only for the surprises' room, two families and repeated wishes.
 
-**For single functions:**
-- Sharing out saves just what `packing.fill` gives for the saved lists, with each purchase at its place, size and price, and ties going round from the child whom the box has first (src/boxes.stet). If the turns include every purchase, that's exactly the box (src/packing.stet).
-- None of today's queries depends on any sent box but the one that's asked for and the last (src/replies.stet).
-- Only `shopping.set_bought`, `shopping.buy_anyway` and `shopping.correct_price` can change an open box's purchases, and only the one that Mama chose.
-- A correction, or a tick of a wish or a surprise, only counts in the box that Mama was looking at. A wish is bought just as she saw it, at that price, and `surprises.set_bought` changes only the surprise that she chose.
-- Only Mama buys a wish anyway, and only for the box that she was looking at. If it's already bought, nothing changes. Otherwise exactly one purchase is added, just as she saw it, and only if the child still wishes for it with that note, and the thing is unchanged and switched on. If the wish has gone into the box meanwhile, nothing moves (src/shopping.stet).
-- Closing sends just the wishes and surprises that her screen had ticked, and takes the sent wishes off every child's list (src/sending.stet).
+**Buying and closing go by what Mama saw** (src/shopping.stet, src/surprises.stet and src/sending.stet). Here that means what her page says she saw, and the page is only tested. It has a known bug: a tick that's still being saved shows on her screen but isn't counted in a closing, so if the tick is refused, the box goes without that gift. See REVIEWS.md.
+- A tick, an untick, a correction or buying anyway counts only in the box that she was looking at, and changes no purchase or surprise but the one that she chose. Nothing else changes an open box's purchases.
+- A wish is bought just as she saw it, at that price.
+- Buying anyway adds exactly one purchase, and only if the child still wishes for it with that note, and the thing is unchanged and switched on. If it's already bought, nothing changes. If it has gone into the box meanwhile, nothing moves.
+- Closing sends just the wishes and surprises that she saw as bought, and takes the sent wishes off every child's list.
 
-**About what people can learn.** None of these covers timing.
-- The surprises stay secret (src/secrecy.stet). The compiler lets only the eight exports listed in src/main.stet read what they are, and no other file's export can call those. It wouldn't stop a new export in the same file from calling one, or src/state.stet from telling whether a box ever had surprises. Those eight give a child the same answer whatever the surprises are. When Mama plans surprises, resizes the box or closes it, nothing about them is copied to another table. A child can still infer that they fit their room, and that a box that was sent with no wishes had one.
-- None of today's queries sends a child a price, a limit or a total (src/hidden_amounts.stet). Each gives anyone but a Mama the same reply or refusal whatever the amounts are, so long as the same gifts were chosen. That holds for sent boxes too. The proof lists its queries by hand.
-- Families can't see one another (src/separation.stet). Each of today's eight queries gives the same reply or refusal whatever is saved about other families, and someone who is waiting learns only the family's name. Today's mutations that take a person's id tell nothing about someone outside the family. These proofs list their exports by hand.
+**Sharing out follows the turns** (src/boxes.stet and src/packing.stet). Each purchase waits for its turn, with its own size and price, and ties go round from the child who is first in that box. If those turns include every purchase, they give exactly the box. Which purchases go first when they don't is only tested.
+
+**What people can learn.** These proofs list today's queries and mutations by hand, and none covers timing.
+- The surprises stay secret (src/secrecy.stet). Only the eight exports listed in src/main.stet can read them, and each gives a child the same answer whatever they are. Planning them, resizing the box or closing it copies nothing about them to where a child could read it. A child can still infer that they fit their room, and that a box that was sent with no wishes had one.
+- The compiler stops a new export from reading the surprises, with two gaps. It could call one of those eight in its own file, and src/state.stet could tell whether a box ever had any.
+- No query sends a child a price, a limit or a total, even for a sent box (src/hidden_amounts.stet). They get the same answer whatever the amounts are, so long as the same gifts were chosen. The section above says what they can infer from those gifts.
+- Families can't see one another (src/separation.stet). Every query gives the same answer whatever is saved about other families, and someone who is waiting to join learns only the family's name. A mutation that's given the id of someone outside the family tells nothing about them.
+- No query depends on any sent box but the one that's asked for and the last (src/replies.stet).
 
 ## What's only tested
 - Which child a box has first, which purchases go first when the turns leave some out, that a wish that's bought anyway follows them, and that each mutation that should share the box out gives exactly that box, and not just a fair one. src/sharing_model.tests compares those with sharing by hand, over several boxes.
