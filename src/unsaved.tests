@@ -1,5 +1,5 @@
 // Mama tries to close the box while her changes to what's bought are still on their way.
-import test_tabs { BrowserTab, css }
+import test_tabs { BrowserTab, css, role }
 import server/scenarios { wait }
 import ./main { play }
 import ./santos { Santos }
@@ -126,4 +126,94 @@ test "a slow tick that a child's change gets refused keeps the box open, and is 
     expect sent(home) == ["Jeans", "Shoes"]
     expect tab.texts(css(".paid p")) == ["You paid 85.50 in all for their wishes."]
   })
+}
+
+// ## Whatever she does, and whatever her connection does
+
+// What she may change. The Robot starts out left out, and the Jeans are if Jun puts it first.
+table Item | word: Str | title: Str      | checkbox: Str {
+  jeans    | "Jeans"   | "Jeans for Ana" | "Jeans for Ana"
+  watch    | "Watch"   | "Watch"         | "Bought Watch"
+  robot    | "Robot"   | "Robot for Jun" | "Robot for Jun"
+  shoes    | "Shoes"   | "Shoes for Ana" | "Shoes for Ana"
+}
+
+type Trouble = offline | late_requests | late_replies | lost_requests | lost_replies | calm
+type Fives = Int where 0 <= it <= 8  // A wait, in fives of seconds.
+
+fn begin(tab: BrowserTab, trouble: Trouble) {
+  match trouble {
+    :offline => tab.set_network(:offline)
+    :late_requests => tab.set_network(:late_request(40s), optional: true)
+    :late_replies => tab.set_network(:late_reply(40s), optional: true)
+    :lost_requests => tab.set_network(:lost_request(100), optional: true)
+    :lost_replies => tab.set_network(:lost_reply(100), optional: true)
+    :calm => {}
+  }
+}
+
+fn shows_ticked(tab: BrowserTab, item: Item) -> Bool {
+  tab.is_visible(role(:checkbox, item.checkbox)) and tab.is_checked(item.checkbox)
+}
+
+// Ticks it, unticks it or buys it anyway, and returns whether she now means it to be bought.
+fn flip(tab: BrowserTab, item: Item) -> Bool {
+  was_ticked = shows_ticked(tab, item)
+  is_listed = tab.is_visible(role(:checkbox, item.checkbox))
+  tab.click(if is_listed { item.checkbox } else { "I bought it anyway: {item.title}" })
+  for answer in ["Untick", "I bought it"] {
+    if tab.is_visible(role(:button, answer)) { tab.click(answer) }
+  }
+
+  not was_ticked
+}
+
+test "a box closes with just what Mama sees as bought, or stays open" (
+  first: Item,
+  others: List<Item>,
+  trouble: Trouble,
+  is_overtaken: Bool,
+  waits: (Fives, Fives),
+) {
+  set_time_limit(5m)
+  play(() => {
+    home = shopping_family()
+    tab = home.luz.open_tab("/shopping")
+    tab.click("Left out (2)")
+    begin(tab, trouble)
+    var meant = Map<Item, Bool>()
+    for item in Set.of([first] + others) {
+      meant[item] = flip(tab, item)
+      wait(1s)
+    }
+
+    if is_overtaken {
+      home.jun.send(Server.wishes.move(home.jun_id, home.thing("Robot"), home.thing("Cap")))
+    }
+
+    wait(5s * waits.0)
+    if close_as_seen(home, tab, meant, 5s * waits.1) { return }
+
+    // Once her connection is back, nothing keeps her from closing it.
+    is_empty = not Item.all.any(item => shows_ticked(tab, item))
+    expect close_as_seen(home, tab, meant, 0s) == not is_empty
+  })
+}
+
+// She tries to close the box, and her connection is back after `delay`. Returns whether it's sent.
+fn close_as_seen(home: Santos, tab: BrowserTab, meant: Map<Item, Bool>, delay: Duration) -> Bool {
+  shown = Item.all.filter(item => shows_ticked(tab, item))
+  question = try_to_close(tab)
+  wait(delay)
+  tab.set_network(:ok)
+  wait(2m)
+  if sent(home).is_empty() { return false }
+
+  expect question is not none and sent(home) == shown.map(it => Text(it.word)).sorted()
+  for item, is_bought in meant {
+    // A change that didn't count, as when she bought it anyway, was named before she said yes.
+    expect (question else "").contains(item.title) == (shown.has(item) != is_bought)
+  }
+
+  true
 }
