@@ -1,7 +1,7 @@
 # Notes
 
 ## Open questions
-- **What if Mama has bought more than the box can hold?** The ticket says that the limits don't stop "I bought it anyway", and is silent about space. A box never holds more than its space, and what's bought stays in, so it's refused if the wish doesn't fit beside her other purchases and the room kept for surprises. She's told how much is left, and can make the box bigger or keep less for surprises.
+There are none.
 
 ## Rules that always hold
 ### The box
@@ -16,6 +16,7 @@
 - Buying a wish anyway buys just the wish that Mama saw, once, with the name, note, size and price that she saw.
 - The surprises never take more than the room kept for them. They have no price, and count toward no limit.
 - Closing a box loses no wish. Each was either bought and sent, or is still on its list, in the same order. The surprises that weren't bought go in the next box.
+- A closed box holds exactly what Mama saw as bought when she closed it, whatever her connection did. A closing that didn't go ahead never happens later by itself.
 - A closed box never changes, and nor do its surprises.
 - A thing is on a child's list at most once.
 
@@ -37,7 +38,8 @@
 - If the turns leave purchases out, all of those go in first together, counting toward their children's shares and both limits, and the turns are taken again. That's repeated, keeping those already put first, until none is left out. Those put first keep the order that they had in the box, and a wish that has just been bought anyway follows them. This can cost a child a higher wish, even some time after the tick.
 - A wish that's left out reads "Not in the budget" if it fits the free room, and "No room" if it doesn't. Everyone sees the same.
 - Those wishes are listed under Mama's shopping list, in its order, in a folded section, "Left out", which is hidden when there are none. She can buy one anyway, after she's told that wishes still to buy may give way. Neither limit stops her, and it's then a purchase like any other.
-- Buying anyway is refused if the box has closed, the wish has been removed or has a new note, or the thing has been switched off or changed in any way, even in Mama's own note on it. A wish that has only moved on its list hasn't changed. If it has gone into the box, it's an ordinary tick, and if it's already bought, nothing changes.
+- Buying anyway is refused if the wish doesn't fit beside her other purchases and the room kept for surprises. She's told how much is left, and can make the box bigger or keep less for surprises.
+- It's also refused if the box has closed, the wish has been removed or has a new note, or the thing has been switched off or changed in any way, even in Mama's own note on it. A wish that has only moved on its list hasn't changed. If it has gone into the box, it's an ordinary tick, and if it's already bought, nothing changes.
 - If a wish leaves "Left out" while Mama is being asked to confirm, the question is withdrawn, she's told, and nothing is bought.
 - An ordinary tick of a wish that's no longer in the box is refused. The refusal points Mama to "Left out" if the wish is listed there.
 - A purchase keeps the price that Mama saw as she ticked it, even a blank one. A tick is refused if the price has changed since she saw it.
@@ -53,6 +55,8 @@
 - Removing someone who isn't her child does nothing, and isn't refused, so Mama can't tell whether they're in another family.
 - A surprise that's been bought has to be unticked before it's removed. Room that's kept for surprises isn't passed to the children unless Mama lowers it, and she can't make the box too small for what she has bought.
 - Closing is refused if a wish or a surprise has been ticked or unticked, a wish has been bought anyway, or what she paid has been corrected, since Mama saw the list. So is a tick or a correction that arrives after its box has closed.
+- While a tick, an untick or buying anyway is still being saved, "Close the box" only tells her so, and she has to press it again afterward.
+- If one of those is refused or given up, the message names the gift or surprise. So does the question before closing, until she has put it right or reloaded the page. She may still close the box without it.
 - A box can't be closed until something has been bought. The next one has the same size, room for surprises and limits.
 - The day that Mama plans to close the box is only a reminder. Nothing happens when it passes.
 - Someone who started a family by mistake can delete it, while it has no children, has sent no box, and has nothing ticked as bought. So Mama unticks first.

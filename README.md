@@ -39,7 +39,7 @@ In all of these rules, a gift with no price counts as free, and surprises cost n
 
 That isn't proved of data that an older build saved. A release checks such data as it starts and at each save, but only for the surprises' room, two families and repeated wishes.
 
-**Buying and closing go by what Mama saw** (src/shopping.stet, src/surprises.stet and src/sending.stet). Here that means what her page says she saw, and the page is only tested. It has a known bug: a tick that's still being saved shows on her screen but isn't counted in a closing, so if the tick is refused, the box goes without that gift. See REVIEWS.md.
+**Buying and closing go by what Mama saw** (src/shopping.stet, src/surprises.stet and src/sending.stet). Here that means what her page says she saw, and the page is only tested.
 - A tick, an untick, a correction or buying anyway counts only in the box that she was looking at, and changes no purchase or surprise but the one that she chose. Nothing else changes an open box's purchases.
 - A wish is bought just as she saw it, at that price.
 - Buying anyway adds exactly one purchase, and only if the child still wishes for it with that note, and the thing is unchanged and switched on. If it's already bought, nothing changes. If it has gone into the box meanwhile, nothing moves.
@@ -62,6 +62,7 @@ That isn't proved of data that an older build saved. A release checks such data 
 - That neither limit stops Mama from buying a wish anyway, and that a refused tick points her to "Left out" only if the wish is there.
 - That a mutation makes the change that was asked for, that a query shows the family's rows rightly, and that new words reach the shopping list.
 - That a bought wish can't be removed or reworded, and the limits on a family's size.
+- That the page doesn't close a box while a change to what's bought is on its way, and names each that wasn't saved. src/unsaved.tests draws her changes, her connection's troubles and their timing.
 - Accounts, everything that the page shows, including Mama's totals, "Not in the budget" and which wishes are under "Left out", and that it tells the server rightly what Mama saw. Scenes use it as several people, with stale screens, races, lost replies and crashes.
 
 ## The code

@@ -63,6 +63,7 @@ progress + .pair { margin-top: 1.75rem }
 /* Signing in. */
 .sign-in { width: 100%; max-width: 24rem; margin-inline: auto }
 .signed-out { visibility: hidden }
+.sign-in-again #notices { visibility: hidden }  /* One may name a surprise. */
 .sign-in-again { width: 26rem; border: 0; background: none; box-shadow: none }
 .sign-in-again[open] { display: grid; gap: 1rem }
 .sign-in-again > .row { order: -1 }

@@ -1,6 +1,7 @@
 // Mama tries to close the box while her changes to what's bought are still on their way.
 import test_tabs { BrowserTab, css, role }
 import server/scenarios { wait }
+import ./account { sign_in_by_form }
 import ./main { play }
 import ./santos { Santos }
 import ./sending
@@ -125,6 +126,78 @@ test "a slow tick that a child's change gets refused keeps the box open, and is 
     _ = try_to_close(tab)
     expect sent(home) == ["Jeans", "Shoes"]
     expect tab.texts(css(".paid p")) == ["You paid 85.50 in all for their wishes."]
+  })
+}
+
+const held_off = "Your changes are still being saved, so the box can't be closed yet."
+
+test "she's told why she has to wait, even for her first tick, and has to press again" {
+  play(() => {
+    home = Santos.on_a_budget()
+    tab = home.luz.open_tab("/shopping")
+    tab.set_network(:offline)
+    make(tab, :tick)
+    expect not says(tab, held_off)
+    expect try_to_close(tab) is none and says(tab, held_off)
+    tab.set_network(:ok)
+    wait(1m)
+    expect not says(tab, held_off) and sent(home) == []
+    _ = try_to_close(tab)
+    expect sent(home) == ["Jeans"]
+  })
+}
+
+test "the question names the changes that weren't saved, until they're put right" {
+  play(() => {
+    home = shopping_family()
+    tab = home.luz.open_tab("/shopping")
+    tab.set_network(:offline)
+    for change in [Change.tick, :surprise, :anyway] { make(tab, change) }
+    wait(1m)
+    tab.set_network(:ok)
+    tab.click("Close the box")
+    expect says(
+      tab,
+      "Your last change to “Jeans for Ana” and “Watch” and “Robot for Jun” wasn't saved.",
+    )
+    tab.click("Cancel")
+
+    // She ticks one again here, and another on her other phone.
+    make(tab, :surprise)
+    home.buy("Jeans")
+    wait(5s)
+    tab.click("Close the box")
+    expect says(tab, "Your last change to “Robot for Jun” wasn't saved. The box goes with the 3")
+  })
+}
+
+test "a closing that's given up doesn't happen later" {
+  play(() => {
+    home = shopping_family()
+    tab = home.luz.open_tab("/shopping")
+    tab.set_network(:offline)
+    expect try_to_close(tab) is not none
+    wait(45s)
+    tab.set_network(:ok)
+    wait(5m)
+    expect sent(home) == [] and says(tab, "The server can't be reached.")
+  })
+}
+
+test "a notice that names a surprise is hidden while her session has ended" {
+  play(() => {
+    home = shopping_family()
+    tab = home.luz.open_tab("/shopping")
+    tab.set_network(:offline)
+    make(tab, :surprise)
+    wait(1m)
+    tab.set_network(:ok)
+    home.luz.send(Server.account.change_password("a-password", "another-password"))
+    wait(1m)
+    sign_in_by_form(tab, "Luz", "a-password")
+    expect says(tab, "Those details don't match an account.") and not says(tab, "Watch")
+    sign_in_by_form(tab, "Luz", "another-password")
+    expect says(tab, "Watch: The server can't be reached.")
   })
 }
 

@@ -8,6 +8,7 @@ import ../../src/things { ListedThing }
 import ../../src/wishes { Status, WishList }
 import ./gift_parts { GiftToBuy, aisle }
 import ./shares { recipients }
+import ./unsaved
 
 pub view LeftOutList(box: CurrentBox, listed: [ListedThing]) {
   live rows = left_out(box.lists, listed)
@@ -57,7 +58,7 @@ view LeftOutRow(box: CurrentBox, wish: LeftOut, reason: Status) {
   fn buy() {
     detail = "The box will be shared out again, and wishes that are still to buy may give way."
     if await dialog.confirm("Did you buy {@title}?", detail, accept: "I bought it") {
-      await Server.shopping.buy_anyway(box.number, @decision.seen)
+      await unsaved.buy_anyway(box.number, @decision.seen)
     }
   }
 

@@ -17,6 +17,7 @@ import ./left_out { LeftOutList }
 import ./shares { recipients }
 import ./spending { Spending }
 import ./surprise_list { SurpriseList }
+import ./unsaved
 
 view ShoppingScreen() at "/shopping" in Shell {
   live box = await Server.boxes.current()
@@ -69,17 +70,47 @@ view CloseButton(box: CurrentBox, planned: [Surprise]) {
   live count = @closing.bought.size + @closing.surprises.size
   live unmet = box.lists.sum(list => list.wishes.count(wish => wish.status != :bought))
 
+  // This doesn't go on to close the box. She has to see how her changes ended, and press again.
+  action hold_off() {
+    skip if running
+
+    await until not unsaved.is_saving
+  }
+
   fn close() {
-    detail = "It goes with the {@count.with_noun("thing", "things")} that you've ticked off, and {@unmet.with_noun("wish", "wishes")} will carry over to the next box. You can't reopen it."
+    // Her ticks show at once, but `closing` only has those that are saved.
+    if unsaved.is_saving {
+      hold_off()
+      return
+    }
+
+    // A refusal's notice goes at her next press, which may have been this one.
+    missing = unsaved.missing_from(@closing)
+    opening = if missing.is_empty() {
+      "It"
+    } else {
+      "Your last change to “{missing.join("” and “")}” wasn't saved. The box"
+    }
+
+    detail = "{opening} goes with the {@count.with_noun("thing", "things")} that you've ticked off, and {@unmet.with_noun("wish", "wishes")} will carry over to the next box. You can't reopen it."
     if await dialog.confirm("Close box {box.number}?", detail, accept: "Tape it shut") {
       await Server.sending.close(@decision.seen)
       router.push("/sent")
     }
   }
 
-  <button class="primary" disabled={@count == 0} on.click={await close()}>
+  <button
+    class="primary"
+    disabled={@count == 0 and not unsaved.is_saving}
+    on.click={await close()}
+  >
     <Icon name={icons.package_check}/>"Close the box"
   </button>
+  if hold_off.running {
+    <p class="alert warning held-off" role="alert">
+      "Your changes are still being saved, so the box can't be closed yet. Try again in a moment."
+    </p>
+  }
 }
 
 view Purchase(box: CurrentBox, gift: Gift) {
@@ -96,7 +127,7 @@ view Purchase(box: CurrentBox, gift: Gift) {
 
     detail = "The box will be shared out again, and its room may go to another wish. Any correction to what you paid is forgotten."
     if await dialog.confirm("Untick {gift.name} for {gift.child_name}?", detail, accept: "Untick") {
-      await Server.shopping.set_bought(box.number, @decision.seen, false)
+      await unsaved.set_bought(box.number, @decision.seen, false)
     }
   }
 
@@ -108,7 +139,7 @@ view Purchase(box: CurrentBox, gift: Gift) {
         checked={@saving?.args.is_bought else gift.is_bought}
         on.change={
           if checked {
-            Server.shopping.set_bought(box.number, @decision.seen, true)
+            await unsaved.set_bought(box.number, @decision.seen, true)
           } else {
             untick()
           }

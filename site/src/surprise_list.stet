@@ -7,6 +7,7 @@ import ../../src/surprises
 import ./box_settings { BoxSettingsButton }
 import ./gift_parts { ThingLabel }
 import ./layout { Field }
+import ./unsaved
 
 pub view SurpriseList(planned: [Surprise], box_number: Int, settings: BoxSettings) {
   <div class="card stack surprises">
@@ -44,7 +45,7 @@ view SurpriseRow(surprise: Surprise, box_number: Int) {
         type="checkbox"
         aria-label="Bought {surprise.name}"
         checked={@is_bought}
-        on.change={Server.surprises.set_bought(surprise.id, box_number, checked)}
+        on.change={await unsaved.set_surprise_bought(box_number, surprise, checked)}
       />
       <ThingLabel name={surprise.name} kind={:other} detail={surprise.note}/>
       <span class="muted liters">"{surprise.size} L"</span>

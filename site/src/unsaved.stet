@@ -1,0 +1,56 @@
+// Saves Mama's changes to what's bought, and keeps track of those that the box would close without.
+// She may have left a change's row or its screen by the time that it's answered.
+import calls { CallError, Seen }
+import ../../share/gifts { Gift }
+import ../../src/rows { Surprise }
+import ../../src/sending { Closing }
+import ../../src/shopping { LeftOut }
+import ../../src/surprises
+
+// `id` and `name` are those of a gift or a surprise.
+data Change { box_number: Int, id: Text, name: Text, is_bought: Bool }
+
+// By id, each one whose latest change was refused or given up.
+var failed = Map<Text, Change>()
+
+pub live is_saving = not Server.shopping.set_bought.pending.is_empty()
+  or not Server.shopping.buy_anyway.pending.is_empty()
+  or not Server.surprises.set_bought.pending.is_empty()
+
+// Names each failed change that hasn't since been put right, here or on another device.
+pub fn missing_from(closing: Closing) -> List<Text> {
+  bought = closing.bought.map(id_of) + closing.surprises.map(it => copy it.id)
+  @failed.values()
+    .filter(it => it.box_number == closing.number and it.is_bought != bought.has(it.id))
+    .map(it => copy it.name)
+}
+
+pub fn set_bought(box_number: Int, seen: Seen<Gift>, is_bought: Bool) {
+  change = change_to(seen.value, box_number, is_bought)
+  await save(change, () => await Server.shopping.set_bought(box_number, seen, is_bought))
+}
+
+pub fn buy_anyway(box_number: Int, seen: Seen<LeftOut>) {
+  change = change_to(seen.value.gift, box_number, true)
+  await save(change, () => await Server.shopping.buy_anyway(box_number, seen))
+}
+
+pub fn set_surprise_bought(box_number: Int, surprise: Surprise, is_bought: Bool) {
+  change = Change { box_number, id: surprise.id, name: surprise.name, is_bought }
+  await save(change, () => await Server.surprises.set_bought(surprise.id, box_number, is_bought))
+}
+
+fn id_of(gift: Gift) -> Text { "{gift.child_id} {gift.thing_id}" }
+
+fn change_to(gift: Gift, box_number: Int, is_bought: Bool) -> Change {
+  Change { box_number, id: id_of(gift), name: "{gift.name} for {gift.child_name}", is_bought }
+}
+
+fn save(change: Change, call: fn() fails CallError) {
+  await call() catch error {
+    @failed[change.id] = change
+    fail CallError { ..error, message: "{change.name}: {error.message}" }
+  }
+
+  _ = @failed.swap_remove(change.id)
+}
