@@ -1,5 +1,5 @@
 import tasks
-import test_tabs { css }
+import test_tabs { css, in_row }
 import server/scenarios { becomes_true, wait }
 import ./account { joined }
 import ./family
@@ -108,5 +108,29 @@ test "a child who starts a family by mistake can go back and join one" with test
     tab.click("I started this family by mistake")
     tab.click("Delete")
     expect becomes_true(5s, () => tab.is_visible("Ask to join"))
+  })
+}
+
+test "on a phone, Mama reads each address to its last letter, and can answer each" with test_tabs {
+  width = each(360, 390)
+  play(() => {
+    luz = new_mama()
+    addresses: List<Text> = [
+      "{"a".repeat(60)}@example.com",
+      "anamarie.santos2009@example.com",
+      "anamarie.santos2009@example.org",
+    ]
+    anas = addresses.map(address => new_applicant(luz, "Ana", address))
+    tab = luz.open_tab("/family")
+    tab.resize(width, 800)
+    expect tab.texts(css(".applicants small")).sorted() == addresses
+    expect not tab.overflows_horizontally(css("html, .applicants, .applicants *"))
+
+    for i, answer in ["Turn down Ana", "Let in Ana", "Turn down Ana"] {
+      tab.click(in_row(addresses[i], answer))
+      wait(1s)
+    }
+
+    expect anas.map(it => it.send(Server.family.me()).role) == [:newcomer, :child, :newcomer]
   })
 }

@@ -195,8 +195,8 @@ pub fn new_mama(name: Str = "Luz", family_name: Str = "Santos family") -> TestCl
 }
 
 // Someone who has asked to join this Mama's family.
-pub fn new_applicant(mama: TestClient, name: Str) -> TestClient {
-  applicant = joined(name)
+pub fn new_applicant(mama: TestClient, name: Str, email: Str? = none) -> TestClient {
+  applicant = joined(name, email)
   applicant.send(Server.family.ask_to_join(mama.send(Server.children.roster()).code))
   applicant
 }
