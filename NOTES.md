@@ -50,6 +50,7 @@ There are none.
 - A list holds 20 wishes, and a family has up to 12 children, 200 things, and 50 surprises in a box.
 - A wish that has been bought can't be removed or reworded. It keeps the name and size that it was bought with, even if Mama edits the thing.
 - A thing that Mama can't get for now stays on the lists, and is passed over. A thing can only be deleted while nobody wishes for it.
+- Mama is shown the whole name and address of each person who asks to join, on any screen from 360 pixels wide.
 - Only Mama removes a child, so a child can't leave by themselves. The family's code never changes.
 - Removing a child deletes their list. What's been bought for them stays in its box, under their name, and counts toward both limits. It's on no list, so the turns always leave it out, and it goes in first.
 - Removing someone who isn't her child does nothing, and isn't refused, so Mama can't tell whether they're in another family.

@@ -17,6 +17,10 @@
 .brand > span { display: grid; line-height: 1.2; font-family: var(--font-heading) }
 .brand small { font: 400 0.75rem var(--font-sans); overflow: hidden; text-overflow: ellipsis }
 .alert { max-width: none }
+
+/* A name may be one long word. */
+h1, h2, p { overflow-wrap: anywhere }
+
 button[aria-pressed=true] { background: var(--selected); color: var(--primary-text); box-shadow: inset 0 0 0 1.5px currentColor }
 .emblem { width: 2.25rem; height: 2.25rem; color: var(--primary-text) }
 
@@ -52,7 +56,7 @@ progress + .pair { margin-top: 1.75rem }
 /* A card with what one child has in a box. */
 .share { display: grid; gap: 0.7rem; padding: 1rem 1.15rem }
 .share > header { display: flex; align-items: baseline; gap: 0.75rem; margin: 0 }
-.share h2 { margin: 0; color: var(--ink); overflow-wrap: anywhere }
+.share h2 { margin: 0; color: var(--ink) }
 .share p { margin: 0 }
 .liters { white-space: nowrap; font-variant-numeric: tabular-nums }
 

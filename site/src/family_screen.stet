@@ -42,21 +42,23 @@ view FamilyScreen() at "/family" in Shell {
 
 view ApplicantRow(applicant: Applicant) {
   <li>
-    <div>{applicant.name} <small>{applicant.email}</small></div>
-    <button
-      class="ghost"
-      aria-label="Turn down {applicant.name}"
-      on.click={await Server.children.turn_down(applicant.id)}
-    >
-      "Turn down"
-    </button>
-    <button
-      class="primary"
-      aria-label="Let in {applicant.name}"
-      on.click={await Server.children.let_in(applicant.id)}
-    >
-      "Let in"
-    </button>
+    <div class="who">{applicant.name} <small>{applicant.email}</small></div>
+    <span class="row end">
+      <button
+        class="ghost"
+        aria-label="Turn down {applicant.name}"
+        on.click={await Server.children.turn_down(applicant.id)}
+      >
+        "Turn down"
+      </button>
+      <button
+        class="primary"
+        aria-label="Let in {applicant.name}"
+        on.click={await Server.children.let_in(applicant.id)}
+      >
+        "Let in"
+      </button>
+    </span>
   </li>
 }
 
