@@ -147,3 +147,17 @@ test "Enter tries a failed save again, and typing replaces the next price" with 
     expect listed_prices(home) == [3, 5, 25.50, 45, 30, 60]
   })
 }
+
+test "Back saves the price that she has just typed, and the box is planned with it" with test_tabs {
+  play(() => {
+    home = Santos.on_a_budget()
+    tab = home.luz.open_tab("/")
+    tab.click("Things")
+    tab.type("Price of Ball", "75")
+    tab.back()
+    wait(5s)
+    expect home.listed("Ball").thing.price == 75 and home.cost() == 99.99
+    expect tab.address() == "/"
+    expect tab.texts(css(".gifts li")) == ["Shoes · 10 L", "Cap · 3 L", "Robot · 6 L"]
+  })
+}
