@@ -42,6 +42,7 @@ There are none.
 - It's also refused if the box has closed, the wish has been removed or has a new note, or the thing has been switched off or changed in any way, even in Mama's own note on it. A wish that has only moved on its list hasn't changed. If it has gone into the box, it's an ordinary tick, and if it's already bought, nothing changes.
 - If a wish leaves "Left out" while Mama is being asked to confirm, the question is withdrawn, she's told, and nothing is bought.
 - An ordinary tick of a wish that's no longer in the box is refused. The refusal points Mama to "Left out" if the wish is listed there.
+- A price that Mama types in the list of things is saved as she leaves its field, even by Back or Forward, and never before. One that isn't an amount isn't saved.
 - A purchase keeps the price that Mama saw as she ticked it, even a blank one. A tick is refused if the price has changed since she saw it.
 - Until the box closes, Mama can correct what she paid for a purchase, or blank it. That changes nothing else about it, and leaves the thing's price alone. Unticking forgets the correction.
 - Neither a correction nor a lower limit is refused for going over. Mama is shown the excess.

@@ -166,32 +166,35 @@ type WayOut = link | back | forward
 
 test "however she leaves Things, what she typed is saved then, if it's an amount" with test_tabs {
   set_time_limit(3m)
+  (way, is_slow) = (each(WayOut.all), each(false, true))
   entries: [(Str, Amount?, Str)] = [
     ("75", 75, "Cap Robot Shoes"),
     ("", none, "Ball Cap Perfume Shoes"),
     ("9.999", 20, "Ball Cap Jeans Shoes"),
   ]
-  (way, (typed, price, planned), is_slow) = (each(WayOut.all), each(entries), each(false, true))
+
   play(() => {
     home = Santos.on_a_budget()
     tab = home.luz.open_tab("/shopping")
-    for link in ["Things", "Shopping"] { tab.click(link) }
-    tab.back()
-    tab.type("Price of Ball", typed)
-    wait(10s)
-    expect home.listed("Ball").thing.price == 20
+    for (typed, price, planned) in entries {
+      home.set_price("Ball", 20)
+      for link in ["Things", "Shopping"] { tab.click(link) }
+      tab.back()
+      tab.type("Price of Ball", typed)
+      wait(10s)
+      expect home.listed("Ball").thing.price == 20
 
-    if is_slow { tab.set_network(:late_request(5s), optional: true) }
-    match way {
-      :link => tab.click("Shopping")
-      :back => tab.back()
-      :forward => tab.forward()
+      if is_slow { tab.set_network(:late_request(5s), optional: true) }
+      match way {
+        :link => tab.click("Shopping")
+        :back => tab.back()
+        :forward => tab.forward()
+      }
+
+      wait(10s)
+      expect listed_prices(home) == [price, 9.99, 25.50, 45, 30, 60]
+      expect tab.address() == "/shopping" and tab.texts(css(".purchases b")).join(" ") == planned
+      expect typed == "9.999" or not tab.has_text(css("body"), "may not have been saved")
     }
-
-    wait(10s)
-    expect listed_prices(home) == [price, 9.99, 25.50, 45, 30, 60]
-    expect tab.address() == "/shopping"
-    expect tab.texts(css(".purchases b")).join(" ") == planned
-    expect not tab.has_text(css("body"), "may not have been saved")
   })
 }

@@ -32,6 +32,13 @@ pub view Shell(children: view()) in Layout {
   // Shows what the rest of the family has done meanwhile.
   task live { await Server.follow_changes() }
 
+  // A link takes the focus from a field, which saves a price. Back and Forward wouldn't.
+  task leave_field {
+    window.on_popstate(_ => {
+      if document.active_element?.as<HTMLInputElement>() is some(field) { field.blur() }
+    })
+  }
+
   <div class="shell">
     <header>
       <a class="brand" href="/">
