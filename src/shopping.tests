@@ -133,3 +133,19 @@ test "what's bought for a child stays in the box after they're removed" with tes
     expect tab.count(css(".parcel.bought")) == 1
   })
 }
+
+test "Mama is warned before she unticks a removed child's purchase" with test_tabs {
+  play(() => {
+    home = Santos.on_a_budget()
+    home.buy("Cap")
+    home.luz.send(Server.children.remove(home.jun_id))
+    tab = home.luz.open_tab("/shopping")
+    tab.click("Cap for Jun")
+    expect tab.has_text(css("dialog"), "it will leave the box for good")
+    tab.click("Cancel")
+    expect home.contents() == "Jun: Cap ✓, Ana: Shoes, Ana: Perfume"
+    tab.click("Cap for Jun")
+    tab.click("Untick")
+    expect home.contents() == "Ana: Shoes, Ana: Perfume"
+  })
+}
