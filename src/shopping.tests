@@ -6,6 +6,7 @@ import ./children
 import ./main { play }
 import ./santos { Santos, refusal }
 import ./wishes
+import ./family
 
 with scenarios
 
@@ -147,5 +148,57 @@ test "Mama is warned before she unticks a removed child's purchase" with test_ta
     tab.click("Cap for Jun")
     tab.click("Untick")
     expect home.contents() == "Ana: Shoes, Ana: Perfume"
+  })
+}
+
+// What happens after Mama buys Jun's cap.
+type Since =
+  | nothing
+  | moved_last
+  | switched_off
+  | ana_removed
+  | removed
+  | let_back_in
+  | wished_again
+
+test "an untick says that it's for good just when she can't buy that wish again" with test_tabs {
+  (since, is_while_asked) = (each(Since.all), each(false, true))
+  play(() => {
+    home = Santos.on_a_budget()
+    cap = home.thing("Cap")
+    home.ana.send(Server.wishes.add(home.ana_id, cap))
+    home.buy("Cap")
+    tab = home.luz.open_tab("/shopping")
+    if is_while_asked { tab.click("Cap for Jun") }
+
+    match since {
+      :nothing => {}
+      :moved_last => home.jun.send(Server.wishes.move(home.jun_id, cap, none))
+      :switched_off => home.edit_thing("Cap", thing => { thing.is_available = false })
+      :ana_removed => home.luz.send(Server.children.remove(home.ana_id))
+      else => home.luz.send(Server.children.remove(home.jun_id))
+    }
+
+    if since is :let_back_in | :wished_again {
+      home.jun.send(Server.family.ask_to_join(home.luz.send(Server.children.roster()).code))
+      home.luz.send(Server.children.let_in(home.jun_id))
+    }
+
+    if since == :wished_again { home.jun.send(Server.wishes.add(home.jun_id, cap)) }
+
+    // The question may have been withdrawn.
+    wait(5s)
+    if tab.count(css("dialog")) == 0 { tab.click("Cap for Jun") }
+    question = copy tab.texts(css("dialog p"))[0]
+    tab.click("Untick")
+    expect not home.contents().contains("✓")
+
+    home.edit_thing("Cap", thing => { thing.is_available = true })
+    wait(5s)
+    can_buy_again = tab.count(
+      css(`[aria-label="Cap for Jun"], [aria-label="I bought it anyway: Cap for Jun"]`)
+    ) > 0
+    expect question.contains("for good") != can_buy_again
+    expect question.starts_with("The box will be shared out again, and its room") == can_buy_again
   })
 }
