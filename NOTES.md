@@ -54,6 +54,7 @@ There are none.
 - Mama is shown the whole name and address of each person who asks to join, on any screen from 360 pixels wide.
 - Only Mama removes a child, so a child can't leave by themselves. The family's code never changes.
 - Removing a child deletes their list. What's been bought for them stays in its box, under their name, and counts toward both limits. It's on no list, so the turns always leave it out, and it goes in first.
+- Unticking a purchase that's on no list takes it out of the box for good, and the question says so. That's so even if its child has been let back in, until they wish for it again. If that changes while Mama is being asked, the question is withdrawn.
 - Removing someone who isn't her child does nothing, and isn't refused, so Mama can't tell whether they're in another family.
 - A surprise that's been bought has to be unticked before it's removed. Room that's kept for surprises isn't passed to the children unless Mama lowers it, and she can't make the box too small for what she has bought.
 - Closing is refused if a wish or a surprise has been ticked or unticked, a wish has been bought anyway, or what she paid has been corrected, since Mama saw the list. So is a tick or a correction that arrives after its box has closed.

@@ -47,7 +47,9 @@ view ShoppingScreen() at "/shopping" in Shell {
       <ul class="list purchases">
         for gift in @box.gifts.sorted_by(aisle)
             key "{@box.number} {gift.child_id} {gift.thing_id}" {
-          <Purchase box={@box} gift={gift}/>
+          // The key withdraws an untick's question if it's no longer the right one.
+          is_listed = is_on_a_list(@box, gift)
+          <Purchase key={is_listed} box={@box} gift={gift} is_listed={is_listed}/>
         }
       </ul>
       <LeftOutList box={@box} listed={@listed}/>
@@ -113,7 +115,12 @@ view CloseButton(box: CurrentBox, planned: [Surprise]) {
   }
 }
 
-view Purchase(box: CurrentBox, gift: Gift) {
+// A purchase is on no list once its child has been removed, even if they've been let back in.
+fn is_on_a_list(box: CurrentBox, gift: Gift) -> Bool {
+  box.lists.any(list => list.wishes.any(wish => gift.answers(list.child_id, wish.thing_id)))
+}
+
+view Purchase(box: CurrentBox, gift: Gift, is_listed: Bool) {
   // Mama's own tick isn't a change that she needs to be warned of.
   live decision = calls.deciding_on(Gift { ..gift, is_bought: false })
   live saving = Server.shopping.set_bought.pending.last_where(
@@ -125,8 +132,13 @@ view Purchase(box: CurrentBox, gift: Gift) {
   action untick() {
     skip if running
 
-    detail = "The box will be shared out again, and its room may go to another wish. Any correction to what you paid is forgotten."
-    if await dialog.confirm("Untick {gift.name} for {gift.child_name}?", detail, accept: "Untick") {
+    detail = if is_listed {
+      "The box will be shared out again, and its room may go to another wish. Any correction to what you paid is forgotten."
+    } else {
+      "You removed {gift.child_name} after buying this, so it will leave the box for good. You won't be able to tick it again."
+    }
+
+    if await dialog.confirm("Untick {gift.name} for {gift.child_name}?", detail, accept: "Untick", is_destructive: not is_listed) {
       await unsaved.set_bought(box.number, @decision.seen, false)
     }
   }
