@@ -101,3 +101,39 @@ test "a tick that arrives after its box has closed isn't put in the next one" wi
     expect tab.has_text(css("body"), "That box has been closed.")
   })
 }
+
+fn planned_names(home: Santos) -> List<Text> {
+  home.luz.send(Server.surprises.list()).map(it => Text(it.name))
+}
+
+test "Mama is asked, by its name, before a surprise is removed" with test_tabs {
+  play(() => {
+    home = Santos.on_a_budget()
+    for name in ["Watch", "Scarf"] { home.luz.send(Server.surprises.add(name, 1, "")) }
+    tab = home.luz.open_tab("/shopping")
+    tab.click("Remove Watch")
+    expect planned_names(home) == ["Watch", "Scarf"]
+    expect tab.texts(css("dialog h2")) == ["Remove Watch?"]
+    tab.click("Cancel")
+    expect planned_names(home) == ["Watch", "Scarf"]
+    tab.click("Remove Watch")
+    tab.click(css("dialog button", text: "Remove"))
+    expect planned_names(home) == ["Scarf"] and tab.texts(css(".surprises b")) == ["Scarf"]
+  })
+}
+
+test "a surprise that's ticked elsewhere as she's asked isn't removed" with test_tabs {
+  has_heard = each(true, false)
+  play(() => {
+    home = Santos.on_a_budget()
+    home.luz.send(Server.surprises.add("Watch", 1, ""))
+    tab = home.luz.open_tab("/shopping")
+    tab.click("Remove Watch")
+    if not has_heard { tab.set_network(:hold_streams) }
+    home.luz.send(home.ticking_surprise("Watch", true))
+    wait(5s)
+    tab.click(css("dialog button", text: "Remove"))
+    expect planned_names(home) == ["Watch"] and tab.is_checked("Bought Watch")
+    expect tab.has_text(css("body"), "changed")
+  })
+}
