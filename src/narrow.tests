@@ -2,7 +2,6 @@
 import calls { Edit }
 import test_tabs { css }
 import server/scenarios { TestClient }
-import ../share/gifts { Thing }
 import ../share/words { Name, Note }
 import ./main { play }
 import ./santos {

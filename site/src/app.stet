@@ -2,6 +2,11 @@
 // import that file here.
 import calls { CallError }
 import site
+import widgets/dialog
+import ../../src/children
+import ../../src/family
+import ../../src/sending
+import ../../src/surprises
 import ./account_screen
 import ./family_screen
 import ./home_screen
@@ -15,6 +20,12 @@ import ./wishes_screen
 
 // The page's settings, which an ordinary app leaves as they are.
 const config = site.Config {}
+
+// These can't be undone, so no screen does one until Mama has said yes to a question.
+claim before Server.surprises.remove(_) { dialog.confirm returned true }
+claim before Server.children.remove(_) { dialog.confirm returned true }
+claim before Server.family.delete() { dialog.confirm returned true }
+claim before Server.sending.close(_) { dialog.confirm returned true }
 
 // This takes a screen's place if there's no such address, or if a query that the screen awaits is
 // refused.

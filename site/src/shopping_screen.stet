@@ -101,11 +101,7 @@ view CloseButton(box: CurrentBox, planned: [Surprise]) {
     }
   }
 
-  <button
-    class="primary"
-    disabled={@count == 0 and not unsaved.is_saving}
-    on.click={await close()}
-  >
+  <button class="primary" disabled={@count == 0 and not unsaved.is_saving} on.click={await close()}>
     <Icon name={icons.package_check}/>"Close the box"
   </button>
   if hold_off.running {
@@ -138,7 +134,12 @@ view Purchase(box: CurrentBox, gift: Gift, is_listed: Bool) {
       "You removed {gift.child_name} after buying this, so it will leave the box for good. You won't be able to tick it again."
     }
 
-    if await dialog.confirm("Untick {gift.name} for {gift.child_name}?", detail, accept: "Untick", is_destructive: not is_listed) {
+    if await dialog.confirm(
+      "Untick {gift.name} for {gift.child_name}?",
+      detail,
+      accept: "Untick",
+      is_destructive: not is_listed,
+    ) {
       await unsaved.set_bought(box.number, @decision.seen, false)
     }
   }
