@@ -56,7 +56,8 @@ There are none.
 - Removing a child deletes their list. What's been bought for them stays in its box, under their name, and counts toward both limits. It's on no list, so the turns always leave it out, and it goes in first.
 - Unticking a purchase that's on no list takes it out of the box for good, and the question says so. That's so even if its child has been let back in, until they wish for it again. If that changes while Mama is being asked, the question is withdrawn.
 - Removing someone who isn't her child does nothing, and isn't refused, so Mama can't tell whether they're in another family.
-- A surprise that's been bought has to be unticked before it's removed. Room that's kept for surprises isn't passed to the children unless Mama lowers it, and she can't make the box too small for what she has bought.
+- Mama is asked, by its name, before a surprise is removed. One that's been bought has to be unticked first, even if it was ticked while she was being asked.
+- Room that's kept for surprises isn't passed to the children unless Mama lowers it, and she can't make the box too small for what she has bought.
 - Closing is refused if a wish or a surprise has been ticked or unticked, a wish has been bought anyway, or what she paid has been corrected, since Mama saw the list. So is a tick or a correction that arrives after its box has closed.
 - While a tick, an untick or buying anyway is still being saved, "Close the box" only tells her so, and she has to press it again afterward.
 - If one of those is refused or given up, the message names the gift or surprise. So does the question before closing, until she has put it right or reloaded the page. She may still close the box without it.

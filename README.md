@@ -15,7 +15,7 @@ A child is sent no amount, but sees which gifts were chosen, and money affects t
 - When gifts come or go with no change to any list or size, Mama has changed a price or a limit, corrected a purchase, or bought a wish that was left out. A purchase that jumps to the front of the turns though it had room suggests that money is tight, and what still goes in when little else does is probably free or unpriced.
 
 ## What's proved
-The proofs are about the server. They trust Stet's store and sign-in, and say nothing of a call that panics. A server that refused everything would pass most of them, so it's the tests that show that fair requests are accepted.
+All but the last of these proofs are about the server. They trust Stet's store and sign-in, and say nothing of a call that panics. A server that refused everything would pass most of them, so it's the tests that show that fair requests are accepted.
 
 In all of these rules, a gift with no price counts as free, and surprises cost nothing. A *purchase* is a wish that Mama has ticked or bought anyway.
 
@@ -54,6 +54,8 @@ That isn't proved of data that an older build saved. A release checks such data 
 - Families can't see one another (src/separation.stet). Every query gives the same answer whatever is saved about other families, and someone who is waiting to join learns only the family's name. A mutation that's given the id of someone outside the family tells nothing about them.
 - No query depends on any sent box but the one that's asked for and the last (src/replies.stet).
 
+**The page asks first** (site/src/app.stet). It never removes a surprise or a child, deletes the family or closes the box until Mama has said yes to a question. What that question says is only tested.
+
 ## What's only tested
 - Which child a box has first, which purchases go first when the turns leave some out, that a wish that's bought anyway follows them, and that each mutation that should share the box out gives exactly that box, and not just a fair one. src/sharing_model.tests compares those with sharing by hand, over several boxes.
 - That the other mutations, and exports that are added later, tell nothing of another family. src/access.tests finds each export by itself.
@@ -63,6 +65,7 @@ That isn't proved of data that an older build saved. A release checks such data 
 - That a mutation makes the change that was asked for, that a query shows the family's rows rightly, and that new words reach the shopping list.
 - That a bought wish can't be removed or reworded, and the limits on a family's size.
 - That the page doesn't close a box while a change to what's bought is on its way, and names each that wasn't saved. src/unsaved.tests draws her changes, her connection's troubles and their timing.
+- That a price is saved however she leaves its field, that an untick's question says when it's for good, and that the longest names and addresses fit a phone. Layout is only tried in Chromium.
 - Accounts, everything that the page shows, including Mama's totals, "Not in the budget" and which wishes are under "Left out", and that it tells the server rightly what Mama saw. Scenes use it as several people, with stale screens, races, lost replies and crashes.
 
 ## The code

@@ -79,6 +79,7 @@ test "Mama adds, ticks and removes surprises, and none reaches a child's browser
     expect refusal(home.luz, Server.surprises.remove(ukulele)).ends_with("Untick it first.")
     expect tab.is_disabled("Remove Ukulele")
     tab.click("Remove Scarf")
+    tab.click(css("dialog button", text: "Remove"))
     expect tab.texts(css(".surprises b")) == ["Ukulele"]
 
     child_tab.reload()
@@ -129,10 +130,12 @@ test "a surprise that's ticked elsewhere as she's asked isn't removed" with test
     home.luz.send(Server.surprises.add("Watch", 1, ""))
     tab = home.luz.open_tab("/shopping")
     tab.click("Remove Watch")
-    if not has_heard { tab.set_network(:hold_streams) }
+    if not has_heard { tab.set_network(:offline) }
     home.luz.send(home.ticking_surprise("Watch", true))
     wait(5s)
     tab.click(css("dialog button", text: "Remove"))
+    tab.set_network(:ok)
+    wait(30s)
     expect planned_names(home) == ["Watch"] and tab.is_checked("Bought Watch")
     expect tab.has_text(css("body"), "changed")
   })

@@ -1,6 +1,7 @@
 // The surprises of the open box, which only Mama sees.
 import calls
 import icons { Icon }
+import widgets/dialog
 import ../../share/gifts { BoxSettings }
 import ../../src/rows { Surprise }
 import ../../src/surprises
@@ -39,6 +40,18 @@ view SurpriseRow(surprise: Surprise, box_number: Int) {
   live is_bought =
     Server.surprises.set_bought.pending_for(surprise.id)?.is_bought else surprise.is_bought
 
+  fn remove() {
+    detail = "This surprise will be deleted, and you can't undo that."
+    if await dialog.confirm(
+      "Remove {surprise.name}?",
+      detail,
+      accept: "Remove",
+      is_destructive: true,
+    ) {
+      await Server.surprises.remove(@decision.seen)
+    }
+  }
+
   <li>
     <label class="tick">
       <input
@@ -54,7 +67,7 @@ view SurpriseRow(surprise: Surprise, box_number: Int) {
       class="ghost icon"
       aria-label="Remove {surprise.name}"
       disabled={@is_bought}
-      on.click={await Server.surprises.remove(@decision.seen)}
+      on.click={await remove()}
     >
       <Icon name={icons.x}/>
     </button>
