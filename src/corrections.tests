@@ -2,6 +2,7 @@
 import tasks
 import test_tabs { css }
 import server/scenarios { kill, start, wait }
+import ./children
 import ./main { play }
 import ./santos { Santos, new_thing, refusal }
 import ./wishes
@@ -32,6 +33,18 @@ test "a correction may go over the budget, and then only what costs nothing goes
     expect home.contents() == "Ana: Shoes ✓"
     home.jun.send(Server.wishes.add(home.jun_id, new_thing(home.luz, "Stickers", 1)))
     expect home.contents() == "Ana: Shoes ✓, Jun: Stickers"
+  })
+}
+
+test "a removed child's purchase can be corrected, and counts toward the budget to the cent" {
+  play(() => {
+    home = Santos.on_a_budget()
+    home.buy("Cap")
+    home.luz.send(Server.children.remove(home.jun_id))
+    home.correct("Cap", 15)
+    expect home.contents() == "Jun: Cap ✓, Ana: Shoes, Ana: Perfume" and home.cost() == 120
+    home.correct("Cap", 15.01)
+    expect home.contents() == "Jun: Cap ✓, Ana: Shoes, Ana: Jeans" and home.cost() == 100.51
   })
 }
 

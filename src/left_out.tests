@@ -241,6 +241,37 @@ test "it's in the shopping list's order, and buys for the child whose row it is"
   })
 }
 
+test "a carried-over wish is bought anyway with its child's note, not Mama's" with test_tabs {
+  play(() => {
+    home = Santos.on_a_budget()
+    for name in ["Shoes", "Cap"] { home.buy(name) }
+    home.luz.send(home.closing())
+    expect home.contents() == "Jun: Ball, Ana: Perfume, Ana: Jeans"
+    home.edit_thing("Robot", thing => { thing.note = "Needs batteries" })
+    _ = home.jun.send(Server.wishes.set_note(home.jun_id, home.thing("Robot"), Edit.of("", "blue")))
+
+    tab = home.luz.open_tab("/shopping")
+    tab.click("Left out (1)")
+    expect tab.texts(css(rows)) == ["Robot", "For Jun · blue", "30.00", "6 L", "Not in the budget"]
+    tab.click(robot_button)
+    tab.click("I bought it")
+    expect home.contents() == "Jun: Robot ✓, Ana: Perfume, Ana: Jeans" and home.cost() == 100.50
+    expect tab.texts(css(rows)) == ["Ball", "For Jun", "20.00", "8 L", "Not in the budget"]
+  })
+}
+
+test "a wish that's switched off is for another box, but isn't under “Left out”" with test_tabs {
+  play(() => {
+    home = Santos.on_a_budget()
+    home.edit_thing("Robot", thing => { thing.is_available = false })
+    tab = home.luz.open_tab("/")
+    expect tab.texts(css(".share p")) == ["For another box: Perfume", "For another box: Robot"]
+    tab.click("Shopping")
+    tab.click("Left out (1)")
+    expect tab.texts(css(".left-out b")) == ["Perfume"]
+  })
+}
+
 test "Mama is asked first, and then everyone's screen follows" with test_tabs {
   play(() => {
     home = Santos.on_a_budget()

@@ -8,6 +8,7 @@ import ./boxes
 import ./main { play }
 import ./santos { Santos, new_mama, refusal }
 import ./sending
+import ./surprises
 import ./things
 import ./wishes
 
@@ -159,6 +160,27 @@ test "Back saves the price that she has just typed, and the box is planned with 
     expect home.listed("Ball").thing.price == 75 and home.cost() == 99.99
     expect tab.address() == "/"
     expect tab.texts(css(".gifts li")) == ["Shoes · 10 L", "Cap · 3 L", "Robot · 6 L"]
+  })
+}
+
+test "Back saves neither a surprise nor a correction that she's typing" with test_tabs {
+  play(() => {
+    home = Santos.on_a_budget()
+    home.buy("Shoes")
+    tab = home.luz.open_tab("/")
+    tab.click("Shopping")
+    tab.type("Surprise", "Watch")
+    tab.type("Liters", "1")
+    tab.back()
+    wait(5s)
+    expect tab.address() == "/" and home.luz.send(Server.surprises.list()).is_empty()
+
+    tab.click("Shopping")
+    tab.click("Correct what you paid: Shoes for Ana")
+    tab.type("What you paid", "75")
+    tab.back()
+    wait(5s)
+    expect tab.address() == "/" and home.prices() == [60, 9.99, 20, 25.50]
   })
 }
 

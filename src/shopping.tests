@@ -2,11 +2,13 @@ import calls { Edit }
 import tasks
 import test_tabs { css }
 import server/scenarios { kill, start, wait }
+import ./boxes
 import ./children
+import ./family
 import ./main { play }
 import ./santos { Santos, refusal }
+import ./surprises
 import ./wishes
-import ./family
 
 with scenarios
 
@@ -61,6 +63,46 @@ test "a tick from a screen that's out of date is refused" {
     home.ana.send(Server.wishes.remove(home.ana_id, home.thing("Jeans")))
     expect refusal(home.luz, shoes).contains("changed since you saw it")
     expect refusal(home.luz, jeans) == "The wishes have changed, and that's no longer in the box."
+  })
+}
+
+test "every change to what's bought is refused once its box has closed, and from a child" {
+  play(() => {
+    home = Santos.on_a_budget()
+    home.buy("Shoes")
+    home.luz.send(Server.surprises.add("Watch", 1, ""))
+    correction = home.correcting("Shoes", 75)
+    others = [
+      home.ticking("Jeans", true), home.ticking("Shoes", false), home.buying_anyway("Robot"),
+      home.ticking_surprise("Watch", true),
+    ]
+    home.luz.send(home.closing())
+
+    for (sender, told) in [
+      (home.luz, "That box has been closed."),
+      (home.ana, "Only Mama can do that."),
+    ] {
+      expect refusal(sender, correction) == told
+      for call in others { expect refusal(sender, call) == told }
+    }
+
+    expect home.contents() == "Jun: Cap, Ana: Perfume, Ana: Jeans, Jun: Ball"
+    expect home.luz.send(Server.surprises.list()).map(it => it.is_bought) == [false]
+  })
+}
+
+test "a box that's too small is refused for its surprises, then their room, then her purchases" {
+  play(() => {
+    home = Santos.on_a_budget()
+    home.buy("Shoes")
+    home.luz.send(Server.surprises.add("Watch", 4, ""))
+    before = home.luz.send(Server.boxes.current())
+    expect refusal(home.luz, home.resizing(2, 3)) == "Your surprises already take 4 L."
+    expect refusal(home.luz, home.resizing(4, 5))
+      == "The room for surprises can't be bigger than the box."
+    expect refusal(home.luz, home.resizing(14, 5))
+      == "That leaves 9 L for wishes, and you've already bought 10 L."
+    expect home.luz.send(Server.boxes.current()) == before
   })
 }
 
@@ -200,5 +242,26 @@ test "an untick says that it's for good just when she can't buy that wish again"
     ) > 0
     expect question.contains("for good") != can_buy_again
     expect question.starts_with("The box will be shared out again, and its room") == can_buy_again
+  })
+}
+
+test "a tick is of one row, even if two children have the same name and wish" with test_tabs {
+  play(() => {
+    home = Santos.on_a_budget()
+    little_id = home.luz.send(Server.children.add_little_one("Jun"))
+    home.luz.send(Server.wishes.add(little_id, home.thing("Cap")))
+    expect home.contents() == "Ana: Shoes, Jun: Cap, Jun: Cap, Jun: Ball" and home.cost() == 99.98
+
+    tab = home.luz.open_tab("/shopping")
+    expect tab.texts(css(".purchases b")) == ["Ball", "Cap", "Cap", "Shoes"]
+    checkboxes = [1, 2, 3, 4].map(row => css(".purchases li:nth-child({row}) input"))
+    tab.set_network(:late_request(5s))
+    tab.click(checkboxes[2])
+    expect checkboxes.map(it => tab.is_checked(it)) == [false, false, true, false]
+    wait(10s)
+    expect checkboxes.map(it => tab.is_checked(it)) == [false, false, true, false]
+    bought = home.luz.send(Server.boxes.current()).gifts.filter(it => it.is_bought)
+    expect bought.map(it => it.child_id) == [little_id]
+    expect tab.texts(css(".spending dd"))[0] == "9.99"
   })
 }

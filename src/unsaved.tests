@@ -171,6 +171,25 @@ test "the question names the changes that weren't saved, until they're put right
   })
 }
 
+test "the question doesn't name a change that was lost from an earlier box" {
+  play(() => {
+    home = Santos.on_a_budget()
+    tab = home.luz.open_tab("/shopping")
+    tab.click("Shoes for Ana")
+    tab.set_network(:offline)
+    tab.click("Jeans for Ana")
+    wait(1m)
+    tab.set_network(:ok)
+    home.luz.send(home.closing())
+    wait(1m)
+    tab.click("Cap for Jun")
+    tab.click("Close the box")
+    expect tab.is_visible("Close box 2?")
+    expect tab.texts(css("dialog p"))[0]
+      == "It goes with the 1 thing that you've ticked off, and 4 wishes will carry over to the next box. You can't reopen it."
+  })
+}
+
 test "a closing that's given up doesn't happen later" {
   play(() => {
     home = shopping_family()
