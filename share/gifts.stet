@@ -67,6 +67,11 @@ pub fn Gift.answers(self, child_id: Str, thing_id: Str) -> Bool {
   @child_id == child_id and @thing_id == thing_id
 }
 
+// Tells a gift from the others in its box. Its title doesn't, since two children may share a name.
+pub fn Gift.id(self) -> Text { "{@child_id} {@thing_id}" }
+
+pub fn Gift.title(self) -> Text { "{@name} for {@child_name}" }
+
 pub fn Gift.unticked(self) -> Gift { Gift { ..self, is_bought: false } }
 
 pub fn Gift.unpriced(self) -> Gift { Gift { ..self, price: none } }

@@ -59,7 +59,7 @@ view Parcel(gift: Gift, width: F64) {
     class="parcel"
     class.bought={gift.is_bought}
     style.width="{width}%"
-    data-tip="{gift.name} for {gift.child_name}, {gift.size} L"
+    data-tip="{gift.title()}, {gift.size} L"
   >
     <div>
       <Icon name={if gift.is_bought { icons.check } else { icon_for(gift.kind) }}/>

@@ -11,7 +11,7 @@ pub view CorrectionButton(box_number: Int, gift: Gift) {
 
   <button
     class="ghost icon"
-    aria-label="Correct what you paid: {gift.name} for {gift.child_name}"
+    aria-label="Correct what you paid: {gift.title()}"
     data-tip="Correct what you paid"
     on.click={@is_open = true}
   >
@@ -34,7 +34,7 @@ view CorrectionDialog(box_number: Int, gift: Gift, on.close) {
         on.close()
       }
     >
-      <h2>"{gift.name} for {gift.child_name}"</h2>
+      <h2>{gift.title()}</h2>
       <p class="muted">"The box will be shared out again. Your list of things keeps its price."</p>
       <AmountField label="What you paid" value={edit @draft} autofocus/>
       <footer>

@@ -1,6 +1,7 @@
 // The pieces that show a thing, wherever it's listed.
 import icons { Icon }
 import ../../share/gifts { Gift, Kind }
+import ../../src/wishes { Status }
 
 pub table icon_for(kind: Kind) -> icons.Drawing {
   :sweets  => icons.candy
@@ -15,6 +16,14 @@ pub table icon_for(kind: Kind) -> icons.Drawing {
   :gadgets => icons.headphones
   :home    => icons.bed_double
   :other   => icons.gift
+}
+
+pub table status_label(status: Status) -> Str {
+  :bought        => "Bought"
+  :in_box        => "Fits"
+  :no_room       => "No room"
+  :not_in_budget => "Not in the budget"
+  :unavailable   => "Can't get it"
 }
 
 // A thing's picture and name, with a line of small print under the name.

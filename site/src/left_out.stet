@@ -6,7 +6,7 @@ import ../../src/boxes { CurrentBox }
 import ../../src/shopping { LeftOut }
 import ../../src/things { ListedThing }
 import ../../src/wishes { Status, WishList }
-import ./gift_parts { GiftToBuy, aisle }
+import ./gift_parts { GiftToBuy, aisle, status_label }
 import ./shares { recipients }
 import ./unsaved
 
@@ -17,7 +17,7 @@ pub view LeftOutList(box: CurrentBox, listed: [ListedThing]) {
   <details class="left-out">
     <summary>"Left out ({@rows.size})"</summary>
     <ul class="list">
-      for (wish, reason) in @rows key "{box.number} {wish.gift.child_id} {wish.gift.thing_id}" {
+      for (wish, reason) in @rows key "{box.number} {wish.gift.id()}" {
         <LeftOutRow box={box} wish={wish} reason={reason}/>
       }
     </ul>
@@ -52,7 +52,7 @@ fn left_out(lists: [WishList], listed: [ListedThing]) -> List<(LeftOut, Status)>
 
 view LeftOutRow(box: CurrentBox, wish: LeftOut, reason: Status) {
   live decision = calls.deciding_on(wish)
-  live title = "{wish.gift.name} for {wish.gift.child_name}"
+  live title = wish.gift.title()
   live color = recipients(box.lists, box.gifts).find(wish.gift.child_id) else 0
 
   fn buy() {
@@ -65,9 +65,7 @@ view LeftOutRow(box: CurrentBox, wish: LeftOut, reason: Status) {
   <li class="kin kin-{@color}">
     <div class="line"><GiftToBuy gift={wish.gift}/></div>
     <div class="line choice">
-      <span class="status">
-        {if reason == :no_room { "No room" } else { "Not in the budget" }}
-      </span>
+      <span class="status">{status_label(reason)}</span>
       <button class="small" aria-label="I bought it anyway: {@title}" on.click={await buy()}>
         "I bought it anyway"
       </button>

@@ -5,7 +5,7 @@ import extra/sortable { Sortable }
 import widgets/dialog
 import widgets/menus
 import ../../src/wishes { ShownWish, Status, WishList }
-import ./gift_parts { ThingLabel }
+import ./gift_parts { ThingLabel, status_label }
 import ./layout { Field }
 
 pub view Ranking(list: WishList) {
@@ -66,12 +66,13 @@ fn small_print(wish: ShownWish) -> Text {
 }
 
 view StatusBadge(status: Status) {
+  label = status_label(status)
   match status {
-    :bought => <span class="badge success"><Icon name={icons.check}/>"Bought"</span>
-    :in_box => <span class="badge primary">"Fits"</span>
-    :no_room => <span class="badge">"No room"</span>
-    :not_in_budget => <span class="badge long">"Not in the budget"</span>
-    :unavailable => <span class="badge warning">"Can't get it"</span>
+    :bought => <span class="badge success"><Icon name={icons.check}/>{label}</span>
+    :in_box => <span class="badge primary">{label}</span>
+    :no_room => <span class="badge">{label}</span>
+    :not_in_budget => <span class="badge long">{label}</span>
+    :unavailable => <span class="badge warning">{label}</span>
   }
 }
 

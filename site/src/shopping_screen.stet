@@ -45,8 +45,7 @@ view ShoppingScreen() at "/shopping" in Shell {
         <p class="empty">"Wishes show up here once they fit in the box and the budget."</p>
       }
       <ul class="list purchases">
-        for gift in @box.gifts.sorted_by(aisle)
-            key "{@box.number} {gift.child_id} {gift.thing_id}" {
+        for gift in @box.gifts.sorted_by(aisle) key "{@box.number} {gift.id()}" {
           // The key withdraws an untick's question if it's no longer the right one.
           is_listed = is_on_a_list(@box, gift)
           <Purchase key={is_listed} box={@box} gift={gift} is_listed={is_listed}/>
@@ -135,7 +134,7 @@ view Purchase(box: CurrentBox, gift: Gift, is_listed: Bool) {
     }
 
     if await dialog.confirm(
-      "Untick {gift.name} for {gift.child_name}?",
+      "Untick {gift.title()}?",
       detail,
       accept: "Untick",
       is_destructive: not is_listed,
@@ -148,7 +147,7 @@ view Purchase(box: CurrentBox, gift: Gift, is_listed: Bool) {
     <label class="tick">
       <input
         type="checkbox"
-        aria-label="{gift.name} for {gift.child_name}"
+        aria-label={gift.title()}
         checked={@saving?.args.is_bought else gift.is_bought}
         on.change={
           if checked {

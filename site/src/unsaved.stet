@@ -19,7 +19,7 @@ pub live is_saving = not Server.shopping.set_bought.pending.is_empty()
 
 // Names each failed change that hasn't since been put right, here or on another device.
 pub fn missing_from(closing: Closing) -> List<Text> {
-  bought = closing.bought.map(id_of) + closing.surprises.map(it => copy it.id)
+  bought = closing.bought.map(it => it.id()) + closing.surprises.map(it => copy it.id)
   @failed.values()
     .filter(it => it.box_number == closing.number and it.is_bought != bought.has(it.id))
     .map(it => copy it.name)
@@ -40,10 +40,8 @@ pub fn set_surprise_bought(box_number: Int, surprise: Surprise, is_bought: Bool)
   await save(change, () => await Server.surprises.set_bought(surprise.id, box_number, is_bought))
 }
 
-fn id_of(gift: Gift) -> Text { "{gift.child_id} {gift.thing_id}" }
-
 fn change_to(gift: Gift, box_number: Int, is_bought: Bool) -> Change {
-  Change { box_number, id: id_of(gift), name: "{gift.name} for {gift.child_name}", is_bought }
+  Change { box_number, id: gift.id(), name: gift.title(), is_bought }
 }
 
 fn save(change: Change, call: fn() fails CallError) {
