@@ -7,7 +7,6 @@ import ../../share/gifts { Gift }
 import ../../src/boxes { CurrentBox }
 import ../../src/rows { Surprise }
 import ../../src/sending { Closing }
-import ../../src/shopping
 import ../../src/surprises
 import ../../src/things
 import ./correction { CorrectionButton }
@@ -118,9 +117,7 @@ fn is_on_a_list(box: CurrentBox, gift: Gift) -> Bool {
 view Purchase(box: CurrentBox, gift: Gift, is_listed: Bool) {
   // Mama's own tick isn't a change that she needs to be warned of.
   live decision = calls.deciding_on(Gift { ..gift, is_bought: false })
-  live saving = Server.shopping.set_bought.pending.last_where(
-    call => call.args.seen.value.answers(gift.child_id, gift.thing_id)
-  )
+  live is_bought = unsaved.pending_tick(gift.id()) else gift.is_bought
   live color = recipients(box.lists, box.gifts).find(gift.child_id) else 0
 
   // This asks first, since a stray tap could give away the room of something that she has paid for.
@@ -148,7 +145,7 @@ view Purchase(box: CurrentBox, gift: Gift, is_listed: Bool) {
       <input
         type="checkbox"
         aria-label={gift.title()}
-        checked={@saving?.args.is_bought else gift.is_bought}
+        checked={@is_bought}
         on.change={
           if checked {
             await unsaved.set_bought(box.number, @decision.seen, true)

@@ -37,8 +37,7 @@ pub view SurpriseList(planned: [Surprise], box_number: Int, settings: BoxSetting
 
 view SurpriseRow(surprise: Surprise, box_number: Int) {
   live decision = calls.deciding_on(surprise)
-  live is_bought =
-    Server.surprises.set_bought.pending_for(surprise.id)?.is_bought else surprise.is_bought
+  live is_bought = unsaved.pending_tick(surprise.id) else surprise.is_bought
 
   fn remove() {
     detail = "This surprise will be deleted, and you can't undo that."

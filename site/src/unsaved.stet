@@ -1,5 +1,5 @@
-// Saves Mama's changes to what's bought, and keeps track of those that the box would close without.
-// She may have left a change's row or its screen by the time that it's answered.
+// Saves Mama's changes to what's bought, and keeps track of those that are on their way or have
+// failed. She may have left a change's row or its screen by the time that it's answered.
 import calls { CallError, Seen }
 import ../../share/gifts { Gift }
 import ../../src/rows { Surprise }
@@ -13,9 +13,19 @@ data Change { box_number: Int, id: Text, name: Text, is_bought: Bool }
 // By id, each one whose latest change was refused or given up.
 var failed = Map<Text, Change>()
 
-pub live is_saving = not Server.shopping.set_bought.pending.is_empty()
-  or not Server.shopping.buy_anyway.pending.is_empty()
-  or not Server.surprises.set_bought.pending.is_empty()
+// The ticks and unticks that are on their way, oldest first, each with its gift's or surprise's id.
+live pending_ticks =
+  Server.shopping.set_bought.pending.map(call => (call.args.seen.value.id(), call.args.is_bought))
+    + Server.surprises.set_bought.pending.map(call => (copy call.args.id, call.args.is_bought))
+
+pub live is_saving =
+  not @pending_ticks.is_empty() or not Server.shopping.buy_anyway.pending.is_empty()
+
+// The latest tick or untick of this gift or surprise that's on its way. Its row shows that at once.
+pub fn pending_tick(id: Str) -> Bool? {
+  (_, is_bought) = try @pending_ticks.last_where(((ticked_id, _)) => ticked_id == id)
+  is_bought
+}
 
 // Names each failed change that hasn't since been put right, here or on another device.
 pub fn missing_from(closing: Closing) -> List<Text> {
