@@ -1,14 +1,11 @@
 // What Mama takes to the shops.
 import calls
-import icons { Icon }
-import router
 import widgets/dialog
 import ../../share/gifts { Gift }
 import ../../src/boxes { CurrentBox }
-import ../../src/rows { Surprise }
-import ../../src/sending { Closing }
 import ../../src/surprises
 import ../../src/things
+import ./close_button { CloseButton }
 import ./correction { CorrectionButton }
 import ./gift_parts { GiftToBuy, aisle }
 import ./layout { Shell }
@@ -54,59 +51,6 @@ view ShoppingScreen() at "/shopping" in Shell {
     </div>
     <SurpriseList planned={@planned} box_number={@box.number} settings={@box.settings}/>
   </div>
-}
-
-view CloseButton(box: CurrentBox, planned: [Surprise]) {
-  // These are sorted, so that Mama isn't warned when they only change places.
-  live bought =
-    box.gifts.filter(it => it.is_bought).sorted_by(it => (it.child_id[..], it.thing_id[..]))
-  live closing = Closing {
-    number: box.number,
-    bought: @bought,
-    surprises: planned.filter(it => it.is_bought),
-  }
-
-  live decision = calls.deciding_on(@closing)
-  live count = @closing.bought.size + @closing.surprises.size
-  live unmet = box.lists.sum(list => list.wishes.count(wish => wish.status != :bought))
-
-  // This doesn't go on to close the box. She has to see how her changes ended, and press again.
-  action hold_off() {
-    skip if running
-
-    await until not unsaved.is_saving
-  }
-
-  fn close() {
-    // Her ticks show at once, but `closing` only has those that are saved.
-    if unsaved.is_saving {
-      hold_off()
-      return
-    }
-
-    // A refusal's notice goes at her next press, which may have been this one.
-    missing = unsaved.missing_from(@closing)
-    opening = if missing.is_empty() {
-      "It"
-    } else {
-      "Your last change to “{missing.join("” and “")}” wasn't saved. The box"
-    }
-
-    detail = "{opening} goes with the {@count.with_noun("thing", "things")} that you've ticked off, and {@unmet.with_noun("wish", "wishes")} will carry over to the next box. You can't reopen it."
-    if await dialog.confirm("Close box {box.number}?", detail, accept: "Tape it shut") {
-      await Server.sending.close(@decision.seen)
-      router.push("/sent")
-    }
-  }
-
-  <button class="primary" disabled={@count == 0 and not unsaved.is_saving} on.click={await close()}>
-    <Icon name={icons.package_check}/>"Close the box"
-  </button>
-  if hold_off.running {
-    <p class="alert warning held-off" role="alert">
-      "Your changes are still being saved, so the box can't be closed yet. Try again in a moment."
-    </p>
-  }
 }
 
 // A purchase is on no list once its child has been removed, even if they've been let back in.

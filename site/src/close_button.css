@@ -1,0 +1,1 @@
+.held-off { flex-basis: 100%; margin: 0 }
