@@ -32,8 +32,9 @@ pub view Shell(children: view()) in Layout {
   // Shows what the rest of the family has done meanwhile.
   task live { await Server.follow_changes() }
 
-  // A link takes the focus from a field, which saves a price. Back and Forward wouldn't.
-  task leave_field {
+  // `PriceForm` saves when its field loses the focus. A link takes the focus by itself, but Back
+  // and Forward don't. This listens here, once, since there may be 200 of those forms.
+  task blur_on_back_or_forward {
     window.on_popstate(_ => {
       if document.active_element?.as<HTMLInputElement>() is some(field) { field.blur() }
     })

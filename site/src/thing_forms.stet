@@ -63,6 +63,7 @@ pub view ThingEditor(listed: ListedThing, on.close) {
 }
 
 // A price that's typed in the list itself. It's saved as she leaves it, and Enter goes to the next.
+// For Back and Forward to count as leaving, it needs `blur_on_back_or_forward` in layout.stet.
 pub view PriceForm(id: Str, thing: Thing, next_id: Text?) {
   var draft = Draft.of(thing)
 
