@@ -52,8 +52,7 @@ export mutation set_bought(
   }
 
   mama = access.as_mama(db, user)
-  var box = db.open_box(mama.id)
-  if box.number != box_number { fail calls.invalid("That box has been closed.") }
+  box = db.box_still_open(mama, box_number)
   Gift { child_id, thing_id, .. } = seen.value
   at = box.gifts.find_where(gift => gift.answers(child_id, thing_id)) else {
     if is_bought and boxes.wanted_gift(db, mama, box, child_id, thing_id) is not none {
@@ -137,8 +136,7 @@ export mutation buy_anyway(user: User, edit db: State, box_number: Int, seen: Se
   }
 
   mama = access.as_mama(db, user)
-  box = db.open_box(mama.id)
-  if box.number != box_number { fail calls.invalid("That box has been closed.") }
+  box = db.box_still_open(mama, box_number)
   Gift { child_id, thing_id, .. } = seen.value.gift
   if box.has_bought(child_id, thing_id) { return }
 
@@ -217,8 +215,7 @@ export mutation correct_price(
   }
 
   mama = access.as_mama(db, user)
-  box = db.open_box(mama.id)
-  if box.number != box_number { fail calls.invalid("That box has been closed.") }
+  box = db.box_still_open(mama, box_number)
   at = box.gifts.find_where(gift => gift.is_bought and gift.answers(child_id, thing_id))
     else fail calls.invalid("That's no longer ticked as bought.")
   paid = change.over(box.gifts[at].price)

@@ -46,6 +46,13 @@ pub fn State.open_box(self, mama_id: Str) -> OpenBox {
   @boxes.get(mama_id) else panic("a family always has an open box")
 }
 
+// The box that Mama was looking at, so that a request that arrives late doesn't count in the next.
+pub fn State.box_still_open(self, mama: Mama, box_number: Int) -> OpenBox {
+  box = @open_box(mama.id)
+  if box.number != box_number { fail calls.invalid("That box has been closed.") }
+  box
+}
+
 pub fn State.add_first_box(edit self, mama_id: Str) {
   if @surprises.has((mama_id, 1)) { panic("a deleted family's surprises go with it") }
   @boxes.insert(mama_id, OpenBox {})

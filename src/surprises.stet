@@ -48,8 +48,8 @@ export mutation set_bought(user: User, edit db: State, id: Text, box_number: Int
   }
 
   mama = access.as_mama(db, user)
-  if db.open_box(mama.id).number != box_number { fail calls.invalid("That box has been closed.") }
-  var planned = in_open_box(db, mama)
+  box = db.box_still_open(mama, box_number)
+  var planned = db.her_surprises(mama, box.number)
   at = position(planned, id)
   spec was = planned
   planned[at].is_bought = is_bought
