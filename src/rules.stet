@@ -56,10 +56,7 @@ fn bought_stays_in(before: State, after: State, user_id: Str) -> Bool {
     (some(was), some(now)) if was.number == now.number => are_same_gifts(was.bought(), now.bought())
       or (mama_id == user_id
         and only_boxes_change
-        and (is_tick(was, now)
-          or is_untick(was, now)
-          or is_correction(was, now)
-          or is_bought_anyway(before, mama_id, was, now)))
+        and (is_tick(was, now) or is_reason_to_share_out(before, mama_id, was, now)))
     (some(was), some(now)) =>
       after.sent_boxes.get((mama_id, was.number))?.gifts == was.bought() and now.bought().is_empty()
     (some(box), none) | (none, some(box)) => box.bought().is_empty()
@@ -88,30 +85,36 @@ fn words_move_nothing(before: State, after: State) -> Bool {
       or was.settings.space != now.settings.space
       or was.settings.surprise_room != now.settings.surprise_room
       or was.settings.limits != now.settings.limits
-      or (only_boxes_change
-        and (is_untick(was, now)
-          or is_correction(was, now)
-          or is_bought_anyway(before, mama_id, was, now)))
+      or (only_boxes_change and is_reason_to_share_out(before, mama_id, was, now))
       or was.without_words() == now.without_words()
   })
 }
 
+// The changes to a purchase after which the box is shared out again, so that the rest of it may
+// differ. The only other one is a tick, which moves nothing.
+fn is_reason_to_share_out(db: State, mama_id: Str, was: OpenBox, now: OpenBox) -> Bool {
+  is_untick(was, now) or is_correction(was, now) or is_bought_anyway(db, mama_id, was, now)
+}
+
 // One more gift is marked as bought, and the box is otherwise the same.
 pub fn is_tick(was: OpenBox, now: OpenBox) -> Bool {
-  is_untick(now, was)
+  was.settings == now.settings
+    and has_one_purchase_fewer(was, now)
     and was.gifts.map(gift => gift.unticked()) == now.gifts.map(gift => gift.unticked())
 }
 
-// One purchase is gone, and the others and the settings are the same. The box is then shared out
-// again, so the rest of it may differ.
+// One purchase is gone, and the others and the settings are the same.
 pub fn is_untick(was: OpenBox, now: OpenBox) -> Bool {
-  was.settings == now.settings
-    and now.bought().size == was.bought().size - 1
-    and now.bought().all(gift => copies(now.gifts, gift) <= copies(was.gifts, gift))
+  was.settings == now.settings and has_one_purchase_fewer(now, was)
 }
 
-// One purchase has a new price, and the purchases and the settings are otherwise the same. The box
-// is then shared out again, so the rest of it may differ.
+// `box` has all the purchases of `than` but one, and no others.
+fn has_one_purchase_fewer(box: OpenBox, than: OpenBox) -> Bool {
+  box.bought().size == than.bought().size - 1
+    and box.bought().all(gift => copies(box.gifts, gift) <= copies(than.gifts, gift))
+}
+
+// One purchase has a new price, and the purchases and the settings are otherwise the same.
 fn is_correction(was: OpenBox, now: OpenBox) -> Bool {
   claim result == (was.settings == now.settings and corrects_one(was.bought(), now.bought()))
 
@@ -139,7 +142,7 @@ fn differ_only_in_price(one: Gift, other: Gift) -> Bool {
 }
 
 // There's one more purchase, of a wish that was left out, and the others and the settings are the
-// same. The box is then shared out again, so the rest of it may differ.
+// same.
 fn is_bought_anyway(db: State, mama_id: Str, was: OpenBox, now: OpenBox) -> Bool {
   claim result == (was.settings == now.settings and adds_one(db, mama_id, was, now.bought()))
 
