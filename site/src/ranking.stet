@@ -67,6 +67,7 @@ fn small_print(wish: ShownWish) -> Text {
 
 view StatusBadge(status: Status) {
   label = status_label(status)
+
   match status {
     :bought => <span class="badge success"><Icon name={icons.check}/>{label}</span>
     :in_box => <span class="badge primary">{label}</span>
