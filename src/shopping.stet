@@ -105,13 +105,16 @@ export mutation buy_anyway(user: User, edit db: State, box_number: Int, seen: Se
     )
   }
 
-  db.save_bought_anyway(mama.id, with_purchase(box, gift))
+  added = with_purchase(box, gift)
+  spec purchase = Gift { ..gift, is_bought: true }
+  proof any_order_adds_one(db, mama.id, box, purchase, added.bought())  // which the save requires
+  db.save_bought_anyway(mama.id, added)
   boxes.refill(edit db, mama.id)
 
   // After sharing out, `State.rules` sees a box that fits its space, with one more purchase.
   spec now = box_of(db, mama.id)
   prove total_size(now.gifts) <= now.settings.room_for_wishes()
-  proof any_order_adds_one(old db, mama.id, box, Gift { ..gift, is_bought: true }, now.bought())
+  proof any_order_adds_one(old db, mama.id, box, purchase, now.bought())
 }
 
 // This is never refused for going past a limit, since the money is already spent.

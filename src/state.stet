@@ -67,11 +67,17 @@ pub fn State.save_box(edit self, mama_id: Str, take box: OpenBox) {
   @boxes.put(mama_id, box)
 }
 
-// These three are the only ways to change an open box's purchases. main.stet says who may call
-// them.
-pub fn State.save_tick(edit self, mama_id: Str, take box: OpenBox) { @boxes.put(mama_id, box) }
+// These three are the only ways to change an open box's purchases, and each requires the change
+// that it's named for. They're separate so that main.stet can leave each to its own mutation.
+pub fn State.save_tick(edit self, mama_id: Str, take box: OpenBox) {
+  proved require @boxes.row(mama_id) is some(was) and (is_tick(was, box) or is_untick(was, box))
+
+  @boxes.put(mama_id, box)
+}
 
 pub fn State.save_bought_anyway(edit self, mama_id: Str, take box: OpenBox) {
+  proved require @boxes.row(mama_id) is some(was) and adds_one(self, mama_id, was, box.bought())
+
   @boxes.put(mama_id, box)
 }
 
