@@ -62,6 +62,21 @@ pub data Gift {
   price: Amount? = none,
 }
 
+// The gift that a child's wish for this thing becomes, with the child's `note` and not Mama's. The
+// page and the server both have to use this, since buying anyway is refused if their gifts differ.
+pub fn Thing.as_gift(self, thing_id: Str, child_id: Str, child_name: Str, note: Str) -> Gift {
+  Gift {
+    child_id,
+    child_name,
+    thing_id,
+    name: @name,
+    kind: @kind,
+    size: @size,
+    note,
+    price: @price,
+  }
+}
+
 // Whether this is what that child's wish for that thing became.
 pub fn Gift.answers(self, child_id: Str, thing_id: Str) -> Bool {
   @child_id == child_id and @thing_id == thing_id

@@ -1,7 +1,7 @@
 // The box that's being filled.
 import calls { Edit }
 import server/backend { User }
-import ../share/gifts { BoxSettings, Gift, Thing, total_size }
+import ../share/gifts { BoxSettings, Gift, total_size }
 import ./access { Mama }
 import ./fairness
 import ./invariants { no_list_has_repeats }
@@ -204,8 +204,8 @@ fn gift_for(child_id: Str, child: Child, wish: Wish, things: Things, box: OpenBo
 
   Wish { thing_id, note, .. } = wish
   if box.purchase(child_id, thing_id) is some(gift) { return gift }
-  Thing { name, kind, size, is_available, price, .. } =
+  thing =
     things.get((child.mama_id, thing_id)) else panic("a thing isn't deleted while it's wished for")
-  if not is_available { return none }
-  Gift { child_id, child_name: child.name, thing_id, name, kind, size, note, price }
+  if not thing.is_available { return none }
+  thing.as_gift(thing_id, child_id, child.name, note)
 }

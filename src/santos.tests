@@ -1,7 +1,7 @@
 // The Santos family, who appear in most scenes. Luz is their Mama.
 import calls { Edit, ExportCall, Seen }
 import server/scenarios { TestClient }
-import ../share/gifts { BoxSettings, Gift, Liters, Room, Thing }
+import ../share/gifts { BoxSettings, Liters, Room, Thing }
 import ../share/money { Amount, Limits, Money }
 import ./account { joined }
 import ./boxes
@@ -152,17 +152,7 @@ pub fn anyway_call(mama: TestClient, name: Str) -> ExportCall<()> {
   for list in box.lists {
     wish = list.wishes.first_where(it => it.thing_id == id) else continue
     if wish.status is not :no_room | :not_in_budget { continue }
-    gift = Gift {
-      child_id: list.child_id,
-      child_name: list.name,
-      thing_id: id,
-      name,
-      kind: thing.kind,
-      size: thing.size,
-      note: wish.note,
-      price: thing.price,
-    }
-
+    gift = thing.as_gift(id, list.child_id, list.name, wish.note)
     return Server.shopping.buy_anyway(box.number, Seen.of(LeftOut { gift, thing }))
   }
 

@@ -1,7 +1,6 @@
 // The wishes that didn't get into the box, which Mama may have bought anyway.
 import calls
 import widgets/dialog
-import ../../share/gifts { Gift, Thing }
 import ../../src/boxes { CurrentBox }
 import ../../src/shopping { LeftOut }
 import ../../src/things { ListedThing }
@@ -31,18 +30,7 @@ fn left_out(lists: [WishList], listed: [ListedThing]) -> List<(LeftOut, Status)>
     for list in lists {
       wish = list.wishes.first_where(it => it.thing_id == id) else continue
       if wish.status is not :no_room | :not_in_budget { continue }
-      Thing { name, kind, size, price, .. } = thing
-      gift = Gift {
-        child_id: list.child_id,
-        child_name: list.name,
-        thing_id: id,
-        name,
-        kind,
-        size,
-        note: wish.note,
-        price,
-      }
-
+      gift = thing.as_gift(id, list.child_id, list.name, wish.note)
       rows.push((LeftOut { gift, thing }, wish.status))
     }
   }
