@@ -159,7 +159,9 @@ fn wanted_gifts(db: State, mama_id: Str, box: OpenBox) -> List<Gift> {
   gather(children, db.things, box)
 }
 
-// One of those wishes. It's none if that isn't her child, or they don't wish for that thing.
+// One of those wishes. It's none if that isn't her child, if they don't wish for that thing, or if
+// it's switched off and not bought. `shopping.set_bought` relies on the last, so as not to point
+// Mama to "Left out" for a wish that isn't listed there.
 pub fn wanted_gift(db: State, mama: Mama, box: OpenBox, child_id: Str, thing_id: Str) -> Gift? {
   if not access.is_her_child(db, mama, child_id) { return none }
   child = try db.children.get(child_id)

@@ -1,7 +1,7 @@
 // How Mama decides who is in her family.
 import calls
 import server/backend { Tx, User }
-import ../share/limits { max_children }
+import ../share/family_size { max_children }
 import ../share/words { Name }
 import ./access
 import ./boxes

@@ -65,22 +65,22 @@ fn take_turns(room: Int, limits: Limits, first: [Gift], wishes: [Gift]) -> List<
 
   // `fill` may take the turns once for each purchase, so this keeps count as it goes.
   var packed: List<Gift> = first
-  var standings = wishes.map(wish => standing(first, wish))
-  while next_wish(room, limits, packed, wishes, standings) is some(chosen) {
-    invariant standings.size == wishes.size
-    invariant every at in 0..wishes.size { standings[at].describes(packed, wishes[at]) }
+  var tallies = wishes.map(wish => tally(first, wish))
+  while next_wish(room, limits, packed, wishes, tallies) is some(chosen) {
+    invariant tallies.size == wishes.size
+    invariant every at in 0..wishes.size { tallies[at].describes(packed, wishes[at]) }
 
-    spec was = standings
+    spec was = tallies
     packed.push(chosen)
     for at, wish in wishes {
-      invariant standings.size == wishes.size
-      invariant every done in 0..at { standings[done].describes(packed, wishes[done]) }
-      invariant every rest in at..wishes.size { standings[rest] == was[rest] }
+      invariant tallies.size == wishes.size
+      invariant every done in 0..at { tallies[done].describes(packed, wishes[done]) }
+      invariant every rest in at..wishes.size { tallies[rest] == was[rest] }
 
       if wish.child_id != chosen.child_id { continue }
-      standings[at].used += chosen.size
-      standings[at].spent += chosen.cost()
-      if wish == chosen { standings[at].is_packed = true }
+      tallies[at].used += chosen.size
+      tallies[at].spent += chosen.cost()
+      if wish == chosen { tallies[at].is_packed = true }
     }
   }
 
@@ -88,16 +88,16 @@ fn take_turns(room: Int, limits: Limits, first: [Gift], wishes: [Gift]) -> List<
 }
 
 // Whether a wish is in the box yet, and how much space and money its child has used.
-data Standing { is_packed: Bool, used: Int, spent: Money }
+data Tally { is_packed: Bool, used: Int, spent: Money }
 
-spec fn Standing.describes(self, packed: [Gift], wish: Gift) -> Bool {
+spec fn Tally.describes(self, packed: [Gift], wish: Gift) -> Bool {
   @is_packed == packed.has(wish)
     and @used == share_of(packed, wish.child_id)
     and @spent.units == cents_for(packed, wish.child_id)
 }
 
 // A full box spends most of its time here, so this goes through it only once.
-fn standing(packed: [Gift], wish: Gift) -> Standing {
+fn tally(packed: [Gift], wish: Gift) -> Tally {
   claim result.describes(packed, wish)
 
   var is_packed = false, used = 0, spent: Money = 0
@@ -108,29 +108,23 @@ fn standing(packed: [Gift], wish: Gift) -> Standing {
     spent += gift.cost()
   }
 
-  Standing { is_packed, used, spent }
+  Tally { is_packed, used, spent }
 }
 
-fn next_wish(
-  room: Int,
-  limits: Limits,
-  packed: [Gift],
-  wishes: [Gift],
-  standings: [Standing],
-) -> Gift? {
-  proved require standings.size == wishes.size
-  proved require every at in 0..wishes.size { standings[at].describes(packed, wishes[at]) }
+fn next_wish(room: Int, limits: Limits, packed: [Gift], wishes: [Gift], tallies: [Tally]) -> Gift? {
+  proved require tallies.size == wishes.size
+  proved require every at in 0..wishes.size { tallies[at].describes(packed, wishes[at]) }
   claim (result is none) == (every wish in wishes { not can_add(room, limits, packed, wish) })
   claim if result is some(chosen) { is_fair_choice(room, limits, packed, wishes, chosen) }
 
   (taken, spent) = (total_size(packed), total_cost(packed))
   var best: Size? = none
   for at, wish in wishes {
-    if standings[at].is_packed or taken + wish.size > room { continue }
-    if best is some(leader) and standings[leader].used <= standings[at].used { continue }
+    if tallies[at].is_packed or taken + wish.size > room { continue }
+    if best is some(leader) and tallies[leader].used <= tallies[at].used { continue }
     cost = wish.cost()
     if cost > 0 and not is_within(spent + cost, limits.budget) { continue }
-    if cost > 0 and not is_within(standings[at].spent + cost, limits.per_child) { continue }
+    if cost > 0 and not is_within(tallies[at].spent + cost, limits.per_child) { continue }
     best = at
   }
 

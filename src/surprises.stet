@@ -3,8 +3,8 @@
 import calls { Seen }
 import server/backend { Tx, User }
 import server/private_rows { Private }
+import ../share/family_size { max_surprises }
 import ../share/gifts { Liters }
-import ../share/limits { max_surprises }
 import ../share/words { Name, Note }
 import ./access { Mama }
 import ./rows { Surprise, Surprises }

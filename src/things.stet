@@ -2,8 +2,8 @@
 import calls { Edit, Seen }
 import unicode
 import server/backend { Tx, User }
+import ../share/family_size { max_things }
 import ../share/gifts { Thing }
-import ../share/limits { max_things }
 import ./access { Mama }
 import ./boxes
 import ./state { State }

@@ -2,8 +2,8 @@
 // by the ids of its child and its thing.
 import calls { Edit }
 import server/backend { User }
+import ../share/family_size { max_wishes }
 import ../share/gifts { Thing, total_size }
-import ../share/limits { max_wishes }
 import ../share/words { Note }
 import ./access { Relative }
 import ./boxes

@@ -56,9 +56,10 @@ pub view GiftToBuy(gift: Gift) {
   </span>
 }
 
-// The order of the shopping list. Things that are sold together are listed together, and a row
-// stays put when it's ticked.
-pub fn aisle(gift: Gift) -> (Int, Text, Text) { (Int(gift.kind), gift.name, gift.child_name) }
+// Things that are sold together are listed together, and a row stays put when it's ticked.
+pub fn shopping_order(gift: Gift) -> (Int, Text, Text) {
+  (Int(gift.kind), gift.name, gift.child_name)
+}
 
 pub view GiftChips(gifts: [Gift]) {
   if gifts.is_empty() { return }

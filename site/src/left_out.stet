@@ -1,11 +1,11 @@
-// The wishes that didn't get into the box, which Mama may have bought anyway.
+// The wishes that Mama can get but that didn't get into the box, which she may have bought anyway.
 import calls
 import widgets/dialog
 import ../../src/boxes { CurrentBox }
 import ../../src/shopping { LeftOut }
 import ../../src/things { ListedThing }
 import ../../src/wishes { Status, WishList }
-import ./gift_parts { GiftToBuy, aisle, status_label }
+import ./gift_parts { GiftToBuy, shopping_order, status_label }
 import ./shares { recipients }
 import ./unsaved
 
@@ -35,7 +35,7 @@ fn left_out(lists: [WishList], listed: [ListedThing]) -> List<(LeftOut, Status)>
     }
   }
 
-  rows.sorted_by(((wish, _)) => aisle(wish.gift))
+  rows.sorted_by(((wish, _)) => shopping_order(wish.gift))
 }
 
 view LeftOutRow(box: CurrentBox, wish: LeftOut, reason: Status) {

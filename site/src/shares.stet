@@ -13,7 +13,8 @@ pub fn recipients(lists: [WishList], gifts: [Gift]) -> List<Text> {
 }
 
 pub view ChildShare(list: WishList, box: CurrentBox, color: Int, is_mama: Bool) {
-  live left_out =
+  // Unlike "Left out" on the Shopping screen, this has the wishes that Mama can't get for now.
+  live for_another_box =
     list.wishes.filter(wish => wish.status is :no_room | :not_in_budget | :unavailable)
 
   <article class="card share kin kin-{color}">
@@ -31,8 +32,10 @@ pub view ChildShare(list: WishList, box: CurrentBox, color: Int, is_mama: Bool) 
     if is_mama {
       <ShareCost gifts={box.gifts} child_id={list.child_id} limit={box.settings.limits.per_child}/>
     }
-    if not @left_out.is_empty() {
-      <p class="muted">"For another box: {@left_out.map(wish => wish.thing.name).join(", ")}"</p>
+    if not @for_another_box.is_empty() {
+      <p class="muted">
+        "For another box: {@for_another_box.map(wish => wish.thing.name).join(", ")}"
+      </p>
     }
   </article>
 }

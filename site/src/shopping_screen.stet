@@ -7,7 +7,7 @@ import ../../src/surprises
 import ../../src/things
 import ./close_button { CloseButton }
 import ./correction { CorrectionButton }
-import ./gift_parts { GiftToBuy, aisle }
+import ./gift_parts { GiftToBuy, shopping_order }
 import ./layout { Shell }
 import ./left_out { LeftOutList }
 import ./shares { recipients }
@@ -41,7 +41,7 @@ view ShoppingScreen() at "/shopping" in Shell {
         <p class="empty">"Wishes show up here once they fit in the box and the budget."</p>
       }
       <ul class="list purchases">
-        for gift in @box.gifts.sorted_by(aisle) key "{@box.number} {gift.id()}" {
+        for gift in @box.gifts.sorted_by(shopping_order) key "{@box.number} {gift.id()}" {
           // The key withdraws an untick's question if it's no longer the right one.
           is_listed = is_on_a_list(@box, gift)
           <Purchase key={is_listed} box={@box} gift={gift} is_listed={is_listed}/>

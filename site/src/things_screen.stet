@@ -43,7 +43,7 @@ data ThingRow {
   name: Text,
   note: Text,
   kind: Kind,
-  aisle: Text,
+  kind_label: Text,
   size: Int,
   is_available: Bool,
 }
@@ -52,13 +52,13 @@ ThingRow is fields.Fields
 
 fn ThingRow.new(listed: ListedThing) -> ThingRow {
   Thing { name, note, kind, size, is_available, .. } = listed.thing
-  ThingRow { id: listed.id, name, note, kind, aisle: kind.label, size, is_available }
+  ThingRow { id: listed.id, name, note, kind, kind_label: kind.label, size, is_available }
 }
 
 view ThingTable(listed: [ListedThing], on.open: Text) {
   live columns = [
     data_table.column("name", "Thing", also_shows: ["note"]),
-    data_table.column("aisle", "Kind"),
+    data_table.column("kind_label", "Kind"),
     data_table.column("size", "Space", numeric: true),
     // This can't be sorted by, or the rows would move as she types down them.
     data_table.column("price", "Price", numeric: true, has_data: false),
@@ -74,8 +74,8 @@ view ThingTable(listed: [ListedThing], on.open: Text) {
     view cell(row, field) {
       match field {
         "name" => <ThingLabel name={row.name} kind={row.kind} detail={row.note}/>
-        "aisle" if row.is_available => "{row.aisle}"
-        "aisle" => <span class="badge warning">"Can't get it now"</span>
+        "kind_label" if row.is_available => "{row.kind_label}"
+        "kind_label" => <span class="badge warning">"Can't get it now"</span>
         "size" => "{row.size} L"
         "price" => if @things.get(row.id) is some(thing) {
           <PriceForm id={row.id} thing={thing} next_id={id_after(@ids, row.id)}/>
