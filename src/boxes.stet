@@ -37,6 +37,15 @@ export mutation change_settings(
     fail calls.invalid("Your surprises already take {taken} L.")
   }
 
+  (room, bought) = (box.settings.room_for_wishes(), total_size(box.bought()))
+  if room < 0 {
+    fail calls.invalid("The room for surprises can't be bigger than the box.")
+  }
+
+  if room < bought {
+    fail calls.invalid("That leaves {room} L for wishes, and you've already bought {bought} L.")
+  }
+
   db.save_box(mama.id, box)
   if BoxSettings { ..box.settings, closes_on: was.closes_on } != was { refill(edit db, mama.id) }
 
@@ -75,38 +84,26 @@ fn reworded(box: OpenBox, wanted: [Gift]) -> OpenBox {
 // buying a left-out wish. Don't call it at other times, since the ticks made since the last call
 // can change its answer.
 pub fn refill(edit db: State, mama_id: Str) {
-  claim if succeeds {
-    db.boxes.row(mama_id) is some(now) and is_shared_out(old db, mama_id, now.gifts)
-  }
+  claim db.boxes.row(mama_id) is some(now) and is_shared_out(old db, mama_id, now.gifts)
+  claim (old db).boxes.row(mama_id) is some(was)
+    and db.boxes.row(mama_id) is some(now)
+    and is_permutation(was.bought(), now.bought())
 
-  claim if succeeds {
-    (old db).boxes.row(mama_id) is some(was)
-      and db.boxes.row(mama_id) is some(now)
-      and is_permutation(was.bought(), now.bought())
-  }
-
-  claim if succeeds
-      and no_list_has_repeats(old db)
+  claim if no_list_has_repeats(old db)
       and fairness.has_no_doubles((old db).boxes.row(mama_id)?.gifts else []) {
     fairness.has_fair_box(db, mama_id)
   }
 
   box = db.open_box(mama_id)
-  bought = total_size(box.bought())
-  room = box.settings.room_for_wishes()
-  if room < 0 {
-    fail calls.invalid("The room for surprises can't be bigger than the box.")
-  }
-
-  if room < bought {
-    fail calls.invalid("That leaves {room} L for wishes, and you've already bought {bought} L.")
+  if total_size(box.bought()) > box.settings.room_for_wishes() {
+    panic("a change that leaves the purchases no room is refused before it gets here")
   }
 
   wanted = wanted_gifts(db, mama_id, box)
   filled = refilled(box, wanted)
   proof fairness.filling_is_fair(
     fairness.orders_of(db, mama_id),
-    room,
+    box.settings.room_for_wishes(),
     box.settings.limits,
     box.bought(),
     wanted,
