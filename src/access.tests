@@ -6,8 +6,8 @@ import ./children
 import ./family
 import ./main { play }
 import ./santos {
-  anyway_call, close_call, correction_call, id_of, new_applicant, new_child, new_mama, new_thing,
-  surprise_tick_call, tick_call,
+  buying_anyway, closing, correcting, id_of, new_applicant, new_child, new_mama, new_thing, ticking,
+  ticking_surprise,
 }
 import ./surprises
 import ./wishes
@@ -44,8 +44,8 @@ fn set_up_family(name: Str) -> Customer {
   child.send(Server.wishes.move(id_of(child), ball, cap))
   _ = child.send(Server.wishes.set_note(id_of(child), ball, Edit.of("", "red for {name}")))
   send_a_box(mother, child, name)
-  mother.send(tick_call(mother, "ball for {name}", true))
-  _ = mother.send(correction_call(mother, "ball for {name}", 12.50))
+  mother.send(ticking(mother, "ball for {name}", true))
+  _ = mother.send(correcting(mother, "ball for {name}", 12.50))
   _ = new_thing(mother, "kite for {name}", 2)
 
   Customer {
@@ -69,17 +69,17 @@ fn send_a_box(mother: TestClient, child: TestClient, name: Str) {
     mother.send(Server.surprises.add("{gift} for {name}", 1, ""))
   }
 
-  mother.send(surprise_tick_call(mother, "watch for {name}", true))
+  mother.send(ticking_surprise(mother, "watch for {name}", true))
   child.send(Server.wishes.add(id_of(child), new_thing(mother, "socks for {name}", 1)))
-  mother.send(tick_call(mother, "socks for {name}", true))
+  mother.send(ticking(mother, "socks for {name}", true))
   buy_a_left_out_wish(mother, child, name)
-  mother.send(close_call(mother))
+  mother.send(closing(mother))
 }
 
 // The sofa leaves no room for the bed.
 fn buy_a_left_out_wish(mother: TestClient, child: TestClient, name: Str) {
   (sofa, bed) = (new_thing(mother, "sofa for {name}", 60), new_thing(mother, "bed for {name}", 60))
   for big in [copy sofa, bed] { child.send(Server.wishes.add(id_of(child), big)) }
-  mother.send(anyway_call(mother, "bed for {name}"))
+  mother.send(buying_anyway(mother, "bed for {name}"))
   child.send(Server.wishes.remove(id_of(child), sofa))
 }

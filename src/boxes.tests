@@ -55,7 +55,7 @@ test "each child's layer is named, even after they've left or the box has gone" 
 
     for name in ["Shoes", "Cap"] { home.buy(name) }
     home.luz.send(Server.children.remove(home.ana_id))
-    home.luz.send(home.closing())
+    home.close()
     tab.visit("/sent")
     expect tab.texts(css(".carton .names span")) == ["Jun", "Ana"]
   })
@@ -66,7 +66,7 @@ test "each size that the drawing tells a mouse is also written out, on either sc
     // No two sizes or totals are the same.
     home = Santos.wishing(50, [("Shoes", 10), ("Jeans", 4)], [("Cap", 3), ("Ball", 8)])
     for name in ["Shoes", "Ball"] { home.buy(name) }
-    home.luz.send(home.closing())
+    home.close()
     for address in ["/", "/sent"] {
       tab = home.ana.open_tab(address)
       written = tab.texts(css("main dd, main li")).join(" ")

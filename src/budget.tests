@@ -76,7 +76,7 @@ test "the next box has the same limits, which a child can neither set nor see" {
     expect refusal(home.ana, home.limiting(500, none)) == "Only Mama can do that."
     home.set_limits(120, 100)
     for name in ["Shoes", "Cap"] { home.buy(name) }
-    home.luz.send(home.closing())
+    home.close()
     expect home.contents() == "Jun: Ball, Ana: Perfume, Ana: Jeans" and home.cost() == 90.50
 
     for (person, limits) in [

@@ -4,7 +4,7 @@ import test_tabs { css }
 import server/scenarios { kill, start, wait }
 import ./children
 import ./main { play }
-import ./santos { Santos, new_thing, refusal }
+import ./santos { Santos, closing, correcting, new_thing, refusal, ticking }
 import ./wishes
 
 with scenarios
@@ -19,7 +19,7 @@ test "a correction shares the box out again, and unticking forgets it" {
     expect home.contents() == "Ana: Shoes ✓, Jun: Cap, Jun: Ball"
     expect home.prices() == [75, 9.99, 20] and home.listed("Shoes").thing.price == 60
 
-    home.luz.send(home.ticking("Shoes", false))
+    home.luz.send(ticking(home.luz, "Shoes", false))
     expect home.contents() == "Ana: Shoes, Jun: Cap, Jun: Ball, Ana: Jeans"
     expect home.prices() == [60, 9.99, 20, 25.50]
   })
@@ -51,9 +51,10 @@ test "a removed child's purchase can be corrected, and counts toward the budget 
 test "a correction is refused from a child, or from a screen that's out of date" {
   play(() => {
     home = Santos.on_a_budget()
-    expect refusal(home.luz, home.correcting("Shoes", 75)) == "That's no longer ticked as bought."
+    expect refusal(home.luz, correcting(home.luz, "Shoes", 75))
+      == "That's no longer ticked as bought."
     for name in ["Shoes", "Cap"] { home.buy(name) }
-    (late, late_closing) = (home.correcting("Shoes", 75), home.closing())
+    (late, late_closing) = (correcting(home.luz, "Shoes", 75), closing(home.luz))
     expect refusal(home.ana, late) == "Only Mama can do that."
     home.correct("Shoes", 61)
     expect refusal(home.luz, late).contains("changed")
@@ -61,7 +62,7 @@ test "a correction is refused from a child, or from a screen that's out of date"
 
     // The same wish is bought again for the next box, at the price that the correction replaces.
     home.correct("Shoes", 60)
-    home.luz.send(home.closing())
+    home.close()
     expect refusal(home.luz, late) == "That box has been closed."
     home.set_limits(none, none)
     home.ana.send(Server.wishes.add(home.ana_id, home.thing("Shoes")))
@@ -74,7 +75,7 @@ test "a correction, a tick and a child's change at once never plan overspending"
   play(() => {
     home = Santos.on_a_budget()
     home.buy("Shoes")
-    (correction, tick) = (home.correcting("Shoes", 75), home.ticking("Jeans", true))
+    (correction, tick) = (correcting(home.luz, "Shoes", 75), ticking(home.luz, "Jeans", true))
     move = Server.wishes.move(home.jun_id, home.thing("Ball"), home.thing("Cap"))
     simulate(only: [], () => {
       statuses = tasks.map_index(3, i => match i {

@@ -3,7 +3,7 @@ import server/scenarios { becomes_true }
 import ./account { join_by_form, joined }
 import ./children
 import ./main { play }
-import ./santos { Santos, id_of, new_applicant, new_child, new_mama, refusal }
+import ./santos { Santos, id_of, new_applicant, new_child, new_mama, refusal, ticking }
 import ./surprises
 
 with scenarios
@@ -51,7 +51,7 @@ test "deleting a family doesn't lose what was bought for a child who has been re
     home.buy("Shoes")
     for id in [home.ana_id, home.jun_id] { home.luz.send(Server.children.remove(id)) }
     expect refusal(home.luz, Server.family.delete()) == untick_first
-    home.luz.send(home.ticking("Shoes", false))
+    home.luz.send(ticking(home.luz, "Shoes", false))
     expect refusal(home.luz, Server.family.delete()) == "allowed"
   })
 }

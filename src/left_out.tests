@@ -8,7 +8,7 @@ import ../share/words { Note }
 import ./boxes
 import ./children
 import ./main { play }
-import ./santos { Santos, refusal }
+import ./santos { Santos, buying_anyway, refusal, ticking }
 import ./sending
 import ./wishes
 
@@ -27,7 +27,7 @@ test "a wish with no room is bought anyway, others give way, and an untick undoe
     expect home.contents() == "Jun: Robot ✓, Ana: Shoes, Jun: Cap, Jun: Ball"
     expect home.prices() == [30, 60, 9.99, 20]
 
-    home.luz.send(home.ticking("Robot", false))
+    home.luz.send(ticking(home.luz, "Robot", false))
     expect home.contents() == at_first
   })
 }
@@ -36,7 +36,7 @@ test "what a correction pushed out is bought anyway and sent, and a late request
   play(() => {
     home = Santos.on_a_budget()
     home.buy("Shoes")
-    tick = home.ticking("Jeans", true)
+    tick = ticking(home.luz, "Jeans", true)
     home.correct("Shoes", 75)
     expect refusal(home.luz, tick)
       == "That's no longer in the box. If you've bought it, find it under “Left out”."
@@ -44,8 +44,8 @@ test "what a correction pushed out is bought anyway and sent, and a late request
     expect home.contents() == "Ana: Shoes ✓, Ana: Jeans ✓, Jun: Cap"
     expect home.prices() == [75, 25.50, 9.99]
 
-    late = home.buying_anyway("Perfume")
-    home.luz.send(home.closing())
+    late = buying_anyway(home.luz, "Perfume")
+    home.close()
     sent = home.luz.send(Server.sending.past_box(1))?.gifts else []
     expect sent.map(it => it.name).join(" ") == "Shoes Jeans" and total_cost(sent) == 100.50
     expect home.ana.send(Server.boxes.current()).lists[0].wishes.map(it => it.thing.name)
@@ -59,7 +59,7 @@ test "what a correction pushed out is bought anyway and sent, and a late request
 test "she isn't pointed to “Left out” for an untick, or for a wish that isn't listed there" {
   play(() => {
     home = Santos.on_a_budget()
-    (tick, untick) = (home.ticking("Jeans", true), home.ticking("Jeans", false))
+    (tick, untick) = (ticking(home.luz, "Jeans", true), ticking(home.luz, "Jeans", false))
     home.set_limits(100, none)
     dropped = "The wishes have changed, and that's no longer in the box."
     expect refusal(home.luz, untick) == dropped
@@ -89,7 +89,7 @@ test "it's refused if it doesn't fit beside what's bought, until she makes room"
     home = Santos.on_a_budget()
     for name in ["Shoes", "Cap", "Ball", "Jeans"] { home.buy(name) }
     _ = home.luz.send(home.resizing(35, 5))
-    expect refusal(home.luz, home.buying_anyway("Robot"))
+    expect refusal(home.luz, buying_anyway(home.luz, "Robot"))
       == "That takes 6 L, and what you've already bought leaves 5 L. Make the box bigger, or keep less room for surprises."
     expect home.contents() == "Ana: Shoes ✓, Jun: Cap ✓, Jun: Ball ✓, Ana: Jeans ✓"
 
@@ -102,7 +102,7 @@ test "it's refused if it doesn't fit beside what's bought, until she makes room"
 test "a request that arrives twice buys once, and leaves a correction alone" {
   play(() => {
     home = Santos.on_a_budget()
-    perfume = home.buying_anyway("Perfume")
+    perfume = buying_anyway(home.luz, "Perfume")
     for _ in 0..2 {
       home.luz.send(perfume)
       expect home.contents() == "Ana: Perfume ✓, Jun: Cap, Ana: Shoes"
@@ -132,7 +132,7 @@ test "it's refused, and nothing changes, if the wish or the thing isn't as she s
   meanwhile = each(Meanwhile.all)
   play(() => {
     home = Santos.on_a_budget()
-    (request, robot) = (home.buying_anyway("Robot"), home.thing("Robot"))
+    (request, robot) = (buying_anyway(home.luz, "Robot"), home.thing("Robot"))
     match meanwhile {
       :noted => {
         _ = home.jun.send(Server.wishes.set_note(home.jun_id, robot, Edit.of("", "the blue one")))
@@ -158,7 +158,7 @@ test "it's refused, and nothing changes, if the wish or the thing isn't as she s
 test "only Mama buys anyway, and a wish that has only moved on its list is still bought" {
   play(() => {
     home = Santos.on_a_budget()
-    request = home.buying_anyway("Perfume")
+    request = buying_anyway(home.luz, "Perfume")
     for child in [home.ana, home.jun] { expect refusal(child, request) == "Only Mama can do that." }
     expect home.contents() == at_first
 
@@ -171,7 +171,7 @@ test "only Mama buys anyway, and a wish that has only moved on its list is still
 test "if the wish has since gone into the box, it's an ordinary tick" {
   play(() => {
     home = Santos.on_a_budget()
-    request = home.buying_anyway("Perfume")
+    request = buying_anyway(home.luz, "Perfume")
     home.set_limits(none, none)
     home.luz.send(request)
     expect home.contents() == "Ana: Shoes, Jun: Cap, Jun: Ball, Ana: Perfume ✓, Ana: Jeans"
@@ -183,8 +183,8 @@ test "if she buys from two devices as Jun takes the wish off, it's bought once o
   play(() => {
     home = Santos.on_a_budget()
     racing = [
-      (home.luz, home.buying_anyway("Robot")),
-      (home.luz, home.buying_anyway("Robot")),
+      (home.luz, buying_anyway(home.luz, "Robot")),
+      (home.luz, buying_anyway(home.luz, "Robot")),
       (home.jun, Server.wishes.remove(home.jun_id, home.thing("Robot"))),
     ]
     simulate(only: [], () => {
@@ -245,7 +245,7 @@ test "a carried-over wish is bought anyway with its child's note, not Mama's" wi
   play(() => {
     home = Santos.on_a_budget()
     for name in ["Shoes", "Cap"] { home.buy(name) }
-    home.luz.send(home.closing())
+    home.close()
     expect home.contents() == "Jun: Ball, Ana: Perfume, Ana: Jeans"
     home.edit_thing("Robot", thing => { thing.note = "Needs batteries" })
     _ = home.jun.send(Server.wishes.set_note(home.jun_id, home.thing("Robot"), Edit.of("", "blue")))

@@ -5,7 +5,7 @@ import server/scenarios { TestClient }
 import ../share/words { Name, Note }
 import ./main { play }
 import ./santos {
-  close_call, id_of, new_applicant, new_child, new_mama, new_thing, surprise_tick_call, tick_call,
+  closing, id_of, new_applicant, new_child, new_mama, new_thing, ticking, ticking_surprise,
 }
 import ./surprises
 import ./wishes
@@ -30,9 +30,9 @@ test "every screen shows the longest names, notes and addresses in full, from 36
     expect_whole(child, "/wishes/{child_id}")
     expect_whole(applicant, "/")
 
-    luz.send(tick_call(luz, name, true))
-    luz.send(surprise_tick_call(luz, name, true))
-    luz.send(close_call(luz))
+    luz.send(ticking(luz, name, true))
+    luz.send(ticking_surprise(luz, name, true))
+    luz.send(closing(luz))
     expect_whole(luz, "/sent")
   })
 }

@@ -6,7 +6,7 @@ import ../share/gifts { Thing }
 import ../share/money { Amount }
 import ./boxes
 import ./main { play }
-import ./santos { Santos, new_mama, refusal }
+import ./santos { Santos, new_mama, refusal, ticking }
 import ./sending
 import ./surprises
 import ./things
@@ -23,7 +23,7 @@ test "a gift follows its thing's price until it's bought, and then keeps it" {
     for name in ["Shoes", "Cap"] { home.buy(name) }
     for name in ["Shoes", "Cap", "Ball"] { home.set_price(name, 7) }
     expect home.prices() == [60, none, 7, 45, 25.50]
-    home.luz.send(home.ticking("Shoes", false))
+    home.luz.send(ticking(home.luz, "Shoes", false))
     expect home.prices() == [7, none, 7, 45, 25.50]
   })
 }
@@ -31,7 +31,7 @@ test "a gift follows its thing's price until it's bought, and then keeps it" {
 test "a tick is refused if the price has changed since Mama saw it" {
   play(() => {
     home = Santos.with_prices()
-    late = home.ticking("Shoes", true)
+    late = ticking(home.luz, "Shoes", true)
     home.set_price("Shoes", 61)
     expect refusal(home.luz, late).contains("changed since you saw it")
   })
@@ -51,7 +51,7 @@ test "a child can't set a price, and is sent none" {
     expect home.ana.send(Server.wishes.choices(home.ana_id)).map(it => it.thing.price)
       == List.filled(3, none)
 
-    home.luz.send(home.closing())
+    home.close()
     expect home.ana.send(Server.sending.past_box(1))?.gifts.map(gift => gift.price) == [none]
     expect home.luz.send(Server.sending.past_box(1))?.gifts.map(gift => gift.price) == [60]
   })

@@ -113,38 +113,28 @@ pub fn Santos.set_limits(self, budget: Amount?, per_child: Amount?) {
   _ = @luz.send(@limiting(budget, per_child))
 }
 
-pub fn Santos.ticking(self, name: Str, is_bought: Bool) -> ExportCall<()> {
-  tick_call(@luz, name, is_bought)
+pub fn Santos.buy(self, name: Str) { @luz.send(ticking(@luz, name, true)) }
+
+pub fn Santos.buy_anyway(self, name: Str) { @luz.send(buying_anyway(@luz, name)) }
+
+pub fn Santos.correct(self, name: Str, paid: Amount?) {
+  _ = @luz.send(correcting(@luz, name, paid))
 }
 
-pub fn Santos.ticking_surprise(self, name: Str, is_bought: Bool) -> ExportCall<()> {
-  surprise_tick_call(@luz, name, is_bought)
-}
-
-pub fn Santos.buy(self, name: Str) { @luz.send(@ticking(name, true)) }
-
-pub fn Santos.buying_anyway(self, name: Str) -> ExportCall<()> { anyway_call(@luz, name) }
-
-pub fn Santos.buy_anyway(self, name: Str) { @luz.send(@buying_anyway(name)) }
-
-pub fn Santos.correcting(self, name: Str, paid: Amount?) -> ExportCall<Amount?> {
-  correction_call(@luz, name, paid)
-}
-
-pub fn Santos.correct(self, name: Str, paid: Amount?) { _ = @luz.send(@correcting(name, paid)) }
-
-pub fn Santos.closing(self) -> ExportCall<()> { close_call(@luz) }
+pub fn Santos.close(self) { @luz.send(closing(@luz)) }
 
 // ## For any family
+// A name that ends in "ing" gives a call as Mama's page would make it now, for anyone to send
+// later.
 
-pub fn tick_call(mama: TestClient, name: Str, is_bought: Bool) -> ExportCall<()> {
+pub fn ticking(mama: TestClient, name: Str, is_bought: Bool) -> ExportCall<()> {
   box = mama.send(Server.boxes.current())
   gift = box.gifts.first_where(it => it.name == name) else panic("not in the box")
   Server.shopping.set_bought(box.number, Seen.of(gift), is_bought)
 }
 
 // This is for the first child whose wish for that thing is left out.
-pub fn anyway_call(mama: TestClient, name: Str) -> ExportCall<()> {
+pub fn buying_anyway(mama: TestClient, name: Str) -> ExportCall<()> {
   box = mama.send(Server.boxes.current())
   ListedThing { id, thing } = mama.send(Server.things.list())
       .first_where(it => it.thing.name == name)
@@ -159,19 +149,19 @@ pub fn anyway_call(mama: TestClient, name: Str) -> ExportCall<()> {
   panic("not left out")
 }
 
-pub fn correction_call(mama: TestClient, name: Str, paid: Amount?) -> ExportCall<Amount?> {
+pub fn correcting(mama: TestClient, name: Str, paid: Amount?) -> ExportCall<Amount?> {
   box = mama.send(Server.boxes.current())
   gift = box.gifts.first_where(it => it.name == name) else panic("not in the box")
   Server.shopping.correct_price(box.number, gift.child_id, gift.thing_id, Edit.of(gift.price, paid))
 }
 
-pub fn surprise_tick_call(mama: TestClient, name: Str, is_bought: Bool) -> ExportCall<()> {
+pub fn ticking_surprise(mama: TestClient, name: Str, is_bought: Bool) -> ExportCall<()> {
   planned = mama.send(Server.surprises.list())
   surprise = planned.first_where(it => it.name == name) else panic("not planned")
   Server.surprises.set_bought(surprise.id, mama.send(Server.boxes.current()).number, is_bought)
 }
 
-pub fn close_call(mama: TestClient) -> ExportCall<()> {
+pub fn closing(mama: TestClient) -> ExportCall<()> {
   box = mama.send(Server.boxes.current())
   bought = box.gifts.filter(it => it.is_bought)
   ticked = mama.send(Server.surprises.list()).filter(it => it.is_bought)

@@ -3,7 +3,7 @@ import test_tabs { css }
 import time
 import server/scenarios { wait }
 import ./main { play }
-import ./santos { Santos, new_thing, refusal }
+import ./santos { Santos, closing, new_thing, refusal, ticking, ticking_surprise }
 import ./wishes
 import ./children
 import ./family
@@ -17,8 +17,8 @@ test "closing sends what's bought, and carries the other wishes and surprises ov
     home.jun.send(Server.wishes.add(home.jun_id, home.thing("Shoes")))
     for name in ["Shoes", "Ball"] { home.buy(name) }
     for name in ["Watch", "Scarf"] { luz.send(Server.surprises.add(name, 2, "")) }
-    luz.send(home.ticking_surprise("Watch", true))
-    luz.send(home.closing())
+    luz.send(ticking_surprise(home.luz, "Watch", true))
+    home.close()
 
     expect (home.ana.send(Server.sending.past_box(1))?.gifts else []).map(it => it.name)
       == ["Shoes", "Ball"]
@@ -41,7 +41,7 @@ test "the next box has the same size and room for surprises, but no closing day"
     dated = BoxSettings { ..undated, closes_on: time.Date.of(2027, 3, 20) }
     _ = home.luz.send(Server.boxes.change_settings(Edit.of(undated, dated)))
     home.buy("Shoes")
-    home.luz.send(home.closing())
+    home.close()
     expect home.luz.send(Server.boxes.current()).settings == undated
   })
 }
@@ -49,14 +49,14 @@ test "the next box has the same size and room for surprises, but no closing day"
 test "a box isn't closed by a child, while it's empty, or from a screen that's out of date" {
   play(() => {
     home = Santos()
-    (while_empty, late_tick) = (home.closing(), home.ticking("Cap", true))
+    (while_empty, late_tick) = (closing(home.luz), ticking(home.luz, "Cap", true))
     expect refusal(home.luz, while_empty).starts_with("The box is still empty.")
     home.buy("Shoes")
     expect refusal(home.luz, while_empty).contains("changed since you saw it")
-    closing = home.closing()
-    expect refusal(home.ana, closing) == "Only Mama can do that."
-    home.luz.send(closing)
-    expect refusal(home.luz, closing) == "That box has already been closed."
+    request = closing(home.luz)
+    expect refusal(home.ana, request) == "Only Mama can do that."
+    home.luz.send(request)
+    expect refusal(home.luz, request) == "That box has already been closed."
     expect refusal(home.luz, late_tick) == "That box has been closed."
   })
 }
@@ -67,15 +67,15 @@ test "a closing that arrives after a surprise was ticked or unticked is refused"
     home.buy("Shoes")
     home.luz.send(Server.surprises.add("Watch", 1, ""))
     for is_bought in [true, false] {
-      late = home.closing()
-      home.luz.send(home.ticking_surprise("Watch", is_bought))
+      late = closing(home.luz)
+      home.luz.send(ticking_surprise(home.luz, "Watch", is_bought))
       expect refusal(home.luz, late).contains("changed since you saw it")
     }
 
     // One that's only planned carries over, so it's no reason to stop her.
-    closing = home.closing()
+    request = closing(home.luz)
     home.luz.send(Server.surprises.add("Scarf", 1, ""))
-    expect refusal(home.luz, closing) == "allowed"
+    expect refusal(home.luz, request) == "allowed"
   })
 }
 
@@ -83,9 +83,9 @@ test "a box is closed once, even if the server crashes or its disk fails" {
   play(() => {
     home = Santos()
     home.buy("Shoes")
-    (same_call, closing) = (home.luz.with_header("idempotency-key", "closing"), home.closing())
-    _ = simulate(() => same_call.post_call(closing))
-    same_call.send(closing)
+    (same_call, request) = (home.luz.with_header("idempotency-key", "closing"), closing(home.luz))
+    _ = simulate(() => same_call.post_call(request))
+    same_call.send(request)
     expect home.ana.send(Server.sending.past_box(none))?.number == 1
     expect home.contents() == "Jun: Cap, Ana: Jeans, Jun: Ball, Ana: Bag"
   })
@@ -95,7 +95,7 @@ test "a sent box outlasts its children, and its family can't be deleted" {
   play(() => {
     home = Santos()
     home.buy("Shoes")
-    home.luz.send(home.closing())
+    home.close()
     for id in [home.ana_id, home.jun_id] { home.luz.send(Server.children.remove(id)) }
     expect refusal(home.luz, Server.family.delete())
       == "A family that has sent a box can't be deleted."
@@ -123,7 +123,7 @@ test "Mama closes two boxes, and a child sees what was in each but the surprise"
     luz.click("Tape it shut")
     expect luz.address() == "/sent" and luz.texts(css(".surprises b")) == ["Ukulele"]
     home.buy("Bag")
-    home.luz.send(home.closing())
+    home.close()
 
     ana = home.ana.open_tab("/sent")
     expect ana.texts(css(".share li")) == ["Bag · 12 L (bought)"]
@@ -158,7 +158,7 @@ test "the box isn't closed if a surprise is ticked or unticked as Mama decides" 
     luz = home.luz.open_tab("/shopping")
     for is_bought in [true, false] {
       luz.click("Close the box")
-      home.luz.send(home.ticking_surprise("Watch", is_bought))
+      home.luz.send(ticking_surprise(home.luz, "Watch", is_bought))
       wait(5s)
       luz.click("Tape it shut")
       expect luz.address() == "/shopping" and luz.is_visible("Close the box")
@@ -175,7 +175,7 @@ test "the room that a sent box kept for surprises can be read without a mouse" w
   play(() => {
     home = Santos()
     home.buy("Shoes")
-    home.luz.send(home.closing())
+    home.close()
     _ = home.luz.send(home.resizing(50, 9))
     expect home.ana.open_tab("/sent").texts(css(".totals dd")) == ["10 L", "5 L", "18 L"]
   })
@@ -187,7 +187,7 @@ test "the Sent screen fetches only the box that it shows" with test_tabs {
     for name in ["Ukulele", "Kite", "Yo-yo"] {
       home.ana.send(Server.wishes.add(home.ana_id, new_thing(home.luz, name, 2)))
       home.buy(name)
-      home.luz.send(home.closing())
+      home.close()
     }
 
     tab = home.ana.open_tab("/sent")

@@ -7,7 +7,7 @@ import ../share/gifts { BoxSettings }
 import ./boxes
 import ./children
 import ./main { play }
-import ./santos { Santos, new_thing }
+import ./santos { Santos, new_thing, ticking_surprise }
 import ./surprises
 import ./wishes
 
@@ -172,8 +172,8 @@ fn with_room_for_one() -> Santos { Santos.wishing(15, [("Shoes", 10)], [("Ball",
 
 fn send_only_a_surprise(home: Santos) {
   home.luz.send(Server.surprises.add("Watch", 1, ""))
-  home.luz.send(home.ticking_surprise("Watch", true))
-  home.luz.send(home.closing())
+  home.luz.send(ticking_surprise(home.luz, "Watch", true))
+  home.close()
 }
 
 test "a new child doesn't cost the child who goes first their turn" {

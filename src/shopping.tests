@@ -6,7 +6,7 @@ import ./boxes
 import ./children
 import ./family
 import ./main { play }
-import ./santos { Santos, refusal }
+import ./santos { Santos, buying_anyway, correcting, refusal, ticking, ticking_surprise }
 import ./surprises
 import ./wishes
 
@@ -21,7 +21,7 @@ test "something bought stays in when its wish is moved to the end, and after a r
     start([])
     expect home.contents() == "Ana: Shoes ✓, Jun: Cap, Jun: Ball, Ana: Jeans"
 
-    home.luz.send(home.ticking("Shoes", false))
+    home.luz.send(ticking(home.luz, "Shoes", false))
     expect home.contents() == "Ana: Jeans, Jun: Cap, Jun: Ball, Ana: Bag"
   })
 }
@@ -41,7 +41,7 @@ test "nothing but Mama's own untick takes a purchase out of the box" {
     (shoes, stays) = (home.thing("Shoes"), "Mama has already bought that, so it stays as it is.")
     expect refusal(home.ana, Server.wishes.remove(home.ana_id, shoes)) == stays
     expect refusal(home.ana, Server.wishes.set_note(home.ana_id, shoes, Edit.of("", "7"))) == stays
-    expect refusal(home.jun, home.ticking("Shoes", false)) == "Only Mama can do that."
+    expect refusal(home.jun, ticking(home.luz, "Shoes", false)) == "Only Mama can do that."
     expect refusal(home.luz, home.resizing(14, 5))
       == "That leaves 9 L for wishes, and you've already bought 10 L."
     expect refusal(home.luz, home.resizing(15, 5)) == "allowed"
@@ -58,7 +58,7 @@ test "nothing but Mama's own untick takes a purchase out of the box" {
 test "a tick from a screen that's out of date is refused" {
   play(() => {
     home = Santos()
-    (shoes, jeans) = (home.ticking("Shoes", true), home.ticking("Jeans", true))
+    (shoes, jeans) = (ticking(home.luz, "Shoes", true), ticking(home.luz, "Jeans", true))
     _ = home.ana.send(Server.wishes.set_note(home.ana_id, home.thing("Shoes"), Edit.of("", "7")))
     home.ana.send(Server.wishes.remove(home.ana_id, home.thing("Jeans")))
     expect refusal(home.luz, shoes).contains("changed since you saw it")
@@ -71,12 +71,14 @@ test "every change to what's bought is refused once its box has closed, and from
     home = Santos.on_a_budget()
     home.buy("Shoes")
     home.luz.send(Server.surprises.add("Watch", 1, ""))
-    correction = home.correcting("Shoes", 75)
+    correction = correcting(home.luz, "Shoes", 75)
     others = [
-      home.ticking("Jeans", true), home.ticking("Shoes", false), home.buying_anyway("Robot"),
-      home.ticking_surprise("Watch", true),
+      ticking(home.luz, "Jeans", true),
+      ticking(home.luz, "Shoes", false),
+      buying_anyway(home.luz, "Robot"),
+      ticking_surprise(home.luz, "Watch", true),
     ]
-    home.luz.send(home.closing())
+    home.close()
 
     for (sender, told) in [
       (home.luz, "That box has been closed."),
@@ -110,7 +112,7 @@ test "if Mama ticks something as both children push it out, it's bought and in, 
   play(() => {
     home = Santos()
     racing = [
-      (home.luz, home.ticking("Jeans", true)),
+      (home.luz, ticking(home.luz, "Jeans", true)),
       (home.ana, Server.wishes.remove(home.ana_id, home.thing("Jeans"))),
       (home.jun, Server.wishes.move(home.jun_id, home.thing("Robot"), home.thing("Cap"))),
     ]

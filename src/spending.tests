@@ -7,7 +7,7 @@ import ../share/money { Amount }
 import ./children
 import ./family
 import ./main { play }
-import ./santos { Santos, new_thing }
+import ./santos { Santos, correcting, new_thing }
 import ./things
 import ./wishes
 
@@ -90,7 +90,7 @@ test "a sent box shows Mama what she paid, and no screen shows a child any amoun
   play(() => {
     home = Santos.on_a_budget()
     for name in ["Shoes", "Cap"] { home.buy(name) }
-    home.luz.send(home.closing())
+    home.close()
     home.set_price("Shoes", 99)
     luz = home.luz.open_tab("/sent")
     expect luz.texts(css(".share h2, .cost")) == ["Ana", "Cost 60.00", "Jun", "Cost 9.99"]
@@ -136,7 +136,7 @@ fn spend(home: Santos, unit: Amount) -> Reply {
   home.set_price("Ring", unit * 9)
   home.set_limits(unit * 5, unit * 4)
   home.buy("Shoes")
-  home.luz.send(home.closing())
+  home.close()
   home.buy("Cap")
-  home.luz.post_call(home.correcting("Cap", unit * 2))
+  home.luz.post_call(correcting(home.luz, "Cap", unit * 2))
 }

@@ -3,7 +3,7 @@ import test_tabs { css }
 import server/scenarios { anonymous, wait }
 import server/two_worlds
 import ./main { play }
-import ./santos { Santos, new_mama, refusal }
+import ./santos { Santos, closing, correcting, new_mama, refusal, ticking, ticking_surprise }
 import ./things
 
 with scenarios
@@ -54,11 +54,14 @@ test "nothing that a child reads or does tells them what a surprise is" {
     // The surprise is carried over, and the child also tries the calls that can't be guessed.
     home.buy("Cap")
     home.correct("Cap", 1)
-    home.luz.send(home.closing())
+    home.close()
     bag = home.listed("Bag")
     expect home.ana.send(Server.things.update(bag.id, Edit.of(bag.thing, bag.thing))) fails _
-    for call in [home.ticking("Ball", true), home.closing()] { expect home.ana.send(call) fails _ }
-    expect home.ana.send(home.correcting("Ball", 1)) fails _
+    for call in [ticking(home.luz, "Ball", true), closing(home.luz)] {
+      expect home.ana.send(call) fails _
+    }
+
+    expect home.ana.send(correcting(home.luz, "Ball", 1)) fails _
   })
 }
 
@@ -96,7 +99,7 @@ test "a tick that arrives after its box has closed isn't put in the next one" wi
     tab = home.luz.open_tab("/shopping")
     tab.set_network(:late_request(5s))
     tab.click("Bought Watch")
-    home.luz.send(home.closing())
+    home.close()
     wait(6s)
     expect home.luz.send(Server.surprises.list()).map(it => it.is_bought) == [false]
     expect tab.has_text(css("body"), "That box has been closed.")
@@ -131,7 +134,7 @@ test "a surprise that's ticked elsewhere as she's asked isn't removed" with test
     tab = home.luz.open_tab("/shopping")
     tab.click("Remove Watch")
     if not has_heard { tab.set_network(:offline) }
-    home.luz.send(home.ticking_surprise("Watch", true))
+    home.luz.send(ticking_surprise(home.luz, "Watch", true))
     wait(5s)
     tab.click(css("dialog button", text: "Remove"))
     tab.set_network(:ok)

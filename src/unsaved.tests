@@ -180,7 +180,7 @@ test "the question doesn't name a change that was lost from an earlier box" {
     tab.click("Jeans for Ana")
     wait(1m)
     tab.set_network(:ok)
-    home.luz.send(home.closing())
+    home.close()
     wait(1m)
     tab.click("Cap for Jun")
     tab.click("Close the box")
