@@ -5,14 +5,12 @@ import ../share/money { Limits }
 import ./boxes
 import ./children
 import ./main { play }
-import ./santos { Santos, new_thing, refusal }
+import ./santos { Santos, new_thing, refusal, within_budget }
 import ./sending
 import ./surprises
 import ./wishes
 
 with scenarios
-
-const within_budget = "Ana: Shoes, Jun: Cap, Jun: Ball, Ana: Jeans"
 
 test "a wish is passed over if it would go even a cent past the budget" {
   play(() => {

@@ -4,7 +4,7 @@ import test_tabs { css }
 import server/scenarios { kill, start, wait }
 import ./children
 import ./main { play }
-import ./santos { Santos, closing, correcting, new_thing, refusal, ticking }
+import ./santos { Santos, closing, correcting, new_thing, refusal, ticking, within_budget }
 import ./wishes
 
 with scenarios
@@ -20,7 +20,7 @@ test "a correction shares the box out again, and unticking forgets it" {
     expect home.prices() == [75, 9.99, 20] and home.listed("Shoes").thing.price == 60
 
     home.luz.send(ticking(home.luz, "Shoes", false))
-    expect home.contents() == "Ana: Shoes, Jun: Cap, Jun: Ball, Ana: Jeans"
+    expect home.contents() == within_budget
     expect home.prices() == [60, 9.99, 20, 25.50]
   })
 }

@@ -8,13 +8,12 @@ import ../share/words { Note }
 import ./boxes
 import ./children
 import ./main { play }
-import ./santos { Santos, buying_anyway, refusal, ticking }
+import ./santos { Santos, buying_anyway, refusal, says, ticking, within_budget }
 import ./sending
 import ./wishes
 
 with scenarios
 
-const at_first = "Ana: Shoes, Jun: Cap, Jun: Ball, Ana: Jeans"
 const changed = "changed since you saw it"
 const gone = "That's no longer wished for, or you've switched it off."
 
@@ -28,7 +27,7 @@ test "a wish with no room is bought anyway, others give way, and an untick undoe
     expect home.prices() == [30, 60, 9.99, 20]
 
     home.luz.send(ticking(home.luz, "Robot", false))
-    expect home.contents() == at_first
+    expect home.contents() == within_budget
   })
 }
 
@@ -160,7 +159,7 @@ test "only Mama buys anyway, and a wish that has only moved on its list is still
     home = Santos.on_a_budget()
     request = buying_anyway(home.luz, "Perfume")
     for child in [home.ana, home.jun] { expect refusal(child, request) == "Only Mama can do that." }
-    expect home.contents() == at_first
+    expect home.contents() == within_budget
 
     home.ana.send(Server.wishes.move(home.ana_id, home.thing("Perfume"), none))
     home.luz.send(request)
@@ -191,7 +190,7 @@ test "if she buys from two devices as Jun takes the wish off, it's bought once o
       worked = tasks.map_index(3, i => racing[i].0.post_call(racing[i].1).status() == 200)
       expect worked[0] == worked[1] and worked[0] != worked[2]
       expect home.contents()
-        == if worked[0] { "Jun: Robot ✓, Ana: Shoes, Jun: Cap, Jun: Ball" } else { at_first }
+        == if worked[0] { "Jun: Robot ✓, Ana: Shoes, Jun: Cap, Jun: Ball" } else { within_budget }
     })
   })
 }
@@ -280,7 +279,7 @@ test "Mama is asked first, and then everyone's screen follows" with test_tabs {
     tab.click(robot_button)
     expect tab.has_text(css("dialog"), "wishes that are still to buy may give way")
     tab.click("Cancel")
-    expect home.contents() == at_first
+    expect home.contents() == within_budget
 
     tab.click(robot_button)
     tab.set_network(:lost_reply(1))
@@ -296,7 +295,8 @@ test "Mama is asked first, and then everyone's screen follows" with test_tabs {
 
     tab.click("Robot for Jun")
     tab.click("Untick")
-    expect home.contents() == at_first and tab.texts(css(".left-out b")) == ["Perfume", "Robot"]
+    expect home.contents() == within_budget
+      and tab.texts(css(".left-out b")) == ["Perfume", "Robot"]
   })
 }
 
@@ -343,7 +343,7 @@ test "a note that's written while she's being asked stops her once" with test_ta
     _ = home.jun.send(Server.wishes.set_note(home.jun_id, home.thing("Robot"), note))
     wait(5s)
     tab.click("I bought it")
-    expect home.contents() == at_first and tab.has_text(css("body"), "changed")
+    expect home.contents() == within_budget and says(tab, "changed")
 
     tab.click(robot_button)
     tab.click("I bought it")
@@ -370,7 +370,7 @@ test "a late request ticks a wish that has gone in, and she's told of one that's
     tab.click("I bought it")
     home.jun.send(Server.wishes.remove(home.jun_id, home.thing("Robot")))
     wait(20s)
-    expect tab.has_text(css("body"), gone) and not home.contents().contains("Robot")
+    expect says(tab, gone) and not home.contents().contains("Robot")
   })
 }
 
@@ -382,10 +382,7 @@ test "she's told if a wish leaves “Left out” while she's being asked" with t
     tab.click(perfume_button)
     home.set_limits(none, none)
     wait(5s)
-    expect tab.has_text(
-      css("body"),
-      "changed before you could answer “Did you buy Perfume for Ana?”",
-    )
+    expect says(tab, "changed before you could answer “Did you buy Perfume for Ana?”")
     expect not tab.is_checked("Perfume for Ana")
   })
 }

@@ -6,7 +6,7 @@ import ../share/gifts { Thing }
 import ../share/money { Amount }
 import ./boxes
 import ./main { play }
-import ./santos { Santos, new_mama, refusal, ticking }
+import ./santos { Santos, new_mama, refusal, says, ticking }
 import ./sending
 import ./surprises
 import ./things
@@ -216,7 +216,7 @@ test "however she leaves Things, what she typed is saved then, if it's an amount
       wait(10s)
       expect listed_prices(home) == [price, 9.99, 25.50, 45, 30, 60]
       expect tab.address() == "/shopping" and tab.texts(css(".purchases b")).join(" ") == planned
-      expect typed == "9.999" or not tab.has_text(css("body"), "may not have been saved")
+      expect typed == "9.999" or not says(tab, "may not have been saved")
     }
   })
 }

@@ -1,5 +1,6 @@
 // The Santos family, who appear in most scenes. Luz is their Mama.
 import calls { Edit, ExportCall, Seen }
+import test_tabs { BrowserTab, css }
 import server/scenarios { TestClient }
 import ../share/gifts { BoxSettings, Liters, Room, Thing }
 import ../share/money { Amount, Limits, Money }
@@ -46,6 +47,9 @@ pub fn Santos.on_a_budget() -> Santos {
   home.set_limits(120, none)
   home
 }
+
+// What the box holds at first, on that budget.
+pub const within_budget = "Ana: Shoes, Jun: Cap, Jun: Ball, Ana: Jeans"
 
 // The family with another box and other lists. 5 L is still for surprises.
 pub fn Santos.wishing(space: Liters, anas: [(Str, Int)], juns: [(Str, Int)]) -> Santos {
@@ -199,3 +203,6 @@ pub fn refusal<T: Owned>(person: TestClient, call: ExportCall<T>) -> Text {
   _ = person.send(call) catch error { return error.message }
   "allowed"
 }
+
+// Whether these words are anywhere on the screen, even as part of a longer text.
+pub fn says(tab: BrowserTab, words: Str) -> Bool { tab.has_text(css("body"), words) }

@@ -3,7 +3,7 @@ import test_tabs { css }
 import time
 import server/scenarios { wait }
 import ./main { play }
-import ./santos { Santos, closing, new_thing, refusal, ticking, ticking_surprise }
+import ./santos { Santos, closing, new_thing, refusal, says, ticking, ticking_surprise }
 import ./wishes
 import ./children
 import ./family
@@ -162,7 +162,7 @@ test "the box isn't closed if a surprise is ticked or unticked as Mama decides" 
       wait(5s)
       luz.click("Tape it shut")
       expect luz.address() == "/shopping" and luz.is_visible("Close the box")
-      expect luz.has_text(css("body"), "That wasn't saved")
+      expect says(luz, "That wasn't saved")
     }
 
     luz.click("Close the box")

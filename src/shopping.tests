@@ -6,7 +6,7 @@ import ./boxes
 import ./children
 import ./family
 import ./main { play }
-import ./santos { Santos, buying_anyway, correcting, refusal, ticking, ticking_surprise }
+import ./santos { Santos, buying_anyway, correcting, refusal, says, ticking, ticking_surprise }
 import ./surprises
 import ./wishes
 
@@ -159,10 +159,7 @@ test "a tick shows at once, and Mama is told if a child's change overtakes it" w
     expect tab.is_checked("Jeans for Ana") and not tab.is_checked("Shoes for Ana")
     home.jun.send(Server.wishes.move(home.jun_id, home.thing("Robot"), home.thing("Cap")))
     wait(6s)
-    expect tab.has_text(
-      css("body"),
-      "That's no longer in the box. If you've bought it, find it under “Left out”.",
-    )
+    expect says(tab, "That's no longer in the box. If you've bought it, find it under “Left out”.")
     expect tab.texts(css(".purchases b")) == ["Ball", "Cap", "Robot", "Shoes"]
   })
 }

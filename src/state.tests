@@ -242,18 +242,21 @@ test "a tick or an untick is of one gift, and leaves the other purchases alone" 
   }) == rule
 }
 
+// What else might change as one purchase's price is corrected.
+type Slip = reprice_another | resize_it | untick_another | tick_another
+
 test "a correction is Mama's, and is of just one purchase's price" {
   rule = "something bought stays in until Mama unticks it"
   expect ticking_verdict(chosen => { chosen[1].price = 9 }) == "allowed"
   expect box_verdict("ana", box => { box.gifts[0].price = 9 }) == rule
-  for slip in 0..4 {
+  for slip in Slip.all {
     expect ticking_verdict(chosen => {
       chosen[1].price = 9
       match slip {
-        0 => chosen[0].price = 9
-        1 => chosen[1].size = 4
-        2 => chosen[0].is_bought = false
-        else => chosen[2].is_bought = true
+        :reprice_another => chosen[0].price = 9
+        :resize_it => chosen[1].size = 4
+        :untick_another => chosen[0].is_bought = false
+        :tick_another => chosen[2].is_bought = true
       }
     }) == rule
   }

@@ -3,7 +3,7 @@ import test_tabs { css }
 import server/scenarios { anonymous, wait }
 import server/two_worlds
 import ./main { play }
-import ./santos { Santos, closing, correcting, new_mama, refusal, ticking, ticking_surprise }
+import ./santos { Santos, closing, correcting, new_mama, refusal, says, ticking, ticking_surprise }
 import ./things
 
 with scenarios
@@ -102,7 +102,7 @@ test "a tick that arrives after its box has closed isn't put in the next one" wi
     home.close()
     wait(6s)
     expect home.luz.send(Server.surprises.list()).map(it => it.is_bought) == [false]
-    expect tab.has_text(css("body"), "That box has been closed.")
+    expect says(tab, "That box has been closed.")
   })
 }
 
@@ -140,6 +140,6 @@ test "a surprise that's ticked elsewhere as she's asked isn't removed" with test
     tab.set_network(:ok)
     wait(30s)
     expect planned_names(home) == ["Watch"] and tab.is_checked("Bought Watch")
-    expect tab.has_text(css("body"), "changed")
+    expect says(tab, "changed")
   })
 }

@@ -3,7 +3,7 @@ import test_tabs { BrowserTab, css, role }
 import server/scenarios { wait }
 import ./account { sign_in_by_form }
 import ./main { play }
-import ./santos { Santos }
+import ./santos { Santos, says }
 import ./sending
 import ./surprises
 import ./wishes
@@ -34,8 +34,6 @@ fn sent(home: Santos) -> List<Text> {
   surprises = home.luz.send(Server.surprises.in_box(1))
   (box.gifts.map(it => Text(it.name)) + surprises.map(it => Text(it.name))).sorted()
 }
-
-fn says(tab: BrowserTab, words: Str) -> Bool { tab.has_text(css("body"), words) }
 
 type Change = tick | untick | surprise | anyway
 
