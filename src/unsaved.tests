@@ -18,6 +18,13 @@ fn shopping_family() -> Santos {
   home
 }
 
+// Opens her Shopping screen, with "Left out" unfolded.
+fn open_shopping(home: Santos) -> BrowserTab {
+  tab = home.luz.open_tab("/shopping")
+  tab.click("Left out (2)")
+  tab
+}
+
 // Returns the question that she said yes to, or none if she didn't get that far.
 fn try_to_close(tab: BrowserTab) -> Text? {
   if tab.is_disabled("Close the box") { return none }
@@ -35,23 +42,30 @@ fn sent(home: Santos) -> List<Text> {
   (box.gifts.map(it => Text(it.name)) + surprises.map(it => Text(it.name))).sorted()
 }
 
-type Change = tick | untick | surprise | anyway
+// What she may change. The Shoes start out ticked and the Robot left out, and the Jeans are left
+// out if Jun puts the Robot first.
+table Item | word: Str | title: Str      | checkbox: Str {
+  jeans    | "Jeans"   | "Jeans for Ana" | "Jeans for Ana"
+  watch    | "Watch"   | "Watch"         | "Bought Watch"
+  robot    | "Robot"   | "Robot for Jun" | "Robot for Jun"
+  shoes    | "Shoes"   | "Shoes for Ana" | "Shoes for Ana"
+}
 
-fn make(tab: BrowserTab, change: Change) {
-  clicks: List<Text> = match change {
-    :tick => ["Jeans for Ana"]
-    :untick => ["Jeans for Ana", "Untick"]
-    :surprise => ["Bought Watch"]
-    :anyway => ["Left out (2)", "I bought it anyway: Robot for Jun", "I bought it"]
+fn shows_ticked(tab: BrowserTab, item: Item) -> Bool {
+  tab.is_visible(role(:checkbox, item.checkbox)) and tab.is_checked(item.checkbox)
+}
+
+// Ticks it, unticks it or buys it anyway, and says yes if that's one that asks first.
+fn flip(tab: BrowserTab, item: Item) {
+  clicks: List<Text> = if not tab.is_visible(role(:checkbox, item.checkbox)) {
+    ["I bought it anyway: {item.title}", "I bought it"]
+  } else if shows_ticked(tab, item) and item != :watch {
+    [item.checkbox, "Untick"]
+  } else {
+    [item.checkbox]
   }
 
   for target in clicks { tab.click(target) }
-}
-
-table subject_of(change: Change) -> Str {
-  :tick or :untick => "Jeans for Ana"
-  :surprise        => "Watch"
-  :anyway          => "Robot for Jun"
 }
 
 test "a tick in an outage keeps the box open, whenever the connection returns" {
@@ -60,7 +74,7 @@ test "a tick in an outage keeps the box open, whenever the connection returns" {
     home = shopping_family()
     tab = home.luz.open_tab("/shopping")
     tab.set_network(:offline)
-    make(tab, :tick)
+    flip(tab, :jeans)
     wait(20s)
     _ = try_to_close(tab)
     wait(back_at - 20s)
@@ -73,13 +87,13 @@ test "a tick in an outage keeps the box open, whenever the connection returns" {
 }
 
 test "a change that's given up keeps the box open and is named, and she can make it again" {
-  (change, visits_things) = (each(Change.all), each(false, true))
+  (item, visits_things) = (each(Item.all), each(false, true))
   play(() => {
     home = shopping_family()
-    if change == :untick { home.buy("Jeans") }
-    tab = home.luz.open_tab("/shopping")
+    if item == :shoes { home.buy("Jeans") }  // so that unticking them doesn't empty the box
+    tab = open_shopping(home)
     tab.set_network(:offline)
-    make(tab, change)
+    flip(tab, item)
     if visits_things {
       for link in ["Things", "Shopping"] { tab.click(link) }
     }
@@ -90,17 +104,16 @@ test "a change that's given up keeps the box open and is named, and she can make
     tab.set_network(:ok)
     wait(2m)
     expect sent(home) == []
-    expect says(tab, "{subject_of(change)}: The server can't be reached.")
+    expect says(tab, "{item.title}: The server can't be reached.")
 
-    if change == :anyway { tab.click("Left out (2)") }  // `make` unfolds it again.
-    make(tab, change)
+    flip(tab, item)
     expect not says(tab, "can't be reached")
     _ = try_to_close(tab)
-    expect sent(home).join(" ") == match change {
-      :tick => "Jeans Shoes"
-      :untick => "Shoes"
-      :surprise => "Shoes Watch"
-      :anyway => "Robot Shoes"
+    expect sent(home).join(" ") == match item {
+      :jeans => "Jeans Shoes"
+      :watch => "Shoes Watch"
+      :robot => "Robot Shoes"
+      :shoes => "Jeans"
     }
   })
 }
@@ -110,7 +123,7 @@ test "a slow tick that a child's change gets refused keeps the box open, and is 
     home = shopping_family()
     tab = home.luz.open_tab("/shopping")
     tab.set_network(:late_request(5s))
-    make(tab, :tick)
+    flip(tab, :jeans)
     home.jun.send(Server.wishes.move(home.jun_id, home.thing("Robot"), home.thing("Cap")))
     _ = try_to_close(tab)
     wait(1m)
@@ -134,7 +147,7 @@ test "she's told why she has to wait, even for her first tick, and has to press 
     home = Santos.on_a_budget()
     tab = home.luz.open_tab("/shopping")
     tab.set_network(:offline)
-    make(tab, :tick)
+    flip(tab, :jeans)
     expect not says(tab, held_off)
     expect try_to_close(tab) is none and says(tab, held_off)
     tab.set_network(:ok)
@@ -148,9 +161,9 @@ test "she's told why she has to wait, even for her first tick, and has to press 
 test "the question names the changes that weren't saved, until they're put right" {
   play(() => {
     home = shopping_family()
-    tab = home.luz.open_tab("/shopping")
+    tab = open_shopping(home)
     tab.set_network(:offline)
-    for change in [Change.tick, :surprise, :anyway] { make(tab, change) }
+    for item in [Item.jeans, :watch, :robot] { flip(tab, item) }
     wait(1m)
     tab.set_network(:ok)
     tab.click("Close the box")
@@ -161,7 +174,7 @@ test "the question names the changes that weren't saved, until they're put right
     tab.click("Cancel")
 
     // She ticks one again here, and another on her other phone.
-    make(tab, :surprise)
+    flip(tab, :watch)
     home.buy("Jeans")
     wait(5s)
     tab.click("Close the box")
@@ -206,7 +219,7 @@ test "a notice that names a surprise is hidden while her session has ended" {
     home = shopping_family()
     tab = home.luz.open_tab("/shopping")
     tab.set_network(:offline)
-    make(tab, :surprise)
+    flip(tab, :watch)
     wait(1m)
     tab.set_network(:ok)
     home.luz.send(Server.account.change_password("a-password", "another-password"))
@@ -219,14 +232,6 @@ test "a notice that names a surprise is hidden while her session has ended" {
 }
 
 // ## Whatever she does, and whatever her connection does
-
-// What she may change. The Robot starts out left out, and the Jeans are if Jun puts it first.
-table Item | word: Str | title: Str      | checkbox: Str {
-  jeans    | "Jeans"   | "Jeans for Ana" | "Jeans for Ana"
-  watch    | "Watch"   | "Watch"         | "Bought Watch"
-  robot    | "Robot"   | "Robot for Jun" | "Robot for Jun"
-  shoes    | "Shoes"   | "Shoes for Ana" | "Shoes for Ana"
-}
 
 type Trouble = offline | late_requests | late_replies | lost_requests | lost_replies | calm
 type Fives = Int where 0 <= it <= 8  // A wait, in fives of seconds.
@@ -242,22 +247,6 @@ fn begin(tab: BrowserTab, trouble: Trouble) {
   }
 }
 
-fn shows_ticked(tab: BrowserTab, item: Item) -> Bool {
-  tab.is_visible(role(:checkbox, item.checkbox)) and tab.is_checked(item.checkbox)
-}
-
-// Ticks it, unticks it or buys it anyway, and returns whether she now means it to be bought.
-fn flip(tab: BrowserTab, item: Item) -> Bool {
-  was_ticked = shows_ticked(tab, item)
-  is_listed = tab.is_visible(role(:checkbox, item.checkbox))
-  tab.click(if is_listed { item.checkbox } else { "I bought it anyway: {item.title}" })
-  for answer in ["Untick", "I bought it"] {
-    if tab.is_visible(role(:button, answer)) { tab.click(answer) }
-  }
-
-  not was_ticked
-}
-
 test "a box closes with just what Mama sees as bought, or stays open" (
   first: Item,
   others: List<Item>,
@@ -268,12 +257,12 @@ test "a box closes with just what Mama sees as bought, or stays open" (
   set_time_limit(5m)
   play(() => {
     home = shopping_family()
-    tab = home.luz.open_tab("/shopping")
-    tab.click("Left out (2)")
+    tab = open_shopping(home)
     begin(tab, trouble)
     var meant = Map<Item, Bool>()
     for item in Set.of([first] + others) {
-      meant[item] = flip(tab, item)
+      meant[item] = not shows_ticked(tab, item)
+      flip(tab, item)
       wait(1s)
     }
 
