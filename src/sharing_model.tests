@@ -6,6 +6,7 @@ import server/backend
 import server/saved_state
 import ../share/gifts { BoxSettings, Gift, Thing }
 import ../share/money { Amount, Limits, Money }
+import ../share/words { Note }
 import ./boxes
 import ./children
 import ./rows { Child, Family, OpenBox, Request }
@@ -92,6 +93,58 @@ fn Paper.share_out(edit self) {
   }
 }
 
+// ## Changes on paper
+// Each shares the box out again just when NOTES.md says to. Doing so at any other time could give
+// another box, since the ticks made meanwhile can change the turns. So a tick or a newcomer
+// doesn't, and nor does saving something unchanged.
+
+fn Paper.set_list(edit self, kid: Kid, list: [Item]) {
+  if @lists[kid] == list { return }
+  @lists[kid] = list
+  @share_out()
+}
+
+fn Paper.set_size(edit self, item: Item, size: Int) {
+  if @sizes[item] == size { return }
+  @sizes[item] = size
+  @share_out()
+}
+
+fn Paper.set_price(edit self, item: Item, price: Int?) {
+  if @prices[item] == price { return }
+  @prices[item] = price
+  @share_out()
+}
+
+fn Paper.set_gone(edit self, item: Item, is_gone: Bool) {
+  if @is_gone[item] == is_gone { return }
+  @is_gone[item] = is_gone
+  @share_out()
+}
+
+fn Paper.set_room(edit self, room: Int) {
+  if @room == room { return }
+  @room = room
+  @share_out()
+}
+
+fn Paper.set_limits(edit self, budget: Int?, most_each: Int?) {
+  if (@budget, @most_each) == (budget, most_each) { return }
+  (@budget, @most_each) = (budget, most_each)
+  @share_out()
+}
+
+fn Paper.tick(edit self, pick: Pick) {
+  @bought.retain(it => it != pick)
+  @bought.push(pick)
+}
+
+fn Paper.untick(edit self, pick: Pick) {
+  if not @bought.has(pick) { return }
+  @bought.retain(it => it != pick)
+  @share_out()
+}
+
 // Returns false if her purchases alone would overflow the box.
 fn Paper.buy_anyway(edit self, pick: Pick) -> Bool {
   if @bought.sum(it => it.size) + pick.size > @room { return false }
@@ -105,8 +158,17 @@ fn Paper.buy_anyway(edit self, pick: Pick) -> Bool {
 }
 
 fn Paper.correct(edit self, pick: Pick, paid: Int?) {
+  if pick.price == paid { return }
   @bought = @bought.map(it => if it == pick { Pick { ..it, price: paid } } else { it })
   @box = @box.map(it => if it == pick { Pick { ..it, price: paid } } else { it })
+  @share_out()
+}
+
+fn Paper.close(edit self) {
+  for pick in @bought { @lists[pick.kid].retain(it => it != pick.item) }
+  @bought.clear()
+  @start_next_box()
+  @share_out()
 }
 
 fn Paper.start_next_box(edit self) {
@@ -119,6 +181,13 @@ fn Paper.join(edit self, kid: Kid) {
   latest = @queue.find_where(it => it == @kids.last())
   @queue.insert(if latest is some(at) { at + 1 } else { 0 }, kid)
   @kids.push(kid)
+}
+
+fn Paper.leave(edit self, kid: Kid) {
+  @lists[kid].clear()
+  @kids.retain(it => it != kid)
+  @queue.retain(it => it != kid)
+  @share_out()
 }
 
 // ## Side by side
@@ -164,96 +233,146 @@ fn Both.new(room: SmallRoom, sizes: [SmallSize]) -> Both {
   Both { db, paper: Paper { room, sizes: sizes.map(size => Int(size)) } }
 }
 
+// Each step is made on both sides, or on neither if it isn't possible just now.
 fn Both.apply(edit self, step: Step) {
-  luz = backend.fake_user("luz")
-  was = copy @paper
   @now += 1s
-  var tx = saved_state.fake_tx("luz", @now)
   match step {
-    :wish(kid, item) => if @db.children.has("{kid}") and not was.is_gone[item] {
-      wishes.add(@keeper(kid), edit @db, "{kid}", "{item}")
-      if not was.lists[kid].has(item) { @paper.lists[kid].push(item) }
-    }
-    :put_last(kid, item) => if was.lists[kid].has(item) {
-      wishes.move(@keeper(kid), edit @db, "{kid}", "{item}", none)
-      @paper.lists[kid] = was.lists[kid].filter(it => it != item) + [item]
-    }
-    :remove(kid, item) => if @may_edit(kid, item) {
-      wishes.remove(@keeper(kid), edit @db, "{kid}", "{item}")
-      @paper.lists[kid].retain(it => it != item)
-    }
-    :note(kid, item) => if @may_edit(kid, item) {
-      noted = @db.children.get("{kid}")?.wishes.first_where(it => it.thing_id == "{item}")?.note
-        else return
-      _ = wishes.set_note(@keeper(kid), edit @db, "{kid}", "{item}", Edit.of(noted, "size 7"))
-    }
+    :wish(kid, item) => @wish(kid, item)
+    :put_last(kid, item) => @put_last(kid, item)
+    :remove(kid, item) => @remove_wish(kid, item)
+    :note(kid, item) => @note(kid, item)
     :tick(kid, item) => @set_bought(kid, item, true)
-    :tick_last => if was.box.last_where(it => not was.bought.has(it)) is some(pick) {
-      @set_bought(pick.kid, pick.item, true)
-    }
+    :tick_last => @tick_last()
     :untick(kid, item) => @set_bought(kid, item, false)
-    :buy_anyway(kid, item) => {
-      pick = was.hopes(kid).first_where(it => it.item == item) else return
-      if not was.bought.has(pick) { @buy_anyway(pick) }
-      return
-    }
-    :buy_left_out(kid) => {
-      @buy_anyway(was.hopes(kid).last_where(it => not was.box.has(it)) else return)
-      return
-    }
-    :correct(kid, paid) => if was.bought.first_where(it => it.kid == kid) is some(pick) {
-      change = Edit.of(amount(pick.price), amount(paid))
-      _ = shopping.correct_price(luz, edit @db, was.boxes_sent + 1, "{kid}", "{pick.item}", change)
-      @paper.correct(pick, paid)
-    }
-    :resize_thing(item, size) => {
-      @edit_thing(item, thing => { thing.size = size })
-      @paper.sizes[item] = size
-    }
-    :set_price(item, price) => {
-      @edit_thing(item, thing => { thing.price = amount(price) })
-      @paper.prices[item] = price
-    }
-    :set_limits(budget, most_each) => {
-      limits = Limits { budget: amount(budget), per_child: amount(most_each) }
-      @edit_settings(settings => { settings.limits = limits })
-      (@paper.budget, @paper.most_each) = (budget, most_each)
-    }
-    :set_gone(item, is_gone) => {
-      @edit_thing(item, thing => { thing.is_available = not is_gone })
-      @paper.is_gone[item] = is_gone
-    }
+    :buy_anyway(kid, item) => @buy_anyway(@paper.hopes(kid).first_where(it => it.item == item))
+    :buy_left_out(kid) => @buy_anyway(@paper.hopes(kid).last_where(it => not @paper.box.has(it)))
+    :correct(kid, paid) => @correct(kid, paid)
+    :resize_thing(item, size) => @resize_thing(item, size)
+    :set_price(item, price) => @set_price(item, price)
+    :set_limits(budget, most_each) => @set_limits(budget, most_each)
+    :set_gone(item, is_gone) => @set_gone(item, is_gone)
     :rename(item) => @edit_thing(item, thing => { thing.name = "Blue {item}" })
-    :resize_box(room) => if room >= was.bought.sum(it => it.size) {
-      @edit_settings(settings => { settings.space = room + 5 })
-      @paper.room = room
-    }
+    :resize_box(room) => @resize_box(room)
     :set_day => @edit_settings(settings => { settings.closes_on = time.Date.of(2027, 3, 20) })
-    :remove_child(kid) => if @db.children.has("{kid}") {
-      children.remove(luz, edit @db, "{kid}")
-      @paper.lists[kid].clear()
-      @paper.kids.retain(it => it != kid)
-      @paper.queue.retain(it => it != kid)
-    }
-    :let_in(kid) => if not @db.children.has("{kid}") {
-      @db.requests.put("{kid}", Request { mama_id: "luz", name: "{kid}", email: "" })
-      children.let_in(luz, edit @db, edit tx, "{kid}")
-      @paper.join(kid)
-      return
-    }
-    :close => if not was.bought.is_empty() {
-      bought = @db.open_box("luz").bought()
-      closing = Closing { number: was.boxes_sent + 1, bought, surprises: [] }
-      sending.close(luz, edit @db, edit tx, Seen.of(closing))
-      for pick in was.bought { @paper.lists[pick.kid].retain(it => it != pick.item) }
-      @paper.bought.clear()
-      @paper.start_next_box()
-    }
+    :remove_child(kid) => @remove_child(kid)
+    :let_in(kid) => @let_in(kid)
+    :close => @close()
   }
-
-  is_untick = @paper.bought.size < was.bought.size
-  if is_untick or Paper { ..@paper, bought: was.bought } != was { @paper.share_out() }
 }
+
+fn Both.wish(edit self, kid: Kid, item: Item) {
+  if not @db.children.has("{kid}") or @paper.is_gone[item] { return }
+  wishes.add(@keeper(kid), edit @db, "{kid}", "{item}")
+  if not @paper.lists[kid].has(item) { @paper.set_list(kid, @paper.lists[kid] + [item]) }
+}
+
+fn Both.put_last(edit self, kid: Kid, item: Item) {
+  if not @paper.lists[kid].has(item) { return }
+  wishes.move(@keeper(kid), edit @db, "{kid}", "{item}", none)
+  @paper.set_list(kid, @paper.lists[kid].filter(it => it != item) + [item])
+}
+
+fn Both.remove_wish(edit self, kid: Kid, item: Item) {
+  if not @may_edit(kid, item) { return }
+  wishes.remove(@keeper(kid), edit @db, "{kid}", "{item}")
+  @paper.set_list(kid, @paper.lists[kid].filter(it => it != item))
+}
+
+fn Both.note(edit self, kid: Kid, item: Item) {
+  if not @may_edit(kid, item) { return }
+  noted = @note_on(kid, item) else return
+  _ = wishes.set_note(@keeper(kid), edit @db, "{kid}", "{item}", Edit.of(noted, "size 7"))
+}
+
+fn Both.set_bought(edit self, kid: Kid, item: Item, is_bought: Bool) {
+  at = @paper.box.find_where(it => it.kid == kid and it.item == item) else return
+  seen = Seen.of(@db.open_box("luz").gifts[at])
+  shopping.set_bought(luz(), edit @db, @box_number(), seen, is_bought)
+  pick = @paper.box[at]
+  if is_bought { @paper.tick(pick) } else { @paper.untick(pick) }
+}
+
+fn Both.tick_last(edit self) {
+  pick = @paper.box.last_where(it => not @paper.bought.has(it)) else return
+  @set_bought(pick.kid, pick.item, true)
+}
+
+fn Both.buy_anyway(edit self, hope: Pick?) {
+  pick = hope else return
+  if @paper.bought.has(pick) { return }
+
+  // This doesn't use `Thing.as_gift`, so that a slip there would get the request refused.
+  (child_id, thing_id) = ("{pick.kid}", "{pick.item}")
+  thing = @db.thing("luz", thing_id)
+  note = @note_on(pick.kid, pick.item) else panic("it's on their list on paper")
+  Thing { name, kind, size, price, .. } = thing
+  gift = Gift { child_id, child_name: child_id, thing_id, name, kind, size, note, price }
+  seen = Seen.of(LeftOut { gift, thing })
+  if @paper.buy_anyway(pick) {
+    // The second request should change nothing.
+    for _ in 0..2 { shopping.buy_anyway(luz(), edit @db, @box_number(), seen) }
+  } else {
+    expect shopping.buy_anyway(luz(), edit @db, @box_number(), seen) fails _
+  }
+}
+
+fn Both.correct(edit self, kid: Kid, paid: Int?) {
+  pick = @paper.bought.first_where(it => it.kid == kid) else return
+  change = Edit.of(amount(pick.price), amount(paid))
+  _ = shopping.correct_price(luz(), edit @db, @box_number(), "{kid}", "{pick.item}", change)
+  @paper.correct(pick, paid)
+}
+
+fn Both.resize_thing(edit self, item: Item, size: SmallSize) {
+  @edit_thing(item, thing => { thing.size = size })
+  @paper.set_size(item, size)
+}
+
+fn Both.set_price(edit self, item: Item, price: Int?) {
+  @edit_thing(item, thing => { thing.price = amount(price) })
+  @paper.set_price(item, price)
+}
+
+fn Both.set_gone(edit self, item: Item, is_gone: Bool) {
+  @edit_thing(item, thing => { thing.is_available = not is_gone })
+  @paper.set_gone(item, is_gone)
+}
+
+fn Both.set_limits(edit self, budget: Int?, most_each: Int?) {
+  limits = Limits { budget: amount(budget), per_child: amount(most_each) }
+  @edit_settings(settings => { settings.limits = limits })
+  @paper.set_limits(budget, most_each)
+}
+
+fn Both.resize_box(edit self, room: SmallRoom) {
+  if room < @paper.bought.sum(it => it.size) { return }
+  @edit_settings(settings => { settings.space = room + 5 })
+  @paper.set_room(room)
+}
+
+fn Both.remove_child(edit self, kid: Kid) {
+  if not @db.children.has("{kid}") { return }
+  children.remove(luz(), edit @db, "{kid}")
+  @paper.leave(kid)
+}
+
+fn Both.let_in(edit self, kid: Kid) {
+  if @db.children.has("{kid}") { return }
+  @db.requests.put("{kid}", Request { mama_id: "luz", name: "{kid}", email: "" })
+  var tx = saved_state.fake_tx("luz", @now)
+  children.let_in(luz(), edit @db, edit tx, "{kid}")
+  @paper.join(kid)
+}
+
+fn Both.close(edit self) {
+  if @paper.bought.is_empty() { return }
+  closing = Closing { number: @box_number(), bought: @db.open_box("luz").bought(), surprises: [] }
+  var tx = saved_state.fake_tx("luz", @now)
+  sending.close(luz(), edit @db, edit tx, Seen.of(closing))
+  @paper.close()
+}
+
+fn luz() -> backend.User { backend.fake_user("luz") }
 
 fn amount(cents: Int?) -> Amount? { Amount.of(Money.units(try cents)) }
 
@@ -265,44 +384,24 @@ fn Both.may_edit(self, kid: Kid, item: Item) -> Bool {
   @db.children.has("{kid}") and not @paper.bought.any(it => it.kid == kid and it.item == item)
 }
 
-fn Both.set_bought(edit self, kid: Kid, item: Item, is_bought: Bool) {
-  at = @paper.box.find_where(it => it.kid == kid and it.item == item) else return
-  seen = Seen.of(@db.open_box("luz").gifts[at])
-  shopping.set_bought(backend.fake_user("luz"), edit @db, @paper.boxes_sent + 1, seen, is_bought)
-  pick = @paper.box[at]
-  @paper.bought.retain(it => it != pick)
-  if is_bought { @paper.bought.push(pick) }
-}
+fn Both.box_number(self) -> Int { @paper.boxes_sent + 1 }
 
-fn Both.buy_anyway(edit self, pick: Pick) {
-  (child_id, thing_id) = ("{pick.kid}", "{pick.item}")
-  thing = @db.thing("luz", thing_id)
-  note = @db.children.get(child_id)?.wishes.first_where(it => it.thing_id == thing_id)?.note
-    else panic("it's on their list on paper")
-  Thing { name, kind, size, price, .. } = thing
-  gift = Gift { child_id, child_name: child_id, thing_id, name, kind, size, note, price }
-  (luz, seen) = (backend.fake_user("luz"), Seen.of(LeftOut { gift, thing }))
-  number = @paper.boxes_sent + 1
-  if @paper.buy_anyway(pick) {
-    // The second request should change nothing.
-    for _ in 0..2 { shopping.buy_anyway(luz, edit @db, number, seen) }
-  } else {
-    expect shopping.buy_anyway(luz, edit @db, number, seen) fails _
-  }
+fn Both.note_on(self, kid: Kid, item: Item) -> Note? {
+  @db.children.get("{kid}")?.wishes.first_where(it => it.thing_id == "{item}")?.note
 }
 
 fn Both.edit_thing(edit self, item: Item, change: fn(edit Thing)) {
   was = @db.thing("luz", "{item}")
   var now = copy was
   change(edit now)
-  _ = things.update(backend.fake_user("luz"), edit @db, "{item}", Edit.of(was, now))
+  _ = things.update(luz(), edit @db, "{item}", Edit.of(was, now))
 }
 
 fn Both.edit_settings(edit self, change: fn(edit BoxSettings)) {
   was = @db.open_box("luz").settings
   var now = copy was
   change(edit now)
-  _ = boxes.change_settings(backend.fake_user("luz"), edit @db, Edit.of(was, now))
+  _ = boxes.change_settings(luz(), edit @db, Edit.of(was, now))
 }
 
 fn Both.apply_and_compare(edit self, step: Step) {
