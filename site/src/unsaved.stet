@@ -14,9 +14,13 @@ data Change { box_number: Int, id: Text, name: Text, is_bought: Bool }
 var failed = Map<Text, Change>()
 
 // The ticks and unticks that are on their way, oldest first, each with its gift's or surprise's id.
-live pending_ticks = Server.shopping.set_bought.pending.map(
-  call => (call.args.seen.value.id(), call.args.is_bought)
-) + Server.surprises.set_bought.pending.map(call => (copy call.args.id, call.args.is_bought))
+live pending_ticks = @gift_ticks + @surprise_ticks
+
+live gift_ticks =
+  Server.shopping.set_bought.pending.map(call => (call.args.seen.value.id(), call.args.is_bought))
+
+live surprise_ticks =
+  Server.surprises.set_bought.pending.map(call => (copy call.args.id, call.args.is_bought))
 
 pub live is_saving =
   not @pending_ticks.is_empty() or not Server.shopping.buy_anyway.pending.is_empty()
